@@ -1,0 +1,29 @@
+# Notes
+
+## Open questions
+- **How many taxi fares does a party pay?** The brief gives room counts but no head counts. For now a placement costs its rooms times the rate, plus one fare, however large the party is.
+- **Is step-free access a fact about a hotel, or about its rooms?** For now it's counted by the room: a hotel says how many of its spare rooms are step-free, and a party says how many of its rooms have to be.
+- **When does tonight end?** For now at 6:00 in the morning, city time, so a guest who turns up at 2:00 still belongs to the evening before.
+- **May a hotel take back a confirmation?** For now it can't, since the guests may be in the taxi. It phones the sending desk, which can cancel.
+- **Who says that someone works at a hotel?** For now a coordinator does, and is trusted: they can put anyone at any desk, themselves included, and then act for that hotel.
+
+## Rules that always hold
+Who may see and do what:
+- A visitor sees only the sign-in page. Someone who has joined sees nothing of the board until a coordinator puts them at a desk.
+- A clerk works at one hotel's desk. They see every hotel's spare rooms and prices, post their own hotel's, list its parties, request placements for them, and answer the requests that it gets.
+- Only a coordinator adds or edits hotels, puts people at desks, and sets the city's time zone and currency. Without a desk, they see the board but no parties or placements.
+- An admin is a coordinator who also gives out roles.
+- Our parties are seen only by our desk. A hotel that we ask sees that one party, as it was when we asked.
+
+Rooms and parties:
+- A party is never split. It's requested whole, from one hotel at a time, and can't be edited or removed while that request or its confirmation stands.
+- A party is never suggested for, or requested from, a hotel that lacks the rooms or the step-free rooms that it needs.
+- Suggestions take the largest party first, and give each the cheapest hotel that can still hold it.
+- A hotel never has more rooms confirmed than it has posted, or more step-free ones, even when several desks ask together. So it can't lower its posting below what it has confirmed.
+- Only the receiving hotel confirms, declines or checks in. Only the sending hotel requests, withdraws or cancels.
+- Only a hotel's own desk changes its posting and its parties.
+- A placement's price is the one that was posted when it was requested, and never changes. No placement is ever erased.
+- Once a night is over, its postings, parties and placements stay as they were.
+
+## Other rules
+- A request holds no rooms. Only a confirmation does.
