@@ -1,0 +1,39 @@
+// The coordinators' list of the hotels that take part.
+import calls { Edit }
+import unicode
+import server/backend { Staff, Tx }
+import ../share/hotel { Hotel }
+import ./state { State }
+
+pub data ListedHotel { key id: Text, hotel: Hotel }
+
+export query list(_: Staff, db: State) -> List<ListedHotel> {
+  listed = db.hotels.all().map(row => ListedHotel { id: row.key(), hotel: row.value() })
+  listed.sorted_by(it => unicode.name_key(it.hotel.name))
+}
+
+// allow(mass-assignment): a coordinator sets all of a hotel's details.
+export mutation add(_: Staff, edit db: State, edit tx: Tx, hotel: Hotel) -> Text {
+  id = tx.new_id()
+  check_name_is_free(db, id, hotel.name)
+  db.hotels.insert(id, hotel)
+  id
+}
+
+// allow(mass-assignment): a coordinator sets all of a hotel's details.
+export mutation update(_: Staff, edit db: State, id: Text, change: Edit<Hotel>) -> Hotel {
+  saved = db.hotels.get(id) else fail calls.not_found("There's no such hotel.")
+  hotel = change.over(saved)
+  check_name_is_free(db, id, hotel.name)
+  db.hotels.put(id, hotel)
+  hotel
+}
+
+// Desks and taxi drivers tell hotels apart by their names.
+fn check_name_is_free(db: State, id: Str, name: Str) {
+  for row in db.hotels.all() {
+    if row.key() != id and unicode.name_key(row.value().name) == unicode.name_key(name) {
+      fail calls.invalid("Another hotel already has that name.", field: "name")
+    }
+  }
+}

@@ -1,0 +1,37 @@
+import test_tabs { css }
+import server/scenarios
+import ./account { joined, signed_in }
+import ./main { play }
+
+pub fn hotel_named(name: Str) -> Hotel {
+  Hotel { name, address: "1 {name} Street", phone: "555 0100" }
+}
+
+test "a coordinator adds hotels and corrects one" with scenarios, test_tabs {
+  play(() => {
+    tab = signed_in("admin").open_tab("/hotels")
+    for name in ["Linden", "Astor"] {
+      tab.click("Add a hotel")
+      tab.type("Name", name)
+      tab.type("Address", "4 Quay Road")
+      tab.type("Front desk phone", "555 0101")
+      tab.click("Add hotel")
+    }
+
+    expect tab.texts(css("td strong")) == ["Astor", "Linden"]
+    tab.click("Edit Astor")
+    tab.type("Name", " LINDEN")
+    tab.click("Save hotel")
+    expect tab.is_visible("Another hotel already has that name.")
+    tab.type("Name", "Waldorf")
+    tab.click("Save hotel")
+    expect tab.texts(css("td strong")) == ["Linden", "Waldorf"]
+  })
+}
+
+test "a clerk can't add a hotel" with scenarios {
+  play(() => {
+    adding = Server.hotels.add(hotel_named("Astor"))
+    expect joined("ann").send(adding) fails e and e.kind is :forbidden
+  })
+}
