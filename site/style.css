@@ -11,11 +11,21 @@
 
 /* The frame */
 .shell > header { background: var(--night); color: var(--foreground) }
+.shell > header nav a:is([aria-current], :hover) { background: #ffffff1f }
+.shell > header nav a[aria-current] svg { color: var(--brass) }
 .brand { font-family: var(--font-heading) }
 .brand svg { color: var(--brass) }
 .whoami { flex-wrap: nowrap; justify-content: space-between }
 .whoami a { display: flex; align-items: center; gap: .6rem; min-width: 0; color: inherit; text-decoration: none }
+.whoami small { display: block; color: var(--brass) }
 .short-form { max-width: 28rem }
+.desk-picker { width: 12rem; justify-content: space-between }
+
+/* A screen's lists, with a form beside them if there's room */
+.with-aside { display: grid; grid-template-columns: minmax(0, 1fr); gap: 2rem; align-items: start }
+@media (min-width: 70rem) {
+  .with-aside { grid-template-columns: minmax(0, 1fr) 18rem }
+}
 
 /* Signing in */
 .welcome { display: grid; grid-template-columns: repeat(auto-fit, minmax(min(24rem, 100%), 1fr)); align-items: center; min-height: 100dvh; padding: 0 }

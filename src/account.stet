@@ -10,11 +10,13 @@ pub type UserName = state.UserName
 
 pub fn name_of(db: State, user_id: Str) -> Text { db.names.get(user_id) else "" }
 
-pub data Me { name: Text, is_coordinator: Bool, is_admin: Bool }
+// `hotel_name` is none for someone who isn't at a desk.
+pub data Me { name: Text, hotel_name: Text?, is_coordinator: Bool, is_admin: Bool }
 
 export query me(user: User, db: State) -> Me {
   Me {
     name: name_of(db, user.id),
+    hotel_name: access.find_desk(db, user).map(desk => db.hotel(desk.hotel_id).name),
     is_coordinator: access.is_coordinator(user),
     is_admin: access.is_admin(user),
   }

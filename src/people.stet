@@ -1,9 +1,10 @@
-// What staff and admins do to other people's accounts. Each can change those of a lower rank, and
-// admins can also demote or disable each other. Nobody can change their own, so an admin is always
-// left.
+// What coordinators and admins do to other people's accounts. Each can change those of a lower
+// rank, and admins can also demote or disable each other. Nobody can change their own, so an admin
+// is always left.
 //
 // Nothing here sets a password or an address, since whoever can do that can sign in as anyone, and
 // read what's private to them. People choose their own passwords, by a link that's mailed to them.
+import calls { Seen }
 import server/backend { After, Staff, Tx }
 import server/members
 import server/password_reset
@@ -31,6 +32,7 @@ pub data Person {
   name: Text,
   email: Text,
   role: Role,
+  hotel_id: Text?,
   is_invited: Bool,
   is_disabled: Bool,
   may_change: Bool,
@@ -42,6 +44,7 @@ export query list(staff: Staff) -> List<Person> {
     name: account.name_of(database.state(), member.id),
     email: member.name,
     role: roles.with_rank(member.role),
+    hotel_id: database.state().desks.get(member.id),
     is_invited: member.invited,
     is_disabled: member.disabled,
     may_change: member.role < staff.role
@@ -72,6 +75,7 @@ Invitation is backend.Change {
 export mutation withdraw(staff: Staff, edit db: State, edit tx: Tx, id: Text) {
   members.withdraw_invitation(edit tx, id, members.as_staff(staff), database)
   db.names.remove(id)
+  db.desks.remove(id)
 }
 
 export mutation set_role(staff: Staff, edit _db: State, edit tx: Tx, id: Text, role: Role) {
@@ -91,5 +95,21 @@ export mutation set_disabled(
     members.disable(edit tx, id, members.as_staff(staff), database)
   } else {
     members.enable(edit tx, id, members.as_staff(staff), database)
+  }
+}
+
+// Where a coordinator saw that someone works.
+pub data Seat { person_id: Text, hotel_id: Text? }
+
+// Puts someone at a hotel's desk, or with none, takes them off the board.
+export mutation set_desk(_: Staff, edit db: State, edit tx: Tx, seen: Seen<Seat>, hotel_id: Text?) {
+  person_id = seen.value.person_id
+  if tx.members.get(person_id) is none { fail calls.not_found("That account has been deleted.") }
+  seen.check_unchanged(Seat { person_id, hotel_id: db.desks.get(person_id) })
+  if hotel_id is some(id) {
+    if not db.hotels.has(id) { fail calls.not_found("There's no such hotel.") }
+    db.desks.put(person_id, id)
+  } else {
+    db.desks.remove(person_id)
   }
 }

@@ -1,6 +1,7 @@
 import test_tabs { open_tab }
-import server/scenarios { TestClient, anonymous, checkpoint }
-import ./account { mailed_code, signed_in }
+import server/scenarios { TestClient, anonymous, becomes_true, checkpoint }
+import ./account { joined, mailed_code, signed_in }
+import ./hotels { hotel_named }
 import ./main { play }
 import ./people
 import ./reset
@@ -14,9 +15,27 @@ pub fn invited(name: Str, role: Role = :clerk) -> (TestClient, Text) {
   (signed_in(name), id_of(admin, name))
 }
 
-fn id_of(staff: TestClient, name: Str) -> Text {
+// Moves someone to a hotel's desk, or with none, off the board.
+pub fn seat(name: Str, hotel_id: Text?) {
+  admin = signed_in("admin")
+  person = listed(admin, name)
+  seen = Seen.of(Seat { person_id: person.id, hotel_id: person.hotel_id })
+  admin.send(Server.people.set_desk(seen, hotel_id))
+}
+
+// Adds a hotel with one clerk, and returns the clerk and the hotel's id.
+pub fn clerk_at(hotel_name: Str, name: Str) -> (TestClient, Text) {
+  hotel_id = signed_in("admin").send(Server.hotels.add(hotel_named(hotel_name)))
+  clerk = joined(name)
+  seat(name, hotel_id)
+  (clerk, hotel_id)
+}
+
+fn id_of(staff: TestClient, name: Str) -> Text { listed(staff, name).id }
+
+fn listed(staff: TestClient, name: Str) -> Person {
   everyone = staff.send(Server.people.list())
-  copy (everyone.first_where(it => it.email == "{name}@example.com") else panic("not listed")).id
+  everyone.first_where(it => it.email == "{name}@example.com") else panic("not listed")
 }
 
 test "an admin invites a coordinator, demotes them, and disables them" with scenarios, test_tabs {
@@ -31,9 +50,11 @@ test "an admin invites a coordinator, demotes them, and disables them" with scen
 
     ann = signed_in("ann")
     expect ann.send(Server.people.list()).size == 2
-    office.click("Make ann@example.com clerk")
+    office.click("More for ann@example.com")
+    office.click("Make clerk")
     expect ann.send(Server.people.list()) fails e and e.kind is :forbidden
-    office.click("Disable ann@example.com")
+    office.click("More for ann@example.com")
+    office.click("Disable")
     expect ann.send(Server.people.list()) fails e and e.kind is :signed_out
   })
 }
@@ -55,5 +76,34 @@ test "an admin can disable another, even the first, but not themselves" with sce
     ann.send(Server.people.set_disabled(id_of(ann, "admin"), true))
     expect first.send(Server.people.list()) fails e and e.kind is :signed_out
     expect ann.send(Server.people.set_disabled(ann_id, true)) fails e and e.kind is :forbidden
+  })
+}
+
+test "a newcomer waits until a coordinator puts them at a desk" with scenarios, test_tabs {
+  play(() => {
+    (admin, newcomer) = (signed_in("admin"), joined("ann").open_tab("/"))
+    _ = admin.send(Server.hotels.add(hotel_named("Astor")))
+    expect newcomer.is_visible("You aren't at a desk yet")
+
+    office = admin.open_tab("/people")
+    office.click("Desk of ann@example.com")
+    office.click("Astor")
+    expect becomes_true(5s, () => newcomer.is_visible("Tonight's board"))
+    office.click("Desk of ann@example.com")
+    office.click("Not at a desk")
+    expect becomes_true(5s, () => newcomer.is_visible("You aren't at a desk yet"))
+  })
+}
+
+test "a clerk can't change desks, and a coordinator can't from a stale screen" with scenarios {
+  play(() => {
+    (admin, (ann, astor), (_, birch)) =
+      (signed_in("admin"), clerk_at("Astor", "ann"), clerk_at("Birch", "bo"))
+    at_astor = Seen.of(Seat { person_id: id_of(admin, "ann"), hotel_id: astor })
+    expect ann.send(Server.people.set_desk(at_astor, birch)) fails e and e.kind is :forbidden
+    expect admin.send(Server.people.set_desk(at_astor, "nowhere")) fails e and e.kind is :not_found
+    admin.send(Server.people.set_desk(at_astor, none))
+    expect admin.send(Server.people.set_desk(at_astor, birch)) fails e
+      and e.code == "changed_elsewhere"
   })
 }

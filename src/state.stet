@@ -14,9 +14,14 @@ pub type State {
   // By user id. Show these to others, and not email addresses.
   pub names: store.Table<Text, UserName> = store.Table(),
   pub hotels: store.Table<Text, Hotel> = store.Table(),  // by id
+  pub desks: store.Table<Text, Text> = store.Table(),    // each clerk's hotel, by user id
 }
 
 pub State is store.Tables
+
+pub fn State.hotel(self, id: Str) -> Hotel {
+  @hotels.get(id) else panic("no hotel is ever removed")
+}
 
 pub const database = saved_state.Database<State>.new()
 
@@ -39,13 +44,14 @@ pub State is saved_state.Stored {
   // This runs after every change, and nothing is saved if a rule is broken. Each `proved require`
   // has the prover show that no mutation ever breaks its rule.
   fn rules(before: State, after: State, edit tx: saved_state.Tx) {
-    State { names, hotels } = after
+    State { names, hotels, desks } = after
     is_coordinator = tx.role >= Role.coordinator.rank()
 
     only_own_name = names.all_changes(before.names, (member_id, _, _) => member_id == tx.user_id)
     tx.guard_rule("only a coordinator sets someone else's name", only_own_name or is_coordinator)
 
     is_same_setup = hotels.all_changes(before.hotels, (_, _, _) => false)
+      and desks.all_changes(before.desks, (_, _, _) => false)
     kept_setup =
       tx.keeps_rule("only a coordinator sets up the board", is_same_setup or is_coordinator)
     proved require kept_setup

@@ -2,9 +2,13 @@
 // a rule were weakened or removed.
 import ./hotels { hotel_named }
 
+// Ann works at the Astor, Bo at the Birch and Cy at the Crown.
 fn sample_state() -> State {
   var sample = State {}
   for id in ["astor", "birch", "crown"] { sample.hotels.insert(id, hotel_named(id)) }
+  sample.desks.insert("ann", "astor")
+  sample.desks.insert("bo", "birch")
+  sample.desks.insert("cy", "crown")
   sample
 }
 
@@ -28,4 +32,5 @@ test "only a coordinator sets up the board" {
   rule = "only a coordinator sets up the board"
   expect broken_rule("ann", :coordinator, db => db.hotels.put("astor", hotel_named("Ritz"))) is none
   expect broken_rule("ann", db => db.hotels.put("astor", hotel_named("Ritz"))) == rule
+  expect broken_rule("ann", db => db.desks.put("ann", "birch")) == rule
 }

@@ -41,7 +41,7 @@ pub view Shell(children: view()) in Layout {
       <div class="row whoami">
         <a href="/account" aria-label="Your account">
           <Avatar name={@me.name}/>
-          <span class="wide-only">{@me.name}</span>
+          <span class="wide-only">{@me.name} <small>{@me.hotel_name else "No desk"}</small></span>
         </a>
         <button
           class="ghost icon"
