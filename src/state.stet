@@ -1,9 +1,12 @@
 // What the server saves, and the rules that it follows. Rows are held in memory, and each change is
 // synced to a log on disk before the reply is sent.
+import time { Date }
 import server/members
 import server/saved_state
 import server/store
+import ../share/city { City }
 import ../share/hotel { Hotel }
+import ./nights
 import ./roles { Role }
 
 // A form shows the message that follows each `where`.
@@ -11,6 +14,8 @@ pub type UserName = Text
   where not it.is_blank() and it.char_count() <= 100, "Enter a name of up to 100 characters."
 
 pub type State {
+  pub city: City = City { time_zone: "UTC", currency: "USD" },
+
   // By user id. Show these to others, and not email addresses.
   pub names: store.Table<Text, UserName> = store.Table(),
   pub hotels: store.Table<Text, Hotel> = store.Table(),  // by id
@@ -22,6 +27,8 @@ pub State is store.Tables
 pub fn State.hotel(self, id: Str) -> Hotel {
   @hotels.get(id) else panic("no hotel is ever removed")
 }
+
+pub fn State.night_at(self, now: Moment) -> Date { nights.night_at(now, @city.time_zone) }
 
 pub const database = saved_state.Database<State>.new()
 
@@ -44,13 +51,14 @@ pub State is saved_state.Stored {
   // This runs after every change, and nothing is saved if a rule is broken. Each `proved require`
   // has the prover show that no mutation ever breaks its rule.
   fn rules(before: State, after: State, edit tx: saved_state.Tx) {
-    State { names, hotels, desks } = after
+    State { city, names, hotels, desks } = after
     is_coordinator = tx.role >= Role.coordinator.rank()
 
     only_own_name = names.all_changes(before.names, (member_id, _, _) => member_id == tx.user_id)
     tx.guard_rule("only a coordinator sets someone else's name", only_own_name or is_coordinator)
 
-    is_same_setup = hotels.all_changes(before.hotels, (_, _, _) => false)
+    is_same_setup = city == before.city
+      and hotels.all_changes(before.hotels, (_, _, _) => false)
       and desks.all_changes(before.desks, (_, _, _) => false)
     kept_setup =
       tx.keeps_rule("only a coordinator sets up the board", is_same_setup or is_coordinator)

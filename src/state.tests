@@ -33,4 +33,5 @@ test "only a coordinator sets up the board" {
   expect broken_rule("ann", :coordinator, db => db.hotels.put("astor", hotel_named("Ritz"))) is none
   expect broken_rule("ann", db => db.hotels.put("astor", hotel_named("Ritz"))) == rule
   expect broken_rule("ann", db => db.desks.put("ann", "birch")) == rule
+  expect broken_rule("ann", db => { db.city.time_zone = "Asia/Tokyo" }) == rule
 }

@@ -5,7 +5,9 @@ import icons { Icon }
 import extra/data_table
 import widgets/dialog
 import ../../share/hotel { Hotel }
+import ../../src/city_settings
 import ../../src/hotels { ListedHotel }
+import ./city_form { CityForm }
 import ./layout { Shell }
 import ./parts { Field }
 
@@ -19,13 +21,7 @@ fn row_for(listed: ListedHotel) -> HotelRow {
 
 view HotelsScreen() at "/hotels" in Shell {
   live listed = await Server.hotels.list()
-  live columns = [
-    data_table.column("name", "Hotel"),
-    data_table.column("address", "Street address", cell_class: "wrap"),
-    data_table.column("phone", "Phone", sortable: false),
-    data_table.actions_column("Edit"),
-  ]
-  live table = data_table.table(@listed.map(row_for), row => row.id, @columns, is_paged: false)
+  live city = await Server.city_settings.current()
   var is_adding = false
   var edited_id: Text? = none
 
@@ -39,6 +35,25 @@ view HotelsScreen() at "/hotels" in Shell {
       <Icon name={icons.plus}/>"Add a hotel"
     </button>
   </header>
+  <div class="with-aside">
+    <HotelTable listed={@listed} on.choose={@edited_id = value}/>
+    <CityForm saved={@city}/>
+  </div>
+  if @is_adding { <NewHotelDialog on.close={@is_adding = false}/> }
+  if @listed.first_where(it => it.id == @edited_id) is some(edited) {
+    <HotelEditor listed={edited} on.close={@edited_id = none}/>
+  }
+}
+
+view HotelTable(listed: [ListedHotel], on.choose: Text) {
+  live columns = [
+    data_table.column("name", "Hotel"),
+    data_table.column("address", "Street address", cell_class: "wrap"),
+    data_table.column("phone", "Phone", sortable: false),
+    data_table.actions_column("Edit"),
+  ]
+  live table = data_table.table(listed.map(row_for), row => row.id, @columns, is_paged: false)
+
   <data_table.Table table={@table} label="Hotels that take part" empty="There are no hotels yet.">
     view cell(row, field) {
       match field {
@@ -46,7 +61,7 @@ view HotelsScreen() at "/hotels" in Shell {
         "actions" => <button
           class="ghost icon"
           aria-label="Edit {row.name}"
-          on.click={@edited_id = row.id}
+          on.click={on.choose(row.id)}
         >
           <Icon name={icons.pencil}/>
         </button>
@@ -54,10 +69,6 @@ view HotelsScreen() at "/hotels" in Shell {
       }
     }
   </data_table.Table>
-  if @is_adding { <NewHotelDialog on.close={@is_adding = false}/> }
-  if @listed.first_where(it => it.id == @edited_id) is some(edited) {
-    <HotelEditor listed={edited} on.close={@edited_id = none}/>
-  }
 }
 
 view NewHotelDialog(on.close) {
