@@ -19,6 +19,8 @@
 .whoami a { display: flex; align-items: center; gap: .6rem; min-width: 0; color: inherit; text-decoration: none }
 .whoami small { display: block; color: var(--brass) }
 .short-form { max-width: 28rem }
+.pair { display: grid; grid-template-columns: 5fr 6fr; gap: .75rem }
+.pair input { min-width: 0; width: 100% }
 .desk-picker { width: 12rem; justify-content: space-between }
 
 /* A screen's lists, with a form beside them if there's room */

@@ -17,3 +17,8 @@ pub fn find_desk(db: State, user: User) -> Desk? {
 
   Desk { hotel_id: try db.desks.get(user.id) }
 }
+
+pub fn desk(db: State, user: User) -> Desk {
+  find_desk(db, user)
+    else fail calls.forbidden("You aren't at a hotel's desk. A coordinator can put you at one.")
+}

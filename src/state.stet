@@ -1,5 +1,6 @@
 // What the server saves, and the rules that it follows. Rows are held in memory, and each change is
 // synced to a log on disk before the reply is sent.
+import calls
 import time { Date }
 import server/members
 import server/saved_state
@@ -8,6 +9,8 @@ import ../share/city { City }
 import ../share/hotel { Hotel }
 import ./nights
 import ./roles { Role }
+import ./rows { Offer }
+import ./rules
 
 // A form shows the message that follows each `where`.
 pub type UserName = Text
@@ -18,8 +21,9 @@ pub type State {
 
   // By user id. Show these to others, and not email addresses.
   pub names: store.Table<Text, UserName> = store.Table(),
-  pub hotels: store.Table<Text, Hotel> = store.Table(),  // by id
-  pub desks: store.Table<Text, Text> = store.Table(),    // each clerk's hotel, by user id
+  pub hotels: store.Table<Text, Hotel> = store.Table(),          // by id
+  pub desks: store.Table<Text, Text> = store.Table(),            // each clerk's hotel, by user id
+  pub offers: store.Table<(Date, Text), Offer> = store.Table(),  // by night and hotel
 }
 
 pub State is store.Tables
@@ -29,6 +33,13 @@ pub fn State.hotel(self, id: Str) -> Hotel {
 }
 
 pub fn State.night_at(self, now: Moment) -> Date { nights.night_at(now, @city.time_zone) }
+
+// A screen may have been left open since the night before.
+pub fn State.check_is_tonight(self, night: Date, now: Moment) {
+  if night != @night_at(now) {
+    fail calls.invalid("That night is over, so it can't be changed.")
+  }
+}
 
 pub const database = saved_state.Database<State>.new()
 
@@ -51,17 +62,24 @@ pub State is saved_state.Stored {
   // This runs after every change, and nothing is saved if a rule is broken. Each `proved require`
   // has the prover show that no mutation ever breaks its rule.
   fn rules(before: State, after: State, edit tx: saved_state.Tx) {
-    State { city, names, hotels, desks } = after
+    // A new table won't compile until it's listed here, as a reminder to give it rules.
+    State { names, city: _, hotels: _, desks: _, offers: _ } = after
+    desk = before.desks.get(tx.user_id)
     is_coordinator = tx.role >= Role.coordinator.rank()
 
     only_own_name = names.all_changes(before.names, (member_id, _, _) => member_id == tx.user_id)
     tx.guard_rule("only a coordinator sets someone else's name", only_own_name or is_coordinator)
 
-    is_same_setup = city == before.city
-      and hotels.all_changes(before.hotels, (_, _, _) => false)
-      and desks.all_changes(before.desks, (_, _, _) => false)
-    kept_setup =
-      tx.keeps_rule("only a coordinator sets up the board", is_same_setup or is_coordinator)
+    may_set_up = is_coordinator or rules.is_same_setup(before, after)
+    kept_setup = tx.keeps_rule("only a coordinator sets up the board", may_set_up)
     proved require kept_setup
+
+    only_own_posting = rules.only_own_posting(before, after, desk)
+    kept_postings = tx.keeps_rule("only a hotel's own desk changes its posting", only_own_posting)
+    proved require kept_postings
+
+    only_tonight = rules.only_changes_night(before, after, before.night_at(tx.now))
+    kept_other_nights = tx.keeps_rule("only tonight can be changed", only_tonight)
+    proved require kept_other_nights
   }
 }

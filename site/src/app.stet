@@ -8,6 +8,7 @@ import ./board_screen
 import ./hotels_screen
 import ./people_screen
 import ./reset_screens
+import ./rooms_screen
 import ./sign_in { Welcome }
 
 // The page's settings, which an ordinary app leaves as they are.

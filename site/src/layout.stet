@@ -33,6 +33,11 @@ pub view Shell(children: view()) in Layout {
       <a class="brand" href="/"><Icon name={icons.moon_star}/>"Tonight's Overflow"</a>
       <nav>
         <NavLink section="" href="/"><Icon name={icons.layout_list}/>"Board"</NavLink>
+        if @me.hotel_name is not none {
+          <NavLink section="rooms" href="/rooms">
+            <Icon name={icons.bed_double}/>"Our rooms"
+          </NavLink>
+        }
         if @me.is_coordinator {
           <NavLink section="hotels" href="/hotels"><Icon name={icons.hotel}/>"Hotels"</NavLink>
           <NavLink section="people" href="/people"><Icon name={icons.users}/>"People"</NavLink>

@@ -1,0 +1,21 @@
+// Counting rooms, and what they cost.
+
+pub type Money = Decimal(2)
+
+// The limit leaves room for currencies in which a night costs millions.
+pub type Amount = Money where 0 <= it <= 100_000_000, "Enter an amount from 0 to 100,000,000."
+
+pub type RoomCount = Int where 0 <= it <= 999, "Enter a number from 0 to 999."
+pub type Note = Text where it.char_count() <= 200, "Keep it to 200 characters."
+
+// `rate` is for one room, and `taxi_fare` is from the city center.
+pub data Price { rate: Amount, taxi_fare: Amount }
+
+// What a desk offers for one night, counting any rooms that it has confirmed since.
+pub data Posting { rooms: RoomCount, step_free: RoomCount = 0, price: Price, note: Note = "" }
+  where step_free <= rooms, "There can't be more step-free rooms than spare rooms."
+
+// A number of rooms, and how many of those are step-free.
+pub data Space { rooms: Int = 0, step_free: Int = 0 }
+
+pub fn Posting.space(self) -> Space { Space { rooms: @rooms, step_free: @step_free } }

@@ -1,0 +1,34 @@
+// A desk's own spare rooms.
+import calls { Edit }
+import time { Date }
+import server/backend { Now, User }
+import ../share/city { City }
+import ../share/rooms { Posting }
+import ./access
+import ./rows { Offer }
+import ./state { State }
+
+pub data OurRooms { night: Date, city: City, posting: Posting? }
+
+export query ours(user: User, db: State, now: Now) -> OurRooms {
+  desk = access.desk(db, user)
+  night = db.night_at(now)
+  offer = db.offers.get((night, desk.hotel_id))
+  OurRooms { night, city: db.city, posting: offer?.posting }
+}
+
+// `night` is the one that the form was for. The change starts from none for its first posting.
+export mutation post(
+  user: User,
+  edit db: State,
+  now: Now,
+  night: Date,
+  change: Edit<Posting?>,
+) -> Posting? {
+  desk = access.desk(db, user)
+  db.check_is_tonight(night, now)
+  saved = db.offers.get((night, desk.hotel_id))
+  posting = change.over(saved?.posting) else fail calls.invalid("Say how many rooms you can spare.")
+  db.offers.put((night, desk.hotel_id), Offer { posting, posted_at: now })
+  posting
+}
