@@ -6,6 +6,7 @@ pub type Money = Decimal(2)
 pub type Amount = Money where 0 <= it <= 100_000_000, "Enter an amount from 0 to 100,000,000."
 
 pub type RoomCount = Int where 0 <= it <= 999, "Enter a number from 0 to 999."
+pub type PartySize = Int where 1 <= it <= 999, "Enter a number from 1 to 999."
 pub type Note = Text where it.char_count() <= 200, "Keep it to 200 characters."
 
 // `rate` is for one room, and `taxi_fare` is from the city center.
@@ -15,7 +16,27 @@ pub data Price { rate: Amount, taxi_fare: Amount }
 pub data Posting { rooms: RoomCount, step_free: RoomCount = 0, price: Price, note: Note = "" }
   where step_free <= rooms, "There can't be more step-free rooms than spare rooms."
 
+// The rooms that a party needs, and how many of those have to be step-free.
+pub data Need { rooms: PartySize = 1, step_free: RoomCount = 0 }
+  where step_free <= rooms, "A party can't need more step-free rooms than rooms."
+
 // A number of rooms, and how many of those are step-free.
 pub data Space { rooms: Int = 0, step_free: Int = 0 }
 
 pub fn Posting.space(self) -> Space { Space { rooms: @rooms, step_free: @step_free } }
+pub fn Need.space(self) -> Space { Space { rooms: @rooms, step_free: @step_free } }
+
+pub fn Space.minus(self, other: Space) -> Space {
+  Space { rooms: @rooms - other.rooms, step_free: @step_free - other.step_free }
+}
+
+// Anyone can sleep in a step-free room, so the other rooms need no count of their own.
+pub fn Space.holds(self, other: Space) -> Bool {
+  other.rooms <= @rooms and other.step_free <= @step_free
+}
+
+pub fn Price.total_for(self, need: Need) -> Money {
+  claim result.units == need.rooms * @rate.units + @taxi_fare.units
+
+  @rate * need.rooms + @taxi_fare
+}
