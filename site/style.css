@@ -29,6 +29,14 @@
   .with-aside { grid-template-columns: minmax(0, 1fr) 18rem }
 }
 
+/* Each party has a card, with who they are on top and where they're going below. */
+.cards { display: grid; grid-template-columns: minmax(0, 1fr); gap: .75rem; margin: 0; padding: 0; list-style: none }
+.party { margin: 0; padding: 0; overflow: hidden; overflow-wrap: anywhere }
+.party > header { display: flex; align-items: center; gap: .25rem; padding: .7rem 1rem }
+.party-summary { display: flex; flex: 1; flex-wrap: wrap; align-items: center; gap: .25rem .5rem }
+.party-summary h3 { margin: 0 .25rem 0 0; font-size: 1.05rem }
+.party-summary p { flex-basis: 100%; margin: 0 }
+
 /* Signing in */
 .welcome { display: grid; grid-template-columns: repeat(auto-fit, minmax(min(24rem, 100%), 1fr)); align-items: center; min-height: 100dvh; padding: 0 }
 .welcome .sign-in { width: calc(100% - 2rem); margin-block: 2rem }

@@ -1,8 +1,12 @@
 // Who may see and do what. Queries and mutations get their rows from these functions, and don't
 // test the user themselves.
 import calls
+import time { Date }
 import server/backend { User }
+import server/private_rows
+import ../share/party { ListedParty, PartyDetails }
 import ./roles { Role }
+import ./rows { Party }
 import ./state { State }
 
 pub fn is_coordinator(user: User) -> Bool { user.role >= Role.coordinator.rank() }
@@ -18,7 +22,32 @@ pub fn find_desk(db: State, user: User) -> Desk? {
   Desk { hotel_id: try db.desks.get(user.id) }
 }
 
-pub fn desk(db: State, user: User) -> Desk {
+pub fn desk_of(db: State, user: User) -> Desk {
   find_desk(db, user)
     else fail calls.forbidden("You aren't at a hotel's desk. A coordinator can put you at one.")
+}
+
+// ## Parties
+
+// Another hotel's party gets the same answer as one that doesn't exist.
+pub fn own_party(db: State, desk: Desk, id: Str) -> Party {
+  if db.parties.get(id) is some(saved) and saved.hotel_id == desk.hotel_id { return saved }
+  fail calls.not_found("That party is no longer on your list.")
+}
+
+// The desk's parties, in the order that they were listed.
+pub fn own_parties(db: State, desk: Desk, night: Date) -> List<ListedParty> {
+  var listed = List<ListedParty>()
+  for row in db.parties.all_with_key(it => it.listed, (desk.hotel_id, night)) {
+    listed.push(ListedParty { id: row.key(), details: read_party(desk, row.value()) })
+  }
+
+  listed
+}
+
+pub fn read_party(desk: Desk, saved: Party) -> PartyDetails {
+  claim succeeds == (saved.guests.owner == desk.hotel_id)
+
+  guests = saved.guests.read(private_rows.read_as(desk.hotel_id)) else fail calls.not_found()
+  PartyDetails { reference: guests.reference, need: saved.need, note: guests.note }
 }

@@ -11,7 +11,7 @@ import ./state { State }
 pub data OurRooms { night: Date, city: City, posting: Posting? }
 
 export query ours(user: User, db: State, now: Now) -> OurRooms {
-  desk = access.desk(db, user)
+  desk = access.desk_of(db, user)
   night = db.night_at(now)
   offer = db.offers.get((night, desk.hotel_id))
   OurRooms { night, city: db.city, posting: offer?.posting }
@@ -25,7 +25,7 @@ export mutation post(
   night: Date,
   change: Edit<Posting?>,
 ) -> Posting? {
-  desk = access.desk(db, user)
+  desk = access.desk_of(db, user)
   db.check_is_tonight(night, now)
   saved = db.offers.get((night, desk.hotel_id))
   posting = change.over(saved?.posting) else fail calls.invalid("Say how many rooms you can spare.")

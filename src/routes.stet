@@ -6,6 +6,8 @@ import ./account_mail
 import ./city_settings
 import ./hotels
 import ./offers
+import ./overflow
+import ./parties
 import ./people
 import ./reset
 import ./state { database }
@@ -23,6 +25,8 @@ pub fn add(edit router: backend.Router) {
   city_settings.add_routes(edit router)
   hotels.add_routes(edit router)
   offers.add_routes(edit router)
+  overflow.add_routes(edit router)
+  parties.add_routes(edit router)
   people.add_routes(edit router)
   reset.add_routes(edit router)
   backend.add_sign_out(edit router, database)

@@ -15,6 +15,13 @@ pub fn only_own_posting(before: State, after: State, desk: Text?) -> Bool {
   })
 }
 
+pub fn only_own_parties(before: State, after: State, desk: Text?) -> Bool {
+  after.parties.all_old_rows(before.parties, party => desk == party.hotel_id)
+    and after.parties.all_new_values(before.parties, party => party.hotel_id, id => desk == id)
+}
+
 pub fn only_changes_night(before: State, after: State, night: Date) -> Bool {
   after.offers.all_changes(before.offers, (key, _, _) => key.0 == night)
+    and after.parties.all_old_rows(before.parties, party => party.night == night)
+    and after.parties.all_new_values(before.parties, party => party.night, it => it == night)
 }

@@ -9,7 +9,7 @@ import ../share/city { City }
 import ../share/hotel { Hotel }
 import ./nights
 import ./roles { Role }
-import ./rows { Offer }
+import ./rows { Offer, Party, PartyIndexes }
 import ./rules
 
 // A form shows the message that follows each `where`.
@@ -21,9 +21,10 @@ pub type State {
 
   // By user id. Show these to others, and not email addresses.
   pub names: store.Table<Text, UserName> = store.Table(),
-  pub hotels: store.Table<Text, Hotel> = store.Table(),          // by id
-  pub desks: store.Table<Text, Text> = store.Table(),            // each clerk's hotel, by user id
+  pub hotels: store.Table<Text, Hotel> = store.Table(),  // by id
+  pub desks: store.Table<Text, Text> = store.Table(),  // each clerk's hotel, by user id
   pub offers: store.Table<(Date, Text), Offer> = store.Table(),  // by night and hotel
+  pub parties: store.Table<Text, Party, store.InMemory, PartyIndexes> = store.Table(),  // by id
 }
 
 pub State is store.Tables
@@ -63,7 +64,7 @@ pub State is saved_state.Stored {
   // has the prover show that no mutation ever breaks its rule.
   fn rules(before: State, after: State, edit tx: saved_state.Tx) {
     // A new table won't compile until it's listed here, as a reminder to give it rules.
-    State { names, city: _, hotels: _, desks: _, offers: _ } = after
+    State { names, city: _, hotels: _, desks: _, offers: _, parties: _ } = after
     desk = before.desks.get(tx.user_id)
     is_coordinator = tx.role >= Role.coordinator.rank()
 
@@ -77,6 +78,10 @@ pub State is saved_state.Stored {
     only_own_posting = rules.only_own_posting(before, after, desk)
     kept_postings = tx.keeps_rule("only a hotel's own desk changes its posting", only_own_posting)
     proved require kept_postings
+
+    only_own_parties = rules.only_own_parties(before, after, desk)
+    kept_parties = tx.keeps_rule("only a hotel's own desk changes its parties", only_own_parties)
+    proved require kept_parties
 
     only_tonight = rules.only_changes_night(before, after, before.night_at(tx.now))
     kept_other_nights = tx.keeps_rule("only tonight can be changed", only_tonight)

@@ -34,6 +34,9 @@ pub view Shell(children: view()) in Layout {
       <nav>
         <NavLink section="" href="/"><Icon name={icons.layout_list}/>"Board"</NavLink>
         if @me.hotel_name is not none {
+          <NavLink section="overflow" href="/overflow">
+            <Icon name={icons.luggage}/>"Overflow"
+          </NavLink>
           <NavLink section="rooms" href="/rooms">
             <Icon name={icons.bed_double}/>"Our rooms"
           </NavLink>

@@ -1,6 +1,8 @@
 // Small views and wordings that several screens use.
+import icons { Icon }
 import locale
 import time { Date }
+import ../../share/party { PartyDetails }
 
 // An input and its label. If what's typed is refused, Stet puts the reason after the label, inside
 // the div.
@@ -8,4 +10,17 @@ pub view Field(label: Str, ...input) {<div><label>{label} <input .../></label></
 
 pub view NightHeading(title: Str, night: Date) {
   <hgroup><h1>{title}</h1><p>"The night of {locale.date(night, :full)}"</p></hgroup>
+}
+
+pub view PartySummary(details: PartyDetails) {
+  <div class="party-summary">
+    <h3>{details.reference}</h3>
+    <span class="badge">{details.need.rooms.with_noun("room", "rooms")}</span>
+    if details.need.step_free > 0 {
+      <span class="badge primary">
+        <Icon name={icons.accessibility}/>"{details.need.step_free} step-free"
+      </span>
+    }
+    if not details.note.is_blank() { <p class="muted">{details.note}</p> }
+  </div>
 }

@@ -1,0 +1,73 @@
+// The parties that a desk has to move.
+import calls { Edit, Seen }
+import time { Date }
+import unicode
+import server/backend { Now, Tx, User }
+import server/private_rows { Private }
+import ../share/party { ListedParty, PartyDetails }
+import ./access { Desk }
+import ./rows { Guests, Party }
+import ./state { State }
+
+export mutation add(
+  user: User,
+  edit db: State,
+  edit tx: Tx,
+  night: Date,
+  details: PartyDetails,
+) -> Text {
+  desk = access.desk_of(db, user)
+  db.check_is_tonight(night, tx.now)
+  id = tx.new_id()
+  check_reference_is_free(db, desk, night, id, details.reference)
+  db.parties.insert(id, row_for(desk, night, details))
+  id
+}
+
+export mutation update(
+  user: User,
+  edit db: State,
+  now: Now,
+  id: Text,
+  change: Edit<PartyDetails>,
+) -> PartyDetails {
+  desk = access.desk_of(db, user)
+  saved = changeable_party(db, desk, id, now)
+  details = change.over(access.read_party(desk, saved))
+  check_reference_is_free(db, desk, saved.night, id, details.reference)
+  db.parties.put(id, row_for(desk, saved.night, details))
+  details
+}
+
+export mutation remove(user: User, edit db: State, now: Now, seen: Seen<ListedParty>) {
+  desk = access.desk_of(db, user)
+  id = seen.value.id
+  saved = changeable_party(db, desk, id, now)
+  seen.check_unchanged(ListedParty { id, details: access.read_party(desk, saved) })
+  db.parties.remove(id)
+}
+
+fn changeable_party(db: State, desk: Desk, id: Str, now: Moment) -> Party {
+  saved = access.own_party(db, desk, id)
+  db.check_is_tonight(saved.night, now)
+  saved
+}
+
+fn row_for(desk: Desk, night: Date, details: PartyDetails) -> Party {
+  PartyDetails { reference, need, note } = details
+  Party {
+    night,
+    hotel_id: desk.hotel_id,
+    need,
+    guests: Private(desk.hotel_id, Guests { reference, note }),
+  }
+}
+
+// If two clerks could both list a booking, it might be sent to two hotels.
+fn check_reference_is_free(db: State, desk: Desk, night: Date, id: Str, reference: Str) {
+  for other in access.own_parties(db, desk, night) {
+    if other.id != id and unicode.name_key(other.details.reference) == unicode.name_key(reference) {
+      fail calls.invalid("That reference is already on tonight's list.", field: "reference")
+    }
+  }
+}

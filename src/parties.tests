@@ -1,0 +1,58 @@
+import test_tabs { css }
+import server/scenarios { TestClient, wait }
+import ../share/rooms { Need }
+import ./main { play }
+import ./overflow
+import ./people { clerk_at }
+
+pub fn needing(reference: Str, rooms: Int, step_free: Int = 0, note: Str = "") -> PartyDetails {
+  PartyDetails { reference, need: Need { rooms, step_free }, note }
+}
+
+pub fn list_party(clerk: TestClient, details: PartyDetails) -> ListedParty {
+  night = clerk.send(Server.overflow.tonight()).night
+  ListedParty { id: clerk.send(Server.parties.add(night, details)), details }
+}
+
+test "a desk lists a party once, corrects it and removes it" with scenarios, test_tabs {
+  play(() => {
+    tab = clerk_at("Astor", "ann").0.open_tab("/overflow")
+    expect tab.is_visible("Nobody is waiting for a hotel.")
+    tab.type("Booking reference", "AS-1")
+    tab.type("Rooms", "3")
+    tab.type("Of those, step-free", "1")
+    tab.click("Add party")
+    expect tab.texts(css(".party .badge")) == ["3 rooms", "1 step-free"]
+
+    tab.type("Booking reference", " as-1")
+    tab.click("Add party")
+    expect tab.is_visible("That reference is already on tonight's list.")
+
+    tab.click("Edit AS-1")
+    tab.type(css("dialog .pair div:first-child input"), "2")
+    tab.click("Save party")
+    expect tab.texts(css(".party .badge")) == ["2 rooms", "1 step-free"]
+    tab.click("Remove AS-1")
+    tab.click("Remove party")
+    expect tab.is_visible("Nobody is waiting for a hotel.")
+  })
+}
+
+test "a party can't be changed by another hotel, from a stale screen, or the next day"
+    with scenarios {
+  play(() => {
+    ((ann, _), (bo, _)) = (clerk_at("Astor", "ann"), clerk_at("Birch", "bo"))
+    listed = list_party(ann, needing("AS-1", 2))
+    updating = Server.parties.update(listed.id, Edit.of(listed.details, needing("AS-1", 3)))
+    removing = Server.parties.remove(Seen.of(listed))
+    expect bo.send(updating) fails e and e.kind is :not_found
+    expect bo.send(removing) fails e and e.kind is :not_found
+
+    _ = ann.send(updating)
+    expect ann.send(removing) fails e and e.code == "changed_elsewhere"
+
+    wait(21h)
+    expect ann.send(removing) fails e and e.message.contains("That night is over")
+    expect ann.send(Server.overflow.tonight()).to_place.is_empty()
+  })
+}
