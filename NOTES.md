@@ -31,3 +31,4 @@ Rooms and parties:
 - Of two parties with as many rooms, the one that needs more step-free rooms goes first, and then the one that was listed first. Of two hotels that cost the same, the one with the lower taxi fare is suggested.
 - A hotel that has declined a party isn't suggested for it again, though the desk can still choose to ask.
 - A desk can't list the same reference twice in a night, and two hotels can't share a name. Case doesn't count in either.
+- The currency can't change once any placement has been requested.

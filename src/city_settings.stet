@@ -17,6 +17,13 @@ export mutation update(_: Staff, edit db: State, change: Edit<City>) -> City {
     fail calls.invalid("Choose a time zone from the list.", field: "time_zone")
   }
 
+  if wanted.currency != db.city.currency and db.placements.size() > 0 {
+    fail calls.invalid(
+      "Placements have been priced in {db.city.currency}, so that has to stay.",
+      field: "currency",
+    )
+  }
+
   db.city = wanted
   wanted
 }

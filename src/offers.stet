@@ -3,7 +3,7 @@ import calls { Edit }
 import time { Date }
 import server/backend { Now, User }
 import ../share/city { City }
-import ../share/rooms { Posting }
+import ../share/rooms { Posting, Space }
 import ./access
 import ./rows { Offer }
 import ./state { State }
@@ -29,6 +29,18 @@ export mutation post(
   db.check_is_tonight(night, now)
   saved = db.offers.get((night, desk.hotel_id))
   posting = change.over(saved?.posting) else fail calls.invalid("Say how many rooms you can spare.")
-  db.offers.put((night, desk.hotel_id), Offer { posting, posted_at: now })
+  taken = saved?.taken else Space {}
+  check_covers(posting, taken)
+  db.offers.put((night, desk.hotel_id), Offer { posting, posted_at: now, taken })
   posting
+}
+
+fn check_covers(posting: Posting, taken: Space) {
+  if posting.rooms < taken.rooms {
+    fail calls.invalid("You've already confirmed {taken.rooms}.", field: "rooms")
+  }
+
+  if posting.step_free < taken.step_free {
+    fail calls.invalid("You've already confirmed {taken.step_free} step-free.", field: "step_free")
+  }
 }

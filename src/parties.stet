@@ -32,7 +32,7 @@ export mutation update(
   change: Edit<PartyDetails>,
 ) -> PartyDetails {
   desk = access.desk_of(db, user)
-  saved = changeable_party(db, desk, id, now)
+  saved = unplaced(db, desk, id, now)
   details = change.over(access.read_party(desk, saved))
   check_reference_is_free(db, desk, saved.night, id, details.reference)
   db.parties.put(id, row_for(desk, saved.night, details))
@@ -42,14 +42,21 @@ export mutation update(
 export mutation remove(user: User, edit db: State, now: Now, seen: Seen<ListedParty>) {
   desk = access.desk_of(db, user)
   id = seen.value.id
-  saved = changeable_party(db, desk, id, now)
+  saved = unplaced(db, desk, id, now)
   seen.check_unchanged(ListedParty { id, details: access.read_party(desk, saved) })
   db.parties.remove(id)
 }
 
-fn changeable_party(db: State, desk: Desk, id: Str, now: Moment) -> Party {
+// Returns one of tonight's parties, if no request or confirmation stands for it.
+pub fn unplaced(db: State, desk: Desk, id: Str, now: Moment) -> Party {
   saved = access.own_party(db, desk, id)
   db.check_is_tonight(saved.night, now)
+  if db.placements.count_by(it => it.standing, id) > 0 {
+    fail calls.invalid(
+      "A hotel has already been asked to take that party. Withdraw or cancel that first."
+    )
+  }
+
   saved
 }
 

@@ -1,6 +1,8 @@
-// What each rule in `State.rules` means. Each function compares the state before a change with the
+// What each rule in state.stet means. Each function compares the state before a change with the
 // state after it.
 import time { Date }
+import ../share/status { side_that_moves }
+import ./rows { Offer, Placement }
 import ./state { State }
 
 pub fn is_same_setup(before: State, after: State) -> Bool {
@@ -24,4 +26,103 @@ pub fn only_changes_night(before: State, after: State, night: Date) -> Bool {
   after.offers.all_changes(before.offers, (key, _, _) => key.0 == night)
     and after.parties.all_old_rows(before.parties, party => party.night == night)
     and after.parties.all_new_values(before.parties, party => party.night, it => it == night)
+    and after.placements.all_old_rows(before.placements, placement => placement.night == night)
+    and after.placements.all_new_values(before.placements, row => row.night, it => it == night)
+}
+
+// ## Placements
+
+// This doesn't use the table of steps, so that a mistake there can't let another hotel confirm.
+pub fn only_receiver_confirms(before: State, after: State, desk: Text?) -> Bool {
+  after.placements.all_changes(before.placements, (_, _, new_row) => {
+    placement = new_row else return true
+    not placement.status.holds_rooms() or desk == placement.receiver_id
+  })
+}
+
+pub fn only_own_steps(before: State, after: State, desk: Text?) -> Bool {
+  after.placements.all_changes(before.placements, (_, old_row, new_row) => {
+    placement = new_row else return true
+    (is_sender, is_receiver) = (desk == placement.sender_id, desk == placement.receiver_id)
+    earlier = old_row else return placement.status is :requested and is_sender and not is_receiver
+    match side_that_moves(earlier.status, placement.status) {
+      some(:sender) => is_sender
+      some(:receiver) => is_receiver
+      none => false
+    }
+  })
+}
+
+// A new currency would change what every saved price means.
+pub fn terms_are_kept(before: State, after: State) -> Bool {
+  (after.city.currency == before.city.currency or before.placements.size() == 0)
+    and after.placements.all_changes(before.placements, (_, old_row, new_row) => {
+      earlier = old_row else return true
+      placement = new_row else return false
+      placement == Placement { ..earlier, status: placement.status, history: placement.history }
+    })
+}
+
+pub fn requests_match_offers(before: State, after: State) -> Bool {
+  after.placements.all_changes(before.placements, (_, old_row, new_row) => {
+    if old_row is not none { return true }
+    request = new_row else return true
+    offer = after.offers.get((request.night, request.receiver_id)) else return false
+    request.price == offer.posting.price
+      and offer.taken.rooms + request.need.rooms <= offer.posting.rooms
+      and offer.taken.step_free + request.need.step_free <= offer.posting.step_free
+  })
+}
+
+// A placement that comes to stand is for all of its party and is the party's only one, and the
+// party can't change until it ends.
+pub fn parties_stay_together(before: State, after: State) -> Bool {
+  are_whole = after.placements.all_changes(before.placements, (_, old_row, new_row) => {
+    placement = new_row else return true
+    if not placement.status.stands() or old_row?.status.stands() == true { return true }
+    party = after.parties.get(placement.party_id) else return false
+    party.need == placement.need
+      and party.hotel_id == placement.sender_id
+      and after.placements.count_by(it => it.standing, placement.party_id) <= 1
+  })
+
+  are_whole and after.parties.all_changes(before.parties, (id, old_party, _) => {
+    old_party is none or after.placements.count_by(it => it.standing, id) == 0
+  })
+}
+
+// ## Spare rooms
+
+pub fn taken_rooms_add_up(before: State, after: State) -> Bool {
+  rooms_add_up = after.placements.totals_match(
+    before.placements,
+    key: placement => (placement.night, placement.receiver_id),
+    amount: placement => placement.held().rooms,
+    totals: after.offers,
+    totals_before: before.offers,
+    total: offer => offer.taken.rooms,
+  )
+  step_free_add_up = after.placements.totals_match(
+    before.placements,
+    key: placement => (placement.night, placement.receiver_id),
+    amount: placement => placement.held().step_free,
+    totals: after.offers,
+    totals_before: before.offers,
+    total: offer => offer.taken.step_free,
+  )
+
+  rooms_add_up and step_free_add_up
+}
+
+// A proof starts from any rows at all, so this says that no offer becomes overfilled. Since each
+// begins as a new row, none ever is.
+pub fn taken_rooms_were_spare(before: State, after: State) -> Bool {
+  after.offers.all_changes(before.offers, (_, old_offer, new_offer) => {
+    is_overfilled(old_offer) or not is_overfilled(new_offer)
+  })
+}
+
+fn is_overfilled(row: Offer?) -> Bool {
+  row is some(offer)
+    and (offer.taken.rooms > offer.posting.rooms or offer.taken.step_free > offer.posting.step_free)
 }

@@ -9,7 +9,7 @@ import ../share/city { City }
 import ../share/hotel { Hotel }
 import ./nights
 import ./roles { Role }
-import ./rows { Offer, Party, PartyIndexes }
+import ./rows { Offer, Party, PartyIndexes, Placement, PlacementIndexes }
 import ./rules
 
 // A form shows the message that follows each `where`.
@@ -21,10 +21,11 @@ pub type State {
 
   // By user id. Show these to others, and not email addresses.
   pub names: store.Table<Text, UserName> = store.Table(),
-  pub hotels: store.Table<Text, Hotel> = store.Table(),  // by id
-  pub desks: store.Table<Text, Text> = store.Table(),  // each clerk's hotel, by user id
+  pub hotels: store.Table<Text, Hotel> = store.Table(),          // by id
+  pub desks: store.Table<Text, Text> = store.Table(),            // each clerk's hotel, by user id
   pub offers: store.Table<(Date, Text), Offer> = store.Table(),  // by night and hotel
-  pub parties: store.Table<Text, Party, store.InMemory, PartyIndexes> = store.Table(),  // by id
+  pub parties: store.Table<Text, Party, store.InMemory, PartyIndexes> = store.Table(),
+  pub placements: store.Table<Text, Placement, store.InMemory, PlacementIndexes> = store.Table(),
 }
 
 pub State is store.Tables
@@ -64,7 +65,7 @@ pub State is saved_state.Stored {
   // has the prover show that no mutation ever breaks its rule.
   fn rules(before: State, after: State, edit tx: saved_state.Tx) {
     // A new table won't compile until it's listed here, as a reminder to give it rules.
-    State { names, city: _, hotels: _, desks: _, offers: _, parties: _ } = after
+    State { names, city: _, hotels: _, desks: _, offers: _, parties: _, placements: _ } = after
     desk = before.desks.get(tx.user_id)
     is_coordinator = tx.role >= Role.coordinator.rank()
 
@@ -86,5 +87,36 @@ pub State is saved_state.Stored {
     only_tonight = rules.only_changes_night(before, after, before.night_at(tx.now))
     kept_other_nights = tx.keeps_rule("only tonight can be changed", only_tonight)
     proved require kept_other_nights
+
+    receiver_confirms = rules.only_receiver_confirms(before, after, desk)
+    kept_confirming = tx.keeps_rule("only the receiving hotel confirms", receiver_confirms)
+    proved require kept_confirming
+
+    own_steps = rules.only_own_steps(before, after, desk)
+    kept_steps = tx.keeps_rule("each desk takes only its own steps", own_steps)
+    proved require kept_steps
+
+    same_terms = rules.terms_are_kept(before, after)
+    kept_terms = tx.keeps_rule("a placement's terms never change", same_terms)
+    proved require kept_terms
+
+    requests_fit = rules.requests_match_offers(before, after)
+    kept_requests = tx.keeps_rule("a request fits what the hotel offers", requests_fit)
+    proved require kept_requests
+
+    stay_together = rules.parties_stay_together(before, after)
+    kept_together = tx.keeps_rule("a party is never split", stay_together)
+    proved require kept_together
+  }
+
+  // These are proved too, and a new release tests them on the rows that it starts with.
+  fn invariants(before: State, after: State, edit checks: saved_state.Checks) {
+    adds_up = rules.taken_rooms_add_up(before, after)
+    kept_count = checks.keeps_rule("the rooms taken are those that are confirmed", adds_up)
+    proved require kept_count
+
+    is_within = rules.taken_rooms_were_spare(before, after)
+    kept_limit = checks.keeps_rule("no hotel confirms more rooms than it has", is_within)
+    proved require kept_limit
   }
 }

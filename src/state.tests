@@ -1,7 +1,11 @@
 // These tests break each rule on purpose. The mutations never do, so nothing else would notice if
 // a rule were weakened or removed.
+import server/private_rows { Private }
+import ../share/rooms { Need, Space }
+import ../share/status { Status }
 import ./hotels { hotel_named }
 import ./offers { spare }
+import ./rows { Guests }
 
 const tonight = Date { year: 2027, month: 3, day: 1 }
 const last_night = Date { year: 2027, month: 2, day: 28 }
@@ -11,7 +15,8 @@ fn offer(rooms: Int, step_free: Int = 0) -> Offer {
   Offer { posting: spare(rooms, step_free), posted_at: evening }
 }
 
-// Ann works at the Astor, Bo at the Birch and Cy at the Crown.
+// Ann works at the Astor, Bo at the Birch and Cy at the Crown. The Birch has five rooms, of which
+// one is step-free, and the Astor has asked it to take three of its four parties.
 fn sample_state() -> State {
   var sample = State {}
   for id in ["astor", "birch", "crown"] { sample.hotels.insert(id, hotel_named(id)) }
@@ -19,13 +24,55 @@ fn sample_state() -> State {
   sample.desks.insert("bo", "birch")
   sample.desks.insert("cy", "crown")
   sample.offers.insert((tonight, "birch"), offer(5, step_free: 1))
+  sample.offers.insert((tonight, "crown"), offer(4))
+  sample.parties.insert("coach", party_of(4))
+  for id in ["couple", "friends", "unasked"] {
+    sample.parties.insert(id, party_of(2, step_free: 1))
+  }
+
+  for id in ["coach", "couple", "friends"] {
+    sample.placements.insert(id, request(sample, id, "birch"))
+  }
+
   sample
 }
 
+fn party_of(rooms: Int, step_free: Int = 0) -> Party {
+  guests = Private("astor", Guests { reference: "AS-1", note: "" })
+  Party { night: tonight, hotel_id: "astor", need: Need { rooms, step_free }, guests }
+}
+
+fn request(db: State, party_id: Str, receiver_id: Str) -> Placement {
+  Party { night, hotel_id, need, guests } =
+    db.parties.get(party_id) else panic("it's in the sample")
+  Placement {
+    night,
+    party_id,
+    sender_id: hotel_id,
+    receiver_id,
+    need,
+    guests,
+    price: spare(1).price,
+  }
+}
+
+// Changes a status and keeps the Birch's count right, with none of the mutations' checks.
+fn force(edit db: State, id: Str, status: Status) {
+  _ = db.placements.update(id, placement => { placement.status = status })
+  held = db.placements.all().values().map(placement => placement.held())
+  taken = Space { rooms: held.sum(it => it.rooms), step_free: held.sum(it => it.step_free) }
+  _ = db.offers.update((tonight, "birch"), saved => { saved.taken = taken })
+}
+
 // Returns the name of the first rule that stops `user_id` from making this edit to the sample.
-fn broken_rule(user_id: Str, role: Role = :clerk, make_edit: fn(edit State)) -> Text? {
+fn broken_rule(
+  user_id: Str,
+  role: Role = :clerk,
+  now: Moment = evening,
+  make_edit: fn(edit State),
+) -> Text? {
   before = sample_state()
-  var after = copy before, tx = saved_state.fake_tx(user_id, evening, role.rank())
+  var after = copy before, tx = saved_state.fake_tx(user_id, now, role.rank())
   make_edit(edit after)
   saved_state.run_rules(before, after, edit tx)
   tx.broken_rule.map(rule => "{rule.text()}")
@@ -57,4 +104,81 @@ test "only a hotel's own desk changes its posting" {
 test "only tonight can be changed" {
   rule = "only tonight can be changed"
   expect broken_rule("bo", db => db.offers.put((last_night, "birch"), offer(9))) == rule
+  expect broken_rule("ann", db => db.parties.put("late", Party {
+    ..party_of(1),
+    night: last_night,
+  })) == rule
+
+  expect broken_rule("bo", now: evening + 10h, db => force(edit db, "coach", :declined)) == rule
+}
+
+test "only a hotel's own desk changes its parties" {
+  rule = "only a hotel's own desk changes its parties"
+  expect broken_rule("ann", db => db.parties.remove("unasked")) is none
+  expect broken_rule("bo", db => db.parties.remove("unasked")) == rule
+  expect broken_rule("bo", db => db.parties.put("planted", party_of(1))) == rule
+}
+
+test "only the receiving hotel confirms" {
+  expect broken_rule("bo", db => force(edit db, "coach", :confirmed)) is none
+  expect broken_rule(each("ann", "cy", ""), :admin, db => force(edit db, "coach", :confirmed))
+    == "only the receiving hotel confirms"
+}
+
+test "each desk takes only its own steps" {
+  rule = "each desk takes only its own steps"
+  expect broken_rule("ann", db => force(edit db, "coach", :withdrawn)) is none
+  expect broken_rule("bo", db => force(edit db, "coach", :withdrawn)) == rule
+  expect broken_rule("ann", db => force(edit db, "coach", :declined)) == rule
+  expect broken_rule("bo", db => force(edit db, "coach", :arrived)) == rule
+  expect broken_rule("bo", db => db.placements.put("new", request(db, "unasked", "birch"))) == rule
+}
+
+test "a placement's terms never change" {
+  rule = "a placement's terms never change"
+  expect broken_rule("ann", db => db.placements.remove("coach")) == rule
+  expect broken_rule("ann", :admin, db => { db.city.currency = "JPY" }) == rule
+  expect rule == broken_rule("bo", db => {
+    force(edit db, "coach", :confirmed)
+    _ = db.placements.update("coach", placement => { placement.price.rate = 999 })
+  })
+}
+
+test "a request fits what the hotel offers" {
+  rule = "a request fits what the hotel offers"
+  expect broken_rule("ann", db => db.placements.put("new", request(db, "unasked", "birch"))) is none
+  expect broken_rule("ann", db => db.placements.put("new", request(db, "unasked", "crown"))) == rule
+  expect rule == broken_rule("ann", db => {
+    db.placements.put("new", Placement {
+      ..request(db, "unasked", "birch"),
+      price: spare(1, rate: 1).price,
+    })
+  })
+}
+
+test "a party is never split" {
+  rule = "a party is never split"
+  expect broken_rule("ann", db => db.placements.put("new", request(db, "coach", "crown"))) == rule
+  expect broken_rule("ann", db => db.parties.put("coach", party_of(5))) == rule
+  expect broken_rule("ann", db => db.parties.remove("coach")) == rule
+  expect rule == broken_rule("ann", db => {
+    db.placements.put("half", Placement {
+      ..request(db, "unasked", "birch"),
+      need: Need { rooms: 1 },
+    })
+  })
+}
+
+test "the rooms taken are those that are confirmed" {
+  expect "the rooms taken are those that are confirmed" == broken_rule("bo", db => {
+    _ = db.placements.update("coach", placement => { placement.status = :confirmed })
+  })
+}
+
+test "no hotel confirms more rooms than it has, or more step-free ones" {
+  other = each("coach", "friends")
+  expect "no hotel confirms more rooms than it has" == broken_rule("bo", db => {
+    force(edit db, "couple", :confirmed)
+    force(edit db, other, :confirmed)
+  })
 }
