@@ -32,3 +32,4 @@ Rooms and parties:
 - A hotel that has declined a party isn't suggested for it again, though the desk can still choose to ask.
 - A desk can't list the same reference twice in a night, and two hotels can't share a name. Case doesn't count in either.
 - The currency can't change once any placement has been requested.
+- The receiving desk checks a party in when it arrives, and after that the placement can't be canceled.

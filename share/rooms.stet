@@ -26,6 +26,10 @@ pub data Space { rooms: Int = 0, step_free: Int = 0 }
 pub fn Posting.space(self) -> Space { Space { rooms: @rooms, step_free: @step_free } }
 pub fn Need.space(self) -> Space { Space { rooms: @rooms, step_free: @step_free } }
 
+pub fn Space.plus(self, other: Space) -> Space {
+  Space { rooms: @rooms + other.rooms, step_free: @step_free + other.step_free }
+}
+
 pub fn Space.minus(self, other: Space) -> Space {
   Space { rooms: @rooms - other.rooms, step_free: @step_free - other.step_free }
 }
@@ -33,6 +37,20 @@ pub fn Space.minus(self, other: Space) -> Space {
 // Anyone can sleep in a step-free room, so the other rooms need no count of their own.
 pub fn Space.holds(self, other: Space) -> Bool {
   other.rooms <= @rooms and other.step_free <= @step_free
+}
+
+// Says why a party doesn't fit in what's left, as in "only 2 rooms left", or gives none if it does.
+pub fn Space.shortage(self, need: Need) -> Text? {
+  if need.rooms > @rooms { return only_left(@rooms, "room", "rooms") }
+  if need.step_free > @step_free {
+    return only_left(@step_free, "step-free room", "step-free rooms")
+  }
+
+  none
+}
+
+fn only_left(count: Int, one: Str, several: Str) -> Text {
+  if count > 0 { "only {count.with_noun(one, several)} left" } else { "no {several} left" }
 }
 
 pub fn Price.total_for(self, need: Need) -> Money {

@@ -3,13 +3,15 @@
 pub type Status = requested | confirmed | arrived | declined | withdrawn | canceled
 pub type Side = sender | receiver
 
-// Returns none if nobody can take that step.
-pub table side_that_moves(from: Status, to: Status) -> Side? {
-  :requested | :confirmed or :declined => :receiver
-  :confirmed | :arrived                => :receiver
-  :requested | :withdrawn              => :sender
-  :confirmed | :canceled               => :sender
-  _          | _                       => none
+pub table Status.can_become(self, next: Status) -> Bool {
+  :requested | :confirmed or :declined or :withdrawn => true
+  :confirmed | :arrived or :canceled                 => true
+  _          | _                                     => false
+}
+
+pub table Status.set_by(self) -> Side {
+  :requested or :withdrawn or :canceled => :sender
+  :confirmed or :declined or :arrived   => :receiver
 }
 
 pub fn Status.holds_rooms(self) -> Bool { self is :confirmed | :arrived }

@@ -5,8 +5,9 @@ import time { Date }
 import server/backend { User }
 import server/private_rows
 import ../share/party { ListedParty, PartyDetails }
+import ../share/status { Status }
 import ./roles { Role }
-import ./rows { Party }
+import ./rows { Party, Placement }
 import ./state { State }
 
 pub fn is_coordinator(user: User) -> Bool { user.role >= Role.coordinator.rank() }
@@ -50,4 +51,25 @@ pub fn read_party(desk: Desk, saved: Party) -> PartyDetails {
 
   guests = saved.guests.read(private_rows.read_as(desk.hotel_id)) else fail calls.not_found()
   PartyDetails { reference: guests.reference, need: saved.need, note: guests.note }
+}
+
+// ## Placements
+
+// Only its two hotels can tell that a placement exists.
+pub fn own_placement(db: State, desk: Desk, id: Str) -> Placement {
+  if db.placements.get(id) is some(saved) and is_involved(desk, saved) { return saved }
+  fail calls.not_found("There's no such placement.")
+}
+
+pub fn placement_to_move(db: State, desk: Desk, id: Str, to: Status) -> Placement {
+  saved = own_placement(db, desk, id)
+  if saved.hotel_on(to.set_by()) == desk.hotel_id { return saved }
+  fail calls.forbidden(match to.set_by() {
+    :sender => "Only the sending hotel can do that."
+    :receiver => "Only the receiving hotel can do that."
+  })
+}
+
+fn is_involved(desk: Desk, saved: Placement) -> Bool {
+  desk.hotel_id == saved.sender_id or desk.hotel_id == saved.receiver_id
 }

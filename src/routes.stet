@@ -9,6 +9,7 @@ import ./offers
 import ./overflow
 import ./parties
 import ./people
+import ./placements
 import ./reset
 import ./state { database }
 
@@ -28,6 +29,7 @@ pub fn add(edit router: backend.Router) {
   overflow.add_routes(edit router)
   parties.add_routes(edit router)
   people.add_routes(edit router)
+  placements.add_routes(edit router)
   reset.add_routes(edit router)
   backend.add_sign_out(edit router, database)
   router.background(() => account_mail.send_codes(database))

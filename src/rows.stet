@@ -4,7 +4,7 @@ import server/private_rows { Private }
 import server/store
 import ../share/party { Reference }
 import ../share/rooms { Need, Note, Posting, Price, Space }
-import ../share/status { Status }
+import ../share/status { Side, Status }
 
 // `taken` adds up the placements that hold rooms at this hotel on this night.
 pub data Offer { posting: Posting, posted_at: Moment, taken: Space = Space {} }
@@ -41,6 +41,10 @@ pub data Placement {
   price: Price,
   status: Status = :requested,
   history: List<Step> = [],
+}
+
+pub fn Placement.hotel_on(self, side: Side) -> Str {
+  if side is :sender { @sender_id } else { @receiver_id }
 }
 
 pub fn Placement.held(self) -> Space {

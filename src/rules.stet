@@ -1,7 +1,6 @@
 // What each rule in state.stet means. Each function compares the state before a change with the
 // state after it.
 import time { Date }
-import ../share/status { side_that_moves }
 import ./rows { Offer, Placement }
 import ./state { State }
 
@@ -32,7 +31,7 @@ pub fn only_changes_night(before: State, after: State, night: Date) -> Bool {
 
 // ## Placements
 
-// This doesn't use the table of steps, so that a mistake there can't let another hotel confirm.
+// This doesn't use the tables of steps, so that a mistake there can't let another hotel confirm.
 pub fn only_receiver_confirms(before: State, after: State, desk: Text?) -> Bool {
   after.placements.all_changes(before.placements, (_, _, new_row) => {
     placement = new_row else return true
@@ -43,13 +42,13 @@ pub fn only_receiver_confirms(before: State, after: State, desk: Text?) -> Bool 
 pub fn only_own_steps(before: State, after: State, desk: Text?) -> Bool {
   after.placements.all_changes(before.placements, (_, old_row, new_row) => {
     placement = new_row else return true
-    (is_sender, is_receiver) = (desk == placement.sender_id, desk == placement.receiver_id)
-    earlier = old_row else return placement.status is :requested and is_sender and not is_receiver
-    match side_that_moves(earlier.status, placement.status) {
-      some(:sender) => is_sender
-      some(:receiver) => is_receiver
-      none => false
+    is_next = if old_row is some(earlier) {
+      earlier.status.can_become(placement.status)
+    } else {
+      placement.status is :requested and placement.sender_id != placement.receiver_id
     }
+
+    is_next and desk == placement.hotel_on(placement.status.set_by())
   })
 }
 

@@ -1,0 +1,101 @@
+// Requesting a placement, and each step after that.
+import calls { Seen }
+import server/backend { Tx, User }
+import ../share/party { ListedParty }
+import ../share/rooms { Need, Note, Price }
+import ../share/status { Status }
+import ./access
+import ./parties
+import ./rows { Offer, Placement, Step }
+import ./state { State }
+
+// What a desk saw when it chose to request a placement.
+pub data Quote { party: ListedParty, hotel_id: Text, price: Price }
+
+// What a desk saw when it chose the next step. Nothing else about a placement can change.
+pub data Stage { id: Text, status: Status }
+
+export mutation request(user: User, edit db: State, edit tx: Tx, seen: Seen<Quote>) -> Text {
+  desk = access.desk_of(db, user)
+  (party_id, hotel_id) = (seen.value.party.id, seen.value.hotel_id)
+  saved = parties.unplaced(db, desk, party_id, tx.now)
+  if hotel_id == desk.hotel_id { fail calls.invalid("That's your own hotel.") }
+  offer = db.offers.get((saved.night, hotel_id))
+    else fail calls.invalid("That hotel hasn't posted any rooms for tonight.")
+
+  listed = ListedParty { id: party_id, details: access.read_party(desk, saved) }
+  seen.check_unchanged(
+    Quote { party: listed, hotel_id, price: offer.posting.price },
+    message: "The price or the party has changed since you saw it. Have another look.",
+  )
+  check_has_room(db, hotel_id, offer, saved.need)
+
+  id = tx.new_id()
+  db.placements.insert(id, Placement {
+    night: saved.night,
+    party_id,
+    sender_id: desk.hotel_id,
+    receiver_id: hotel_id,
+    need: saved.need,
+    guests: saved.guests,
+    price: offer.posting.price,
+    history: [Step { status: :requested, user_id: user.id, at: tx.now }],
+  })
+
+  id
+}
+
+// Confirms, declines, withdraws, cancels or checks in. `message` is for the other desk.
+export mutation move_to(
+  user: User,
+  edit db: State,
+  edit tx: Tx,
+  seen: Seen<Stage>,
+  to: Status,
+  message: Note = "",
+) {
+  id = seen.value.id
+  var placement = access.placement_to_move(db, access.desk_of(db, user), id, to)
+  db.check_is_tonight(placement.night, tx.now)
+  seen.check_unchanged(
+    Stage { id, status: placement.status },
+    message: where_it_stands(placement.status),
+  )
+  if not placement.status.can_become(to) { fail calls.invalid(where_it_stands(placement.status)) }
+
+  offer_key = (placement.night, copy placement.receiver_id)
+  var offer = db.offers.get(offer_key) else panic("no offer is ever removed")
+  if to is :confirmed {
+    check_has_room(db, placement.receiver_id, offer, placement.need)
+    offer.taken = offer.taken.plus(placement.need.space())
+  } else if to is :canceled {
+    offer.taken = offer.taken.minus(placement.need.space())
+  }
+
+  placement.status = to
+  placement.history.push(Step { status: to, user_id: user.id, at: tx.now, message })
+  db.placements.put(id, placement)
+  db.offers.put(offer_key, offer)
+}
+
+fn check_has_room(db: State, hotel_id: Str, offer: Offer, need: Need) {
+  // The rules would all hold if everything were refused, so this says exactly when a party fits.
+  claim succeeds
+    == (offer.taken.rooms + need.rooms <= offer.posting.rooms
+      and offer.taken.step_free + need.step_free <= offer.posting.step_free)
+
+  if offer.left().shortage(need) is some(shortage) {
+    fail calls.invalid(
+      "{db.hotel(hotel_id).name} has {shortage}, so it can't take the whole party."
+    )
+  }
+}
+
+table where_it_stands(current: Status) -> Str {
+  :requested => "That request hasn't been answered yet."
+  :confirmed => "That request has already been confirmed."
+  :arrived   => "That party has already checked in."
+  :declined  => "That request has already been declined."
+  :withdrawn => "That request has been withdrawn."
+  :canceled  => "That placement has been canceled."
+}

@@ -1,0 +1,188 @@
+import calls { Edit, ExportCall }
+import tasks
+import server/scenarios { TestClient, anonymous, wait }
+import ../share/party { PartyDetails }
+import ./account { joined, signed_in }
+import ./main { play }
+import ./offers { post_rooms, spare }
+import ./parties { list_party, needing }
+import ./people { clerk_at, seat }
+
+with scenarios
+
+pub fn asking(
+  listed: ListedParty,
+  hotel_id: Str,
+  price: Price = spare(1).price,
+) -> ExportCall<Text> {
+  Server.placements.request(Seen.of(Quote { party: listed, hotel_id, price }))
+}
+
+// Lists a party, requests a placement for it, and returns the placement's id.
+pub fn ask(
+  clerk: TestClient,
+  details: PartyDetails,
+  hotel_id: Str,
+  price: Price = spare(1).price,
+) -> Text {
+  clerk.send(asking(list_party(clerk, details), hotel_id, price))
+}
+
+pub fn moving(id: Str, from: Status, to: Status, message: Str = "") -> ExportCall<()> {
+  Server.placements.move_to(Seen.of(Stage { id, status: from }), to, message)
+}
+
+pub fn confirming(id: Str) -> ExportCall<()> { moving(id, :requested, :confirmed) }
+
+// Ann works at the Astor, Bo at the Birch and Cy at the Crown.
+pub data Town {
+  ann: TestClient,
+  bo: TestClient,
+  cy: TestClient,
+  astor: Text,
+  birch: Text,
+  crown: Text,
+}
+
+// The Birch has posted five rooms, of which one is step-free.
+pub fn town() -> Town {
+  (ann, astor) = clerk_at("Astor", "ann")
+  (bo, birch) = clerk_at("Birch", "bo")
+  (cy, crown) = clerk_at("Crown", "cy")
+  post_rooms(bo, spare(5, step_free: 1))
+  Town { ann, bo, cy, astor, birch, crown }
+}
+
+test "only the receiving hotel confirms, and only the sending one cancels" {
+  play(() => {
+    Town { ann, bo, cy, birch, .. } = town()
+    id = ask(ann, needing("AS-1", 2), birch)
+    expect ann.send(confirming(id)) fails e and e.message == "Only the receiving hotel can do that."
+    expect cy.send(confirming(id)) fails e and e.kind is :not_found
+    expect signed_in("admin").send(confirming(id)) fails e and e.kind is :forbidden
+    expect joined("mal").send(confirming(id)) fails e and e.kind is :forbidden
+    expect anonymous().send(confirming(id)) fails e and e.kind is :signed_out
+
+    bo.send(confirming(id))
+    expect bo.send(moving(id, :confirmed, :canceled)) fails e
+      and e.message == "Only the sending hotel can do that."
+    expect bo.send(moving(id, :confirmed, :declined)) fails e
+      and e.message == "That request has already been confirmed."
+    seat("bo", none)
+    expect bo.send(moving(id, :confirmed, :arrived)) fails e and e.kind is :forbidden
+  })
+}
+
+test "a request is refused unless another hotel can take the whole party" {
+  play(() => {
+    Town { ann, bo, birch, crown, .. } = town()
+    expect ask(ann, needing("AS-1", 6), birch) fails e
+      and e.message == "Birch has only 5 rooms left, so it can't take the whole party."
+    expect ask(ann, needing("AS-2", 2, step_free: 2), birch) fails e
+      and e.message.contains("only 1 step-free room left")
+    expect ask(ann, needing("AS-3", 1), crown) fails e and e.message.contains("hasn't posted")
+    expect ask(bo, needing("BI-1", 1), birch) fails e and e.message == "That's your own hotel."
+  })
+}
+
+test "a party that's been requested can't go elsewhere or change until that's withdrawn" {
+  play(() => {
+    Town { ann, bo, cy, birch, crown, .. } = town()
+    post_rooms(cy, spare(9))
+    listed = list_party(ann, needing("AS-1", 2))
+    expect cy.send(asking(listed, birch)) fails e and e.kind is :not_found
+    id = ann.send(asking(listed, birch))
+
+    growing = Server.parties.update(listed.id, Edit.of(listed.details, needing("AS-1", 3)))
+    expect ann.send(asking(listed, crown)) fails e and e.message.contains("already been asked")
+    expect ann.send(growing) fails e and e.message.contains("already been asked")
+    expect ann.send(Server.parties.remove(Seen.of(listed))) fails e
+      and e.message.contains("already been asked")
+
+    ann.send(moving(id, :requested, :withdrawn))
+    _ = ann.send(asking(listed, crown))
+    expect bo.send(confirming(id)) fails e and e.message == "That request has been withdrawn."
+    expect bo.send(moving(id, :withdrawn, :confirmed)) fails e
+      and e.message == "That request has been withdrawn."
+  })
+}
+
+test "a request isn't made at a price that the desk hasn't seen" {
+  play(() => {
+    Town { ann, bo, birch, .. } = town()
+    post_rooms(bo, spare(5, rate: 400))
+    expect ask(ann, needing("AS-1", 2), birch) fails e
+      and e.message.contains("price or the party has changed")
+  })
+}
+
+test "confirmed rooms stay taken until they're canceled" {
+  play(() => {
+    Town { ann, bo, cy, birch, .. } = town()
+    first = ask(ann, needing("AS-1", 2, step_free: 1), birch)
+    second = ask(cy, needing("CR-1", 1, step_free: 1), birch)
+    bo.send(confirming(first))
+    expect bo.send(confirming(second)) fails e and e.message.contains("no step-free rooms left")
+    expect post_rooms(bo, spare(1, step_free: 1)) fails e
+      and e.message == "You've already confirmed 2."
+    expect post_rooms(bo, spare(5)) fails e and e.message == "You've already confirmed 1 step-free."
+
+    ann.send(moving(first, :confirmed, :canceled))
+    bo.send(confirming(second))
+    bo.send(moving(second, :confirmed, :arrived))
+    expect cy.send(moving(second, :arrived, :canceled)) fails e
+      and e.message == "That party has already checked in."
+  })
+}
+
+test "a request can be answered until six the next morning" {
+  play(() => {
+    Town { ann, bo, birch, .. } = town()
+    (first, second) = (ask(ann, needing("AS-1", 1), birch), ask(ann, needing("AS-2", 1), birch))
+    wait(20h + 50m)
+    bo.send(confirming(first))
+    wait(10m)
+    expect bo.send(confirming(second)) fails e and e.message.contains("That night is over")
+  })
+}
+
+test "when desks ask together and two clerks confirm together, only those that fit are confirmed" {
+  play(() => {
+    Town { ann, bo, cy, birch, .. } = town()
+    (senders, receivers) = ([ann, cy], [bo, joined("bea")])
+    seat("bea", birch)
+    calls_to_make =
+      List.filled_by(4, i => asking(list_party(senders[i % 2], needing("P-{i}", 2)), birch))
+    simulate(only: [], () => {
+      ids = tasks.map_index(4, i => senders[i % 2].send(calls_to_make[i]))
+      replies = tasks.map_index(4, i => receivers[i % 2].post_call(confirming(ids[i])))
+      expect replies.count(reply => reply.status() == 200) == 2
+      expect replies.count(reply => reply.contains("only 1 room left")) == 2
+    })
+  })
+}
+
+test "when two clerks request one party from two hotels together, only one request is made" {
+  play(() => {
+    Town { ann, cy, astor, birch, crown, .. } = town()
+    post_rooms(cy, spare(9))
+    (listed, clerks, hotels) =
+      (list_party(ann, needing("AS-1", 2)), [ann, joined("abe")], [birch, crown])
+    seat("abe", astor)
+    simulate(only: [], () => {
+      replies = tasks.map_index(2, i => clerks[i].post_call(asking(listed, hotels[i])))
+      expect replies.count(reply => reply.status() == 200) == 1
+    })
+  })
+}
+
+test "a confirmation takes its rooms once, even if the server crashes or its disk fails" {
+  play(() => {
+    Town { ann, bo, birch, .. } = town()
+    call = confirming(ask(ann, needing("AS-1", 2), birch))
+    same_press = bo.with_header("idempotency-key", "one-press")
+    _ = simulate(() => same_press.post_call(call))
+    same_press.send(call)
+    expect ask(ann, needing("AS-2", 4), birch) fails e and e.message.contains("only 3 rooms left")
+  })
+}
