@@ -29,6 +29,17 @@
   .with-aside { grid-template-columns: minmax(0, 1fr) 18rem }
 }
 
+/* The board */
+.phone { white-space: nowrap }
+.hotel-cell { display: grid; gap: .1rem; padding-block: .35rem }
+.hotel-cell strong { margin-inline-end: .5rem; font: 600 1.15rem var(--font-heading) }
+.rooms-left { display: inline-flex; align-items: center; gap: .5rem }
+.rooms-left > :last-child { min-width: 3.5rem }
+.keys { display: flex; flex-wrap: wrap; justify-content: end; gap: 2px; width: 10rem }
+.keys i { width: 6px; height: 16px; border-radius: 2px; background: var(--border) }
+.keys .free { background: var(--primary-text) }
+.not-posted .card { display: flex; gap: .75rem; padding: .5rem .9rem }
+
 /* Each party has a card, with who they are on top and where they're going below. */
 .cards { display: grid; grid-template-columns: minmax(0, 1fr); gap: .75rem; margin: 0; padding: 0; list-style: none }
 .party { margin: 0; padding: 0; overflow: hidden; overflow-wrap: anywhere }

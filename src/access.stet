@@ -28,6 +28,10 @@ pub fn desk_of(db: State, user: User) -> Desk {
     else fail calls.forbidden("You aren't at a hotel's desk. A coordinator can put you at one.")
 }
 
+pub fn may_see_board(db: State, user: User) -> Bool {
+  is_coordinator(user) or find_desk(db, user) is not none
+}
+
 // ## Parties
 
 // Another hotel's party gets the same answer as one that doesn't exist.

@@ -7,7 +7,9 @@ import ./state { State }
 
 pub data ListedHotel { key id: Text, hotel: Hotel }
 
-export query list(_: Staff, db: State) -> List<ListedHotel> {
+export query list(_: Staff, db: State) -> List<ListedHotel> { by_name(db) }
+
+pub fn by_name(db: State) -> List<ListedHotel> {
   listed = db.hotels.all().map(row => ListedHotel { id: row.key(), hotel: row.value() })
   listed.sorted_by(it => unicode.name_key(it.hotel.name))
 }

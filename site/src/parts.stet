@@ -2,6 +2,7 @@
 import icons { Icon }
 import locale
 import time { Date }
+import ../../share/hotel { Hotel }
 import ../../share/party { PartyDetails }
 
 // An input and its label. If what's typed is refused, Stet puts the reason after the label, inside
@@ -15,7 +16,7 @@ pub view NightHeading(title: Str, night: Date) {
 pub view PartySummary(details: PartyDetails) {
   <div class="party-summary">
     <h3>{details.reference}</h3>
-    <span class="badge">{details.need.rooms.with_noun("room", "rooms")}</span>
+    <span class="badge">{rooms_text(details.need.rooms)}</span>
     if details.need.step_free > 0 {
       <span class="badge primary">
         <Icon name={icons.accessibility}/>"{details.need.step_free} step-free"
@@ -24,3 +25,12 @@ pub view PartySummary(details: PartyDetails) {
     if not details.note.is_blank() { <p class="muted">{details.note}</p> }
   </div>
 }
+
+// One figure in a `<dl class="stats">`.
+pub view Stat(label: Str, figure: Str) { <div><dt>{label}</dt><dd>{figure}</dd></div> }
+
+pub view PhoneLink(hotel: Hotel) {
+  <a class="phone" href="tel:{hotel.phone.replace(" ", "")}">{hotel.phone}</a>
+}
+
+pub fn rooms_text(count: Int) -> Text { count.with_noun("room", "rooms") }

@@ -1,0 +1,54 @@
+import test_tabs { css }
+import server/scenarios { becomes_true, kill, start, wait }
+import ./account { joined }
+import ./main { play }
+import ./offers { post_rooms, spare }
+import ./parties { needing }
+import ./placements { Town, ask, confirming, town }
+
+test "the board shows what's left after confirmations, and not after requests"
+    with scenarios, test_tabs {
+  play(() => {
+    Town { ann, bo, cy, birch, crown, .. } = town()
+    at_crown = spare(8, step_free: 3, rate: 79.50, fare: 24)
+    post_rooms(cy, at_crown)
+    _ = ask(ann, needing("AS-1", 3), birch)
+    bo.send(confirming(ask(ann, needing("AS-2", 1, step_free: 1), birch)))
+
+    // Six rooms at the Crown have to include one of its three step-free ones.
+    cy.send(confirming(ask(ann, needing("AS-3", 6), crown, at_crown.price)))
+    kill()
+    start([])
+
+    tab = ann.open_tab("/")
+    expect tab.texts(css("td strong")) == ["Crown", "Birch"]
+    expect tab.texts(css(".rooms-left")) == ["2 of 8", "4 of 5"]
+    expect tab.count(css(".keys .free")) == 6 and tab.count(css(".keys .taken")) == 7
+    expect tab.texts(css("td .figure")) == ["2", "$79.50", "$24.00", "None", "$100.00", "$10.00"]
+    expect tab.texts(css(".stats dd")) == ["6", "2", "4 rooms", "$79.50"]
+    expect tab.texts(css(".not-posted strong")) == ["Astor"]
+
+    // A full hotel's rate is no use to anyone.
+    cy.send(confirming(ask(ann, needing("AS-4", 2), crown, at_crown.price)))
+    expect becomes_true(5s, () => tab.texts(css(".stats dd")) == ["4", "0", "4 rooms", "$100.00"])
+  })
+}
+
+test "a board that's left open empties at six in the morning" with scenarios, test_tabs {
+  play(() => {
+    Town { ann, .. } = town()
+    wait(20h + 59m)
+    tab = ann.open_tab("/")
+    expect tab.texts(css("td strong")) == ["Birch"]
+    wait(65s)
+    expect tab.is_visible("No hotel has posted rooms for tonight yet.")
+    expect tab.is_visible("The night of Tuesday, March 2, 2027")
+  })
+}
+
+test "someone with no desk gets none of the board" with scenarios {
+  play(() => {
+    _ = town()
+    expect joined("mal").send(Server.board.tonight()) is none
+  })
+}
