@@ -26,7 +26,7 @@ Rooms and parties:
 - Once a night is over, its postings, parties and placements stay as they were.
 
 ## Other rules
-- A request holds no rooms. Only a confirmation does.
+- A request holds no rooms. Only a confirmation does. A desk's suggestions leave out the rooms that it has already asked for, but not those that other desks have.
 - A party with no access needs can be given step-free rooms, once a hotel's other rooms have gone.
 - Of two parties with as many rooms, the one that needs more step-free rooms goes first, and then the one that was listed first. Of two hotels that cost the same, the one with the lower taxi fare is suggested.
 - A hotel that has declined a party isn't suggested for it again, though the desk can still choose to ask.

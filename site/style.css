@@ -47,6 +47,16 @@
 .party-summary { display: flex; flex: 1; flex-wrap: wrap; align-items: center; gap: .25rem .5rem }
 .party-summary h3 { margin: 0 .25rem 0 0; font-size: 1.05rem }
 .party-summary p { flex-basis: 100%; margin: 0 }
+.remark { margin: 0; padding: 0 1rem .7rem }
+.destination { display: flex; flex-wrap: wrap; align-items: center; gap: .6rem 1.25rem; padding: .75rem 1rem; background: color-mix(in srgb, var(--tone, var(--primary)) 9%, var(--card)) }
+.destination > :first-child { flex: 1 1 9rem; margin: 0 }
+.destination > .row { --gap: .4rem; margin-inline-start: auto }
+.stuck { --tone: var(--destructive) }
+.hotel small, .cost small { display: block; color: var(--muted-foreground) }
+.hotel-name { font: 600 1.15rem var(--font-heading) }
+.cost { text-align: end; font-variant-numeric: tabular-nums }
+.cost b { font-size: 1.05rem }
+.chooser { width: 42rem }
 
 /* Signing in */
 .welcome { display: grid; grid-template-columns: repeat(auto-fit, minmax(min(24rem, 100%), 1fr)); align-items: center; min-height: 100dvh; padding: 0 }

@@ -5,7 +5,7 @@ import time { Date }
 import server/backend { User }
 import server/private_rows
 import ../share/party { ListedParty, PartyDetails }
-import ../share/status { Status }
+import ../share/status { Side, Status }
 import ./roles { Role }
 import ./rows { Party, Placement }
 import ./state { State }
@@ -63,6 +63,13 @@ pub fn read_party(desk: Desk, saved: Party) -> PartyDetails {
 pub fn own_placement(db: State, desk: Desk, id: Str) -> Placement {
   if db.placements.get(id) is some(saved) and is_involved(desk, saved) { return saved }
   fail calls.not_found("There's no such placement.")
+}
+
+// The placements that the desk sent, or else received, on one night. They're by id, oldest first.
+pub fn own_placements(db: State, desk: Desk, side: Side, night: Date) -> Map<Text, Placement> {
+  var found = db.placements.all_with_key(it => it.hotel, (desk.hotel_id, night)).to_map()
+  found.retain((_, placement) => placement.hotel_on(side) == desk.hotel_id)
+  found
 }
 
 pub fn placement_to_move(db: State, desk: Desk, id: Str, to: Status) -> Placement {

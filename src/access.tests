@@ -4,6 +4,7 @@ import server/two_worlds
 import ./account { joined, signed_in }
 import ./main { play }
 import ./offers { post_rooms, spare }
+import ./parties { list_party, needing }
 import ./people { clerk_at, invited }
 
 // This fails if a user can see or change what's another's, or use what's only for staff. It finds
@@ -41,8 +42,10 @@ const only_for_admins = """
 // This is called for each of two users, on one server. If the test can't make an export work, it
 // prints a line to add here, and a release waits for that.
 fn set_up_users(name: Str) -> Customer {
-  (user, _) = clerk_at("Hotel {name}", name)
+  // A leak is recognized by `name`, so that goes in the party, and not in the hotel's public name.
+  (user, _) = clerk_at("Hotel {name.first_bytes(1)}", name)
   post_rooms(user, spare(9))
+  _ = list_party(user, needing("{name}-1", 1, note: "{name} needs a crib"))
   (signed_out, admin) = (joined("old-{name}"), signed_in("admin"))
   expect signed_out.post("/_calls/sign_out", "").status() == 204
   ((coordinator, _), (leaver, leaver_id)) =

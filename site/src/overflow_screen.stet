@@ -14,7 +14,9 @@ view OverflowScreen() at "/overflow" in Shell {
       <h2>"To place"</h2>
       if @tonight.to_place.is_empty() { <p class="empty">"Nobody is waiting for a hotel."</p> }
       <ul class="cards">
-        for party in @tonight.to_place { <PartyCard party={party}/> }
+        for item in @tonight.to_place key item.party.id {
+          <PartyCard item={item} tonight={@tonight}/>
+        }
       </ul>
     </section>
     <NewPartyForm night={@tonight.night}/>

@@ -4,6 +4,7 @@ import locale
 import time { Date }
 import ../../share/hotel { Hotel }
 import ../../share/party { PartyDetails }
+import ../../share/rooms { Need, Price }
 
 // An input and its label. If what's typed is refused, Stet puts the reason after the label, inside
 // the div.
@@ -34,3 +35,23 @@ pub view PhoneLink(hotel: Hotel) {
 }
 
 pub fn rooms_text(count: Int) -> Text { count.with_noun("room", "rooms") }
+
+// `children` are the small lines under the name.
+pub view HotelName(hotel: Hotel, children: view()) {
+  <div class="hotel"><span class="hotel-name">{hotel.name}</span> children()</div>
+}
+
+pub view Cost(price: Price, need: Need, currency: Str) {
+  <span class="cost">
+    <b>{locale.money(price.total_for(need), currency)}</b>
+    <small>
+      "{need.rooms} × {locale.money(price.rate, currency)}"
+      " + {locale.money(price.taxi_fare, currency)} taxi"
+    </small>
+  </span>
+}
+
+// Gives what follows "Bo declined", which is nothing if Bo left no message.
+pub fn quoted(message: Str) -> Text {
+  if message.is_blank() { "" } else { ": “{message}”" }
+}

@@ -1,19 +1,78 @@
-// A party that has no hotel yet.
+// A party that has no hotel yet, and the one that's suggested for it.
 import calls
 import icons { Icon }
 import widgets/dialog
 import ../../share/party { ListedParty }
+import ../../src/board { Listing }
+import ../../src/overflow { Overflow, ToPlace }
 import ../../src/parties
-import ./parts { PartySummary }
+import ./hotel_chooser { HotelChooser, RequestButton }
+import ./parts { Cost, HotelName, PartySummary, quoted }
 import ./party_forms { PartyEditor }
 
-pub view PartyCard(party: ListedParty) {
-  <li class="card party" tabindex="-1">
+pub view PartyCard(item: ToPlace, tonight: Overflow) {
+  live details = item.party.details
+  var is_comparing = false
+
+  <li class="card party" class.stuck={item.suggested is none} tabindex="-1">
     <header>
-      <PartySummary details={party.details}/>
-      <PartyButtons party={party}/>
+      <PartySummary details={@details}/>
+      <PartyButtons party={item.party}/>
     </header>
+    for i, decline in item.declines key i {
+      <p class="remark danger">"{decline.hotel_name} declined{quoted(decline.message)}"</p>
+    }
+    <div class="destination">
+      if item.suggested is some(listing) {
+        <HotelName hotel={listing.hotel}>
+          <small>"Cheapest that fits"</small>
+          <small>{listing.posting.note}</small>
+        </HotelName>
+        <Cost price={listing.posting.price} need={@details.need} currency={tonight.city.currency}/>
+      } else {
+        <p>{why_not_placed(item, tonight.other_hotels)}</p>
+      }
+      <div class="row">
+        if not tonight.other_hotels.is_empty() {
+          <button
+            class="ghost"
+            aria-label="Compare hotels for {@details.reference}"
+            on.click={@is_comparing = true}
+          >
+            "Compare"
+          </button>
+        }
+        if item.suggested is some(listing) {
+          <RequestButton
+            class="primary"
+            party={item.party}
+            listing={listing}
+            aria-label="Request {listing.hotel.name} for {@details.reference}"
+          />
+        }
+      </div>
+    </div>
+    if @is_comparing {
+      <HotelChooser item={item} tonight={tonight} on.close={@is_comparing = false}/>
+    }
   </li>
+}
+
+fn why_not_placed(item: ToPlace, other_hotels: [Listing]) -> Str {
+  need = item.party.details.need
+  large_enough = other_hotels.filter(it => it.left.rooms >= need.rooms)
+  suitable = large_enough.filter(it => it.left.step_free >= need.step_free)
+  if other_hotels.is_empty() {
+    "No other hotel has posted rooms yet."
+  } else if large_enough.is_empty() {
+    "No hotel has room for this whole party."
+  } else if suitable.is_empty() {
+    "The hotels with enough rooms don't have enough step-free ones."
+  } else if suitable.all(listing => item.declines.any(it => it.hotel_id == listing.hotel_id)) {
+    "Every hotel that has room has declined."
+  } else {
+    "The rooms that would fit are suggested or requested for your other parties."
+  }
 }
 
 view PartyButtons(party: ListedParty) {

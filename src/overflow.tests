@@ -1,0 +1,88 @@
+import test_tabs { css }
+import server/scenarios { TestClient, becomes_true }
+import ./main { play }
+import ./offers { post_rooms, spare }
+import ./parties { list_party, needing }
+import ./placements { Town, ask, confirming, moving, town }
+
+fn suggested(clerk: TestClient) -> List<Text> {
+  to_place = clerk.send(Server.overflow.tonight()).to_place
+  to_place.map(it => "{it.party.details.reference}: {it.suggested?.hotel.name else "nowhere"}")
+}
+
+test "each party is shown its hotel and its price, largest first" with scenarios, test_tabs {
+  play(() => {
+    Town { ann, cy, .. } = town()
+    post_rooms(ann, spare(20, step_free: 5, rate: 1))
+    post_rooms(cy, spare(4, rate: 70.25, fare: 45))
+    for details in [
+      needing("one", 1),
+      needing("two", 2, step_free: 1),
+      needing("three", 3),
+      needing("six", 6),
+    ] {
+      _ = list_party(ann, details)
+    }
+
+    tab = ann.open_tab("/overflow")
+    expect tab.texts(css(".to-place h3")) == ["six", "three", "two", "one"]
+    expect tab.texts(css(".to-place .hotel-name")) == ["Crown", "Birch", "Birch"]
+    expect tab.texts(css(".to-place .cost b")) == ["$255.75", "$210.00", "$110.00"]
+    expect tab.is_visible("3 × $70.25 + $45.00 taxi")
+    expect tab.has_text(css(".to-place"), "No hotel has room for this whole party.")
+
+    tab.click("Request Crown for three")
+    expect tab.texts(css(".to-place h3")) == ["six", "two", "one"]
+  })
+}
+
+test "a desk can choose another hotel, but only one that fits" with scenarios, test_tabs {
+  play(() => {
+    Town { ann, bo, cy, birch, .. } = town()
+    post_rooms(cy, spare(9, rate: 50))
+    id = ask(ann, needing("AS-1", 2, step_free: 1), birch)
+    tab = ann.open_tab("/overflow")
+    bo.send(moving(id, :requested, :declined, "Try after ten"))
+    expect becomes_true(5s, () => tab.is_visible("Birch declined: “Try after ten”"))
+    expect suggested(ann) == ["AS-1: nowhere"]
+
+    tab.click("Compare hotels for AS-1")
+    expect tab.texts(css("dialog .hotel-name")) == ["Birch", "Crown"]
+    expect tab.texts(css("dialog .cost b")) == ["$210.00"]
+    expect tab.is_visible("Has no step-free rooms left") and not tab.is_visible("Ask Crown")
+    tab.click("Ask Birch")
+    expect suggested(ann).is_empty()
+  })
+}
+
+test "suggestions allow for our own requests and all confirmations, but not for others' requests"
+    with scenarios {
+  play(() => {
+    Town { ann, bo, cy, birch, .. } = town()
+    post_rooms(cy, spare(9, rate: 200))
+    _ = list_party(ann, needing("AS-1", 2))
+    theirs = ask(cy, needing("CR-1", 4), birch)
+    expect suggested(ann) == ["AS-1: Birch"]
+
+    ours = ask(ann, needing("AS-2", 4), birch)
+    expect suggested(ann) == ["AS-1: Crown"]
+    ann.send(moving(ours, :requested, :withdrawn))
+    expect suggested(ann) == ["AS-2: Birch", "AS-1: Crown"]
+
+    bo.send(confirming(theirs))
+    expect suggested(ann) == ["AS-2: Crown", "AS-1: Crown"]
+    _ = list_party(cy, needing("CR-2", 1))
+    expect suggested(cy) == ["CR-2: Birch"]
+  })
+}
+
+test "a request that has lost its step-free room doesn't hide the hotel's other rooms"
+    with scenarios {
+  play(() => {
+    Town { ann, bo, cy, birch, .. } = town()
+    _ = ask(ann, needing("AS-1", 1, step_free: 1), birch)
+    bo.send(confirming(ask(cy, needing("CR-1", 1, step_free: 1), birch)))
+    _ = list_party(ann, needing("AS-2", 2))
+    expect suggested(ann) == ["AS-2: Birch"]
+  })
+}
