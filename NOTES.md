@@ -33,3 +33,4 @@ Rooms and parties:
 - A desk can't list the same reference twice in a night, and two hotels can't share a name. Case doesn't count in either.
 - The currency can't change once any placement has been requested.
 - The receiving desk checks a party in when it arrives, and after that the placement can't be canceled.
+- A request that no longer fits is flagged to both desks, and stays until one of them ends it or the hotel posts more rooms.

@@ -41,6 +41,8 @@
 .not-posted .card { display: flex; gap: .75rem; padding: .5rem .9rem }
 
 /* Each party has a card, with who they are on top and where they're going below. */
+.lists { gap: 2rem }
+.cards:empty { display: none }
 .cards { display: grid; grid-template-columns: minmax(0, 1fr); gap: .75rem; margin: 0; padding: 0; list-style: none }
 .party { margin: 0; padding: 0; overflow: hidden; overflow-wrap: anywhere }
 .party > header { display: flex; align-items: center; gap: .25rem; padding: .7rem 1rem }
@@ -51,11 +53,17 @@
 .destination { display: flex; flex-wrap: wrap; align-items: center; gap: .6rem 1.25rem; padding: .75rem 1rem; background: color-mix(in srgb, var(--tone, var(--primary)) 9%, var(--card)) }
 .destination > :first-child { flex: 1 1 9rem; margin: 0 }
 .destination > .row { --gap: .4rem; margin-inline-start: auto }
+.requested { --tone: #e0a020 }
+.confirmed, .arrived { --tone: #1f9d55 }
+.ended { --tone: gray }
 .stuck { --tone: var(--destructive) }
 .hotel small, .cost small { display: block; color: var(--muted-foreground) }
 .hotel-name { font: 600 1.15rem var(--font-heading) }
 .cost { text-align: end; font-variant-numeric: tabular-nums }
 .cost b { font-size: 1.05rem }
+.history { display: flex; flex-wrap: wrap; gap: .1rem 1.25rem; margin: 0; padding: .45rem 1rem; list-style: none; font-size: .8rem; color: var(--muted-foreground) }
+.history li { margin: 0 }
+.history b { color: var(--foreground); font-weight: 500 }
 .chooser { width: 42rem }
 
 /* Signing in */

@@ -81,6 +81,16 @@ pub fn placement_to_move(db: State, desk: Desk, id: Str, to: Status) -> Placemen
   })
 }
 
+pub fn read_placed_party(desk: Desk, saved: Placement) -> PartyDetails {
+  claim if succeeds {
+    desk.hotel_id == saved.sender_id or desk.hotel_id == saved.receiver_id
+  }
+
+  if not is_involved(desk, saved) { fail calls.not_found() }
+  guests = saved.guests.read(private_rows.read_as(saved.sender_id)) else fail calls.not_found()
+  PartyDetails { reference: guests.reference, need: saved.need, note: guests.note }
+}
+
 fn is_involved(desk: Desk, saved: Placement) -> Bool {
   desk.hotel_id == saved.sender_id or desk.hotel_id == saved.receiver_id
 }

@@ -18,7 +18,7 @@ import ./routes
 import ./state { database }
 
 // Only these can look at a saved reference or note.
-claim never uses private_rows.read_as except [access.read_party]
+claim never uses private_rows.read_as except [access.read_party, access.read_placed_party]
 
 fn main() {
   system.private_file_modes()  // so that this machine's other users can't read what it saves

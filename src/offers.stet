@@ -6,15 +6,28 @@ import ../share/city { City }
 import ../share/rooms { Posting, Space }
 import ./access
 import ./rows { Offer }
+import ./shown_placements { ShownPlacement }
 import ./state { State }
 
-pub data OurRooms { night: Date, city: City, posting: Posting? }
+pub data OurRooms {
+  night: Date,
+  city: City,
+  posting: Posting?,
+  left: Space,
+  received: List<ShownPlacement>,
+}
 
 export query ours(user: User, db: State, now: Now) -> OurRooms {
   desk = access.desk_of(db, user)
   night = db.night_at(now)
   offer = db.offers.get((night, desk.hotel_id))
-  OurRooms { night, city: db.city, posting: offer?.posting }
+  OurRooms {
+    night,
+    city: db.city,
+    posting: offer?.posting,
+    left: offer?.left() else Space {},
+    received: shown_placements.on_night(db, desk, :receiver, night),
+  }
 }
 
 // `night` is the one that the form was for. The change starts from none for its first posting.

@@ -1,9 +1,11 @@
 import test_tabs { css }
-import server/scenarios { TestClient, wait }
+import server/scenarios { TestClient, becomes_true, wait }
 import ../share/rooms { Amount, Price }
 import ./account { joined, signed_in }
 import ./main { play }
+import ./parties { needing }
 import ./people { clerk_at }
+import ./placements { Town, ask, moving, town }
 
 pub fn spare(rooms: Int, step_free: Int = 0, rate: Amount = 100, fare: Amount = 10) -> Posting {
   Posting { rooms, step_free, price: Price { rate, taxi_fare: fare } }
@@ -54,5 +56,64 @@ test "nobody posts rooms without a desk" with scenarios {
     for caller in [joined("mal"), signed_in("admin")] {
       expect caller.send(posting) fails e and e.kind is :forbidden
     }
+  })
+}
+
+// ## Answering requests
+
+test "a desk confirms one request, declines one that no longer fits, and checks the first in"
+    with scenarios, test_tabs {
+  play(() => {
+    Town { ann, bo, cy, birch, .. } = town()
+    _ = ask(ann, needing("AS-1", 3, step_free: 1, note: "Guide dog"), birch)
+    _ = ask(cy, needing("CR-1", 4), birch)
+    post_rooms(bo, spare(5, step_free: 1, rate: 500))
+    tab = bo.open_tab("/rooms")
+    expect tab.texts(css(".stats dd")) == ["5", "1", "7", "0"]
+    expect tab.texts(css(".requests .hotel-name")) == ["Astor", "Crown"]
+    expect tab.texts(css(".cost b")) == ["$310.00", "$410.00"] and tab.is_visible("Guide dog")
+
+    tab.click("Confirm AS-1")
+    tab.type("Message for the other desk", "Rooms 4 to 6")
+    tab.click("Confirm rooms")
+    expect tab.texts(css(".stats dd")) == ["2", "0", "4", "3"]
+    expect tab.has_text(css(".coming"), "Confirmed by bo at 9:00 AM: “Rooms 4 to 6”")
+    expect tab.is_visible("Birch now has only 2 rooms left.") and tab.is_disabled("Confirm CR-1")
+
+    tab.click("Decline CR-1")
+    tab.click("Decline request")
+    tab.click("Check in AS-1")
+    tab.click("Check party in")
+    expect tab.texts(css(".stats dd")) == ["2", "0", "0", "3"]
+    expect tab.texts(css(".coming .status")) == ["Checked in"]
+    expect tab.texts(css(".ended h3")) == ["CR-1"] and tab.count(css(".party button")) == 0
+  })
+}
+
+test "a confirmation is made once, whatever the network does" with scenarios, test_tabs {
+  play(() => {
+    Town { ann, bo, birch, .. } = town()
+    _ = ask(ann, needing("AS-1", 2), birch)
+    tab = bo.open_tab("/rooms")
+    tab.click("Confirm AS-1")
+    tab.set_network(each(:lost_request(1), :lost_reply(1), :repeat(5s)))
+    tab.click("Confirm rooms")
+    wait(45s)
+    expect tab.texts(css(".stats dd")) == ["3", "1", "0", "2"]
+    expect not tab.has_text(css("body"), "already been confirmed")
+  })
+}
+
+test "a desk is told if a withdrawal overtakes its confirmation" with scenarios, test_tabs {
+  play(() => {
+    Town { ann, bo, birch, .. } = town()
+    id = ask(ann, needing("AS-1", 2), birch)
+    tab = bo.open_tab("/rooms")
+    tab.click("Confirm AS-1")
+    tab.set_network(:late_request(2s))
+    tab.click("Confirm rooms")
+    ann.send(moving(id, :requested, :withdrawn))
+    expect becomes_true(10s, () => tab.is_visible("That request has been withdrawn."))
+    expect becomes_true(10s, () => tab.texts(css(".stats dd")) == ["5", "1", "0", "0"])
   })
 }

@@ -17,6 +17,9 @@ pub view PostingForm(ours: OurRooms) {
     }
   >
     <h2>"Tonight's posting"</h2>
+    if ours.received.any(it => it.status.holds_rooms()) {
+      <p class="muted">"Count the rooms that you've already confirmed too."</p>
+    }
     <div class="pair">
       <Field label="Spare rooms" type="number" min="0" value={edit @draft.rooms} required/>
       <Field

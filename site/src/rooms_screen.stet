@@ -1,14 +1,47 @@
 // The receiving desk's screen.
-import ../../src/offers
+import ../../src/offers { OurRooms }
 import ./layout { Shell }
-import ./parts { NightHeading }
+import ./parts { NightHeading, Stat }
+import ./placement_card { PlacementList }
 import ./posting_form { PostingForm }
 
 view RoomsScreen() at "/rooms" in Shell {
   live ours = await Server.offers.ours()
+  live requests = @ours.received.filter(it => it.status is :requested)
+  live coming = @ours.received.filter(it => it.status.holds_rooms())
+  live ended = @ours.received.filter(it => not it.status.stands())
 
   <NightHeading title="Our spare rooms" night={@ours.night}/>
+  <dl class="stats">
+    <Stat label="Rooms left" figure="{@ours.left.rooms}"/>
+    <Stat label="Step-free among them" figure="{@ours.left.step_free}"/>
+    <Stat label="Rooms asked for" figure="{@requests.sum(it => it.party.need.rooms)}"/>
+    <Stat label="Rooms confirmed" figure="{@coming.sum(it => it.party.need.rooms)}"/>
+  </dl>
   <div class="with-aside">
+    <div class="stack lists">
+      <section class="stack requests">
+        <h2>"Waiting for our answer"</h2>
+        if @ours.posting is none {
+          <p class="empty">"Post tonight's spare rooms, and other desks can ask for them."</p>
+        } else if @requests.is_empty() {
+          <p class="empty">"No desk is waiting. New requests appear here by themselves."</p>
+        }
+        <PlacementList shown={@requests} side={:receiver} city={@ours.city}/>
+      </section>
+      if not @coming.is_empty() {
+        <section class="stack coming">
+          <h2>"Staying with us"</h2>
+          <PlacementList shown={@coming} side={:receiver} city={@ours.city}/>
+        </section>
+      }
+      if not @ended.is_empty() {
+        <section class="stack ended">
+          <h2>"Not coming"</h2>
+          <PlacementList shown={@ended} side={:receiver} city={@ours.city}/>
+        </section>
+      }
+    </div>
     <PostingForm ours={@ours}/>
   </div>
 }

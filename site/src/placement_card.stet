@@ -1,0 +1,59 @@
+// A placement's card, which shows each desk the other hotel and its own next steps.
+import locale
+import ../../share/city { City }
+import ../../share/status { Side, Status }
+import ../../src/shown_placements { ShownPlacement, ShownStep }
+import ./parts { Cost, HotelName, PartySummary, PhoneLink, quoted }
+import ./placement_buttons { PlacementButtons }
+
+pub view PlacementList(shown: [ShownPlacement], side: Side, city: City) {
+  <ul class="cards">
+    for placement in shown {
+      <PlacementCard placement={placement} side={side} city={city}/>
+    }
+  </ul>
+}
+
+view PlacementCard(placement: ShownPlacement, side: Side, city: City) {
+  live other = if side is :sender { placement.receiver } else { placement.sender }
+
+  <li class="card party {placement.status.name}" tabindex="-1">
+    <header>
+      <PartySummary details={placement.party}/>
+      <span class="status {tone(placement.status)}">{label(placement.status)}</span>
+    </header>
+    if placement.shortage is some(shortage) {
+      <p class="remark danger">"{placement.receiver.name} now has {shortage}."</p>
+    }
+    <div class="destination">
+      <HotelName hotel={@other}><small><PhoneLink hotel={@other}/></small></HotelName>
+      <Cost price={placement.price} need={placement.party.need} currency={city.currency}/>
+      <PlacementButtons placement={placement} side={side}/>
+    </div>
+    <History steps={placement.history} time_zone={city.time_zone}/>
+  </li>
+}
+
+view History(steps: [ShownStep], time_zone: Str) {
+  <ol class="history">
+    for i, step in steps key i {
+      at = locale.moment_time(step.at, zone: time_zone)
+      <li>"{label(step.status)} by {step.name} at {at}" <b>{quoted(step.message)}</b></li>
+    }
+  </ol>
+}
+
+table label(status: Status) -> Str {
+  :requested => "Requested"
+  :confirmed => "Confirmed"
+  :arrived   => "Checked in"
+  :declined  => "Declined"
+  :withdrawn => "Withdrawn"
+  :canceled  => "Canceled"
+}
+
+table tone(status: Status) -> Literal {
+  :requested             => "warning"
+  :confirmed or :arrived => "success"
+  else                   => "muted"
+}

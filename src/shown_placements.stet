@@ -1,0 +1,55 @@
+// A placement as its two desks see it.
+import time { Date }
+import ../share/hotel { Hotel }
+import ../share/party { PartyDetails }
+import ../share/rooms { Price }
+import ../share/status { Side, Status }
+import ./access { Desk }
+import ./account
+import ./rows { Placement }
+import ./state { State }
+
+pub data ShownStep { status: Status, name: Text, at: Moment, message: Text }
+
+// `shortage` says why a request no longer fits, if its rooms have gone since it was made.
+pub data ShownPlacement {
+  key id: Text,
+  night: Date,
+  status: Status,
+  party: PartyDetails,
+  sender: Hotel,
+  receiver: Hotel,
+  price: Price,
+  history: List<ShownStep>,
+  shortage: Text?,
+}
+
+// The placements that the desk sent, or else received, on one night, oldest first.
+pub fn on_night(db: State, desk: Desk, side: Side, night: Date) -> List<ShownPlacement> {
+  var found = List<ShownPlacement>()
+  for id, saved in access.own_placements(db, desk, side, night) {
+    found.push(show(db, desk, id, saved))
+  }
+
+  found
+}
+
+pub fn show(db: State, desk: Desk, id: Str, saved: Placement) -> ShownPlacement {
+  offer = db.offers.get((saved.night, saved.receiver_id)) else panic("no offer is ever removed")
+  ShownPlacement {
+    id,
+    night: saved.night,
+    status: saved.status,
+    party: access.read_placed_party(desk, saved),
+    sender: db.hotel(saved.sender_id),
+    receiver: db.hotel(saved.receiver_id),
+    price: saved.price,
+    history: saved.history.map(step => ShownStep {
+      status: step.status,
+      name: account.name_of(db, step.user_id),
+      at: step.at,
+      message: step.message,
+    }),
+    shortage: if saved.status is :requested { offer.left().shortage(saved.need) } else { none },
+  }
+}
