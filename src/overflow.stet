@@ -7,6 +7,7 @@ import ./access
 import ./board { Listing }
 import ./planner { Vacancy, Waiting }
 import ./rows { Placement }
+import ./shown_placements { ShownPlacement }
 import ./state { State }
 
 pub data Decline { hotel_id: Text, hotel_name: Text, message: Text }
@@ -14,7 +15,14 @@ pub data Decline { hotel_id: Text, hotel_name: Text, message: Text }
 // `suggested` is none if no hotel can take the party.
 pub data ToPlace { party: ListedParty, suggested: Listing?, declines: List<Decline> }
 
-pub data Overflow { night: Date, city: City, other_hotels: List<Listing>, to_place: List<ToPlace> }
+// `sent` has only the placements that stand.
+pub data Overflow {
+  night: Date,
+  city: City,
+  other_hotels: List<Listing>,
+  to_place: List<ToPlace>,
+  sent: List<ShownPlacement>,
+}
 
 export query tonight(user: User, db: State, now: Now) -> Overflow {
   (desk, night) = (access.desk_of(db, user), db.night_at(now))
@@ -25,6 +33,7 @@ export query tonight(user: User, db: State, now: Now) -> Overflow {
     city: db.city,
     to_place: plan(db, access.own_parties(db, desk, night), other_hotels, sent.values()),
     other_hotels,
+    sent: shown_placements.on_night(db, desk, :sender, night).filter(it => it.status.stands()),
   }
 }
 

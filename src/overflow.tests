@@ -1,5 +1,5 @@
 import test_tabs { css }
-import server/scenarios { TestClient, becomes_true }
+import server/scenarios { TestClient, becomes_true, wait }
 import ./main { play }
 import ./offers { post_rooms, spare }
 import ./parties { list_party, needing }
@@ -31,8 +31,10 @@ test "each party is shown its hotel and its price, largest first" with scenarios
     expect tab.is_visible("3 × $70.25 + $45.00 taxi")
     expect tab.has_text(css(".to-place"), "No hotel has room for this whole party.")
 
+    expect tab.texts(css(".stats dd")) == ["12", "0", "0", "$575.75"]
     tab.click("Request Crown for three")
     expect tab.texts(css(".to-place h3")) == ["six", "two", "one"]
+    expect tab.texts(css(".stats dd")) == ["9", "3", "0", "$575.75"]
   })
 }
 
@@ -84,5 +86,50 @@ test "a request that has lost its step-free room doesn't hide the hotel's other 
     bo.send(confirming(ask(cy, needing("CR-1", 1, step_free: 1), birch)))
     _ = list_party(ann, needing("AS-2", 2))
     expect suggested(ann) == ["AS-2: Birch"]
+  })
+}
+
+test "a desk sees its answers arrive, and can withdraw or cancel" with scenarios, test_tabs {
+  play(() => {
+    Town { ann, bo, birch, .. } = town()
+    first = ask(ann, needing("AS-1", 3), birch)
+    _ = ask(ann, needing("AS-2", 1), birch)
+    tab = ann.open_tab("/overflow")
+    expect tab.texts(css(".asked button")) == ["Withdraw", "Withdraw"]
+
+    bo.send(confirming(first))
+    expect becomes_true(5s, () => tab.texts(css(".placed h3")) == ["AS-1"])
+    expect tab.texts(css(".placed .hotel-name")) == ["Birch"]
+    expect tab.texts(css(".stats dd")) == ["0", "1", "3", "$420.00"]
+
+    wait(1s)
+    tab.click("Withdraw AS-2")
+    tab.click("Withdraw request")
+    tab.click("Cancel AS-1")
+    tab.click("Cancel placement")
+    expect tab.texts(css(".to-place h3")) == ["AS-1", "AS-2"]
+    expect tab.texts(css(".stats dd")) == ["4", "0", "0", "$420.00"]
+  })
+}
+
+test "a party with no suggestion is told why" with scenarios, test_tabs {
+  play(() => {
+    Town { ann, bo, birch, .. } = town()
+    bo.send(moving(ask(ann, needing("refused", 1), birch), :requested, :declined))
+    for details in [
+      needing("fits", 4),
+      needing("crowded out", 3),
+      needing("two wheelchairs", 2, step_free: 2),
+    ] {
+      _ = list_party(ann, details)
+    }
+
+    expect ann.open_tab("/overflow").texts(css(".stuck .destination > p")) == [
+      "The rooms that would fit are suggested or requested for your other parties.",
+      "The hotels with enough rooms don't have enough step-free ones.",
+      "Every hotel that has room has declined.",
+    ]
+    _ = list_party(bo, needing("BI-1", 1))
+    expect bo.open_tab("/overflow").is_visible("No other hotel has posted rooms yet.")
   })
 }

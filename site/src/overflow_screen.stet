@@ -1,24 +1,62 @@
 // The sending desk's screen.
-import ../../src/overflow
+import locale
+import ../../share/rooms { Money }
+import ../../src/overflow { Overflow }
 import ./layout { Shell }
-import ./parts { NightHeading }
+import ./parts { NightHeading, Stat }
 import ./party_card { PartyCard }
 import ./party_forms { NewPartyForm }
+import ./placement_card { PlacementList }
 
 view OverflowScreen() at "/overflow" in Shell {
   live tonight = await Server.overflow.tonight()
+  live asked = @tonight.sent.filter(it => it.status is :requested)
+  live placed = @tonight.sent.filter(it => it.status.holds_rooms())
 
   <NightHeading title="Our overflow" night={@tonight.night}/>
+  <dl class="stats">
+    <Stat
+      label="Rooms to find"
+      figure="{@tonight.to_place.sum(it => it.party.details.need.rooms)}"
+    />
+    <Stat label="Rooms requested" figure="{@asked.sum(it => it.party.need.rooms)}"/>
+    <Stat label="Rooms confirmed" figure="{@placed.sum(it => it.party.need.rooms)}"/>
+    <Stat
+      label="Cost, with suggestions"
+      figure={locale.money(expected_cost(@tonight), @tonight.city.currency)}
+    />
+  </dl>
   <div class="with-aside">
-    <section class="stack to-place">
-      <h2>"To place"</h2>
-      if @tonight.to_place.is_empty() { <p class="empty">"Nobody is waiting for a hotel."</p> }
-      <ul class="cards">
-        for item in @tonight.to_place key item.party.id {
-          <PartyCard item={item} tonight={@tonight}/>
-        }
-      </ul>
-    </section>
+    <div class="stack lists">
+      <section class="stack to-place">
+        <h2>"To place, largest first"</h2>
+        if @tonight.to_place.is_empty() { <p class="empty">"Nobody is waiting for a hotel."</p> }
+        <ul class="cards">
+          for item in @tonight.to_place key item.party.id {
+            <PartyCard item={item} tonight={@tonight}/>
+          }
+        </ul>
+      </section>
+      if not @asked.is_empty() {
+        <section class="stack asked">
+          <h2>"Waiting for an answer"</h2>
+          <PlacementList shown={@asked} side={:sender} city={@tonight.city}/>
+        </section>
+      }
+      if not @placed.is_empty() {
+        <section class="stack placed">
+          <h2>"Placed"</h2>
+          <PlacementList shown={@placed} side={:sender} city={@tonight.city}/>
+        </section>
+      }
+    </div>
     <NewPartyForm night={@tonight.night}/>
   </div>
+}
+
+// What tonight will cost if every request and suggestion is confirmed.
+fn expected_cost(tonight: Overflow) -> Money {
+  suggested =
+    tonight.to_place.filter_map(it => it.suggested?.posting.price.total_for(it.party.details.need))
+  suggested.sum(it => it) + tonight.sent.sum(it => it.price.total_for(it.party.need))
 }
