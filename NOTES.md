@@ -34,3 +34,4 @@ Rooms and parties:
 - The currency can't change once any placement has been requested.
 - The receiving desk checks a party in when it arrives, and after that the placement can't be canceled.
 - A request that no longer fits is flagged to both desks, and stays until one of them ends it or the hotel posts more rooms.
+- Only a confirmed placement has a guest slip, and that shows no prices or notes.

@@ -66,6 +66,19 @@
 .history b { color: var(--foreground); font-weight: 500 }
 .chooser { width: 42rem }
 
+/* The guests' slip */
+.slip { max-width: 34rem; padding: 2rem; border-top: .5rem solid var(--brass); overflow-wrap: anywhere }
+.slip > svg { width: 2rem; height: 2rem; color: var(--primary-text) }
+.slip h2 { margin: 0; font: 600 2.4rem/1.1 var(--font-heading) }
+.slip address { font-size: 1.25rem; font-style: normal }
+.slip address p { margin: 0 }
+.slip dl { display: grid; grid-template-columns: 1fr 1fr; gap: 1rem; padding-block: 1.25rem; border-block: 1px dashed var(--input) }
+.slip dl > div { display: block }
+.slip dd { margin: 0; font-size: 1.1rem; font-weight: 600 }
+@media print {
+  .screen-only, .shell > header { display: none }
+}
+
 /* Signing in */
 .welcome { display: grid; grid-template-columns: repeat(auto-fit, minmax(min(24rem, 100%), 1fr)); align-items: center; min-height: 100dvh; padding: 0 }
 .welcome .sign-in { width: calc(100% - 2rem); margin-block: 2rem }

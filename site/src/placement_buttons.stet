@@ -31,6 +31,15 @@ pub view PlacementButtons(placement: ShownPlacement, side: Side) {
         {move.verb}
       </button>
     }
+    if side is :sender and placement.status is :confirmed {
+      <a
+        class="button"
+        href="/slips/{placement.id}"
+        aria-label="Guest slip for {placement.party.reference}"
+      >
+        "Guest slip"
+      </a>
+    }
   </div>
   if @chosen is some(move) {
     <MoveDialog

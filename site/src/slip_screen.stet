@@ -1,0 +1,39 @@
+// A slip to print, for the guests to show the taxi driver and the other hotel's desk.
+import icons { Icon }
+import locale
+import ../../src/slips
+import ./layout { Shell }
+import ./parts { rooms_text }
+
+view SlipScreen(id: Text) at "/slips/{id}" in Shell {
+  live placement = await Server.slips.for_placement(id)
+  live need = @placement.party.need
+
+  <title>"Guest slip"</title>
+  <header class="screen-only">
+    <hgroup><h1>"Guest slip"</h1><p>"Hand this to the party with their taxi."</p></hgroup>
+    <a class="button" href="/overflow">"Back"</a>
+    <button class="primary" on.click={Window.print()}><Icon name={icons.printer}/>"Print"</button>
+  </header>
+  <article class="card stack slip">
+    <Icon name={icons.moon_star}/>
+    <p>"Tonight you're staying at"</p>
+    <h2>{@placement.receiver.name}</h2>
+    <address><p>{@placement.receiver.address}</p><p>{@placement.receiver.phone}</p></address>
+    <dl>
+      <div><dt>"Reference"</dt><dd>{@placement.party.reference}</dd></div>
+      <div><dt>"Night of"</dt><dd>{locale.date(@placement.night)}</dd></div>
+      <div>
+        <dt>"Held for you"</dt>
+        <dd>
+          {rooms_text(@need.rooms)} if @need.step_free > 0 { ", {@need.step_free} step-free" }
+        </dd>
+      </div>
+      <div><dt>"Arranged by"</dt><dd>{@placement.sender.name}</dd></div>
+    </dl>
+    <p>
+      "We're sorry to have moved you. Please show this at the front desk when you arrive. "
+      "If anything is amiss, call us on {@placement.sender.phone}."
+    </p>
+  </article>
+}
