@@ -6,6 +6,7 @@ import ./account_mail
 import ./board
 import ./city_settings
 import ./hotels
+import ./ledger
 import ./offers
 import ./overflow
 import ./parties
@@ -28,6 +29,7 @@ pub fn add(edit router: backend.Router) {
   board.add_routes(edit router)
   city_settings.add_routes(edit router)
   hotels.add_routes(edit router)
+  ledger.add_routes(edit router)
   offers.add_routes(edit router)
   overflow.add_routes(edit router)
   parties.add_routes(edit router)

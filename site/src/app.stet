@@ -6,6 +6,7 @@ import ./layout { Layout }
 import ./account_screen
 import ./board_screen
 import ./hotels_screen
+import ./ledger_screen
 import ./overflow_screen
 import ./people_screen
 import ./reset_screens

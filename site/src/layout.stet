@@ -38,6 +38,9 @@ pub view Shell(children: view()) in Layout {
             <Icon name={icons.luggage}/>"Overflow"
           </NavLink>
           <NavLink section="rooms" href="/rooms">
+            <NavLink section="ledger" href="/ledger">
+              <Icon name={icons.book_open}/>"Ledger"
+            </NavLink>
             <Icon name={icons.bed_double}/>"Our rooms"
           </NavLink>
         }

@@ -1,0 +1,130 @@
+// A month's placements, and what each pair of hotels owes for them.
+import icons { Icon }
+import locale
+import time { YearMonth }
+import extra/data_table
+import ../../share/rooms { Money }
+import ../../src/ledger { Entry, Statement }
+import ./layout { Shell }
+import ./parts { Stat }
+
+view LedgerScreen(month: YearMonth? = none) at "/ledger" in Shell {
+  live statement = await Server.ledger.statement(month)
+  live month_name = locale.date(@statement.month.first_day(), :month_and_year)
+
+  <title>"Ledger"</title>
+  <header>
+    <hgroup><h1>"Ledger"</h1><p>{@month_name}</p></hgroup>
+    if @statement.month.plus_months(-1) is some(before) {
+      <a class="button icon" href="/ledger?month={before}" aria-label="The month before">
+        <Icon name={icons.chevron_left}/>
+      </a>
+    }
+    if @statement.month.plus_months(1) is some(after) {
+      <a class="button icon" href="/ledger?month={after}" aria-label="The month after">
+        <Icon name={icons.chevron_right}/>
+      </a>
+    }
+  </header>
+  if @statement.entries.is_empty() {
+    <p class="empty">"No placements were confirmed in {@month_name}."</p>
+  } else {
+    <Totals statement={@statement}/>
+    <Balances statement={@statement}/>
+    <Entries statement={@statement}/>
+  }
+}
+
+view Totals(statement: Statement) {
+  live sent = statement.entries.filter(it => it.side is :sender)
+  live taken_in = statement.entries.filter(it => it.side is :receiver)
+
+  <dl class="stats">
+    <Stat label="Rooms that we used" figure="{@sent.sum(it => it.rooms)}"/>
+    <Stat label="Owed by us" figure={locale.money(@sent.sum(it => it.charge), statement.currency)}/>
+    <Stat label="Rooms that we gave" figure="{@taken_in.sum(it => it.rooms)}"/>
+    <Stat
+      label="Owed to us"
+      figure={locale.money(@taken_in.sum(it => it.charge), statement.currency)}
+    />
+  </dl>
+}
+
+view Balances(statement: Statement) {
+  live columns = [
+    data_table.column("hotel", "Hotel"),
+    data_table.column("we_owe", "Owed by us"),
+    data_table.column("they_owe", "Owed to us"),
+    data_table.column("net", "To settle"),
+  ]
+  live table = data_table.table(
+    statement.balances,
+    row => row.hotel,
+    @columns,
+    default_sort: "hotel",
+    is_paged: false,
+  )
+
+  <div class="stack balances">
+    <hgroup>
+      <h2>"Hotel by hotel"</h2><p>"Taxi fares are left out, since they go to the driver."</p>
+    </hgroup>
+    <data_table.Table table={@table} label="Balances">
+      view cell(row, field) {
+        <span class="cell">
+          match field {
+            "hotel" => "{row.hotel}"
+            "we_owe" => "{locale.money(row.we_owe, statement.currency)}"
+            "they_owe" => "{locale.money(row.they_owe, statement.currency)}"
+            else => <b>{settlement(row.net, statement.currency)}</b>
+          }
+        </span>
+      }
+    </data_table.Table>
+  </div>
+}
+
+fn settlement(net: Money, currency: Str) -> Text {
+  if net == 0 { return "Even" }
+  "{if net > 0 { "They" } else { "We" }} pay {locale.money(net.abs(), currency)}"
+}
+
+view Entries(statement: Statement) {
+  live columns = [
+    data_table.column("night", "Night"),
+    data_table.column("reference", "Reference"),
+    data_table.column("hotel", "Hotel"),
+    data_table.column("rooms", "Rooms"),
+    data_table.column("charge", "Room charge"),
+    data_table.column("taxi_fare", "Taxi"),
+  ]
+  live table = data_table.table(
+    statement.entries,
+    row => row.id,
+    @columns,
+    default_sort: "-night",
+    is_paged: false,
+  )
+
+  <div class="stack entries">
+    <div class="row">
+      <h2>"Placements"</h2><div class="end"><data_table.Search table={@table}/></div>
+    </div>
+    <data_table.Table table={@table} label="Placements">
+      view cell(row, field) {
+        <span class="cell">{entry_text(row, field, statement.currency)}</span>
+      }
+    </data_table.Table>
+  </div>
+}
+
+fn entry_text(entry: Entry, field: Str, currency: Str) -> Text {
+  match field {
+    "night" => locale.date(entry.night, :month_and_day)
+    "reference" => entry.reference
+    "hotel" => if entry.side is :sender { "To {entry.hotel}" } else { "From {entry.hotel}" }
+    "rooms" => "{entry.rooms}"
+    "charge" => locale.money(entry.charge, currency)
+    else => locale.money(entry.taxi_fare, currency)
+  }
+}
