@@ -13,6 +13,8 @@
 .shell > header { background: var(--night); color: var(--foreground) }
 .shell > header nav a:is([aria-current], :hover) { background: #ffffff1f }
 .shell > header nav a[aria-current] svg { color: var(--brass) }
+.shell > header nav a { position: relative }
+.count { margin-inline-start: auto; min-width: 1.3rem; padding-inline: .35rem; border-radius: 1rem; background: var(--brass); color: var(--night); font-size: .75rem; font-weight: 700; line-height: 1.3rem; text-align: center }
 .brand { font-family: var(--font-heading) }
 .brand svg { color: var(--brass) }
 .whoami { flex-wrap: nowrap; justify-content: space-between }

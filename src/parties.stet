@@ -51,7 +51,7 @@ export mutation remove(user: User, edit db: State, now: Now, seen: Seen<ListedPa
 pub fn unplaced(db: State, desk: Desk, id: Str, now: Moment) -> Party {
   saved = access.own_party(db, desk, id)
   db.check_is_tonight(saved.night, now)
-  if db.placements.count_by(it => it.standing, id) > 0 {
+  if db.has_placement(id) {
     fail calls.invalid(
       "A hotel has already been asked to take that party. Withdraw or cancel that first."
     )

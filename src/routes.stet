@@ -3,6 +3,7 @@ import server/backend
 import server/http
 import ./account
 import ./account_mail
+import ./attention
 import ./board
 import ./city_settings
 import ./hotels
@@ -26,6 +27,7 @@ pub fn config() -> http.Config {
 // A file's add_routes serves its queries and mutations.
 pub fn add(edit router: backend.Router) {
   account.add_routes(edit router)
+  attention.add_routes(edit router)
   board.add_routes(edit router)
   city_settings.add_routes(edit router)
   hotels.add_routes(edit router)

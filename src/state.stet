@@ -34,6 +34,11 @@ pub fn State.hotel(self, id: Str) -> Hotel {
   @hotels.get(id) else panic("no hotel is ever removed")
 }
 
+// Whether a request or a confirmation stands for this party.
+pub fn State.has_placement(self, party_id: Str) -> Bool {
+  @placements.count_by(it => it.standing, party_id) > 0
+}
+
 pub fn State.night_at(self, now: Moment) -> Date { nights.night_at(now, @city.time_zone) }
 
 // A screen may have been left open since the night before.

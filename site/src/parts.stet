@@ -11,6 +11,7 @@ import ../../share/rooms { Need, Price }
 pub view Field(label: Str, ...input) {<div><label>{label} <input .../></label></div>}
 
 pub view NightHeading(title: Str, night: Date) {
+  <title>{title}</title>
   <hgroup><h1>{title}</h1><p>"The night of {locale.date(night, :full)}"</p></hgroup>
 }
 

@@ -1,0 +1,16 @@
+// How much is waiting for a desk, which every screen shows.
+import server/backend { Now, User }
+import ./access
+import ./state { State }
+
+pub data Counts { parties_to_place: Int = 0, requests_to_answer: Int = 0 }
+
+export query counts(user: User, db: State, now: Now) -> Counts {
+  desk = access.find_desk(db, user) else return Counts {}
+  night = db.night_at(now)
+  received = access.own_placements(db, desk, :receiver, night)
+  Counts {
+    parties_to_place: access.own_parties(db, desk, night).count(it => not db.has_placement(it.id)),
+    requests_to_answer: received.count((_, it) => it.status is :requested),
+  }
+}
