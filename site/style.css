@@ -10,16 +10,22 @@
 }
 
 /* The frame */
-.shell > header { background: var(--night); color: var(--foreground) }
+.shell > header, .shell > header nav { background: var(--night); color: var(--foreground) }
 .shell > header nav a:is([aria-current], :hover) { background: #ffffff1f }
 .shell > header nav a[aria-current] svg { color: var(--brass) }
 .shell > header nav a { position: relative }
-.count { margin-inline-start: auto; min-width: 1.3rem; padding-inline: .35rem; border-radius: 1rem; background: var(--brass); color: var(--night); font-size: .75rem; font-weight: 700; line-height: 1.3rem; text-align: center }
+.count { position: absolute; top: .35rem; inset-inline-end: .4rem; min-width: 1.3rem; padding-inline: .35rem; border-radius: 1rem; background: var(--brass); color: var(--night); font-size: .75rem; font-weight: 700; line-height: 1.3rem; text-align: center }
 .brand { font-family: var(--font-heading) }
 .brand svg { color: var(--brass) }
 .whoami { flex-wrap: nowrap; justify-content: space-between }
 .whoami a { display: flex; align-items: center; gap: .6rem; min-width: 0; color: inherit; text-decoration: none }
 .whoami small { display: block; color: var(--brass) }
+
+/* What several screens use */
+.stats { padding-block-end: 1.25rem }
+form.card > p { margin: 0 }
+.list > li { flex-wrap: wrap; justify-content: end; column-gap: .9rem }
+.list > li > div:first-of-type { flex: 1 1 12rem }
 .short-form { max-width: 28rem }
 .pair { display: grid; grid-template-columns: 5fr 6fr; gap: .75rem }
 .pair input { min-width: 0; width: 100% }
@@ -29,6 +35,7 @@
 .with-aside { display: grid; grid-template-columns: minmax(0, 1fr); gap: 2rem; align-items: start }
 @media (min-width: 70rem) {
   .with-aside { grid-template-columns: minmax(0, 1fr) 18rem }
+  .to-aside { display: none }
 }
 
 /* The board */
@@ -37,9 +44,10 @@
 .hotel-cell strong { margin-inline-end: .5rem; font: 600 1.15rem var(--font-heading) }
 .rooms-left { display: inline-flex; align-items: center; gap: .5rem }
 .rooms-left > :last-child { min-width: 3.5rem }
-.keys { display: flex; flex-wrap: wrap; justify-content: end; gap: 2px; width: 10rem }
+.keys { display: flex; flex-wrap: wrap; justify-content: end; gap: 2px; max-width: 10rem }
 .keys i { width: 6px; height: 16px; border-radius: 2px; background: var(--border) }
 .keys .free { background: var(--primary-text) }
+.not-posted, .entries { margin-block-start: 2.5rem }
 .not-posted .card { display: flex; gap: .75rem; padding: .5rem .9rem }
 
 /* Each party has a card, with who they are on top and where they're going below. */
@@ -47,7 +55,7 @@
 .cards:empty { display: none }
 .cards { display: grid; grid-template-columns: minmax(0, 1fr); gap: .75rem; margin: 0; padding: 0; list-style: none }
 .party { margin: 0; padding: 0; overflow: hidden; overflow-wrap: anywhere }
-.party > header { display: flex; align-items: center; gap: .25rem; padding: .7rem 1rem }
+.party > header { display: flex; align-items: center; gap: .25rem; margin: 0; padding: .7rem 1rem }
 .party-summary { display: flex; flex: 1; flex-wrap: wrap; align-items: center; gap: .25rem .5rem }
 .party-summary h3 { margin: 0 .25rem 0 0; font-size: 1.05rem }
 .party-summary p { flex-basis: 100%; margin: 0 }
@@ -55,6 +63,7 @@
 .destination { display: flex; flex-wrap: wrap; align-items: center; gap: .6rem 1.25rem; padding: .75rem 1rem; background: color-mix(in srgb, var(--tone, var(--primary)) 9%, var(--card)) }
 .destination > :first-child { flex: 1 1 9rem; margin: 0 }
 .destination > .row { --gap: .4rem; margin-inline-start: auto }
+.destination > .row > :not(.primary, .ghost) { background: var(--card); box-shadow: inset 0 0 0 1px var(--border) }
 .requested { --tone: #e0a020 }
 .confirmed, .arrived { --tone: #1f9d55 }
 .ended { --tone: gray }
@@ -73,7 +82,7 @@
 .slip > svg { width: 2rem; height: 2rem; color: var(--primary-text) }
 .slip h2 { margin: 0; font: 600 2.4rem/1.1 var(--font-heading) }
 .slip address { font-size: 1.25rem; font-style: normal }
-.slip address p { margin: 0 }
+.slip p { margin: 0 }
 .slip dl { display: grid; grid-template-columns: 1fr 1fr; gap: 1rem; padding-block: 1.25rem; border-block: 1px dashed var(--input) }
 .slip dl > div { display: block }
 .slip dd { margin: 0; font-size: 1.1rem; font-weight: 600 }

@@ -4,6 +4,7 @@ import ./account { joined }
 import ./main { play }
 import ./offers { post_rooms, spare }
 import ./parties { needing }
+import ./people { clerk_at, seat }
 import ./placements { Town, ask, confirming, town }
 
 test "the board shows what's left after confirmations, and not after requests"
@@ -17,6 +18,9 @@ test "the board shows what's left after confirmations, and not after requests"
 
     // Six rooms at the Crown have to include one of its three step-free ones.
     cy.send(confirming(ask(ann, needing("AS-3", 6), crown, at_crown.price)))
+    _ = clerk_at("Dorset", "di")
+    _ = clerk_at("Elm", "ed")
+    seat("ed", none)
     kill()
     start([])
 
@@ -26,7 +30,7 @@ test "the board shows what's left after confirmations, and not after requests"
     expect tab.count(css(".keys .free")) == 6 and tab.count(css(".keys .taken")) == 7
     expect tab.texts(css("td .figure")) == ["2", "$79.50", "$24.00", "None", "$100.00", "$10.00"]
     expect tab.texts(css(".stats dd")) == ["6", "2", "4 rooms", "$79.50"]
-    expect tab.texts(css(".not-posted strong")) == ["Astor"]
+    expect tab.texts(css(".not-posted strong")) == ["Dorset"]
 
     // A full hotel's rate is no use to anyone.
     cy.send(confirming(ask(ann, needing("AS-4", 2), crown, at_crown.price)))

@@ -23,7 +23,9 @@ test "the ledger adds up a month's confirmed rooms, hotel by hotel" with scenari
     ann.send(confirming(ask(bo, needing("BI-1", 2), astor, at_astor.price)))
     ann.send(confirming(ask(cy, needing("CR-1", 4), astor, at_astor.price)))
 
-    tab = ann.open_tab("/ledger")
+    tab = ann.open_tab("/")
+    expect tab.texts(css("header nav > a")).last() == "Ledger"
+    tab.click("Ledger")
     expect tab.texts(css(".stats dd")) == ["3", "$300.00", "6", "$363.00"]
     expect tab.texts(css(".balances .cell")).chunks(4).map(row => row.join(" | ")) == [
       "Birch | $300.00 | $121.00 | We pay $179.00",

@@ -19,7 +19,8 @@ view BoardScreen() at "/" in Shell {
     </header>
     <Totals tonight={tonight}/>
     <BoardTable tonight={tonight}/>
-    if not tonight.not_posted.is_empty() { <NotPosted silent={tonight.not_posted}/> }
+    silent = tonight.not_posted.filter(it => it.id != tonight.our_hotel_id)
+    if not silent.is_empty() { <NotPosted silent={silent}/> }
   } else {
     <NotAtADesk/>
   }

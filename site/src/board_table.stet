@@ -35,11 +35,11 @@ fn row_for(listing: Listing) -> BoardRow {
 pub view BoardTable(tonight: Board) {
   live columns = [
     data_table.column("name", "Hotel", cell_class: "wrap"),
-    data_table.column("rooms", "Rooms left"),
-    data_table.column("step_free", "Step-free"),
-    data_table.column("rate", "Rate"),
-    data_table.column("taxi_fare", "Taxi"),
-    data_table.column("posted_at", "Posted"),
+    data_table.column("rooms", "Rooms left", width: 260),
+    data_table.column("step_free", "Step-free", width: 100),
+    data_table.column("rate", "Rate", width: 120),
+    data_table.column("taxi_fare", "Taxi", width: 110),
+    data_table.column("posted_at", "Posted", width: 170),
   ]
   live table = data_table.table(
     tonight.listings.map(row_for),

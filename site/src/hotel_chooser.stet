@@ -40,7 +40,7 @@ pub view HotelChooser(item: ToPlace, tonight: Overflow, on.close) {
         </li>
       }
     </ul>
-    <footer><button on.click={on.close()}>"Close"</button></footer>
+    <footer><button autofocus on.click={on.close()}>"Close"</button></footer>
   </dialog.Dialog>
 }
 

@@ -81,10 +81,10 @@ view Menu(me: Me, counts: Counts) {
         <Icon name={icons.luggage}/>"Overflow" <Count count={counts.parties_to_place}/>
       </NavLink>
       <NavLink section="rooms" href="/rooms">
-        <NavLink section="ledger" href="/ledger">
-          <Icon name={icons.book_open}/>"Ledger"
-        </NavLink>
         <Icon name={icons.bed_double}/>"Our rooms" <Count count={counts.requests_to_answer}/>
+      </NavLink>
+      <NavLink section="ledger" href="/ledger">
+        <Icon name={icons.book_open}/>"Ledger"
       </NavLink>
     }
     if me.is_coordinator {

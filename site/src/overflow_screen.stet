@@ -13,7 +13,10 @@ view OverflowScreen() at "/overflow" in Shell {
   live asked = @tonight.sent.filter(it => it.status is :requested)
   live placed = @tonight.sent.filter(it => it.status.holds_rooms())
 
-  <NightHeading title="Our overflow" night={@tonight.night}/>
+  <header>
+    <NightHeading title="Our overflow" night={@tonight.night}/>
+    <a class="button to-aside" href="#new-party">"Add a party"</a>
+  </header>
   <dl class="stats">
     <Stat
       label="Rooms to find"

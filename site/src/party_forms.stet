@@ -10,6 +10,7 @@ pub view NewPartyForm(night: Date) {
   var draft = Draft<PartyDetails>.blank()
 
   <form
+    id="new-party"
     class="card"
     edits={edit @draft}
     key={1}

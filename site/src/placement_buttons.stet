@@ -48,7 +48,7 @@ pub view PlacementButtons(placement: ShownPlacement, side: Side) {
       on.close={@chosen = none}
       on.send={
         await Server.placements.move_to(@decision.seen, move.to, value)
-        @chosen = none
+        if @chosen == move { @chosen = none }
       }
     />
   }
@@ -59,6 +59,7 @@ view MoveDialog(placement: ShownPlacement, move: Move, on.close, on.send: Note) 
   fn send(message: Note) { await on.send(message) }
 
   <dialog.Dialog aria-label="Are you sure?" on.close={on.close()}>
+    // allow(unchecked-edit): the message starts blank, and replaces nothing.
     <form on.submit={await send(form)}>
       <h2>"{move.title}?"</h2>
       <PartySummary details={placement.party}/>

@@ -26,7 +26,13 @@ view PlacementCard(placement: ShownPlacement, side: Side, city: City) {
       <p class="remark danger">"{placement.receiver.name} now has {shortage}."</p>
     }
     <div class="destination">
-      <HotelName hotel={@other}><small><PhoneLink hotel={@other}/></small></HotelName>
+      <HotelName hotel={@other}>
+        <small>
+          if side is :sender { "Receiving desk: " } else { "Sending desk: " } <PhoneLink
+            hotel={@other}
+          />
+        </small>
+      </HotelName>
       <Cost price={placement.price} need={placement.party.need} currency={city.currency}/>
       <PlacementButtons placement={placement} side={side}/>
     </div>

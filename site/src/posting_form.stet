@@ -8,6 +8,7 @@ pub view PostingForm(ours: OurRooms) {
   var draft = Draft.of(ours.posting)
 
   <form
+    id="posting"
     class="card"
     edits={edit @draft}
     key="{ours.night}"

@@ -11,7 +11,10 @@ view RoomsScreen() at "/rooms" in Shell {
   live coming = @ours.received.filter(it => it.status.holds_rooms())
   live ended = @ours.received.filter(it => not it.status.stands())
 
-  <NightHeading title="Our spare rooms" night={@ours.night}/>
+  <header>
+    <NightHeading title="Our spare rooms" night={@ours.night}/>
+    <a class="button to-aside" href="#posting">"Go to our posting"</a>
+  </header>
   <dl class="stats">
     <Stat label="Rooms left" figure="{@ours.left.rooms}"/>
     <Stat label="Step-free among them" figure="{@ours.left.step_free}"/>
