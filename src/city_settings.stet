@@ -1,8 +1,10 @@
 // The city's time zone and currency, which coordinators set.
 import calls { Edit }
+import time { Date }
 import tzdata
-import server/backend { Staff }
+import server/backend { Now, Staff }
 import ../share/city { City }
+import ./nights
 import ./state { State }
 
 export query current(_: Staff, db: State) -> City { db.city }
@@ -11,19 +13,40 @@ export query current(_: Staff, db: State) -> City { db.city }
 export query time_zones(_: Staff, _db: State) -> List<Text> { tzdata.names() }
 
 // allow(mass-assignment): a coordinator sets all of the settings.
-export mutation update(_: Staff, edit db: State, change: Edit<City>) -> City {
+export mutation update(_: Staff, edit db: State, now: Now, change: Edit<City>) -> City {
   wanted = change.over(db.city)
-  if tzdata.load(wanted.time_zone) is none {
+  check_time_zone(db, wanted.time_zone, now)
+  check_currency(db, wanted.currency)
+  db.city = wanted
+  wanted
+}
+
+// A zone in which it's another night would sweep away tonight's board, or bring back an old one.
+fn check_time_zone(db: State, time_zone: Str, now: Moment) {
+  if tzdata.load(time_zone) is none {
     fail calls.invalid("Choose a time zone from the list.", field: "time_zone")
   }
 
-  if wanted.currency != db.city.currency and db.placements.size() > 0 {
+  (here, there) = (db.night_at(now), nights.night_at(now, time_zone))
+  if here != there and (is_in_use(db, here) or is_in_use(db, there)) {
+    fail calls.invalid(
+      "It's another night there now. Try again when it's the same in both zones.",
+      field: "time_zone",
+    )
+  }
+}
+
+fn is_in_use(db: State, night: Date) -> Bool {
+  db.hotels.all().keys().any(id => {
+    db.offers.has((night, id)) or db.parties.count_by(it => it.listed, (id, night)) > 0
+  })
+}
+
+fn check_currency(db: State, currency: Str) {
+  if currency != db.city.currency and db.placements.size() > 0 {
     fail calls.invalid(
       "Placements have been priced in {db.city.currency}, so that has to stay.",
       field: "currency",
     )
   }
-
-  db.city = wanted
-  wanted
 }

@@ -1,7 +1,10 @@
 import test_tabs
-import server/scenarios
+import server/scenarios { wait }
 import ./account { signed_in }
 import ./main { play }
+import ./offers
+import ./parties { needing }
+import ./placements { Town, ask, town }
 
 test "a coordinator sets the time zone and the currency" with scenarios, test_tabs {
   play(() => {
@@ -20,5 +23,35 @@ test "a coordinator sets the time zone and the currency" with scenarios, test_ta
     tab.click("Save settings")
     expect admin.send(Server.city_settings.current())
       == City { time_zone: "Europe/Lisbon", currency: "EUR" }
+  })
+}
+
+fn set_city(time_zone: Str, currency: Str) {
+  admin = signed_in("admin")
+  shown = admin.send(Server.city_settings.current())
+  _ = admin.send(Server.city_settings.update(Edit.of(shown, City { time_zone, currency })))
+}
+
+test "a new time zone can't end a night that's in use, or reopen one" with scenarios {
+  play(() => {
+    Town { bo, .. } = town()
+    expect set_city("America/New_York", "USD") fails e and e.message.contains("another night there")
+    wait(24h)
+    expect set_city("America/New_York", "USD") fails e and e.message.contains("another night there")
+    wait(3h)
+    set_city("America/New_York", "USD")
+
+    // It's now 9:00 on March 3 in UTC, but 4:00 in New York.
+    wait(21h)
+    expect "{bo.send(Server.offers.ours()).night}" == "2027-03-02"
+  })
+}
+
+test "the currency stays once a placement has been priced in it" with scenarios {
+  play(() => {
+    Town { ann, birch, .. } = town()
+    set_city("UTC", "EUR")
+    _ = ask(ann, needing("AS-1", 1), birch)
+    expect set_city("UTC", "JPY") fails e and e.message.contains("priced in EUR")
   })
 }
