@@ -1,11 +1,15 @@
+import time
 import server/access_test { Customer }
+import server/request_search
 import server/scenarios { anonymous }
 import server/two_worlds
 import ./account { joined, signed_in }
+import ./ledger
 import ./main { play }
 import ./offers { post_rooms, spare }
 import ./parties { list_party, needing }
-import ./people { clerk_at, invited }
+import ./people { clerk_at, invited, seat }
+import ./placements { Town, ask, asking, confirming, town }
 
 // This fails if a user can see or change what's another's, or use what's only for staff. It finds
 // each export by itself. What the app is meant to share is listed here.
@@ -15,6 +19,10 @@ test "each route keeps users apart" with scenarios {
     :shared("/_calls/account/join"),
     :shared("/_calls/reset/*"),
     :shared_reply("/_calls/board/tonight"),
+    :shared_input("/_calls/placements/request", "hotel_id"),  // A desk may ask any hotel.
+
+    // This has the board in it too. A test below checks that it shows nobody else's parties.
+    :shared_reply("/_calls/overflow/tonight"),
   ])
 }
 
@@ -33,28 +41,65 @@ test "only coordinators can tell what a clerk's email address is" with scenarios
   })
 }
 
+test "only its two desks can tell who is in a party that's been requested" with scenarios {
+  set_time_limit(5m)
+  two_worlds.run(play, worlds => {
+    Town { ann, cy, birch, .. } = town()
+    mal = joined("mal")
+    _ = worlds.secretly_either(
+      owner: ann,
+      outsiders: [cy, mal],
+      () => ann.post_call(asking(list_party(ann, needing("AS-1", 1, note: "Guide dog")), birch)),
+      () => ann.post_call(asking(list_party(ann, needing("AS-2", 3, step_free: 1)), birch)),
+    )
+    for outsider in [cy, mal] { _ = outsider.post_call(Server.ledger.statement(none)) }
+  })
+}
+
+test "no request breaks a rule or panics" (seed: request_search.Seed) with scenarios {
+  set_time_limit(5m)
+  request_search.run(play, seed, set_up_users)
+}
+
 // List what a lower role may use after `except`, so that a route that's added later is refused too.
 const only_for_admins = """
   /_calls/people/* except /_calls/people/list /_calls/people/invite /_calls/people/withdraw
   /_calls/people/set_disabled /_calls/people/set_desk
   """
 
-// This is called for each of two users, on one server. If the test can't make an export work, it
-// prints a line to add here, and a release waits for that.
+// The board and the counts answer someone who has no desk, but with nothing in them.
+const only_for_desks = """
+  /_calls/* except /_calls/account/* /_calls/reset/* /_calls/session /_calls/sign_out
+  /_calls/board/tonight /_calls/attention/counts
+  """
+
+// Each of the test's two customers is a pair of hotels, with placements from one to the other. A
+// leak is recognized by `name`, so that goes in the parties, and not in the hotels' public names.
 fn set_up_users(name: Str) -> Customer {
-  // A leak is recognized by `name`, so that goes in the party, and not in the hotel's public name.
-  (user, _) = clerk_at("Hotel {name.first_bytes(1)}", name)
-  post_rooms(user, spare(9))
-  _ = list_party(user, needing("{name}-1", 1, note: "{name} needs a crib"))
-  (signed_out, admin) = (joined("old-{name}"), signed_in("admin"))
+  (sender, sender_hotel) = clerk_at("Sending {name.first_bytes(1)}", name)
+  (receiver, receiver_hotel) = clerk_at("Receiving {name.first_bytes(1)}", "other-{name}")
+  (signed_out, waiting, admin) = (joined("old-{name}"), joined("new-{name}"), signed_in("admin"))
   expect signed_out.post("/_calls/sign_out", "").status() == 204
-  ((coordinator, _), (leaver, leaver_id)) =
-    (invited("coordinator-{name}", :coordinator), invited("left-{name}", :coordinator))
+  (coordinator, _) = invited("coordinator-{name}", :coordinator)
+  (leaver, leaver_id) = invited("left-{name}", :coordinator)
+  seat("left-{name}", sender_hotel)
+
+  post_rooms(receiver, spare(4))
+  receiver.send(
+    confirming(ask(sender, needing("{name}-1", 1, note: "{name} has a dog"), receiver_hotel))
+  )
+  _ = ask(sender, needing("{name}-2", 2), receiver_hotel)
+  _ = list_party(sender, needing("{name}-3", 2))
+  _ = sender.send(Server.ledger.statement(time.date(Clock.now()).year_month()))
   Customer {
-    people: [user],
-    staff: [copy admin, copy coordinator],  // They may see every user's data.
+    people: [sender, receiver],
+    staff: [copy admin, copy coordinator],
     staff_only: ["/_calls/people/*", "/_calls/hotels/*", "/_calls/city_settings/*"],
-    refused: [(signed_out, "/_calls/account/me"), (coordinator, only_for_admins)],
+    refused: [
+      (signed_out, "/_calls/account/me"),
+      (coordinator, only_for_admins),
+      (waiting, only_for_desks),
+    ],
     leavers: [(leaver, admin.new_call(Server.people.set_disabled(leaver_id, true)))],
   }
 }
