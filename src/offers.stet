@@ -50,10 +50,16 @@ export mutation post(
 
 fn check_covers(posting: Posting, taken: Space) {
   if posting.rooms < taken.rooms {
-    fail calls.invalid("You've already confirmed {taken.rooms}.", field: "rooms")
+    fail calls.invalid(
+      "You've already confirmed {taken.rooms}, so you can't post fewer.",
+      field: "rooms",
+    )
   }
 
   if posting.step_free < taken.step_free {
-    fail calls.invalid("You've already confirmed {taken.step_free} step-free.", field: "step_free")
+    fail calls.invalid(
+      "You've already confirmed {taken.step_free} step-free, so you can't post fewer.",
+      field: "step_free",
+    )
   }
 }

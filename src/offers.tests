@@ -5,7 +5,7 @@ import ./account { joined, signed_in }
 import ./main { play }
 import ./parties { needing }
 import ./people { clerk_at }
-import ./placements { Town, ask, moving, town }
+import ./placements { Town, ask, confirming, moving, town }
 
 pub fn spare(rooms: Int, step_free: Int = 0, rate: Amount = 100, fare: Amount = 10) -> Posting {
   Posting { rooms, step_free, price: Price { rate, taxi_fare: fare } }
@@ -115,5 +115,21 @@ test "a desk is told if a withdrawal overtakes its confirmation" with scenarios,
     ann.send(moving(id, :requested, :withdrawn))
     expect becomes_true(10s, () => tab.is_visible("That request has been withdrawn."))
     expect becomes_true(10s, () => tab.texts(css(".stats dd")) == ["5", "1", "0", "0"])
+  })
+}
+
+test "a desk can take back its spare rooms, but not those that it has confirmed"
+    with scenarios, test_tabs {
+  play(() => {
+    Town { ann, bo, birch, .. } = town()
+    bo.send(confirming(ask(ann, needing("AS-1", 2), birch)))
+    tab = bo.open_tab("/rooms")
+    tab.type("Spare rooms", "1")
+    tab.click("Update posting")
+    expect tab.texts(css(".field-error"))
+      == ["You've already confirmed 2, so you can't post fewer."]
+    tab.type("Spare rooms", "2")
+    tab.click("Update posting")
+    expect tab.texts(css(".stats dd")) == ["0", "0", "0", "2"]
   })
 }

@@ -133,3 +133,17 @@ test "a party with no suggestion is told why" with scenarios, test_tabs {
     expect bo.open_tab("/overflow").is_visible("No other hotel has posted rooms yet.")
   })
 }
+
+test "Request is stopped once if the price has changed on the screen" with scenarios, test_tabs {
+  play(() => {
+    Town { ann, bo, .. } = town()
+    _ = list_party(ann, needing("AS-1", 2))
+    tab = ann.open_tab("/overflow")
+    post_rooms(bo, spare(5, rate: 400))
+    wait(5s)
+    tab.click("Request Birch for AS-1")
+    expect tab.has_text(css("body"), "has changed since") and suggested(ann) == ["AS-1: Birch"]
+    tab.click("Request Birch for AS-1")
+    expect tab.texts(css(".asked .cost b")) == ["$810.00"]
+  })
+}

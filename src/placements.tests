@@ -124,8 +124,9 @@ test "confirmed rooms stay taken until they're canceled" {
     bo.send(confirming(first))
     expect bo.send(confirming(second)) fails e and e.message.contains("no step-free rooms left")
     expect post_rooms(bo, spare(1, step_free: 1)) fails e
-      and e.message == "You've already confirmed 2."
-    expect post_rooms(bo, spare(5)) fails e and e.message == "You've already confirmed 1 step-free."
+      and e.message == "You've already confirmed 2, so you can't post fewer."
+    expect post_rooms(bo, spare(5)) fails e
+      and e.message == "You've already confirmed 1 step-free, so you can't post fewer."
 
     ann.send(moving(first, :confirmed, :canceled))
     bo.send(confirming(second))
