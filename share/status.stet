@@ -18,3 +18,16 @@ pub fn Status.holds_rooms(self) -> Bool { self is :confirmed | :arrived }
 
 // While a placement stands, its party can't go anywhere else.
 pub fn Status.stands(self) -> Bool { self is :requested | :confirmed | :arrived }
+
+// The rules and the mutations both use these functions, so only these claims would notice a mistake
+// in them. A party isn't free to go elsewhere while a hotel holds rooms for it, or still could.
+claim every status: Status {
+  if status.holds_rooms() or status.can_become(:confirmed) { status.stands() }
+}
+
+// A hotel can't take back the rooms of guests who may be on their way.
+claim every from: Status {
+  every to: Status {
+    if from.holds_rooms() and from.can_become(to) and to.set_by() is :receiver { to.holds_rooms() }
+  }
+}
