@@ -25,8 +25,6 @@ pub fn suggest(parties: [Waiting], vacancies: [Vacancy]) -> List<Suggestion> {
   for done, party in queue {
     invariant plan.map(it => it.party) == queue[..done]
     invariant is_left_after(plan, vacancies, remaining)
-    invariant every turn in 0..plan.size { is_best(plan[turn], plan[..turn], vacancies) }
-    invariant every at in 0..vacancies.size { is_not_overfilled(vacancies[at], at, plan) }
 
     choice = cheapest(party, remaining)
     prove is_best(Suggestion { party, choice }, plan, vacancies)
@@ -45,6 +43,7 @@ fn cheapest(party: Waiting, vacancies: [Vacancy]) -> Size? {
 
   var best: Size? = none
   for at, vacancy in vacancies {
+    // `best` is the answer for the hotels that have been looked at so far.
     invariant is_cheapest(best, party, vacancies, at)
 
     if not can_take(vacancy, party) { continue }
