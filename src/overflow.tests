@@ -147,3 +147,25 @@ test "Request is stopped once if the price has changed on the screen" with scena
     expect tab.texts(css(".asked .cost b")) == ["$810.00"]
   })
 }
+
+test "hotels are compared by their whole cost, and by what's left after a check-in"
+    with scenarios, test_tabs {
+  play(() => {
+    Town { ann, bo, cy, birch, .. } = town()
+    post_rooms(cy, spare(9, rate: 102, fare: 2))
+    id = ask(ann, needing("AS-1", 2, step_free: 1), birch)
+    bo.send(confirming(id))
+    bo.send(moving(id, :confirmed, :arrived))
+    _ = list_party(ann, needing("AS-2", 3))
+
+    tab = ann.open_tab("/overflow")
+    expect tab.texts(css(".placed .status")) == ["Checked in"]
+      and tab.count(css(".placed button")) == 0
+    expect tab.texts(css(".stats dd")) == ["3", "0", "2", "$518.00"]
+    tab.click("Compare hotels for AS-2")
+    expect tab.texts(css("dialog .hotel-name")) == ["Crown", "Birch"]
+    expect tab.texts(css("dialog .cost b")) == ["$308.00", "$310.00"]
+    expect tab.texts(css("dialog .hotel small"))
+      == ["9 rooms left, 0 step-free", "3 rooms left, 0 step-free"]
+  })
+}
