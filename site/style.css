@@ -23,6 +23,9 @@
 
 /* What several screens use */
 .stats { padding-block-end: 1.25rem }
+@media (min-width: 60rem) {
+  .stats { grid-template-columns: repeat(4, minmax(0, 1fr)) }
+}
 form.card > p { margin: 0 }
 .list > li { flex-wrap: wrap; justify-content: end; column-gap: .9rem }
 .list > li > div:first-of-type { flex: 1 1 12rem }
@@ -44,7 +47,8 @@ form.card > p { margin: 0 }
 .hotel-cell strong { margin-inline-end: .5rem; font: 600 1.15rem var(--font-heading) }
 .rooms-left { display: inline-flex; align-items: center; gap: .5rem }
 .rooms-left > :last-child { min-width: 3.5rem }
-.keys { display: flex; flex-wrap: wrap; justify-content: end; gap: 2px; max-width: 10rem }
+.posted-at { display: block }
+.keys { display: flex; flex-wrap: wrap; justify-content: end; gap: 2px; max-width: 7.5rem }
 .keys i { width: 6px; height: 16px; border-radius: 2px; background: var(--border) }
 .keys .free { background: var(--primary-text) }
 .not-posted, .entries { margin-block-start: 2.5rem }

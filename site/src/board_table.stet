@@ -8,15 +8,7 @@ import ../../src/board { Board, Listing }
 import ./parts { PhoneLink }
 
 // What the columns sort by.
-data BoardRow {
-  id: Text,
-  name: Text,
-  rooms: Int,
-  step_free: Int,
-  rate: Money,
-  taxi_fare: Money,
-  posted_at: Moment,
-}
+data BoardRow { id: Text, name: Text, rooms: Int, step_free: Int, rate: Money, taxi_fare: Money }
 
 BoardRow is fields.Fields
 
@@ -28,18 +20,16 @@ fn row_for(listing: Listing) -> BoardRow {
     step_free: listing.left.step_free,
     rate: listing.posting.price.rate,
     taxi_fare: listing.posting.price.taxi_fare,
-    posted_at: listing.posted_at,
   }
 }
 
 pub view BoardTable(tonight: Board) {
   live columns = [
     data_table.column("name", "Hotel", cell_class: "wrap"),
-    data_table.column("rooms", "Rooms left", width: 260),
-    data_table.column("step_free", "Step-free", width: 100),
-    data_table.column("rate", "Rate", width: 120),
-    data_table.column("taxi_fare", "Taxi", width: 110),
-    data_table.column("posted_at", "Posted", width: 170),
+    data_table.column("rooms", "Rooms left", width: 210),
+    data_table.column("step_free", "Step-free", width: 96),
+    data_table.column("rate", "Rate", width: 110),
+    data_table.column("taxi_fare", "Taxi", width: 100),
   ]
   live table = data_table.table(
     tonight.listings.map(row_for),
@@ -58,15 +48,17 @@ pub view BoardTable(tonight: Board) {
       listing = tonight.listings.first_where(it => it.hotel_id == row.id) else return
       match field {
         "name" => <HotelCell listing={listing} is_ours={row.id == tonight.our_hotel_id}/>
-        "rooms" => <RoomsLeft left={row.rooms} posted={listing.posting.rooms}/>
+        "rooms" => <div>
+          <RoomsLeft left={row.rooms} posted={listing.posting.rooms}/>
+          <small class="muted posted-at">
+            "Posted " <RelativeTime at={listing.posted_at} is_past={true}/>
+          </small>
+        </div>
         "step_free" => <span class="figure" class.muted={row.step_free == 0}>
           if row.step_free == 0 { "None" } else { "{row.step_free}" }
         </span>
         "rate" => <span class="figure">{locale.money(row.rate, tonight.city.currency)}</span>
-        "taxi_fare" => <span class="figure">
-          {locale.money(row.taxi_fare, tonight.city.currency)}
-        </span>
-        else => <RelativeTime class="muted" at={row.posted_at} is_past={true}/>
+        else => <span class="figure">{locale.money(row.taxi_fare, tonight.city.currency)}</span>
       }
     }
   </data_table.Table>

@@ -5,6 +5,7 @@ import router
 import tab
 import widgets/dialog
 import widgets/toasts
+import widgets/tooltips
 import ../../src/account { Me }
 import ../../src/attention { Counts }
 import ./sign_in { SignInAgain }
@@ -51,6 +52,7 @@ pub view Shell(children: view()) in Layout {
   </div>
   <dialog.ConfirmDialog/>
   <toasts.ToastList/>
+  <tooltips.Tooltips/>
   if @counts.requests_to_answer > 0 {
     <title>"{@counts.requests_to_answer.with_noun("request", "requests")} to answer"</title>
   }
@@ -65,7 +67,7 @@ view WhoAmI(me: Me) {
     <button
       class="ghost icon"
       aria-label="Sign out"
-      title="Sign out"
+      data-tip="Sign out"
       on.click={Server.sign_out("/")}
     >
       <Icon name={icons.log_out}/>

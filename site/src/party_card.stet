@@ -80,12 +80,18 @@ view PartyButtons(party: ListedParty) {
   live decision = calls.deciding_on(party)
   var is_editing = false
 
-  <button class="ghost icon" aria-label="Edit {@reference}" on.click={@is_editing = true}>
+  <button
+    class="ghost icon"
+    aria-label="Edit {@reference}"
+    data-tip="Edit"
+    on.click={@is_editing = true}
+  >
     <Icon name={icons.pencil}/>
   </button>
   <button
     class="ghost icon"
     aria-label="Remove {@reference}"
+    data-tip="Remove"
     on.click={
       if await dialog.confirm(
         "Take {@reference} off the list?",
