@@ -23,6 +23,7 @@ Rooms and parties:
 - Only the receiving hotel confirms, declines or checks in. Only the sending hotel requests, withdraws or cancels.
 - Only a hotel's own desk changes its posting and its parties.
 - A placement's price is the one that was posted when it was requested, and never changes. No placement is ever erased.
+- No hotel is ever removed, and nor is a night's posting, though it can be lowered to no rooms.
 - Once a night is over, its postings, parties and placements stay as they were.
 
 ## Other rules
@@ -33,7 +34,7 @@ Rooms and parties:
 - A desk can't list the same reference twice in a night, and two hotels can't share a name. Case doesn't count in either.
 - The currency can't change once any placement has been requested. The time zone can't change at an hour when that would end or reopen a night that has postings or parties.
 - The ledger charges for every confirmed room, whether or not the guests were checked in. It leaves taxi fares out of what hotels owe each other, and records no payments.
-- A hotel is never removed. One with nobody at its desk is left out of the board's list of hotels to call.
+- A hotel with nobody at its desk is left out of the board's list of hotels to call.
 - The receiving desk checks a party in when it arrives, and after that the placement can't be canceled.
 - A request that no longer fits is flagged to both desks, and stays until one of them ends it or the hotel posts more rooms.
 - Only a confirmed placement has a guest slip, and that shows no prices or notes.

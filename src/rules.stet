@@ -90,6 +90,25 @@ pub fn parties_stay_together(before: State, after: State) -> Bool {
   })
 }
 
+// ## What rows refer to
+
+pub fn hotels_and_offers_stay(before: State, after: State) -> Bool {
+  after.hotels.all_changes(before.hotels, (_, _, hotel) => hotel is not none)
+    and after.offers.all_changes(before.offers, (_, _, offer) => offer is not none)
+}
+
+pub fn references_exist(before: State, after: State) -> Bool {
+  of_desks = after.desks.all_new_values(before.desks, id => id, id => after.hotels.has(id))
+  of_offers = after.offers.all_changes(before.offers, (key, _, _) => after.hotels.has(key.1))
+  of_placements = after.placements.all_changes(before.placements, (_, _, new_row) => {
+    placement = new_row else return true
+    after.hotels.has(placement.sender_id)
+      and after.offers.has((placement.night, placement.receiver_id))
+  })
+
+  of_desks and of_offers and of_placements
+}
+
 // ## Spare rooms
 
 pub fn taken_rooms_add_up(before: State, after: State) -> Bool {

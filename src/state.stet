@@ -30,6 +30,29 @@ pub type State {
 
 pub State is store.Tables
 
+// Every hotel and offer that a row names is there, so the code that looks one up never panics.
+pub spec fn State.is_valid(self) -> Bool {
+  desks_have_hotels = every user_id: Text {
+    if @desks.row(user_id) is some(hotel_id) { @hotels.row(hotel_id) is not none }
+  }
+
+  offers_have_hotels = every key: (Date, Text) {
+    if @offers.row(key) is not none { @hotels.row(key.1) is not none }
+  }
+
+  placements_have_both = every id: Text {
+    if @placements.row(id) is some(placement) {
+      @hotels.row(placement.sender_id) is not none
+        and @hotels.row(placement.receiver_id) is not none
+        and @offers.row((placement.night, placement.receiver_id)) is not none
+    }
+  }
+
+  desks_have_hotels and offers_have_hotels and placements_have_both
+}
+
+pub proof fn new_state_is_valid() { claim State {}.is_valid() }
+
 pub fn State.hotel(self, id: Str) -> Hotel {
   @hotels.get(id) else panic("no hotel is ever removed")
 }
@@ -112,6 +135,12 @@ pub State is saved_state.Stored {
     stay_together = rules.parties_stay_together(before, after)
     kept_together = tx.keeps_rule("a party is never split", stay_together)
     proved require kept_together
+
+    // So no mutation is ever stopped by the invariant that a row's hotel and offer exist.
+    all_exist = rules.references_exist(before, after)
+    if not tx.skips_proof {
+      proved require if before.is_valid() { all_exist }
+    }
   }
 
   // These are proved too, and a new release tests them on the rows that it starts with.
@@ -123,5 +152,12 @@ pub State is saved_state.Stored {
     is_within = rules.taken_rooms_were_spare(before, after)
     kept_limit = checks.keeps_rule("no hotel confirms more rooms than it has", is_within)
     proved require kept_limit
+
+    none_removed = rules.hotels_and_offers_stay(before, after)
+    kept_rows = checks.keeps_rule("no hotel or offer is ever removed", none_removed)
+    proved require kept_rows
+
+    checks.guard_rule("a row's hotel and offer exist", rules.references_exist(before, after))
+    proved require if before.is_valid() and checks.have_passed() { after.is_valid() }
   }
 }

@@ -169,6 +169,30 @@ test "a party is never split" {
   })
 }
 
+test "no hotel is ever removed, and nor is an offer, even one that nobody has confirmed" {
+  rule = "no hotel or offer is ever removed"
+  expect broken_rule("ann", :admin, db => db.hotels.remove(each("astor", "birch"))) == rule
+  expect broken_rule("bo", db => db.offers.remove((tonight, "birch"))) == rule
+  expect broken_rule("cy", db => db.offers.remove((tonight, "crown"))) == rule
+}
+
+test "a row's hotel and offer exist" {
+  rule = "a row's hotel and offer exist"
+  expect broken_rule("ann", :admin, db => db.desks.put("di", "crown")) is none
+  expect broken_rule("ann", :admin, db => db.desks.put("di", "nowhere")) == rule
+
+  // A new release tests the rows that it starts with, as if each had just been added.
+  expect rules.references_exist(State {}, sample_state())
+  var damaged = sample_state()
+  match each("sender", "receiver", "offer") {
+    "sender" => _ = damaged.placements.update("coach", it => { it.sender_id = "nowhere" })
+    "receiver" => damaged.offers.insert((tonight, "nowhere"), offer(1))
+    else => damaged.offers.remove((tonight, "birch"))
+  }
+
+  expect not rules.references_exist(State {}, damaged)
+}
+
 test "the rooms taken are those that are confirmed" {
   expect "the rooms taken are those that are confirmed" == broken_rule("bo", db => {
     _ = db.placements.update("coach", placement => { placement.status = :confirmed })
