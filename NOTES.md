@@ -23,6 +23,7 @@ Rooms and parties:
 - Only the receiving hotel confirms, declines or checks in. Only the sending hotel requests, withdraws or cancels.
 - Only a hotel's own desk changes its posting and its parties.
 - A placement's price is the one that was posted when it was requested, and never changes. No placement is ever erased.
+- A placement's history records each step, with who took it and when, and is never rewritten.
 - No hotel is ever removed, and nor is a night's posting, though it can be lowered to no rooms.
 - Once a night is over, its postings, parties and placements stay as they were.
 

@@ -1,7 +1,7 @@
 // What each rule in state.stet means. Each function compares the state before a change with the
 // state after it.
 import time { Date }
-import ./rows { Offer, Placement }
+import ./rows { Offer, Placement, Step }
 import ./state { State }
 
 pub fn is_same_setup(before: State, after: State) -> Bool {
@@ -12,13 +12,15 @@ pub fn is_same_setup(before: State, after: State) -> Bool {
 
 pub fn only_own_posting(before: State, after: State, desk: Text?) -> Bool {
   after.offers.all_changes(before.offers, (key, old_offer, new_offer) => {
-    desk == key.1 or old_offer?.posting == new_offer?.posting
+    desk == key.1
+      or (old_offer?.posting == new_offer?.posting and old_offer?.posted_at == new_offer?.posted_at)
   })
 }
 
 pub fn only_own_parties(before: State, after: State, desk: Text?) -> Bool {
   after.parties.all_old_rows(before.parties, party => desk == party.hotel_id)
     and after.parties.all_new_values(before.parties, party => party.hotel_id, id => desk == id)
+    and after.parties.all_new_values(before.parties, party => party.guests.owner, id => desk == id)
 }
 
 pub fn only_changes_night(before: State, after: State, night: Date) -> Bool {
@@ -60,6 +62,29 @@ pub fn terms_are_kept(before: State, after: State) -> Bool {
       placement = new_row else return false
       placement == Placement { ..earlier, status: placement.status, history: placement.history }
     })
+}
+
+// Each change to a placement adds one step, which says truly what was done, by whom and when.
+pub fn steps_are_recorded(before: State, after: State, user_id: Str, now: Moment) -> Bool {
+  after.placements.all_changes(before.placements, (_, old_row, new_row) => {
+    placement = new_row else return true
+    step = placement.history.last() else return false
+    earlier_steps: List<Step> = old_row?.history else []
+    placement.history[..placement.history.size - 1] == earlier_steps
+      and step.status == placement.status
+      and step.user_id == user_id
+      and step.at == now
+  })
+}
+
+// Otherwise a hotel could be told of guests other than those who are sent to it.
+pub fn requests_copy_parties(before: State, after: State) -> Bool {
+  after.placements.all_changes(before.placements, (_, old_row, new_row) => {
+    if old_row is not none { return true }
+    request = new_row else return true
+    party = after.parties.get(request.party_id) else return false
+    request.night == party.night and request.guests == party.guests
+  })
 }
 
 pub fn requests_match_offers(before: State, after: State) -> Bool {

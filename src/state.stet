@@ -128,6 +128,10 @@ pub State is saved_state.Stored {
     kept_terms = tx.keeps_rule("a placement's terms never change", same_terms)
     proved require kept_terms
 
+    steps_recorded = rules.steps_are_recorded(before, after, tx.user_id, tx.now)
+    kept_history = tx.keeps_rule("a history gains each step, and never loses one", steps_recorded)
+    proved require kept_history
+
     requests_fit = rules.requests_match_offers(before, after)
     kept_requests = tx.keeps_rule("a request fits what the hotel offers", requests_fit)
     proved require kept_requests
@@ -135,6 +139,10 @@ pub State is saved_state.Stored {
     stay_together = rules.parties_stay_together(before, after)
     kept_together = tx.keeps_rule("a party is never split", stay_together)
     proved require kept_together
+
+    same_guests = rules.requests_copy_parties(before, after)
+    kept_guests = tx.keeps_rule("a request has its party's night, reference and note", same_guests)
+    proved require kept_guests
 
     // So no mutation is ever stopped by the invariant that a row's hotel and offer exist.
     all_exist = rules.references_exist(before, after)

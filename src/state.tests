@@ -5,7 +5,7 @@ import ../share/rooms { Need, Space }
 import ../share/status { Status }
 import ./hotels { hotel_named }
 import ./offers { spare }
-import ./rows { Guests }
+import ./rows { Guests, Step }
 
 const tonight = Date { year: 2027, month: 3, day: 1 }
 const last_night = Date { year: 2027, month: 2, day: 28 }
@@ -53,12 +53,18 @@ fn request(db: State, party_id: Str, receiver_id: Str) -> Placement {
     need,
     guests,
     price: spare(1).price,
+    history: [Step { status: :requested, user_id: "ann", at: evening }],
   }
 }
 
-// Changes a status and keeps the Birch's count right, with none of the mutations' checks.
-fn force(edit db: State, id: Str, status: Status) {
-  _ = db.placements.update(id, placement => { placement.status = status })
+// Changes a status, records the step and keeps the Birch's count right, with none of the mutations'
+// checks.
+fn force(edit db: State, id: Str, status: Status, user_id: Str = "bo") {
+  _ = db.placements.update(id, placement => {
+    placement.status = status
+    placement.history.push(Step { status, user_id, at: evening })
+  })
+
   held = db.placements.all().values().map(placement => placement.held())
   taken = Space { rooms: held.sum(it => it.rooms), step_free: held.sum(it => it.step_free) }
   _ = db.offers.update((tonight, "birch"), saved => { saved.taken = taken })
@@ -99,6 +105,9 @@ test "only a hotel's own desk changes its posting" {
   expect broken_rule(each("ann", "mal"), :admin, db => db.offers.put((tonight, "birch"), offer(9)))
     == rule
   expect broken_rule("ann", db => db.offers.remove((tonight, "birch"))) == rule
+  expect rule == broken_rule("ann", db => {
+    _ = db.offers.update((tonight, "birch"), saved => { saved.posted_at = evening + 1h })
+  })
 }
 
 test "only tonight can be changed" {
@@ -117,6 +126,11 @@ test "only a hotel's own desk changes its parties" {
   expect broken_rule("ann", db => db.parties.remove("unasked")) is none
   expect broken_rule("bo", db => db.parties.remove("unasked")) == rule
   expect broken_rule("bo", db => db.parties.put("planted", party_of(1))) == rule
+
+  given_away = Private("birch", Guests { reference: "AS-1", note: "" })
+  expect rule == broken_rule("ann", db => {
+    db.parties.put("unasked", Party { ..party_of(1), guests: given_away })
+  })
 }
 
 test "only the receiving hotel confirms" {
@@ -127,7 +141,7 @@ test "only the receiving hotel confirms" {
 
 test "each desk takes only its own steps" {
   rule = "each desk takes only its own steps"
-  expect broken_rule("ann", db => force(edit db, "coach", :withdrawn)) is none
+  expect broken_rule("ann", db => force(edit db, "coach", :withdrawn, user_id: "ann")) is none
   expect broken_rule("bo", db => force(edit db, "coach", :withdrawn)) == rule
   expect broken_rule("ann", db => force(edit db, "coach", :declined)) == rule
   expect broken_rule("bo", db => force(edit db, "coach", :arrived)) == rule
@@ -142,6 +156,56 @@ test "a placement's terms never change" {
     force(edit db, "coach", :confirmed)
     _ = db.placements.update("coach", placement => { placement.price.rate = 999 })
   })
+}
+
+// Has Bo confirm the coach party, and then tampers with its history.
+fn broken_by_history(tamper: fn(edit List<Step>)) -> Text? {
+  broken_rule("bo", db => {
+    force(edit db, "coach", :confirmed)
+    _ = db.placements.update("coach", placement => tamper(edit placement.history))
+  })
+}
+
+test "a history gains each step, and never loses one" {
+  rule = "a history gains each step, and never loses one"
+  expect broken_by_history(steps => { steps[1].message = "Rooms 4 to 7" }) is none
+  expect broken_by_history(steps => { steps[each(0, 1)].user_id = "cy" }) == rule
+  expect broken_by_history(steps => { steps[each(0, 1)].at = evening - 1h }) == rule
+  expect broken_by_history(steps => { steps[each(0, 1)].status = :declined }) == rule
+  expect broken_by_history(steps => { steps[0].message = "We never said that" }) == rule
+}
+
+test "a history can't skip a step, or have one made up" {
+  rule = "a history gains each step, and never loses one"
+  expect broken_by_history(steps => { _ = steps.remove(each(0, 1)) }) == rule
+  expect broken_by_history(steps => steps.push(copy steps[1])) == rule
+
+  var history: List<Step> = []
+  if each(true, false) {
+    history.push(Step { status: :requested, user_id: "bo", at: evening })
+  }
+
+  expect rule == broken_rule("ann", db => {
+    db.placements.put("new", Placement { ..request(db, "unasked", "birch"), history })
+  })
+}
+
+test "a request has its party's night, reference and note" {
+  rule = "a request has its party's night, reference and note"
+  guests = each(
+    Private("astor", Guests { reference: "AS-2", note: "" }),
+    Private("astor", Guests { reference: "AS-1", note: "Guide dog" }),
+    Private("crown", Guests { reference: "AS-1", note: "" }),
+  )
+  expect rule == broken_rule("ann", db => {
+    db.placements.put("new", Placement { ..request(db, "unasked", "birch"), guests })
+  })
+
+  var before = sample_state()
+  before.parties.insert("left over", Party { ..party_of(1), night: last_night })
+  var after = copy before
+  after.placements.put("new", Placement { ..request(before, "left over", "birch"), night: tonight })
+  expect not rules.requests_copy_parties(before, after)
 }
 
 test "a request fits what the hotel offers" {
@@ -195,7 +259,8 @@ test "a row's hotel and offer exist" {
 
 test "the rooms taken are those that are confirmed" {
   expect "the rooms taken are those that are confirmed" == broken_rule("bo", db => {
-    _ = db.placements.update("coach", placement => { placement.status = :confirmed })
+    force(edit db, "coach", :confirmed)
+    _ = db.offers.update((tonight, "birch"), saved => { saved.taken = Space {} })
   })
 }
 
