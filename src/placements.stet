@@ -1,12 +1,13 @@
 // Requesting a placement, and each step after that.
 import calls { Seen }
 import server/backend { Tx, User }
+import server/private_rows { Private }
 import ../share/party { ListedParty }
 import ../share/rooms { Need, Note, Price }
 import ../share/status { Status }
 import ./access
 import ./parties
-import ./rows { Offer, Placement, Step }
+import ./rows { Guests, Offer, Placement, Step }
 import ./state { State }
 
 // What a desk saw when it chose to request a placement.
@@ -16,6 +17,14 @@ pub data Quote { party: ListedParty, hotel_id: Text, price: Price }
 pub data Stage { id: Text, status: Status }
 
 export mutation request(user: User, edit db: State, edit tx: Tx, seen: Seen<Quote>) -> Text {
+  // The rules would all hold if everything were refused, so this says exactly what's accepted.
+  claim succeeds == may_request(old db, user.id, old tx.now, seen.value)
+  claim if succeeds {
+    db.placements.row(result) is some(made)
+      and made.party_id == seen.value.party.id
+      and made.receiver_id == seen.value.hotel_id
+  }
+
   desk = access.desk_of(db, user)
   (party_id, hotel_id) = (seen.value.party.id, seen.value.hotel_id)
   saved = parties.unplaced(db, desk, party_id, tx.now)
@@ -54,6 +63,9 @@ export mutation move_to(
   to: Status,
   message: Note = "",
 ) {
+  claim succeeds == may_move(old db, user.id, old tx.now, seen.value, to)
+  claim if succeeds { db.placements.row(seen.value.id)?.status == to }
+
   id = seen.value.id
   var placement = access.placement_to_move(db, access.desk_of(db, user), id, to)
   db.check_is_tonight(placement.night, tx.now)
@@ -79,10 +91,7 @@ export mutation move_to(
 }
 
 fn check_has_room(db: State, hotel_id: Str, offer: Offer, need: Need) {
-  // The rules would all hold if everything were refused, so this says exactly when a party fits.
-  claim succeeds
-    == (offer.taken.rooms + need.rooms <= offer.posting.rooms
-      and offer.taken.step_free + need.step_free <= offer.posting.step_free)
+  claim succeeds == has_room(offer, need)
 
   if offer.left().shortage(need) is some(shortage) {
     fail calls.invalid(
@@ -98,4 +107,50 @@ table where_it_stands(current: Status) -> Str {
   :declined  => "That request has already been declined."
   :withdrawn => "That request has been withdrawn."
   :canceled  => "That placement has been canceled."
+}
+
+// ## What the claims mean
+//
+// These don't use the tables of steps or the indexes, which the mutations share with the rules.
+
+spec fn has_room(offer: Offer, need: Need) -> Bool {
+  offer.taken.rooms + need.rooms <= offer.posting.rooms
+    and offer.taken.step_free + need.step_free <= offer.posting.step_free
+}
+
+spec fn may_request(db: State, user_id: Str, now: Moment, quote: Quote) -> Bool {
+  party = db.parties.row(quote.party.id) else return false
+  offer = db.offers.row((party.night, quote.hotel_id)) else return false
+  is_free = every id: Text {
+    if db.placements.row(id) is some(other) and other.party_id == quote.party.id {
+      other.status is :declined | :withdrawn | :canceled
+    }
+  }
+
+  seen = quote.party.details
+  is_as_seen = quote.price == offer.posting.price
+    and seen.need == party.need
+    and party.guests
+      == Private(party.hotel_id, Guests { reference: seen.reference, note: seen.note })
+
+  db.desks.row(user_id) == party.hotel_id
+    and quote.hotel_id != party.hotel_id
+    and party.night == db.night_at(now)
+    and is_free
+    and is_as_seen
+    and has_room(offer, party.need)
+}
+
+spec fn may_move(db: State, user_id: Str, now: Moment, stage: Stage, to: Status) -> Bool {
+  placement = db.placements.row(stage.id) else return false
+  offer = db.offers.row((placement.night, placement.receiver_id)) else return false
+  desk = db.desks.row(user_id)
+  is_our_step = match (placement.status, to) {
+    (:requested, :confirmed) => desk == placement.receiver_id and has_room(offer, placement.need)
+    (:requested, :declined) | (:confirmed, :arrived) => desk == placement.receiver_id
+    (:requested, :withdrawn) | (:confirmed, :canceled) => desk == placement.sender_id
+    else => false
+  }
+
+  is_our_step and placement.night == db.night_at(now) and stage.status == placement.status
 }

@@ -48,6 +48,13 @@ pub fn Placement.hotel_on(self, side: Side) -> Str {
 }
 
 pub fn Placement.held(self) -> Space {
+  // The limit on confirmations adds these up, so only this claim would notice a mistake here.
+  claim if @status is :confirmed | :arrived {
+    result.rooms == @need.rooms and result.step_free == @need.step_free
+  } else {
+    result.rooms == 0 and result.step_free == 0
+  }
+
   if @status.holds_rooms() { @need.space() } else { Space {} }
 }
 

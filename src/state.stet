@@ -59,6 +59,14 @@ pub fn State.hotel(self, id: Str) -> Hotel {
 
 // Whether a request or a confirmation stands for this party.
 pub fn State.has_placement(self, party_id: Str) -> Bool {
+  // The rule against splitting a party counts by this index too, so only this claim would notice a
+  // mistake in it.
+  claim result == any id: Text {
+    @placements.row(id) is some(placement)
+      and placement.party_id == party_id
+      and placement.status is :requested | :confirmed | :arrived
+  }
+
   @placements.count_by(it => it.standing, party_id) > 0
 }
 
