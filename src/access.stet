@@ -42,12 +42,28 @@ pub fn own_party(db: State, desk: Desk, id: Str) -> Party {
 
 // The desk's parties, in the order that they were listed.
 pub fn own_parties(db: State, desk: Desk, night: Date) -> List<ListedParty> {
-  var listed = List<ListedParty>()
-  for row in db.parties.all_with_key(it => it.listed, (desk.hotel_id, night)) {
-    listed.push(ListedParty { id: row.key(), details: read_party(desk, row.value()) })
+  spec saved = parties_of(db, desk.hotel_id, night)
+  claim if succeeds {
+    result.size == saved.size and every i, (id, party) in saved {
+      result[i].id == id and result[i].details.need == party.need
+    }
   }
 
-  listed
+  party_rows(db, desk, night)
+    .map(((id, party)) => ListedParty { id, details: read_party(desk, party) })
+}
+
+fn party_rows(db: State, desk: Desk, night: Date) -> List<(Text, Party)> {
+  claim identical(result, parties_of(db, desk.hotel_id, night))
+
+  found = db.parties.all_with_key(it => it.listed, (desk.hotel_id, night)).to_list()
+  proof same_members_sorted(found, parties_of(db, desk.hotel_id, night), (a, b) => a.0 < b.0)
+  found
+}
+
+// This looks at every row, where the code trusts an index.
+pub spec fn parties_of(db: State, hotel_id: Str, night: Date) -> [(Text, Party)] {
+  db.parties.entries().filter(row => row.1.hotel_id == hotel_id and row.1.night == night)
 }
 
 pub fn read_party(desk: Desk, saved: Party) -> PartyDetails {
@@ -65,11 +81,36 @@ pub fn own_placement(db: State, desk: Desk, id: Str) -> Placement {
   fail calls.not_found("There's no such placement.")
 }
 
-// The placements that the desk sent, or else received, on one night. They're by id, oldest first.
-pub fn own_placements(db: State, desk: Desk, side: Side, night: Date) -> Map<Text, Placement> {
-  var found = db.placements.all_with_key(it => it.hotel, (desk.hotel_id, night)).to_map()
-  found.retain((_, placement) => placement.hotel_on(side) == desk.hotel_id)
+// The placements that the desk sent, or else received, on one night, each with its id. The oldest
+// is first.
+pub fn own_placements(db: State, desk: Desk, side: Side, night: Date) -> List<(Text, Placement)> {
+  claim identical(result, placements_of(db, desk.hotel_id, side, night))
+
+  both_sides = db.placements.all_with_key(it => it.hotel, (desk.hotel_id, night)).to_list()
+  found = both_sides.filter(row => row.1.hotel_on(side) == desk.hotel_id)
+  spec wanted = placements_of(db, desk.hotel_id, side, night)
+  prove every row in wanted {
+    any other in both_sides { other.0 == row.0 }
+  }
+
+  prove every row in wanted {
+    any other in both_sides { identical(other, row) }
+  }
+
+  proof same_members_sorted(found, wanted, (a, b) => a.0 < b.0)
   found
+}
+
+pub spec fn placements_of(
+  db: State,
+  hotel_id: Str,
+  side: Side,
+  night: Date,
+) -> [(Text, Placement)] {
+  db.placements.entries().filter(row => {
+    row.1.night == night
+      and hotel_id == if side is :sender { row.1.sender_id } else { row.1.receiver_id }
+  })
 }
 
 pub fn placement_to_move(db: State, desk: Desk, id: Str, to: Status) -> Placement {

@@ -11,6 +11,6 @@ export query counts(user: User, db: State, now: Now) -> Counts {
   received = access.own_placements(db, desk, :receiver, night)
   Counts {
     parties_to_place: access.own_parties(db, desk, night).count(it => not db.has_placement(it.id)),
-    requests_to_answer: received.count((_, it) => it.status is :requested),
+    requests_to_answer: received.count(row => row.1.status is :requested),
   }
 }

@@ -43,6 +43,15 @@ export query tonight(user: User, db: State, now: Now) -> Board? {
 
 // The hotels that have posted for a night, in the order of their names.
 pub fn listings(db: State, night: Date) -> List<Listing> {
+  claim every listing in result { is_true_listing(listing, db, night) }
+  claim every id: Text {
+    if db.hotels.row(id) is not none and db.offers.row((night, id)) is not none {
+      any listing in result { listing.hotel_id == id }
+    }
+  }
+
+  claim result.all_distinct(it => it.hotel_id)
+
   hotels.by_name(db).filter_map(listed => {
     offer = try db.offers.get((night, listed.id))
     some(Listing {
@@ -53,4 +62,14 @@ pub fn listings(db: State, night: Date) -> List<Listing> {
       left: offer.left(),
     })
   })
+}
+
+// It has that hotel's own name and posting, and the rooms that it hasn't confirmed.
+pub spec fn is_true_listing(listing: Listing, db: State, night: Date) -> Bool {
+  offer = db.offers.row((night, listing.hotel_id)) else return false
+  rooms_left = offer.posting.rooms - offer.taken.rooms
+  db.hotels.row(listing.hotel_id) == listing.hotel
+    and listing.posting == offer.posting
+    and listing.left.rooms == rooms_left
+    and listing.left.step_free == min(offer.posting.step_free - offer.taken.step_free, rooms_left)
 }

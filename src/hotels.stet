@@ -10,7 +10,16 @@ pub data ListedHotel { key id: Text, hotel: Hotel }
 export query list(_: Staff, db: State) -> List<ListedHotel> { by_name(db) }
 
 pub fn by_name(db: State) -> List<ListedHotel> {
-  listed = db.hotels.all().map(row => ListedHotel { id: row.key(), hotel: row.value() })
+  claim every listed in result { db.hotels.row(listed.id) == listed.hotel }
+  claim every id: Text {
+    if db.hotels.row(id) is not none {
+      any listed in result { listed.id == id }
+    }
+  }
+
+  claim result.all_distinct(it => it.id)
+
+  listed = db.hotels.all().to_list().map(((id, hotel)) => ListedHotel { id, hotel })
   listed.sorted_by(it => unicode.name_key(it.hotel.name))
 }
 

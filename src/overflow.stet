@@ -26,12 +26,12 @@ pub data Overflow {
 
 export query tonight(user: User, db: State, now: Now) -> Overflow {
   (desk, night) = (access.desk_of(db, user), db.night_at(now))
-  sent = access.own_placements(db, desk, :sender, night)
+  sent = access.own_placements(db, desk, :sender, night).map(row => row.1)
   other_hotels = board.listings(db, night).filter(it => it.hotel_id != desk.hotel_id)
   Overflow {
     night,
     city: db.city,
-    to_place: plan(db, access.own_parties(db, desk, night), other_hotels, sent.values()),
+    to_place: plan(db, access.own_parties(db, desk, night), other_hotels, sent),
     other_hotels,
     sent: shown_placements.on_night(db, desk, :sender, night).filter(it => it.status.stands()),
   }

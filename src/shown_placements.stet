@@ -26,12 +26,7 @@ pub data ShownPlacement {
 
 // The placements that the desk sent, or else received, on one night, oldest first.
 pub fn on_night(db: State, desk: Desk, side: Side, night: Date) -> List<ShownPlacement> {
-  var found = List<ShownPlacement>()
-  for id, saved in access.own_placements(db, desk, side, night) {
-    found.push(show(db, desk, id, saved))
-  }
-
-  found
+  access.own_placements(db, desk, side, night).map(((id, saved)) => show(db, desk, id, saved))
 }
 
 pub fn show(db: State, desk: Desk, id: Str, saved: Placement) -> ShownPlacement {
