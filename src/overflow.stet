@@ -3,9 +3,13 @@ import time { Date }
 import server/backend { Now, User }
 import ../share/city { City }
 import ../share/party { ListedParty }
-import ./access
+import ./access { Desk }
 import ./board { Listing }
-import ./planner { Vacancy, Waiting }
+import ./overflow_spec {
+  can_take, has_declined, has_rooms_and_access, is_cheapest, is_ours, is_right_plan, is_unplaced,
+  rooms_asked, rooms_suggested, sent_by, step_free_asked, step_free_suggested,
+}
+import ./planner { Suggestion, Vacancy, Waiting }
 import ./rows { Placement }
 import ./shown_placements { ShownPlacement }
 import ./state { State }
@@ -25,46 +29,126 @@ pub data Overflow {
 }
 
 export query tonight(user: User, db: State, now: Now) -> Overflow {
+  claim if succeeds {
+    db.desks.row(user.id) is some(our_id)
+      and result.night == db.night_at(now)
+      and is_right_plan(result.to_place, db, our_id, result.night)
+  }
+
+  // Nobody is shown a hotel that lacks their rooms, or that has only stairs.
+  claim if succeeds {
+    every item in result.to_place { has_rooms_and_access(item, db, result.night) }
+  }
+
   (desk, night) = (access.desk_of(db, user), db.night_at(now))
-  sent = access.own_placements(db, desk, :sender, night).map(row => row.1)
-  other_hotels = board.listings(db, night).filter(it => it.hotel_id != desk.hotel_id)
+  other_hotels = other_listings(db, desk, night)
   Overflow {
     night,
     city: db.city,
-    to_place: plan(db, access.own_parties(db, desk, night), other_hotels, sent),
+    to_place: plan(db, desk, night, other_hotels),
     other_hotels,
     sent: shown_placements.on_night(db, desk, :sender, night).filter(it => it.status.stands()),
   }
 }
 
-// Gives the parties that still need a hotel, largest first.
-fn plan(
-  db: State,
-  listed: [ListedParty],
-  other_hotels: [Listing],
-  sent: [Placement],
-) -> List<ToPlace> {
-  unplaced =
-    listed.filter(party => not sent.any(it => it.party_id == party.id and it.status.stands()))
-  waiting = unplaced.map(party => Waiting {
-    party_id: party.id,
-    need: party.details.need,
-    declined_by: declines_of(db, party.id, sent).map(it => it.hotel_id),
-  })
+fn other_listings(db: State, desk: Desk, night: Date) -> List<Listing> {
+  claim are_other_listings(result, db, desk.hotel_id, night)
 
-  suggestions = planner.suggest(waiting, other_hotels.map(listing => vacancy(listing, sent)))
-  suggestions.map(suggestion => ToPlace {
+  board.listings(db, night).filter(it => it.hotel_id != desk.hotel_id)
+}
+
+// Gives the parties that still need a hotel, largest first.
+fn plan(db: State, desk: Desk, night: Date, other_hotels: [Listing]) -> List<ToPlace> {
+  spec our_id = desk.hotel_id
+  proved require are_other_listings(other_hotels, db, desk.hotel_id, night)
+  claim if succeeds { is_right_plan(result, db, our_id, night) }
+  claim if succeeds {
+    every item in result { has_rooms_and_access(item, db, night) }
+  }
+
+  sent = access.own_placements(db, desk, :sender, night).map(row => row.1)
+  unplaced = unplaced_parties(db, desk, night, sent)
+  waiting = unplaced.map(party => waiting_party(party, sent))
+  vacancies = other_hotels.map(listing => vacancy(listing, sent))
+  suggestions = planner.suggest(waiting, vacancies)
+  shown = suggestions.map(suggestion => ToPlace {
     party: unplaced.first_where(it => it.id == suggestion.party.party_id)
       else panic("it was passed in"),
     suggested: suggestion.choice.map(at => other_hotels[at]),
     declines: declines_of(db, suggestion.party.party_id, sent),
   })
+
+  // Each suggestion is shown with its own party and its own hotel.
+  proof permutation_has_same_items(suggestions.map(it => it.party), waiting)
+  prove every turn in 0..shown.size {
+    any party in unplaced { is_waiting(suggestions[turn].party, party, sent) }
+  }
+
+  prove every turn in 0..shown.size {
+    is_ours(shown[turn].party, db, our_id, night)
+      and is_waiting(suggestions[turn].party, shown[turn].party, sent)
+      and is_shown_as(suggestions[turn], shown[turn], other_hotels)
+  }
+
+  prove every turn in 0..shown.size {
+    is_cheapest(shown[turn], shown[..turn], db, our_id, night)
+      and has_rooms_and_access(shown[turn], db, night)
+  } by {
+    best_is_cheapest(db, our_id, night, other_hotels, vacancies, suggestions, shown, turn)
+  }
+
+  // No party is lost or repeated.
+  proof permutation_map(suggestions.map(it => it.party), waiting, it => it.party_id)
+  prove identical(
+    shown.map(it => it.party.id),
+    suggestions.map(it => it.party).map(it => it.party_id),
+  )
+  prove identical(unplaced.map(it => it.id), waiting.map(it => it.party_id))
+  shown
+}
+
+fn unplaced_parties(db: State, desk: Desk, night: Date, sent: [Placement]) -> List<ListedParty> {
+  claim if succeeds {
+    every party in result { is_ours(party, db, desk.hotel_id, night) }
+  }
+
+  claim if succeeds {
+    identical(result.map(it => it.id), overflow_spec.unplaced_ids(db, desk.hotel_id, night, sent))
+  }
+
+  listed = access.own_parties(db, desk, night)
+  unplaced =
+    listed.filter(party => not sent.any(it => it.party_id == party.id and it.status.stands()))
+  prove identical(
+    listed.map(it => it.id),
+    access.parties_of(db, desk.hotel_id, night).map(row => row.0),
+  )
+  prove identical(unplaced, listed.filter(party => is_unplaced(party.id, sent)))
+  proof ids_of_unplaced(listed, sent)
+  unplaced
+}
+
+fn waiting_party(party: ListedParty, sent: [Placement]) -> Waiting {
+  claim is_waiting(result, party, sent)
+
+  declines = sent.filter(it => it.party_id == party.id and it.status is :declined)
+  Waiting {
+    party_id: party.id,
+    need: party.details.need,
+    declined_by: declines.map(it => it.receiver_id),
+  }
 }
 
 // A request holds no rooms, but a desk shouldn't be told to ask for the same ones twice.
 fn vacancy(listing: Listing, sent: [Placement]) -> Vacancy {
+  claim is_vacancy(result, listing, sent)
+
   var left = listing.left
-  for placement in sent {
+  for done, placement in sent {
+    invariant left.rooms == listing.left.rooms - rooms_asked(sent[..done], listing.hotel_id)
+    invariant left.step_free
+      == listing.left.step_free - step_free_asked(sent[..done], listing.hotel_id)
+
     if placement.receiver_id == listing.hotel_id and placement.status is :requested {
       left = left.minus(placement.need.space())
     }
@@ -81,4 +165,98 @@ fn declines_of(db: State, party_id: Str, sent: [Placement]) -> List<Decline> {
     hotel_name: db.hotel(it.receiver_id).name,
     message: it.history.last()?.message else "",
   })
+}
+
+// ## From the planner's claims to these
+
+spec fn are_other_listings(listings: [Listing], db: State, our_id: Str, night: Date) -> Bool {
+  listings.all_distinct(it => it.hotel_id)
+    and (every it in listings {
+      it.hotel_id != our_id and board.is_true_listing(it, db, night)
+    })
+    and every id: Text {
+      if id != our_id and db.hotels.row(id) is not none and db.offers.row((night, id)) is not none {
+        any it in listings { it.hotel_id == id }
+      }
+    }
+}
+
+spec fn is_waiting(waiting: Waiting, party: ListedParty, sent: [Placement]) -> Bool {
+  waiting.party_id == party.id and waiting.need == party.details.need and every hotel_id: Text {
+    waiting.declined_by.has(hotel_id) == has_declined(hotel_id, party.id, sent)
+  }
+}
+
+spec fn is_vacancy(it: Vacancy, listing: Listing, sent: [Placement]) -> Bool {
+  it.hotel_id == listing.hotel_id
+    and it.price == listing.posting.price
+    and it.left.rooms == listing.left.rooms - rooms_asked(sent, listing.hotel_id)
+    and it.left.step_free
+      == max(0, listing.left.step_free - step_free_asked(sent, listing.hotel_id))
+}
+
+spec fn is_shown_as(suggestion: Suggestion, item: ToPlace, listings: [Listing]) -> Bool {
+  item.party.details.need == suggestion.party.need
+    and if suggestion.choice is some(at) {
+      at < listings.size and identical(item.suggested, some(listings[at]))
+    } else {
+      item.suggested is none
+    }
+}
+
+proof fn ids_of_unplaced(listed: [ListedParty], sent: [Placement]) {
+  claim identical(
+    listed.filter(party => is_unplaced(party.id, sent)).map(it => it.id),
+    listed.map(it => it.id).filter(id => is_unplaced(id, sent)),
+  )
+
+  if listed.size > 0 { ids_of_unplaced(listed[..listed.size - 1], sent) }
+}
+
+// The planner knows a hotel by its position, and the desk by its id.
+proof fn totals_agree(suggestions: [Suggestion], shown: [ToPlace], listings: [Listing], at: Int) {
+  require 0 <= at < listings.size,
+    listings.all_distinct(it => it.hotel_id),
+    suggestions.size == shown.size
+  require every turn in 0..shown.size { is_shown_as(suggestions[turn], shown[turn], listings) }
+  claim planner.rooms_sent(suggestions, at) == rooms_suggested(shown, listings[at].hotel_id)
+  claim planner.step_free_sent(suggestions, at) == step_free_suggested(shown, listings[at].hotel_id)
+
+  if shown.size > 0 {
+    last = shown.size - 1
+    totals_agree(suggestions[..last], shown[..last], listings, at)
+    prove is_shown_as(suggestions[last], shown[last], listings)
+    prove (suggestions[last].choice == at)
+      == (shown[last].suggested?.hotel_id == listings[at].hotel_id)
+  }
+}
+
+proof fn best_is_cheapest(
+  db: State,
+  our_id: Str,
+  night: Date,
+  listings: [Listing],
+  vacancies: [Vacancy],
+  suggestions: [Suggestion],
+  shown: [ToPlace],
+  turn: Int,
+) {
+  spec sent = sent_by(db, our_id, night)
+
+  require are_other_listings(listings, db, our_id, night), vacancies.size == listings.size
+  require every at in 0..listings.size { is_vacancy(vacancies[at], listings[at], sent) }
+  require 0 <= turn < shown.size, suggestions.size == shown.size
+  require every i in 0..shown.size { is_shown_as(suggestions[i], shown[i], listings) }
+  require is_waiting(suggestions[turn].party, shown[turn].party, sent)
+  require planner.is_best(suggestions[turn], suggestions[..turn], vacancies)
+
+  claim is_cheapest(shown[turn], shown[..turn], db, our_id, night)
+  claim has_rooms_and_access(shown[turn], db, night)
+
+  prove every at in 0..listings.size {
+    planner.suits(vacancies[at], at, suggestions[turn].party, suggestions[..turn])
+      == can_take(listings[at].hotel_id, shown[turn].party, shown[..turn], db, our_id, night)
+  } by {
+    totals_agree(suggestions[..turn], shown[..turn], listings, at)
+  }
 }

@@ -68,11 +68,11 @@ fn is_better(price: Price, rival: Price, need: Need) -> Bool {
 
 // ## What the claims mean
 
-spec fn rooms_sent(plan: [Suggestion], at: Int) -> Int {
+pub spec fn rooms_sent(plan: [Suggestion], at: Int) -> Int {
   plan.sum(it => if it.choice == at { it.party.need.rooms } else { 0 })
 }
 
-spec fn step_free_sent(plan: [Suggestion], at: Int) -> Int {
+pub spec fn step_free_sent(plan: [Suggestion], at: Int) -> Int {
   plan.sum(it => if it.choice == at { it.party.need.step_free } else { 0 })
 }
 
@@ -82,14 +82,14 @@ spec fn is_not_overfilled(vacancy: Vacancy, at: Int, plan: [Suggestion]) -> Bool
     and step_free_sent(plan, at) <= max(0, vacancy.left.step_free)
 }
 
-spec fn suits(vacancy: Vacancy, at: Int, party: Waiting, earlier: [Suggestion]) -> Bool {
+pub spec fn suits(vacancy: Vacancy, at: Int, party: Waiting, earlier: [Suggestion]) -> Bool {
   rooms_sent(earlier, at) + party.need.rooms <= vacancy.left.rooms
     and step_free_sent(earlier, at) + party.need.step_free <= vacancy.left.step_free
     and not party.declined_by.has(vacancy.hotel_id)
 }
 
 // The chosen hotel suits the party and no cheaper one does, or else none suits it.
-spec fn is_best(suggestion: Suggestion, earlier: [Suggestion], vacancies: [Vacancy]) -> Bool {
+pub spec fn is_best(suggestion: Suggestion, earlier: [Suggestion], vacancies: [Vacancy]) -> Bool {
   party = suggestion.party
   if suggestion.choice is some(chosen) {
     chosen < vacancies.size

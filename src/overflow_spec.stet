@@ -1,0 +1,137 @@
+// What the claims in overflow.stet mean. They compare what a desk is shown with the saved rows, and
+// use none of the code that works out a suggestion.
+import time { Date }
+import ../share/party { ListedParty }
+import ../share/rooms { Need, Price }
+import ./access
+import ./overflow { ToPlace }
+import ./rows { Placement }
+import ./state { State }
+
+// Each of our parties that has no hotel is listed once, largest first, with the cheapest hotel that
+// can still take it.
+pub spec fn is_right_plan(plan: [ToPlace], db: State, our_id: Str, night: Date) -> Bool {
+  wanted = unplaced_ids(db, our_id, night, sent_by(db, our_id, night))
+  is_permutation(plan.map(it => it.party.id), wanted)
+    and (every item in plan { is_ours(item.party, db, our_id, night) })
+    and (every turn in 1..plan.size {
+      plan[turn - 1].party.details.need.rooms >= plan[turn].party.details.need.rooms
+    })
+    and every turn in 0..plan.size { is_cheapest(plan[turn], plan[..turn], db, our_id, night) }
+}
+
+pub spec fn sent_by(db: State, our_id: Str, night: Date) -> [Placement] {
+  access.placements_of(db, our_id, :sender, night).map(row => row.1)
+}
+
+pub spec fn unplaced_ids(db: State, our_id: Str, night: Date, sent: [Placement]) -> [Text] {
+  access.parties_of(db, our_id, night).map(row => row.0).filter(id => is_unplaced(id, sent))
+}
+
+pub spec fn is_unplaced(party_id: Str, sent: [Placement]) -> Bool {
+  every placement in sent {
+    if placement.party_id == party_id { placement.status is :declined | :withdrawn | :canceled }
+  }
+}
+
+// The party is one of ours, and its need is the saved one.
+pub spec fn is_ours(party: ListedParty, db: State, our_id: Str, night: Date) -> Bool {
+  saved = db.parties.row(party.id) else return false
+  saved.hotel_id == our_id and saved.night == night and saved.need == party.details.need
+}
+
+// The hotel that's shown has the rooms and the step-free rooms, going by its own posting alone.
+pub spec fn has_rooms_and_access(item: ToPlace, db: State, night: Date) -> Bool {
+  listing = item.suggested else return true
+  offer = db.offers.row((night, listing.hotel_id)) else return false
+  need = item.party.details.need
+  db.hotels.row(listing.hotel_id) == listing.hotel
+    and listing.posting == offer.posting
+    and need.rooms <= offer.posting.rooms - offer.taken.rooms
+    and need.step_free <= max(0, offer.posting.step_free - offer.taken.step_free)
+}
+
+// The hotel that's shown can take the party and no cheaper one can, or else none can.
+pub spec fn is_cheapest(
+  item: ToPlace,
+  earlier: [ToPlace],
+  db: State,
+  our_id: Str,
+  night: Date,
+) -> Bool {
+  need = item.party.details.need
+  (if item.suggested is some(chosen) {
+    can_take(chosen.hotel_id, item.party, earlier, db, our_id, night)
+  })
+    and every hotel_id: Text {
+      if can_take(hotel_id, item.party, earlier, db, our_id, night) {
+        item.suggested is some(chosen)
+          and db.offers.row((night, hotel_id)) is some(offer)
+          and cost(chosen.posting.price, need) <= cost(offer.posting.price, need)
+      }
+    }
+}
+
+// Another hotel hasn't declined the party, and has room for it after its confirmations, our open
+// requests and the suggestions above it.
+pub spec fn can_take(
+  hotel_id: Str,
+  party: ListedParty,
+  earlier: [ToPlace],
+  db: State,
+  our_id: Str,
+  night: Date,
+) -> Bool {
+  offer = db.offers.row((night, hotel_id)) else return false
+  sent = sent_by(db, our_id, night)
+  rooms_left = offer.posting.rooms - offer.taken.rooms - rooms_asked(sent, hotel_id)
+  step_free_left = offer.posting.step_free - offer.taken.step_free - step_free_asked(sent, hotel_id)
+  hotel_id != our_id
+    and db.hotels.row(hotel_id) is not none
+    and not has_declined(hotel_id, party.id, sent)
+    and rooms_suggested(earlier, hotel_id) + party.details.need.rooms <= rooms_left
+    and step_free_suggested(earlier, hotel_id) + party.details.need.step_free
+      <= max(0, step_free_left)
+}
+
+pub spec fn has_declined(hotel_id: Str, party_id: Str, sent: [Placement]) -> Bool {
+  any it in sent {
+    it.receiver_id == hotel_id and it.party_id == party_id and it.status is :declined
+  }
+}
+
+pub spec fn cost(price: Price, need: Need) -> Int {
+  need.rooms * price.rate.units + price.taxi_fare.units
+}
+
+pub spec fn rooms_asked(sent: [Placement], hotel_id: Str) -> Int {
+  sent.sum(it => if it.receiver_id == hotel_id and it.status is :requested {
+    it.need.rooms
+  } else {
+    0
+  })
+}
+
+pub spec fn step_free_asked(sent: [Placement], hotel_id: Str) -> Int {
+  claim 0 <= result <= rooms_asked(sent, hotel_id)
+
+  sent.sum(it => if it.receiver_id == hotel_id and it.status is :requested {
+    it.need.step_free
+  } else {
+    0
+  })
+}
+
+pub spec fn rooms_suggested(plan: [ToPlace], hotel_id: Str) -> Int {
+  plan.sum(it => if it.suggested?.hotel_id == hotel_id { it.party.details.need.rooms } else { 0 })
+}
+
+pub spec fn step_free_suggested(plan: [ToPlace], hotel_id: Str) -> Int {
+  claim 0 <= result <= rooms_suggested(plan, hotel_id)
+
+  plan.sum(it => if it.suggested?.hotel_id == hotel_id {
+    it.party.details.need.step_free
+  } else {
+    0
+  })
+}
