@@ -42,12 +42,7 @@ pub fn own_party(db: State, desk: Desk, id: Str) -> Party {
 
 // The desk's parties, in the order that they were listed.
 pub fn own_parties(db: State, desk: Desk, night: Date) -> List<ListedParty> {
-  spec saved = parties_of(db, desk.hotel_id, night)
-  claim if succeeds {
-    result.size == saved.size and every i, (id, party) in saved {
-      result[i].id == id and result[i].details.need == party.need
-    }
-  }
+  claim if succeeds { are_parties_of(result, db, desk.hotel_id, night) }
 
   party_rows(db, desk, night)
     .map(((id, party)) => ListedParty { id, details: read_party(desk, party) })
@@ -64,6 +59,13 @@ fn party_rows(db: State, desk: Desk, night: Date) -> List<(Text, Party)> {
 // This looks at every row, where the code trusts an index.
 pub spec fn parties_of(db: State, hotel_id: Str, night: Date) -> [(Text, Party)] {
   db.parties.entries().filter(row => row.1.hotel_id == hotel_id and row.1.night == night)
+}
+
+pub spec fn are_parties_of(listed: [ListedParty], db: State, hotel_id: Str, night: Date) -> Bool {
+  saved = parties_of(db, hotel_id, night)
+  listed.size == saved.size and every i, (id, party) in saved {
+    listed[i].id == id and listed[i].details.need == party.need
+  }
 }
 
 pub fn read_party(desk: Desk, saved: Party) -> PartyDetails {

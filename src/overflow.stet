@@ -45,7 +45,7 @@ export query tonight(user: User, db: State, now: Now) -> Overflow {
   Overflow {
     night,
     city: db.city,
-    to_place: plan(db, desk, night, other_hotels),
+    to_place: plan(db, desk, night, access.own_parties(db, desk, night), other_hotels),
     other_hotels,
     sent: shown_placements.on_night(db, desk, :sender, night).filter(it => it.status.stands()),
   }
@@ -58,8 +58,15 @@ fn other_listings(db: State, desk: Desk, night: Date) -> List<Listing> {
 }
 
 // Gives the parties that still need a hotel, largest first.
-fn plan(db: State, desk: Desk, night: Date, other_hotels: [Listing]) -> List<ToPlace> {
+fn plan(
+  db: State,
+  desk: Desk,
+  night: Date,
+  listed: [ListedParty],
+  other_hotels: [Listing],
+) -> List<ToPlace> {
   spec our_id = desk.hotel_id
+  proved require access.are_parties_of(listed, db, desk.hotel_id, night)
   proved require are_other_listings(other_hotels, db, desk.hotel_id, night)
   claim if succeeds { is_right_plan(result, db, our_id, night) }
   claim if succeeds {
@@ -67,7 +74,7 @@ fn plan(db: State, desk: Desk, night: Date, other_hotels: [Listing]) -> List<ToP
   }
 
   sent = access.own_placements(db, desk, :sender, night).map(row => row.1)
-  unplaced = unplaced_parties(db, desk, night, sent)
+  unplaced = unplaced_parties(listed, sent)
   waiting = unplaced.map(party => waiting_party(party, sent))
   vacancies = other_hotels.map(listing => vacancy(listing, sent))
   suggestions = planner.suggest(waiting, vacancies)
@@ -79,6 +86,7 @@ fn plan(db: State, desk: Desk, night: Date, other_hotels: [Listing]) -> List<ToP
   })
 
   // Each suggestion is shown with its own party and its own hotel.
+  prove every party in unplaced { is_ours(party, db, our_id, night) }
   proof permutation_has_same_items(suggestions.map(it => it.party), waiting)
   prove every turn in 0..shown.size {
     any party in unplaced { is_waiting(suggestions[turn].party, party, sent) }
@@ -98,6 +106,7 @@ fn plan(db: State, desk: Desk, night: Date, other_hotels: [Listing]) -> List<ToP
   }
 
   // No party is lost or repeated.
+  prove identical(listed.map(it => it.id), access.parties_of(db, our_id, night).map(row => row.0))
   proof permutation_map(suggestions.map(it => it.party), waiting, it => it.party_id)
   prove identical(
     shown.map(it => it.party.id),
@@ -107,22 +116,18 @@ fn plan(db: State, desk: Desk, night: Date, other_hotels: [Listing]) -> List<ToP
   shown
 }
 
-fn unplaced_parties(db: State, desk: Desk, night: Date, sent: [Placement]) -> List<ListedParty> {
-  claim if succeeds {
-    every party in result { is_ours(party, db, desk.hotel_id, night) }
+fn unplaced_parties(listed: [ListedParty], sent: [Placement]) -> List<ListedParty> {
+  claim every party in result {
+    any other in listed { identical(other, party) }
   }
 
-  claim if succeeds {
-    identical(result.map(it => it.id), overflow_spec.unplaced_ids(db, desk.hotel_id, night, sent))
-  }
+  claim identical(
+    result.map(it => it.id),
+    listed.map(it => it.id).filter(id => is_unplaced(id, sent)),
+  )
 
-  listed = access.own_parties(db, desk, night)
   unplaced =
     listed.filter(party => not sent.any(it => it.party_id == party.id and it.status.stands()))
-  prove identical(
-    listed.map(it => it.id),
-    access.parties_of(db, desk.hotel_id, night).map(row => row.0),
-  )
   prove identical(unplaced, listed.filter(party => is_unplaced(party.id, sent)))
   proof ids_of_unplaced(listed, sent)
   unplaced

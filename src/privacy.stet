@@ -1,0 +1,92 @@
+// Proves that no query tells anyone of a party that isn't their own desk's. Nothing calls this
+// code. The proof asks, changes the secret, and asks again. privacy.tests tries the mutations too.
+import time { Date, YearMonth }
+import server/backend { Now, User }
+import ./access
+import ./account { Me }
+import ./attention { Counts }
+import ./board { Board }
+import ./ledger { Statement }
+import ./offers { OurRooms }
+import ./overflow { Overflow }
+import ./rows { Party }
+import ./shown_placements { ShownPlacement }
+import ./slips
+import ./state { State }
+
+// Every query that a clerk can call. Add a case for each new one.
+pub type Query = me | board | our_rooms | overflow | counts | ledger(YearMonth?) | slip(Text)
+
+type Answer =
+  | me(Me)
+  | board(Board?)
+  | our_rooms(OurRooms)
+  | overflow(Overflow)
+  | counts(Counts)
+  | ledger(Statement)
+  | slip(ShownPlacement)
+
+type Outcome<E> = answered(Answer) | refused(E)
+
+fn answer(db: State, user: User, now: Now, query: Query) -> Answer {
+  match query {
+    :me => :me(account.me(user, db))
+    :board => :board(board.tonight(user, db, now))
+    :our_rooms => :our_rooms(offers.ours(user, db, now))
+    :overflow => :overflow(overflow.tonight(user, db, now))
+    :counts => :counts(attention.counts(user, db, now))
+    :ledger(month) => :ledger(ledger.statement(user, db, now, month))
+    :slip(id) => :slip(slips.for_placement(user, db, id))
+  }
+}
+
+// A refusal could give a secret away too.
+fn outcome<E>(ask: fn() -> Answer fails E) -> Outcome<E> {
+  :answered(ask() catch refusal { return :refused(refusal) })
+}
+
+// Adding, editing or removing another hotel's party changes no answer, whatever the user's role,
+// and even if their hotel has been asked to take that party.
+pub fn others_parties_change_no_answer(
+  edit db: State,
+  user: User,
+  now: Now,
+  query: Query,
+  id: Text,
+  changed: Party?,
+) -> ProofOnly<Bool> fails nothing {
+  claim result
+
+  desk = db.desks.get(user.id)
+  if db.parties.get(id) is some(saved) and desk == saved.hotel_id { return proof_only(true) }
+  if changed is some(party) and desk == party.hotel_id { return proof_only(true) }
+
+  before = outcome(() => answer(db, user, now, query))
+  spec earlier = db
+  if changed is some(party) { db.parties.put(id, party) } else { db.parties.remove(id) }
+  proof {
+    if desk is some(hotel_id) { same_parties(earlier, db, hotel_id) }
+  }
+
+  after = outcome(() => answer(db, user, now, query))
+  prove identical(before, after) by { cases query }
+  proof_only(identical(before, after))
+}
+
+proof fn same_parties(a: State, b: State, hotel_id: Str) {
+  require every id: Text {
+    if a.parties.row(id)?.hotel_id == hotel_id or b.parties.row(id)?.hotel_id == hotel_id {
+      identical(a.parties.row(id), b.parties.row(id))
+    }
+  }
+
+  claim every night: Date {
+    identical(access.parties_of(a, hotel_id, night), access.parties_of(b, hotel_id, night))
+  } by {
+    same_members_sorted(
+      access.parties_of(a, hotel_id, night),
+      access.parties_of(b, hotel_id, night),
+      (x, y) => x.0 < y.0,
+    )
+  }
+}

@@ -1,0 +1,86 @@
+// Each test plays a scene in two worlds that differ only in a secret, and fails if any query or
+// mutation then sends an outsider something different.
+import calls { Edit, Seen }
+import time
+import server/scenarios { TestClient }
+import server/two_worlds
+import ../share/party { ListedParty }
+import ./account { joined, signed_in }
+import ./main { play }
+import ./offers { post_rooms, spare }
+import ./parties { list_party, needing }
+import ./people { invited, seat }
+import ./placements { Town, ask, asking, confirming, moving, town }
+
+with scenarios
+
+// Makes the calls that two_worlds can't make up, as someone who has guessed the party exactly.
+fn pry(outsider: TestClient, guess: ListedParty, hotel_id: Str) {
+  _ = outsider.post_call(Server.ledger.statement(none))
+  _ = outsider.post_call(Server.parties.update(guess.id, Edit.of(guess.details, guess.details)))
+  _ = outsider.post_call(Server.parties.remove(Seen.of(guess)))
+  _ = outsider.post_call(asking(guess, hotel_id))
+
+  // A reference that was taken across hotels would give the party away.
+  _ = outsider.post_call(Server.parties.add(time.date(Clock.now()), guess.details))
+}
+
+test "a hotel that we've asked can't tell that we have another party, and nor can a coordinator" {
+  set_time_limit(5m)
+  two_worlds.run(play, worlds => {
+    Town { ann, bo, birch, crown, .. } = town()
+    outsiders = [copy bo, invited("di", :coordinator).0, signed_in("admin")]
+    bo.send(confirming(ask(ann, needing("AS-1", 1), birch)))
+    details = needing("AS-2", 2, step_free: 1, note: "Guide dog")
+    adding = Server.parties.add(time.date(Clock.now()), details)
+    id = worlds.secretly(owner: ann, outsiders: outsiders, () => ann.post_call(adding)).text_at("")
+
+    // A later placement's id mustn't count the parties that were listed before it.
+    _ = ask(ann, needing("AS-3", 1), birch)
+    for outsider in outsiders { pry(outsider, ListedParty { id, details }, crown) }
+  })
+}
+
+test "a hotel that has declined a party can't tell what we did with it next" {
+  set_time_limit(5m)
+  next = each("edit", "remove", "ask elsewhere")
+  two_worlds.run(play, worlds => {
+    Town { ann, bo, cy, birch, crown, .. } = town()
+    post_rooms(cy, spare(9))
+    outsiders = [copy bo, invited("di", :coordinator).0]
+    listed = list_party(ann, needing("AS-1", 2))
+    bo.send(moving(ann.send(asking(listed, birch)), :requested, :declined))
+    edited = needing("AS-9", 3, step_free: 1, note: "Guide dog")
+    _ = worlds.secretly(owner: ann, outsiders: outsiders, () => match next {
+      "edit" => ann.post_call(Server.parties.update(listed.id, Edit.of(listed.details, edited)))
+      "remove" => ann.post_call(Server.parties.remove(Seen.of(listed)))
+      else => ann.post_call(asking(listed, crown))
+    })
+
+    for outsider in outsiders { pry(outsider, listed, crown) }
+  })
+}
+
+test "a coordinator, a rival desk and a former clerk can't tell that a request was made" {
+  set_time_limit(5m)
+  two_worlds.run(play, worlds => {
+    Town { ann, cy, astor, birch, .. } = town()
+    abe = joined("abe")
+    seat("abe", astor)
+    listed = list_party(abe, needing("AS-1", 4, step_free: 1, note: "Guide dog"))
+    seat("abe", none)
+
+    // The Crown wants the same rooms.
+    _ = ask(cy, needing("CR-1", 1, step_free: 1), birch)
+    _ = list_party(cy, needing("CR-2", 3))
+    outsiders = [invited("di", :coordinator).0, cy, abe]
+    requesting = asking(listed, birch)
+    id = worlds
+      .secretly(owner: ann, outsiders: outsiders, () => ann.post_call(requesting))
+      .text_at("")
+    for outsider in outsiders {
+      _ = outsider.post_call(confirming(id))
+      pry(outsider, listed, birch)
+    }
+  })
+}
