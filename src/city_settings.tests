@@ -26,7 +26,7 @@ test "a coordinator sets the time zone and the currency" with scenarios, test_ta
   })
 }
 
-fn set_city(time_zone: Str, currency: Str) {
+pub fn set_city(time_zone: Str, currency: Str) {
   admin = signed_in("admin")
   shown = admin.send(Server.city_settings.current())
   _ = admin.send(Server.city_settings.update(Edit.of(shown, City { time_zone, currency })))

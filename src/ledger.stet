@@ -4,15 +4,19 @@ import time { Date, YearMonth }
 import server/backend { Now, User }
 import ../share/rooms { Money }
 import ../share/status { Side }
-import ./access
-import ./shown_placements { ShownPlacement }
+import ./access { Desk }
+import ./ledger_spec {
+  are_balances_of, charged, due, is_balance_of, is_in, is_right_statement, is_true_entry, owed,
+}
+import ./rows { Placement }
 import ./state { State }
 
-// `side` is ours, and `hotel` is the other one.
+// `side` is ours, and the hotel is the other one.
 pub data Entry {
   id: Text,
   night: Date,
   side: Side,
+  hotel_id: Text,
   hotel: Text,
   reference: Text,
   rooms: Int,
@@ -21,7 +25,7 @@ pub data Entry {
 }
 
 // `net` is above zero if they owe us.
-pub data Balance { hotel: Text, we_owe: Money, they_owe: Money, net: Money }
+pub data Balance { hotel_id: Text, hotel: Text, we_owe: Money, they_owe: Money, net: Money }
 
 pub Entry is fields.Fields
 pub Balance is fields.Fields
@@ -35,38 +39,115 @@ pub data Statement {
 
 // With no month, it gives the one that tonight is in.
 export query statement(user: User, db: State, now: Now, wanted: YearMonth?) -> Statement {
-  desk = access.desk_of(db, user)
-  month = wanted else db.night_at(now).year_month()
-  var entries = List<Entry>()
-  for night in month.first_day().through(month.last_day()) {
-    for side in Side.all {
-      for placement in shown_placements.on_night(db, desk, side, night) {
-        if placement.status.holds_rooms() { entries.push(entry_for(placement, side)) }
-      }
-    }
+  claim if succeeds { result.month == (wanted else db.night_at(now).year_month()) }
+  claim if succeeds {
+    db.desks.row(user.id) is some(our_id) and is_right_statement(result, db, our_id)
   }
 
+  desk = access.desk_of(db, user)
+  month = wanted else db.night_at(now).year_month()
+  nights = nights_of(month)
+  entries = entries_for(db, desk, nights)
+  proof same_nights(db.placements.entries(), nights, month)
   Statement { month, currency: db.city.currency, balances: balances_for(entries), entries }
 }
 
-fn entry_for(placement: ShownPlacement, side: Side) -> Entry {
+fn nights_of(month: YearMonth) -> List<Date> {
+  claim every night: Date { result.has(night) == is_in(night, month) }
+  claim result.all_distinct(it => it)
+
+  month.first_day().through(month.last_day())
+}
+
+fn entries_for(db: State, desk: Desk, nights: [Date]) -> List<Entry> {
+  proved require nights.all_distinct(it => it)
+  claim if succeeds { add_up(result, db, desk.hotel_id, nights) }
+  claim if succeeds {
+    every entry in result {
+      is_true_entry(entry, db, desk.hotel_id) and nights.has(entry.night)
+    }
+  }
+
+  var entries = List<Entry>()
+  for done, night in nights {
+    invariant add_up(entries, db, desk.hotel_id, nights[..done])
+    invariant every entry in entries {
+      is_true_entry(entry, db, desk.hotel_id) and nights.has(entry.night)
+    }
+
+    (sent, received) =
+      (entries_on(db, desk, :sender, night), entries_on(db, desk, :receiver, night))
+    proof one_more_night(db.placements.entries(), nights, done)
+    entries += sent + received
+  }
+
+  entries
+}
+
+fn entries_on(db: State, desk: Desk, side: Side, night: Date) -> List<Entry> {
+  claim if succeeds {
+    every entry in result {
+      is_true_entry(entry, db, desk.hotel_id) and entry.night == night and entry.side == side
+    }
+  }
+
+  claim if succeeds {
+    every other_id: Text {
+      charged(result, side, other_id)
+        == owed_between(db.placements.entries(), desk.hotel_id, side, other_id, [night])
+    }
+  }
+
+  placements = access.own_placements(db, desk, side, night)
+  var entries = List<Entry>()
+  for done, (id, placement) in placements {
+    invariant every entry in entries {
+      is_true_entry(entry, db, desk.hotel_id) and entry.night == night and entry.side == side
+    }
+
+    invariant every other_id: Text {
+      charged(entries, side, other_id)
+        == owed_between(placements[..done], desk.hotel_id, side, other_id, [night])
+    }
+
+    if placement.status.holds_rooms() { entries.push(entry_for(db, desk, side, id, placement)) }
+  }
+
+  proof others_owe_nothing(db, desk.hotel_id, side, night)
+  entries
+}
+
+fn entry_for(db: State, desk: Desk, side: Side, id: Str, placement: Placement) -> Entry {
+  hotel_id = if side is :sender { placement.receiver_id } else { placement.sender_id }
   Entry {
-    id: placement.id,
+    id,
     night: placement.night,
     side,
-    hotel: if side is :sender { placement.receiver.name } else { placement.sender.name },
-    reference: placement.party.reference,
-    rooms: placement.party.need.rooms,
-    charge: placement.price.rate * placement.party.need.rooms,
+    hotel_id,
+    hotel: db.hotel(hotel_id).name,
+    reference: access.read_placed_party(desk, placement).reference,
+    rooms: placement.need.rooms,
+    charge: placement.price.rate * placement.need.rooms,
     taxi_fare: placement.price.taxi_fare,
   }
 }
 
 // A fare goes to the driver, so hotels owe each other only for rooms.
 fn balances_for(entries: [Entry]) -> List<Balance> {
+  claim are_balances_of(result, entries)
+
   var balances = Map<Text, Balance>()
-  for entry in entries {
-    edit balance = balances.get_or_insert(entry.hotel, Balance {
+  for done, entry in entries {
+    invariant every id, it in balances { it.hotel_id == id and is_balance_of(it, entries[..done]) }
+    invariant every it in entries[..done] { balances.has(it.hotel_id) }
+    invariant every id: Text {
+      balances.has(id)
+        or (charged(entries[..done], :sender, id) == 0
+          and charged(entries[..done], :receiver, id) == 0)
+    }
+
+    edit balance = balances.get_or_insert(entry.hotel_id, Balance {
+      hotel_id: entry.hotel_id,
       hotel: entry.hotel,
       we_owe: 0,
       they_owe: 0,
@@ -83,4 +164,62 @@ fn balances_for(entries: [Entry]) -> List<Balance> {
   }
 
   balances.values()
+}
+
+// ## Adding up night by night
+
+spec fn owed_on(rows: [(Text, Placement)], from_id: Str, to_id: Str, nights: [Date]) -> Int {
+  rows.sum(row => if nights.has(row.1.night) { due(row.1, from_id, to_id) } else { 0 })
+}
+
+spec fn owed_between(
+  rows: [(Text, Placement)],
+  our_id: Str,
+  side: Side,
+  other_id: Str,
+  nights: [Date],
+) -> Int {
+  if side is :sender {
+    owed_on(rows, our_id, other_id, nights)
+  } else {
+    owed_on(rows, other_id, our_id, nights)
+  }
+}
+
+spec fn add_up(entries: [Entry], db: State, our_id: Str, nights: [Date]) -> Bool {
+  every other_id: Text {
+    charged(entries, :sender, other_id)
+        == owed_on(db.placements.entries(), our_id, other_id, nights)
+      and charged(entries, :receiver, other_id)
+        == owed_on(db.placements.entries(), other_id, our_id, nights)
+  }
+}
+
+proof fn others_owe_nothing(db: State, our_id: Str, side: Side, night: Date) {
+  claim every other_id: Text {
+    owed_between(access.placements_of(db, our_id, side, night), our_id, side, other_id, [night])
+      == owed_between(db.placements.entries(), our_id, side, other_id, [night])
+  }
+}
+
+proof fn one_more_night(rows: [(Text, Placement)], nights: [Date], done: Int) {
+  require 0 <= done < nights.size, nights.all_distinct(it => it)
+  claim every from_id: Text {
+    every to_id: Text {
+      owed_on(rows, from_id, to_id, nights[..done + 1])
+        == owed_on(rows, from_id, to_id, nights[..done])
+          + owed_on(rows, from_id, to_id, [nights[done]])
+    }
+  }
+
+  if rows.size > 0 { one_more_night(rows[..rows.size - 1], nights, done) }
+}
+
+proof fn same_nights(rows: [(Text, Placement)], nights: [Date], month: YearMonth) {
+  require every night: Date { nights.has(night) == is_in(night, month) }
+  claim every from_id: Text {
+    every to_id: Text {
+      owed_on(rows, from_id, to_id, nights) == owed(rows, from_id, to_id, month)
+    }
+  }
 }

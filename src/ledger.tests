@@ -1,5 +1,7 @@
 import test_tabs { css }
-import server/scenarios { wait }
+import server/scenarios { TestClient, wait }
+import ./account { signed_in }
+import ./city_settings { set_city }
 import ./main { play }
 import ./offers { post_rooms, spare }
 import ./parties { needing }
@@ -39,5 +41,39 @@ test "the ledger adds up a month's confirmed rooms, hotel by hotel" with scenari
 
     tab.click("The month before")
     expect tab.is_visible("No placements were confirmed in February 2027.")
+  })
+}
+
+fn balances(clerk: TestClient, month: Str?) -> List<Text> {
+  wanted = month.map(it => YearMonth.parse(it) else panic("that's a month"))
+  clerk.send(Server.ledger.statement(wanted)).balances
+    .map(it => { "{it.hotel}: {it.they_owe} - {it.we_owe} = {it.net}" })
+}
+
+test "a month's last night is in both hotels' statements for it, even if it's confirmed after midnight"
+    with scenarios {
+  play(() => {
+    // Scenes start at 18:00 on March 1 in Tokyo, so this is 2:00 on April 1 there.
+    set_city("Asia/Tokyo", "JPY")
+    Town { astor, birch, .. } = town()
+    wait(24h * 30 + 8h)
+    (ann, bo) = (signed_in("ann"), signed_in("bo"))
+    at_astor = spare(9, rate: 60.50)
+    post_rooms(ann, at_astor)
+    post_rooms(bo, spare(5))
+    bo.send(confirming(ask(ann, needing("AS-1", 3), birch)))
+    ann.send(confirming(ask(bo, needing("BI-1", 2), astor, at_astor.price)))
+    expect balances(ann, none) == ["Birch: 121.00 - 300.00 = -179.00"]
+    expect balances(ann, "2027-04").is_empty()
+
+    // At 6:00 it's April's first night, though it's still March in UTC.
+    wait(4h)
+    post_rooms(bo, spare(5))
+    bo.send(confirming(ask(ann, needing("AS-1", 1), birch)))
+    expect balances(ann, none) == ["Birch: 0.00 - 100.00 = -100.00"]
+    expect balances(bo, none) == ["Astor: 100.00 - 0.00 = 100.00"]
+    expect balances(ann, "2027-03") == ["Birch: 121.00 - 300.00 = -179.00"]
+    expect balances(bo, "2027-03") == ["Astor: 300.00 - 121.00 = 179.00"]
+    expect balances(ann, "2028-03").is_empty() and balances(ann, "9999-12").is_empty()
   })
 }

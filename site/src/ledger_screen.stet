@@ -59,7 +59,7 @@ view Balances(statement: Statement) {
   ]
   live table = data_table.table(
     statement.balances,
-    row => row.hotel,
+    row => row.hotel_id,
     @columns,
     default_sort: "hotel",
     is_paged: false,

@@ -1,0 +1,95 @@
+// What the claims in ledger.stet mean. They compare a statement with all of the saved placements,
+// and use none of the code that adds it up.
+import time { Date, YearMonth }
+import ../share/status { Side }
+import ./ledger { Balance, Entry, Statement }
+import ./rows { Placement }
+import ./state { State }
+
+// Each line is a placement of ours, the lines add up to what's owed, and so does each balance.
+pub spec fn is_right_statement(shown: Statement, db: State, our_id: Str) -> Bool {
+  (every entry in shown.entries {
+    is_true_entry(entry, db, our_id) and is_in(entry.night, shown.month)
+  })
+    and are_balances_of(shown.balances, shown.entries)
+    and every other_id: Text {
+      charged(shown.entries, :sender, other_id)
+          == owed(db.placements.entries(), our_id, other_id, shown.month)
+        and charged(shown.entries, :receiver, other_id)
+          == owed(db.placements.entries(), other_id, our_id, shown.month)
+    }
+}
+
+// A placement belongs to the month of its night, whenever it was confirmed.
+pub spec fn is_in(night: Date, month: YearMonth) -> Bool {
+  night.year == month.year and night.month == month.month
+}
+
+pub spec fn owed(rows: [(Text, Placement)], from_id: Str, to_id: Str, month: YearMonth) -> Int {
+  rows.sum(row => if is_in(row.1.night, month) { due(row.1, from_id, to_id) } else { 0 })
+}
+
+pub spec fn due(placement: Placement, from_id: Str, to_id: Str) -> Int {
+  is_due = placement.sender_id == from_id
+    and placement.receiver_id == to_id
+    and placement.status is :confirmed | :arrived
+  if is_due { placement.need.rooms * placement.price.rate.units } else { 0 }
+}
+
+pub spec fn is_true_entry(entry: Entry, db: State, our_id: Str) -> Bool {
+  saved = db.placements.row(entry.id) else return false
+  (if entry.side is :sender {
+    saved.sender_id == our_id and saved.receiver_id == entry.hotel_id
+  } else {
+    saved.receiver_id == our_id and saved.sender_id == entry.hotel_id
+  })
+    and saved.status is :confirmed | :arrived
+    and db.hotels.row(entry.hotel_id)?.name == entry.hotel
+    and entry.night == saved.night
+    and entry.rooms == saved.need.rooms
+    and entry.charge.units == saved.need.rooms * saved.price.rate.units
+    and entry.taxi_fare == saved.price.taxi_fare
+}
+
+pub spec fn charged(entries: [Entry], side: Side, hotel_id: Str) -> Int {
+  entries.sum(it => if it.side == side and it.hotel_id == hotel_id { it.charge.units } else { 0 })
+}
+
+// Each hotel that has a line has one balance.
+pub spec fn are_balances_of(balances: [Balance], entries: [Entry]) -> Bool {
+  balances.all_distinct(it => it.hotel_id)
+    and (every balance in balances { is_balance_of(balance, entries) })
+    and every entry in entries {
+      any it in balances { it.hotel_id == entry.hotel_id }
+    }
+}
+
+pub spec fn is_balance_of(balance: Balance, entries: [Entry]) -> Bool {
+  (any it in entries {
+    it.hotel_id == balance.hotel_id and it.hotel == balance.hotel
+  })
+    and balance.we_owe.units == charged(entries, :sender, balance.hotel_id)
+    and balance.they_owe.units == charged(entries, :receiver, balance.hotel_id)
+    and balance.net.units == balance.they_owe.units - balance.we_owe.units
+}
+
+// What one hotel is told to pay is what the other is told to expect.
+pub proof fn statements_agree(
+  db: State,
+  our_id: Str,
+  their_id: Str,
+  ours: Statement,
+  theirs: Statement,
+) {
+  require is_right_statement(ours, db, our_id),
+    is_right_statement(theirs, db, their_id),
+    ours.month == theirs.month
+  claim every balance in ours.balances {
+    if balance.hotel_id == their_id {
+      mirror = theirs.balances.first_where(it => it.hotel_id == our_id)
+      balance.we_owe.units == (mirror?.they_owe.units else 0)
+        and balance.they_owe.units == (mirror?.we_owe.units else 0)
+        and balance.net.units == -(mirror?.net.units else 0)
+    }
+  }
+}
