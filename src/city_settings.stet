@@ -23,12 +23,19 @@ export mutation update(_: Staff, edit db: State, now: Now, change: Edit<City>) -
 
 // A zone in which it's another night would sweep away tonight's board, or bring back an old one.
 fn check_time_zone(db: State, time_zone: Str, now: Moment) {
+  claim if succeeds and db.is_valid() {
+    keeps_nights(db, db.night_at(now), nights.night_at(now, time_zone))
+  }
+
   if tzdata.load(time_zone) is none {
     fail calls.invalid("Choose a time zone from the list.", field: "time_zone")
   }
 
   (here, there) = (db.night_at(now), nights.night_at(now, time_zone))
-  if here != there and (is_in_use(db, here) or is_in_use(db, there)) {
+
+  // Two zones can be over a day apart, and then there's a night between.
+  crossed = if here < there { here.through(there) } else { there.through(here) }
+  if here != there and crossed.any(night => is_in_use(db, night)) {
     fail calls.invalid(
       "It's another night there now. Try again when it's the same in both zones.",
       field: "time_zone",
@@ -37,6 +44,8 @@ fn check_time_zone(db: State, time_zone: Str, now: Moment) {
 }
 
 fn is_in_use(db: State, night: Date) -> Bool {
+  claim if db.is_valid() and has_rows(db, night) { result }
+
   db.hotels.all().keys().any(id => {
     db.offers.has((night, id)) or db.parties.count_by(it => it.listed, (id, night)) > 0
   })
@@ -49,4 +58,18 @@ fn check_currency(db: State, currency: Str) {
       field: "currency",
     )
   }
+}
+
+// ## What the claims mean
+
+// If tonight moves from `here` to `there`, no night that has rows ends, and none is no longer over.
+spec fn keeps_nights(db: State, here: Date, there: Date) -> Bool {
+  every night: Date {
+    if has_rows(db, night) { (night < here) == (night < there) }
+  }
+}
+
+spec fn has_rows(db: State, night: Date) -> Bool {
+  (any hotel_id: Text { db.offers.row((night, hotel_id)) is not none })
+    or any id: Text { db.parties.row(id)?.night == night }
 }

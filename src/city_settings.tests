@@ -3,7 +3,8 @@ import server/scenarios { wait }
 import ./account { signed_in }
 import ./main { play }
 import ./offers
-import ./parties { needing }
+import ./parties { list_party, needing }
+import ./people { clerk_at }
 import ./placements { Town, ask, town }
 
 test "a coordinator sets the time zone and the currency" with scenarios, test_tabs {
@@ -44,6 +45,26 @@ test "a new time zone can't end a night that's in use, or reopen one" with scena
     // It's now 9:00 on March 3 in UTC, but 4:00 in New York.
     wait(21h)
     expect "{bo.send(Server.offers.ours()).night}" == "2027-03-02"
+  })
+}
+
+test "a new time zone can't step back over a night that's in use" with scenarios {
+  play(() => {
+    set_city("Pacific/Kiritimati", "USD")
+    Town { bo, .. } = town()
+    expect "{bo.send(Server.offers.ours()).night}" == "2027-03-01"
+
+    // That night has just ended. Pago Pago is 25 hours behind, so there it would begin in an hour.
+    wait(7h)
+    expect set_city("Pacific/Pago_Pago", "USD") fails e
+      and e.message.contains("another night there")
+  })
+}
+
+test "a new time zone can't end a night that has a party and no postings" with scenarios {
+  play(() => {
+    _ = list_party(clerk_at("Astor", "ann").0, needing("AS-1", 1))
+    expect set_city("America/New_York", "USD") fails e and e.message.contains("another night there")
   })
 }
 

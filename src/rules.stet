@@ -125,13 +125,15 @@ pub fn hotels_and_offers_stay(before: State, after: State) -> Bool {
 pub fn references_exist(before: State, after: State) -> Bool {
   of_desks = after.desks.all_new_values(before.desks, id => id, id => after.hotels.has(id))
   of_offers = after.offers.all_changes(before.offers, (key, _, _) => after.hotels.has(key.1))
+  of_parties =
+    after.parties.all_new_values(before.parties, it => it.hotel_id, id => after.hotels.has(id))
   of_placements = after.placements.all_changes(before.placements, (_, _, new_row) => {
     placement = new_row else return true
     after.hotels.has(placement.sender_id)
       and after.offers.has((placement.night, placement.receiver_id))
   })
 
-  of_desks and of_offers and of_placements
+  of_desks and of_offers and of_parties and of_placements
 }
 
 // ## Spare rooms

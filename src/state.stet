@@ -32,23 +32,38 @@ pub State is store.Tables
 
 // Every hotel and offer that a row names is there, so the code that looks one up never panics.
 pub spec fn State.is_valid(self) -> Bool {
-  desks_have_hotels = every user_id: Text {
+  @desks_have_hotels()
+    and @offers_have_hotels()
+    and @parties_have_hotels()
+    and @placements_have_hotels_and_offers()
+}
+
+spec fn State.desks_have_hotels(self) -> Bool {
+  every user_id: Text {
     if @desks.row(user_id) is some(hotel_id) { @hotels.row(hotel_id) is not none }
   }
+}
 
-  offers_have_hotels = every key: (Date, Text) {
+spec fn State.offers_have_hotels(self) -> Bool {
+  every key: (Date, Text) {
     if @offers.row(key) is not none { @hotels.row(key.1) is not none }
   }
+}
 
-  placements_have_both = every id: Text {
+spec fn State.parties_have_hotels(self) -> Bool {
+  every id: Text {
+    if @parties.row(id) is some(party) { @hotels.row(party.hotel_id) is not none }
+  }
+}
+
+spec fn State.placements_have_hotels_and_offers(self) -> Bool {
+  every id: Text {
     if @placements.row(id) is some(placement) {
       @hotels.row(placement.sender_id) is not none
         and @hotels.row(placement.receiver_id) is not none
         and @offers.row((placement.night, placement.receiver_id)) is not none
     }
   }
-
-  desks_have_hotels and offers_have_hotels and placements_have_both
 }
 
 pub proof fn new_state_is_valid() { claim State {}.is_valid() }
@@ -174,6 +189,13 @@ pub State is saved_state.Stored {
     proved require kept_rows
 
     checks.guard_rule("a row's hotel and offer exist", rules.references_exist(before, after))
+
+    // The last line follows from these steps, which are easier to prove one at a time.
+    spec was_checked = before.is_valid() and checks.have_passed()
+    prove if was_checked { after.desks_have_hotels() }
+    prove if was_checked { after.offers_have_hotels() }
+    prove if was_checked { after.parties_have_hotels() }
+    prove if was_checked { after.placements_have_hotels_and_offers() }
     proved require if before.is_valid() and checks.have_passed() { after.is_valid() }
   }
 }

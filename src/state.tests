@@ -248,7 +248,8 @@ test "a row's hotel and offer exist" {
   // A new release tests the rows that it starts with, as if each had just been added.
   expect rules.references_exist(State {}, sample_state())
   var damaged = sample_state()
-  match each("sender", "receiver", "offer") {
+  match each("party", "sender", "receiver", "offer") {
+    "party" => damaged.parties.insert("lost", Party { ..party_of(1), hotel_id: "nowhere" })
     "sender" => _ = damaged.placements.update("coach", it => { it.sender_id = "nowhere" })
     "receiver" => damaged.offers.insert((tonight, "nowhere"), offer(1))
     else => damaged.offers.remove((tonight, "birch"))
