@@ -1,6 +1,7 @@
 // How much is waiting for a desk, which every screen shows.
 import server/backend { Now, User }
 import ./access
+import ./overflow
 import ./state { State }
 
 pub data Counts { parties_to_place: Int = 0, requests_to_answer: Int = 0 }
@@ -8,9 +9,10 @@ pub data Counts { parties_to_place: Int = 0, requests_to_answer: Int = 0 }
 export query counts(user: User, db: State, now: Now) -> Counts {
   desk = access.find_desk(db, user) else return Counts {}
   night = db.night_at(now)
+  sent = access.own_placements(db, desk, :sender, night).map(row => row.1)
   received = access.own_placements(db, desk, :receiver, night)
   Counts {
-    parties_to_place: access.own_parties(db, desk, night).count(it => not db.has_placement(it.id)),
+    parties_to_place: overflow.unplaced_parties(access.own_parties(db, desk, night), sent).size,
     requests_to_answer: received.count(row => row.1.status is :requested),
   }
 }

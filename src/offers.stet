@@ -26,7 +26,11 @@ export query ours(user: User, db: State, now: Now) -> OurRooms {
     city: db.city,
     posting: offer?.posting,
     left: offer?.left() else Space {},
-    received: shown_placements.on_night(db, desk, :receiver, night),
+    received: shown_placements.show_all(
+      db,
+      desk,
+      access.own_placements(db, desk, :receiver, night),
+    ),
   }
 }
 

@@ -41,13 +41,15 @@ export query tonight(user: User, db: State, now: Now) -> Overflow {
   }
 
   (desk, night) = (access.desk_of(db, user), db.night_at(now))
+  sent_rows = access.own_placements(db, desk, :sender, night)
+  sent = sent_rows.map(row => row.1)
   other_hotels = other_listings(db, desk, night)
   Overflow {
     night,
     city: db.city,
-    to_place: plan(db, desk, night, access.own_parties(db, desk, night), other_hotels),
+    to_place: plan(db, desk, night, access.own_parties(db, desk, night), other_hotels, sent),
     other_hotels,
-    sent: shown_placements.on_night(db, desk, :sender, night).filter(it => it.status.stands()),
+    sent: shown_placements.show_all(db, desk, sent_rows.filter(row => row.1.status.stands())),
   }
 }
 
@@ -64,16 +66,17 @@ fn plan(
   night: Date,
   listed: [ListedParty],
   other_hotels: [Listing],
+  sent: [Placement],
 ) -> List<ToPlace> {
   spec our_id = desk.hotel_id
   proved require access.are_parties_of(listed, db, desk.hotel_id, night)
+  proved require identical(sent, sent_by(db, desk.hotel_id, night))
   proved require are_other_listings(other_hotels, db, desk.hotel_id, night)
   claim if succeeds { is_right_plan(result, db, our_id, night) }
   claim if succeeds {
     every item in result { has_rooms_and_access(item, db, night) }
   }
 
-  sent = access.own_placements(db, desk, :sender, night).map(row => row.1)
   unplaced = unplaced_parties(listed, sent)
   waiting = unplaced.map(party => waiting_party(party, sent))
   vacancies = other_hotels.map(listing => vacancy(listing, sent))
@@ -116,7 +119,7 @@ fn plan(
   shown
 }
 
-fn unplaced_parties(listed: [ListedParty], sent: [Placement]) -> List<ListedParty> {
+pub fn unplaced_parties(listed: [ListedParty], sent: [Placement]) -> List<ListedParty> {
   claim every party in result {
     any other in listed { identical(other, party) }
   }

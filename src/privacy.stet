@@ -1,7 +1,9 @@
-// Proves that no query tells anyone of a party that isn't their own desk's. Nothing calls this
-// code. The proof asks, changes the secret, and asks again. privacy.tests tries the mutations too.
+// Proves that no query tells anyone of another hotel's party, or of a placement between two other
+// hotels. Nothing calls this code. Each proof asks, changes the secret, and asks again.
+// privacy.tests tries the mutations too.
 import time { Date, YearMonth }
 import server/backend { Now, User }
+import ../share/status { Side }
 import ./access
 import ./account { Me }
 import ./attention { Counts }
@@ -9,7 +11,7 @@ import ./board { Board }
 import ./ledger { Statement }
 import ./offers { OurRooms }
 import ./overflow { Overflow }
-import ./rows { Party }
+import ./rows { Party, Placement }
 import ./shown_placements { ShownPlacement }
 import ./slips
 import ./state { State }
@@ -71,6 +73,74 @@ pub fn others_parties_change_no_answer(
   after = outcome(() => answer(db, user, now, query))
   prove identical(before, after) by { cases query }
   proof_only(identical(before, after))
+}
+
+// Nor does a placement between two other hotels. The rooms that it takes are on the board, which
+// every desk may see. A ledger is left to its own claim, that each line is one of the desk's own.
+pub fn others_placements_change_no_answer(
+  edit db: State,
+  user: User,
+  now: Now,
+  query: Query,
+  id: Text,
+  changed: Placement?,
+) -> ProofOnly<Bool> fails nothing {
+  claim result
+
+  desk = db.desks.get(user.id)
+  if query is :ledger(_) or involves(desk, db.placements.get(id)) or involves(desk, changed) {
+    return proof_only(true)
+  }
+
+  before = outcome(() => answer(db, user, now, query))
+  spec earlier = db
+  if changed is some(placement) {
+    db.placements.put(id, placement)
+  } else {
+    db.placements.remove(id)
+  }
+
+  proof {
+    if desk is some(hotel_id) {
+      same_placements(earlier, db, hotel_id, :sender)
+      same_placements(earlier, db, hotel_id, :receiver)
+    }
+  }
+
+  after = outcome(() => answer(db, user, now, query))
+  prove if query is :slip(_) { identical(before, after) }
+  prove if query is :our_rooms { identical(before, after) }
+  prove if query is :overflow { identical(before, after) }
+  prove if query is :counts { identical(before, after) }
+  proof_only(identical(before, after))
+}
+
+fn involves(desk: Text?, row: Placement?) -> Bool {
+  row is some(placement) and (desk == placement.sender_id or desk == placement.receiver_id)
+}
+
+proof fn same_placements(a: State, b: State, hotel_id: Str, side: Side) {
+  require every id: Text {
+    if a.placements.row(id)?.sender_id == hotel_id
+        or b.placements.row(id)?.sender_id == hotel_id
+        or a.placements.row(id)?.receiver_id == hotel_id
+        or b.placements.row(id)?.receiver_id == hotel_id {
+      identical(a.placements.row(id), b.placements.row(id))
+    }
+  }
+
+  claim every night: Date {
+    identical(
+      access.placements_of(a, hotel_id, side, night),
+      access.placements_of(b, hotel_id, side, night),
+    )
+  } by {
+    same_members_sorted(
+      access.placements_of(a, hotel_id, side, night),
+      access.placements_of(b, hotel_id, side, night),
+      (x, y) => x.0 < y.0,
+    )
+  }
 }
 
 proof fn same_parties(a: State, b: State, hotel_id: Str) {

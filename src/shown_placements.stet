@@ -24,9 +24,8 @@ pub data ShownPlacement {
   shortage: Text?,
 }
 
-// The placements that the desk sent, or else received, on one night, oldest first.
-pub fn on_night(db: State, desk: Desk, side: Side, night: Date) -> List<ShownPlacement> {
-  access.own_placements(db, desk, side, night).map(((id, saved)) => show(db, desk, id, saved))
+pub fn show_all(db: State, desk: Desk, rows: [(Text, Placement)]) -> List<ShownPlacement> {
+  rows.map(((id, saved)) => show(db, desk, id, saved))
 }
 
 pub fn show(db: State, desk: Desk, id: Str, saved: Placement) -> ShownPlacement {
