@@ -1,3 +1,4 @@
+import calls { Edit }
 import test_tabs { css }
 import server/scenarios { TestClient, becomes_true, wait }
 import ./main { play }
@@ -75,6 +76,17 @@ test "suggestions allow for our own requests and all confirmations, but not for 
     expect suggested(ann) == ["AS-2: Crown", "AS-1: Crown"]
     _ = list_party(cy, needing("CR-2", 1))
     expect suggested(cy) == ["CR-2: Birch"]
+  })
+}
+
+test "of two parties that are alike, the one that was listed first gets the last rooms"
+    with scenarios {
+  play(() => {
+    Town { ann, .. } = town()
+    first = list_party(ann, needing("Z", 2))
+    _ = list_party(ann, needing("A", 3))
+    _ = ann.send(Server.parties.update(first.id, Edit.of(first.details, needing("Z", 3))))
+    expect suggested(ann) == ["Z: Birch", "A: nowhere"]
   })
 }
 

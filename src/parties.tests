@@ -1,9 +1,11 @@
+import tasks
 import test_tabs { css }
 import server/scenarios { TestClient, wait }
 import ../share/rooms { Need }
+import ./account { joined }
 import ./main { play }
 import ./overflow
-import ./people { clerk_at }
+import ./people { clerk_at, seat }
 
 pub fn needing(reference: Str, rooms: Int, step_free: Int = 0, note: Str = "") -> PartyDetails {
   PartyDetails { reference, need: Need { rooms, step_free }, note }
@@ -35,6 +37,25 @@ test "a desk lists a party once, corrects it and removes it" with scenarios, tes
     tab.click("Remove AS-1")
     tab.click("Remove party")
     expect tab.is_visible("Nobody is waiting for a hotel.")
+  })
+}
+
+test "a booking can't be listed twice, by two clerks together or by an edit" with scenarios {
+  play(() => {
+    (ann, astor) = clerk_at("Astor", "ann")
+    clerks = [copy ann, joined("abe")]
+    seat("abe", astor)
+    other = list_party(ann, needing("AS-2", 1))
+    night = ann.send(Server.overflow.tonight()).night
+    simulate(only: [], () => {
+      replies =
+        tasks.map_index(2, i => clerks[i].post_call(Server.parties.add(night, needing("AS-1", 2))))
+      expect replies.count(reply => reply.status() == 200) == 1
+      expect replies.count(reply => reply.contains("already on tonight's list")) == 1
+    })
+
+    renaming = Server.parties.update(other.id, Edit.of(other.details, needing("as-1", 1)))
+    expect ann.send(renaming) fails e and e.message.contains("already on tonight's list")
   })
 }
 

@@ -7,6 +7,7 @@ import ./main { play }
 import ./offers { post_rooms, spare }
 import ./parties { list_party, needing }
 import ./people { clerk_at, seat }
+import ./overflow
 
 with scenarios
 
@@ -173,6 +174,60 @@ test "when two clerks request one party from two hotels together, only one reque
     simulate(only: [], () => {
       replies = tasks.map_index(2, i => clerks[i].post_call(asking(listed, hotels[i])))
       expect replies.count(reply => reply.status() == 200) == 1
+    })
+  })
+}
+
+test "a posting that's lowered as a request is confirmed never ends up below it" {
+  play(() => {
+    Town { ann, bo, birch, .. } = town()
+    bea = joined("bea")
+    seat("bea", birch)
+    id = ask(ann, needing("AS-1", 3), birch)
+    shown = bea.send(Server.offers.ours())
+    lowering = Server.offers.post(shown.night, Edit.of(shown.posting, some(spare(2))))
+    simulate(only: [], () => {
+      replies = tasks.map_index(2, i => if i == 0 {
+        bo.post_call(confirming(id))
+      } else {
+        bea.post_call(lowering)
+      })
+
+      after = bo.send(Server.offers.ours())
+      outcome = (after.received[0].status, after.posting?.rooms, after.left.rooms)
+      expect replies.count(reply => reply.status() == 200) == 1
+      expect outcome
+        == if replies[0].status() == 200 {
+          (Status.confirmed, some(5), 2)
+        } else {
+          (Status.requested, some(2), 2)
+        }
+    })
+  })
+}
+
+test "a party that grows as it's requested is never sent with too few rooms" {
+  play(() => {
+    Town { ann, bo, astor, birch, .. } = town()
+    abe = joined("abe")
+    seat("abe", astor)
+    listed = list_party(ann, needing("AS-1", 2))
+    growing = Server.parties.update(listed.id, Edit.of(listed.details, needing("AS-1", 3)))
+    simulate(only: [], () => {
+      replies = tasks.map_index(2, i => if i == 0 {
+        ann.post_call(asking(listed, birch))
+      } else {
+        abe.post_call(growing)
+      })
+
+      asked = bo.send(Server.offers.ours()).received.map(it => it.party.need.rooms)
+      waiting = ann.send(Server.overflow.tonight()).to_place.map(it => it.party.details.need.rooms)
+      expect replies.count(reply => reply.status() == 200) == 1
+      if replies[0].status() == 200 {
+        expect asked == [2] and waiting.is_empty()
+      } else {
+        expect asked.is_empty() and waiting == [3]
+      }
     })
   })
 }
