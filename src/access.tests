@@ -3,13 +3,14 @@ import server/access_test { Customer }
 import server/request_search
 import server/scenarios { anonymous }
 import server/two_worlds
+import ../share/status { Status }
 import ./account { joined, signed_in }
 import ./ledger
 import ./main { play }
 import ./offers { post_rooms, spare }
 import ./parties { list_party, needing }
 import ./people { clerk_at, invited, seat }
-import ./placements { Town, ask, asking, confirming, town }
+import ./placements { Town, ask, asking, confirming, moving, town }
 
 // This fails if a user can see or change what's another's, or use what's only for staff. It finds
 // each export by itself. What the app is meant to share is listed here.
@@ -21,7 +22,7 @@ test "each route keeps users apart" with scenarios {
     :shared_reply("/_calls/board/tonight"),
     :shared_input("/_calls/placements/request", "hotel_id"),  // A desk may ask any hotel.
 
-    // This has the board in it too. A test below checks that it shows nobody else's parties.
+    // This has the board in it too. privacy.stet proves that it shows nobody else's parties.
     :shared_reply("/_calls/overflow/tonight"),
   ])
 }
@@ -88,6 +89,14 @@ fn set_up_users(name: Str) -> Customer {
   receiver.send(
     confirming(ask(sender, needing("{name}-1", 1, note: "{name} has a dog"), receiver_hotel))
   )
+  for last_step in [Status.declined, :withdrawn, :canceled, :arrived] {
+    id = ask(sender, needing("{name}-{last_step.name}", 1), receiver_hotel)
+    from = if last_step is :canceled | :arrived { Status.confirmed } else { Status.requested }
+    if from is :confirmed { receiver.send(confirming(id)) }
+    clerk = if last_step.set_by() is :sender { sender } else { receiver }
+    clerk.send(moving(id, from, last_step))
+  }
+
   _ = ask(sender, needing("{name}-2", 2), receiver_hotel)
   _ = list_party(sender, needing("{name}-3", 2))
   _ = sender.send(Server.ledger.statement(time.date(Clock.now()).year_month()))
