@@ -14,6 +14,10 @@ export query time_zones(_: Staff, _db: State) -> List<Text> { tzdata.names() }
 
 // allow(mass-assignment): a coordinator sets all of the settings.
 export mutation update(_: Staff, edit db: State, now: Now, change: Edit<City>) -> City {
+  claim if succeeds and (old db).is_valid() {
+    keeps_nights(old db, (old db).night_at(now), db.night_at(now))
+  }
+
   wanted = change.over(db.city)
   check_time_zone(db, wanted.time_zone, now)
   check_currency(db, wanted.currency)
@@ -23,10 +27,6 @@ export mutation update(_: Staff, edit db: State, now: Now, change: Edit<City>) -
 
 // A zone in which it's another night would sweep away tonight's board, or bring back an old one.
 fn check_time_zone(db: State, time_zone: Str, now: Moment) {
-  claim if succeeds and db.is_valid() {
-    keeps_nights(db, db.night_at(now), nights.night_at(now, time_zone))
-  }
-
   if tzdata.load(time_zone) is none {
     fail calls.invalid("Choose a time zone from the list.", field: "time_zone")
   }
