@@ -6,6 +6,7 @@
 - **When does tonight end?** For now at 6:00 in the morning, city time, so a guest who turns up at 2:00 still belongs to the evening before.
 - **May a hotel take back a confirmation?** For now it can't, since the guests may be in the taxi. It phones the sending desk, which can cancel.
 - **Who says that someone works at a hotel?** For now a coordinator does, and is trusted: they can put anyone at any desk, themselves included, and then act for that hotel.
+- **May a coordinator with no desk learn that the board is in use?** For now they may. A refused currency tells them that some placement has been requested, and a refused time zone that some hotel has a posting or a party that night. Neither says whose, or how many.
 
 ## Rules that always hold
 Who may see and do what:

@@ -16,24 +16,43 @@ It's written in Stet. Its tests and `stet run --watch` need Node 22.15 or later,
 Admins give out roles, and can demote or disable each other.
 
 ## What's proved
-These hold for every mutation, whoever calls it and however many call at once. The proofs trust Stet's store and its sign-in.
-- A hotel never has more rooms confirmed than it has posted, or more step-free ones.
-- Only someone at the receiving hotel's desk confirms a placement.
-- A party is requested whole, from one hotel at a time, and can't change while that request or its confirmation stands.
-- A request is at the hotel's posted price, and fits the rooms and the step-free rooms that it has left. Its price never changes, and it's never erased.
-- Only a hotel's own desk changes its posting and its parties, and only a coordinator changes the hotels, the desks or the city's settings.
-- Only tonight's postings, parties and placements change. Working out which night it is is only tested.
+The proofs trust Stet's store and its sign-in. They're about what the server saves and answers, and not about the page. They take "tonight" from one function, which is only tested.
 
-The planner takes the largest party first, and gives each the cheapest hotel that has its rooms and its step-free rooms and hasn't declined it. It leaves a party out only if there's no such hotel, and its suggestions together never overfill one. Gathering the parties and the rooms to give it is only tested.
+**Every mutation keeps these,** whoever calls it and however many call at once. They're also checked on every change as it's saved.
+- A hotel never has more rooms confirmed than it has posted, or more step-free ones.
+- Only someone at the receiving hotel's desk confirms, declines or checks in, and only someone at the sending one's requests, withdraws or cancels.
+- A party is requested whole, from one hotel at a time, and can't change while that request or its confirmation stands.
+- A request has its party's night, reference and note. It's at the hotel's posted price, and fits the rooms and the step-free rooms that are left. Those terms never change, and it's never erased.
+- Each step is added to the placement's history, with who took it and when. No earlier step is changed.
+- No hotel or posting is ever removed, and each one that a saved row names exists.
+- Only a hotel's own desk changes its posting and its parties, and only a coordinator changes the hotels, the desks or the city's settings.
+- Only tonight's postings, parties and placements change.
+
+A new release tests the rows that it starts with for the limit on rooms, and for missing hotels and postings. The other rules are about changes, so they say nothing of rows that an earlier release saved.
+
+**Requests and answers go through** exactly when they should: the right desk takes the next step, tonight, on what its screen showed. A request also needs a party that's free and another hotel that it fits, and a confirmation needs the rooms.
+
+**The suggestions that a desk is sent** are right for the saved rows. Each of its parties that has no hotel is listed once, largest first. Each gets the cheapest other hotel that hasn't declined it and that has its rooms and its step-free rooms, after that hotel's confirmations, the desk's own open requests and the suggestions above it. A party gets none only if there's no such hotel.
+
+**The ledger** lists only the desk's own confirmed placements, each in the month of its night. What it says is owed to or by a hotel is the rooms times the rate of all those between the two. So two hotels' statements for a month agree.
+
+**No query that a clerk can call** gives a different answer or refusal, to anyone, because of another hotel's party. That includes a party that was edited after their hotel declined it. Nor does one depend on a placement between two other hotels, apart from the rooms that it takes off the board. That second proof leaves out the ledger. Both cover just the queries that are listed in src/privacy.stet, and say nothing of timing or panics.
+
+**The form for the city's settings** never accepts a time zone that would end or reopen a night that has postings or parties.
 
 ## What's only tested
-- That a valid request or confirmation goes through, and which desk may decline, withdraw or cancel.
-- That no reply shows a party to a third hotel. References and notes are also saved as private values, which only two functions in src/access.stet can open.
-- That a desk can't list one booking twice.
-- The ledger's sums, the wording of refusals, and everything on the page, including stale screens, lost replies and restarts.
+- Which night it is, including when the clocks change.
+- That a desk's valid postings and parties are accepted and saved as they were typed, and that its queries answer at all. The proofs above say what's in an answer.
+- How the planner breaks ties, the references and notes in an answer, and the counts in the menu.
+- That no mutation, and none of the coordinators' queries, gives a party away. The outsiders that are tried are the receiving hotel, a third hotel, a coordinator and an admin with no desk, a former clerk and a newcomer. NOTES.md has the one exception. The compiler also checks that only two functions in src/access.stet can open a reference or a note.
+- That someone with no desk doesn't see the board, and who may change accounts and roles.
+- That a desk can't list one booking twice, and that two hotels can't share a name.
+- The wording of refusals, and everything on the page, including its totals, stale screens, lost replies and restarts.
+
+That only a coordinator sets someone else's name isn't proved, but is checked on every change.
 
 ## Reading the code
-Start at src/state.stet and src/rules.stet for the data and its rules, src/access.stet for who may do what, and src/planner.stet for the suggestions. Most other files in src/ export what the screens in site/src/ call, and share/ has what both sides use. The .tests files are the tests.
+Start at src/state.stet and src/rules.stet for the data and its rules, src/access.stet for who may do what, and src/planner.stet for the suggestions. Most other files in src/ export what the screens in site/src/ call, and share/ has what both sides use. The .tests files are the tests. src/overflow_spec.stet, src/ledger_spec.stet and src/privacy.stet never run, and say exactly what's proved of the answers.
 
 The page uses Stet's look, data table, dialogs, menus, combobox, toasts and tooltips. Parties, people and the comparison of hotels are lists and not data tables, since their order is fixed and each row has controls that need to wrap.
 
