@@ -4,7 +4,7 @@ import server/scenarios { TestClient, becomes_true, wait }
 import ./main { play }
 import ./offers { post_rooms, spare }
 import ./parties { list_party, needing }
-import ./placements { Town, ask, confirming, moving, town }
+import ./placements { Town, ask, asking, confirming, moving, town }
 
 fn suggested(clerk: TestClient) -> List<Text> {
   to_place = clerk.send(Server.overflow.tonight()).to_place
@@ -179,5 +179,27 @@ test "hotels are compared by their whole cost, and by what's left after a check-
     expect tab.texts(css("dialog .cost b")) == ["$308.00", "$310.00"]
     expect tab.texts(css("dialog .hotel small"))
       == ["9 rooms left, 0 step-free", "3 rooms left, 0 step-free"]
+  })
+}
+
+test "a step-free room that went to guests who didn't need it isn't offered again" with scenarios {
+  play(() => {
+    // The Birch has four ordinary rooms, so the second party has to sleep in its step-free one.
+    Town { ann, bo, cy, birch, .. } = town()
+    (first, second) = (ask(ann, needing("AS-1", 4), birch), ask(ann, needing("AS-2", 1), birch))
+    bo.send(confirming(first))
+    bo.send(confirming(second))
+    bo.send(moving(second, :confirmed, :arrived))
+
+    match each("the first party cancels", "two ordinary rooms come free") {
+      "the first party cancels" => ann.send(moving(first, :confirmed, :canceled))
+      else => post_rooms(bo, spare(7, step_free: 1))
+    }
+
+    wheelchair = list_party(cy, needing("CR-1", 1, step_free: 1))
+    _ = list_party(cy, needing("CR-2", 1))
+    expect suggested(cy) == ["CR-1: nowhere", "CR-2: Birch"]
+    expect cy.send(asking(wheelchair, birch)) fails e
+      and e.message.contains("no step-free rooms left")
   })
 }
