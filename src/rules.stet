@@ -167,6 +167,19 @@ pub fn taken_rooms_were_spare(before: State, after: State) -> Bool {
   })
 }
 
+// Guests who are counted as in ordinary rooms, when there aren't that many, are really in step-free
+// ones, which would then be offered again.
+pub fn ordinary_rooms_were_spare(before: State, after: State) -> Bool {
+  after.offers.all_changes(before.offers, (_, old_offer, new_offer) => {
+    lacks_ordinary_rooms(old_offer) or not lacks_ordinary_rooms(new_offer)
+  })
+}
+
+fn lacks_ordinary_rooms(row: Offer?) -> Bool {
+  row is some(offer)
+    and offer.taken.rooms - offer.taken.step_free > offer.posting.rooms - offer.posting.step_free
+}
+
 fn is_overfilled(row: Offer?) -> Bool {
   row is some(offer)
     and (offer.taken.rooms > offer.posting.rooms or offer.taken.step_free > offer.posting.step_free)

@@ -167,6 +167,12 @@ pub State is saved_state.Stored {
     kept_guests = tx.keeps_rule("a request has its party's night, reference and note", same_guests)
     proved require kept_guests
 
+    // An earlier release's rows may break this, so as an invariant it would stop the server
+    // starting.
+    all_counted = rules.ordinary_rooms_were_spare(before, after)
+    kept_kinds = tx.keeps_rule("a step-free room that's in use is counted as taken", all_counted)
+    proved require kept_kinds
+
     // So no mutation is ever stopped by the invariant that a row's hotel and offer exist.
     all_exist = rules.references_exist(before, after)
     if not tx.skips_proof {
