@@ -20,7 +20,8 @@ Rooms and parties:
 - A party is never split. It's requested whole, from one hotel at a time, and can't be edited or removed while that request or its confirmation stands.
 - A party is never suggested for, or requested from, a hotel that lacks the rooms or the step-free rooms that it needs.
 - Suggestions take the largest party first, and give each the cheapest hotel that can still hold it.
-- A hotel never has more rooms confirmed than it has posted, or more step-free ones, even when several desks ask together. So it can't lower its posting below what it has confirmed.
+- A hotel never has more rooms confirmed than it has posted, of either kind, step-free or ordinary, even when several desks ask together. So it can't post fewer of either kind than it has confirmed.
+- A step-free room that a party has been given isn't offered to another, whether or not that party needed it.
 - Only the receiving hotel confirms, declines or checks in. Only the sending hotel requests, withdraws or cancels.
 - Only a hotel's own desk changes its posting and its parties.
 - A placement's price is the one that was posted when it was requested, and never changes. No placement is ever erased.
@@ -30,7 +31,7 @@ Rooms and parties:
 
 ## Other rules
 - A request holds no rooms. Only a confirmation does. A desk's suggestions leave out the rooms that it has already asked for, but not those that other desks have.
-- A party with no access needs can be given step-free rooms, once a hotel's other rooms have gone.
+- As a party is confirmed, it's given ordinary rooms first, and step-free ones beyond its needs only once those have gone. It keeps them unless it cancels, and the receiving desk's card says so.
 - Of two parties with as many rooms, the one that needs more step-free rooms goes first, and then the one that was listed first. Of two hotels that cost the same, the one with the lower taxi fare is suggested.
 - A hotel that has declined a party isn't suggested for it again, though the desk can still choose to ask.
 - A desk can't list the same reference twice in a night, and two hotels can't share a name. Case doesn't count in either.

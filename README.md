@@ -19,7 +19,7 @@ Admins give out roles, and can demote or disable each other.
 The proofs trust Stet's store and its sign-in. They're about what the server saves and answers, and not about the page. They take "tonight" from one function, which is only tested.
 
 **Every mutation keeps these,** whoever calls it and however many call at once. They're also checked on every change as it's saved.
-- A hotel never has more rooms confirmed than it has posted, or more step-free ones.
+- A hotel never has more rooms confirmed than it has posted, or more step-free ones, or more ordinary ones. So a step-free room that goes to guests who don't need it counts as taken, and stays so until they cancel.
 - Only someone at the receiving hotel's desk confirms, declines or checks in, and only someone at the sending one's requests, withdraws or cancels.
 - A party is requested whole, from one hotel at a time, and can't change while that request or its confirmation stands.
 - A request has its party's night, reference and note. It's at the hotel's posted price, and fits the rooms and the step-free rooms that are left. Those terms never change, and it's never erased.
@@ -28,7 +28,7 @@ The proofs trust Stet's store and its sign-in. They're about what the server sav
 - Only a hotel's own desk changes its posting and its parties, and only a coordinator changes the hotels, the desks or the city's settings.
 - Only tonight's postings, parties and placements change.
 
-A new release tests the rows that it starts with for the limit on rooms, and for missing hotels and postings. The other rules are about changes, so they say nothing of rows that an earlier release saved.
+A new release tests the rows that it starts with for the limits on rooms and on step-free rooms, and for missing hotels and postings. The other rules are about changes, so they say nothing of rows that an earlier release saved.
 
 **Requests and answers go through** exactly when they should: the right desk takes the next step, tonight, on what its screen showed. A request also needs a party that's free and another hotel that it fits, and a confirmation needs the rooms.
 

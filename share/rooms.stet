@@ -34,7 +34,10 @@ pub fn Space.minus(self, other: Space) -> Space {
   Space { rooms: @rooms - other.rooms, step_free: @step_free - other.step_free }
 }
 
-// Anyone can sleep in a step-free room, so the other rooms need no count of their own.
+// The rooms that aren't step-free.
+pub fn Space.ordinary(self) -> Int { @rooms - @step_free }
+
+// Anyone can sleep in a step-free room, so this doesn't compare the ordinary ones.
 pub fn Space.holds(self, other: Space) -> Bool {
   other.rooms <= @rooms and other.step_free <= @step_free
 }

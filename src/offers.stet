@@ -66,4 +66,13 @@ fn check_covers(posting: Posting, taken: Space) {
       field: "step_free",
     )
   }
+
+  // Otherwise the board would offer, as step-free, rooms that those guests are in.
+  if posting.space().ordinary() < taken.ordinary() {
+    ordinary = taken.ordinary().with_noun("ordinary room", "ordinary rooms")
+    fail calls.invalid(
+      "You've already confirmed {ordinary}, so at most {posting.rooms - taken.ordinary()} can be step-free.",
+      field: "step_free",
+    )
+  }
 }

@@ -130,6 +130,29 @@ test "a desk can take back its spare rooms, but not those that it has confirmed"
       == ["You've already confirmed 2, so you can't post fewer."]
     tab.type("Spare rooms", "2")
     tab.click("Update posting")
+    expect tab.texts(css(".field-error"))
+      == ["You've already confirmed 2 ordinary rooms, so at most 0 can be step-free."]
+    tab.type("Of those, step-free", "0")
+    tab.click("Update posting")
     expect tab.texts(css(".stats dd")) == ["0", "0", "0", "2"]
+  })
+}
+
+test "a desk is told which party has an extra step-free room, and gets it back if they cancel"
+    with scenarios, test_tabs {
+  play(() => {
+    Town { ann, bo, birch, .. } = town()
+    post_rooms(bo, spare(6, step_free: 3))
+    bo.send(confirming(ask(ann, needing("AS-1", 2), birch)))
+    id = ask(ann, needing("AS-2", 3, step_free: 1), birch)
+    bo.send(confirming(id))
+    tab = bo.open_tab("/rooms")
+    expect tab.texts(css(".stats dd")) == ["1", "1", "0", "5"]
+    expect tab.texts(css(".remark"))
+      == ["Takes 1 step-free room beyond its needs, since our ordinary rooms had gone."]
+
+    ann.send(moving(id, :confirmed, :canceled))
+    expect becomes_true(5s, () => tab.texts(css(".stats dd")) == ["4", "3", "0", "2"])
+    expect tab.count(css(".remark")) == 0
   })
 }

@@ -66,6 +66,15 @@ export mutation move_to(
   claim succeeds == may_move(old db, user.id, old tx.now, seen.value, to)
   claim if succeeds { db.placements.row(seen.value.id)?.status == to }
 
+  // A step-free room only goes to guests who don't need it if no ordinary one is left.
+  claim if succeeds and to is :confirmed {
+    db.placements.row(seen.value.id) is some(made)
+      and db.offers.row((made.night, made.receiver_id)) is some(offer)
+      and (made.extra_step_free == 0
+        or offer.taken.rooms - offer.taken.step_free
+          >= offer.posting.rooms - offer.posting.step_free)
+  }
+
   id = seen.value.id
   var placement = access.placement_to_move(db, access.desk_of(db, user), id, to)
   db.check_is_tonight(placement.night, tx.now)
@@ -79,12 +88,12 @@ export mutation move_to(
   var offer = db.offers.get(offer_key) else panic("no offer is ever removed")
   if to is :confirmed {
     check_has_room(db, placement.receiver_id, offer, placement.need)
-    offer.taken = offer.taken.plus(placement.need.space())
-  } else if to is :canceled {
-    offer.taken = offer.taken.minus(placement.need.space())
+    placement.extra_step_free = max(0, placement.need.space().ordinary() - offer.left().ordinary())
   }
 
+  held_before = placement.held()
   placement.status = to
+  offer.taken = offer.taken.minus(held_before).plus(placement.held())
   placement.history.push(Step { status: to, user_id: user.id, at: tx.now, message })
   db.placements.put(id, placement)
   db.offers.put(offer_key, offer)

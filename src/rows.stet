@@ -3,13 +3,14 @@ import time { Date }
 import server/private_rows { Private }
 import server/store
 import ../share/party { Reference }
-import ../share/rooms { Need, Note, Posting, Price, Space }
+import ../share/rooms { Need, Note, Posting, Price, RoomCount, Space }
 import ../share/status { Side, Status }
 
 // `taken` adds up the placements that hold rooms at this hotel on this night.
 pub data Offer { posting: Posting, posted_at: Moment, taken: Space = Space {} }
 
-// Once the other rooms have gone, guests with no access needs take up step-free ones too.
+// In an earlier release's rows, `taken` has only the step-free rooms that parties needed, and so
+// may leave more of those than there are rooms.
 pub fn Offer.left(self) -> Space {
   left = @posting.space().minus(@taken)
   Space { rooms: left.rooms, step_free: min(left.step_free, left.rooms) }
@@ -30,7 +31,8 @@ pub PartyIndexes is store.Indexes<Text, Party> {
 pub data Step { status: Status, user_id: Text, at: Moment, message: Note = "" }
 
 // One request to one hotel, and what came of it. It has its own copy of the party and the price,
-// since either may change afterward.
+// since either may change afterward. `extra_step_free` is how many step-free rooms it was given
+// beyond its need, because the ordinary ones had gone when it was confirmed.
 pub data Placement {
   night: Date,
   party_id: Text,
@@ -41,7 +43,8 @@ pub data Placement {
   price: Price,
   status: Status = :requested,
   history: List<Step> = [],
-}
+  extra_step_free: RoomCount = 0,
+} where extra_step_free <= need.rooms - need.step_free
 
 pub fn Placement.hotel_on(self, side: Side) -> Str {
   if side is :sender { @sender_id } else { @receiver_id }
@@ -50,12 +53,13 @@ pub fn Placement.hotel_on(self, side: Side) -> Str {
 pub fn Placement.held(self) -> Space {
   // The limit on confirmations adds these up, so only this claim would notice a mistake here.
   claim if @status is :confirmed | :arrived {
-    result.rooms == @need.rooms and result.step_free == @need.step_free
+    result.rooms == @need.rooms and result.step_free == @need.step_free + @extra_step_free
   } else {
     result.rooms == 0 and result.step_free == 0
   }
 
-  if @status.holds_rooms() { @need.space() } else { Space {} }
+  if not @status.holds_rooms() { return Space {} }
+  Space { rooms: @need.rooms, step_free: @need.step_free + @extra_step_free }
 }
 
 pub data PlacementIndexes { hotel: store.Index<(Text, Date)>, standing: store.Index<Text> }

@@ -60,8 +60,15 @@ pub fn terms_are_kept(before: State, after: State) -> Bool {
     and after.placements.all_changes(before.placements, (_, old_row, new_row) => {
       earlier = old_row else return true
       placement = new_row else return false
-      placement == Placement { ..earlier, status: placement.status, history: placement.history }
+
+      // Its rooms are chosen as it's confirmed.
+      terms_of(placement) == terms_of(earlier)
+        and (placement.status is :confirmed or placement.extra_step_free == earlier.extra_step_free)
     })
+}
+
+fn terms_of(placement: Placement) -> Placement {
+  Placement { ..placement, status: :requested, history: [], extra_step_free: 0 }
 }
 
 // Each change to a placement adds one step, which says truly what was done, by whom and when.

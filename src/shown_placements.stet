@@ -22,6 +22,7 @@ pub data ShownPlacement {
   price: Price,
   history: List<ShownStep>,
   shortage: Text?,
+  extra_step_free: Int,
 }
 
 pub fn show_all(db: State, desk: Desk, rows: [(Text, Placement)]) -> List<ShownPlacement> {
@@ -45,5 +46,6 @@ pub fn show(db: State, desk: Desk, id: Str, saved: Placement) -> ShownPlacement 
       message: step.message,
     }),
     shortage: if saved.status is :requested { offer.left().shortage(saved.need) } else { none },
+    extra_step_free: saved.extra_step_free,
   }
 }

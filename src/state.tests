@@ -265,10 +265,40 @@ test "the rooms taken are those that are confirmed" {
   })
 }
 
+test "a step-free room that's in use is counted as taken" {
+  rule = "a step-free room that's in use is counted as taken"
+  expect rule == broken_rule("bo", db => {
+    db.offers.put((tonight, "birch"), offer(4, step_free: 1))
+    force(edit db, "coach", :confirmed)
+  })
+
+  expect none == broken_rule("bo", db => {
+    db.offers.put((tonight, "birch"), offer(4, step_free: 1))
+    _ = db.placements.update("coach", placement => { placement.extra_step_free = 1 })
+    force(edit db, "coach", :confirmed)
+  })
+}
+
+test "a party keeps the step-free rooms that it was confirmed in" {
+  var before = sample_state()
+  _ = before.placements.update("coach", placement => { placement.extra_step_free = 1 })
+  force(edit before, "coach", :confirmed)
+  var after = copy before
+  force(edit after, "coach", :arrived)
+  expect rules.terms_are_kept(before, after)
+  _ = after.placements.update("coach", placement => { placement.extra_step_free = 0 })
+  expect not rules.terms_are_kept(before, after)
+}
+
 test "no hotel confirms more rooms than it has, or more step-free ones" {
-  other = each("coach", "friends")
   expect "no hotel confirms more rooms than it has" == broken_rule("bo", db => {
     force(edit db, "couple", :confirmed)
-    force(edit db, other, :confirmed)
+    force(edit db, "friends", :confirmed)
   })
+
+  // These are also too many ordinary rooms, and `broken_rule` would name that rule first.
+  var after = sample_state()
+  force(edit after, "couple", :confirmed)
+  force(edit after, "coach", :confirmed)
+  expect not rules.taken_rooms_were_spare(sample_state(), after)
 }

@@ -25,6 +25,10 @@ view PlacementCard(placement: ShownPlacement, side: Side, city: City) {
     if placement.shortage is some(shortage) {
       <p class="remark danger">"{placement.receiver.name} now has {shortage}."</p>
     }
+    if side is :receiver and placement.status.holds_rooms() and placement.extra_step_free > 0 {
+      extra = placement.extra_step_free.with_noun("step-free room", "step-free rooms")
+      <p class="remark">"Takes {extra} beyond its needs, since our ordinary rooms had gone."</p>
+    }
     <div class="destination">
       <HotelName hotel={@other}>
         <small>
