@@ -3,7 +3,9 @@ import server/scenarios { TestClient, anonymous, becomes_true, checkpoint }
 import ./account { joined, mailed_code, signed_in }
 import ./hotels { hotel_named }
 import ./main { play }
+import ./overflow
 import ./people
+import ./placements { Town, town }
 import ./reset
 import ./roles { Role }
 
@@ -105,5 +107,19 @@ test "a clerk can't change desks, and a coordinator can't from a stale screen" w
     admin.send(Server.people.set_desk(at_astor, none))
     expect admin.send(Server.people.set_desk(at_astor, birch)) fails e
       and e.code == "changed_elsewhere"
+  })
+}
+
+test "a party that's typed at one desk isn't listed at the clerk's next one"
+    with scenarios, test_tabs {
+  play(() => {
+    Town { ann, cy, crown, .. } = town()
+    tab = ann.open_tab("/overflow")
+    tab.type("Booking reference", "AS-1")
+    tab.type("Note for the other desk", "Guide dog")
+    seat("ann", crown)
+    expect becomes_true(5s, () => tab.is_visible("Crown"))
+    tab.click("Add party")
+    expect cy.send(Server.overflow.tonight()).to_place.is_empty()
   })
 }
