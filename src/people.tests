@@ -1,11 +1,13 @@
-import test_tabs { open_tab }
-import server/scenarios { TestClient, anonymous, becomes_true, checkpoint }
+import test_tabs { BrowserTab, css, open_tab }
+import server/scenarios { TestClient, anonymous, becomes_true, checkpoint, wait }
 import ./account { joined, mailed_code, signed_in }
 import ./hotels { hotel_named }
 import ./main { play }
-import ./overflow
+import ./offers { OurRooms, post_rooms, spare }
+import ./overflow { Overflow }
+import ./parties { list_party, needing }
 import ./people
-import ./placements { Town, town }
+import ./placements { Town, ask, town }
 import ./reset
 import ./roles { Role }
 
@@ -122,4 +124,62 @@ test "a party that's typed at one desk isn't listed at the clerk's next one"
     tab.click("Add party")
     expect cy.send(Server.overflow.tonight()).to_place.is_empty()
   })
+}
+
+// Ann is about to press a button at the Astor, which has a party to place and a request each way.
+fn ready_to_press(ann: TestClient, button: Str) -> BrowserTab {
+  tab = ann.open_tab(
+    if button is "Update posting" | "Confirm rooms" { "/rooms" } else { "/overflow" }
+  )
+  match button {
+    "Update posting" => tab.type("Spare rooms", "9")
+    "Confirm rooms" => tab.click("Confirm BI-1")
+    "Add party" => tab.type("Booking reference", "AS-3")
+    "Save party" => {
+      tab.click("Edit AS-1")
+      tab.type(css("dialog .pair div:first-child input"), "2")
+    }
+    "Remove party" => tab.click("Remove AS-1")
+    "Withdraw request" => tab.click("Withdraw AS-2")
+    else => {}
+  }
+
+  tab
+}
+
+test "nothing that's pressed at one desk is saved once the clerk is at another"
+    with scenarios, test_tabs {
+  play(() => {
+    Town { ann, bo, cy, astor, birch, crown } = town()
+    abe = joined("abe")
+    seat("abe", astor)
+
+    // The postings are the same, so an edit of one can't be told from an edit of the other.
+    for clerk in [copy ann, copy cy] { post_rooms(clerk, spare(3, rate: 200)) }
+    _ = list_party(ann, needing("AS-1", 1))
+    _ = ask(ann, needing("AS-2", 1), birch)
+    _ = ask(bo, needing("BI-1", 1), astor, spare(3, rate: 200).price)
+    before = desk_screens([copy abe, copy cy])
+
+    button = each(
+      "Update posting",
+      "Confirm rooms",
+      "Add party",
+      "Save party",
+      "Remove party",
+      "Request Birch for AS-1",
+      "Withdraw request",
+    )
+    tab = ready_to_press(ann, button)
+    tab.set_network(:late_request(5s))
+    tab.click(button)
+    is_moved = each(true, false)
+    if is_moved { seat("ann", crown) }
+    wait(20s)
+    expect (desk_screens([abe, cy]) == before) == is_moved
+  })
+}
+
+fn desk_screens(clerks: [TestClient]) -> List<(OurRooms, Overflow)> {
+  clerks.map(clerk => (clerk.send(Server.offers.ours()), clerk.send(Server.overflow.tonight())))
 }
