@@ -37,6 +37,7 @@ Rooms and parties:
 - A desk can't list the same reference twice in a night, and two hotels can't share a name. Case doesn't count in either.
 - The currency can't change once any placement has been requested. The time zone can't change at an hour when that would end, reopen or step over a night that has postings or parties.
 - The ledger charges for every confirmed room, whether or not the guests were checked in. It leaves taxi fares out of what hotels owe each other, and records no payments.
+- What a clerk types or presses at one desk is never saved for another, if they're moved meanwhile.
 - A hotel with nobody at its desk is left out of the board's list of hotels to call.
 - The receiving desk checks a party in when it arrives, and after that the placement can't be canceled.
 - A request that no longer fits is flagged to both desks, and stays until one of them ends it or the hotel posts more rooms.

@@ -28,6 +28,20 @@ pub fn desk_of(db: State, user: User) -> Desk {
     else fail calls.forbidden("You aren't at a hotel's desk. A coordinator can put you at one.")
 }
 
+// For a change that names no saved row. The clerk may have been moved since they opened its form.
+pub fn desk_at(db: State, user: User, hotel_id: Str) -> Desk {
+  claim if succeeds {
+    result.hotel_id == hotel_id and db.desks.row(user.id) == hotel_id
+  }
+
+  desk = desk_of(db, user)
+  if desk.hotel_id != hotel_id {
+    fail calls.forbidden("You're at another hotel's desk now, so that wasn't saved.")
+  }
+
+  desk
+}
+
 pub fn may_see_board(db: State, user: User) -> Bool {
   is_coordinator(user) or find_desk(db, user) is not none
 }

@@ -1,3 +1,4 @@
+import calls { Edit, Seen }
 import time
 import server/access_test { Customer }
 import server/request_search
@@ -98,7 +99,10 @@ fn set_up_users(name: Str) -> Customer {
   }
 
   _ = ask(sender, needing("{name}-2", 2), receiver_hotel)
-  _ = list_party(sender, needing("{name}-3", 2))
+  (kept, dropped) =
+    (list_party(sender, needing("{name}-3", 2)), list_party(sender, needing("{name}-4", 1)))
+  _ = sender.send(Server.parties.update(kept.id, Edit.of(kept.details, kept.details)))
+  sender.send(Server.parties.remove(Seen.of(dropped)))
   _ = sender.send(Server.ledger.statement(time.date(Clock.now()).year_month()))
   Customer {
     people: [sender, receiver],

@@ -10,6 +10,7 @@ import ./shown_placements { ShownPlacement }
 import ./state { State }
 
 pub data OurRooms {
+  hotel_id: Text,
   night: Date,
   city: City,
   posting: Posting?,
@@ -22,6 +23,7 @@ export query ours(user: User, db: State, now: Now) -> OurRooms {
   night = db.night_at(now)
   offer = db.offers.get((night, desk.hotel_id))
   OurRooms {
+    hotel_id: desk.hotel_id,
     night,
     city: db.city,
     posting: offer?.posting,
@@ -34,15 +36,16 @@ export query ours(user: User, db: State, now: Now) -> OurRooms {
   }
 }
 
-// `night` is the one that the form was for. The change starts from none for its first posting.
+// `hotel_id` and `night` are what the form was for. A first posting's change starts from none.
 export mutation post(
   user: User,
   edit db: State,
   now: Now,
+  hotel_id: Text,
   night: Date,
   change: Edit<Posting?>,
 ) -> Posting? {
-  desk = access.desk_of(db, user)
+  desk = access.desk_at(db, user, hotel_id)
   db.check_is_tonight(night, now)
   saved = db.offers.get((night, desk.hotel_id))
   posting = change.over(saved?.posting) else fail calls.invalid("Say how many rooms you can spare.")

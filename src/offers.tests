@@ -13,7 +13,9 @@ pub fn spare(rooms: Int, step_free: Int = 0, rate: Amount = 100, fare: Amount = 
 
 pub fn post_rooms(clerk: TestClient, posting: Posting) {
   shown = clerk.send(Server.offers.ours())
-  _ = clerk.send(Server.offers.post(shown.night, Edit.of(shown.posting, some(posting))))
+  _ = clerk.send(
+    Server.offers.post(shown.hotel_id, shown.night, Edit.of(shown.posting, some(posting)))
+  )
 }
 
 test "a desk posts its rooms, after being told of a mistake" with scenarios, test_tabs {
@@ -39,9 +41,9 @@ test "a desk posts its rooms, after being told of a mistake" with scenarios, tes
 test "a form that's out of date can't replace a posting, or post for the next night"
     with scenarios {
   play(() => {
-    (ann, _) = clerk_at("Astor", "ann")
+    (ann, astor) = clerk_at("Astor", "ann")
     night = ann.send(Server.offers.ours()).night
-    stale = Server.offers.post(night, Edit.of(none, some(spare(9))))
+    stale = Server.offers.post(astor, night, Edit.of(none, some(spare(9))))
     post_rooms(ann, spare(4))
     expect ann.send(stale) fails e and e.code == "changed_elsewhere"
     wait(21h)
@@ -52,7 +54,8 @@ test "a form that's out of date can't replace a posting, or post for the next ni
 
 test "nobody posts rooms without a desk" with scenarios {
   play(() => {
-    posting = Server.offers.post(time.date(Clock.now()), Edit.of(none, some(spare(9))))
+    (_, astor) = clerk_at("Astor", "ann")
+    posting = Server.offers.post(astor, time.date(Clock.now()), Edit.of(none, some(spare(9))))
     for caller in [joined("mal"), signed_in("admin")] {
       expect caller.send(posting) fails e and e.kind is :forbidden
     }

@@ -21,6 +21,7 @@ pub data ToPlace { party: ListedParty, suggested: Listing?, declines: List<Decli
 
 // `sent` has only the placements that stand.
 pub data Overflow {
+  hotel_id: Text,
   night: Date,
   city: City,
   other_hotels: List<Listing>,
@@ -45,6 +46,7 @@ export query tonight(user: User, db: State, now: Now) -> Overflow {
   sent = sent_rows.map(row => row.1)
   other_hotels = other_listings(db, desk, night)
   Overflow {
+    hotel_id: desk.hotel_id,
     night,
     city: db.city,
     to_place: plan(db, desk, night, access.own_parties(db, desk, night), other_hotels, sent),

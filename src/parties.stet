@@ -9,14 +9,16 @@ import ./access { Desk }
 import ./rows { Guests, Party }
 import ./state { State }
 
+// `hotel_id` and `night` are what the form was for.
 export mutation add(
   user: User,
   edit db: State,
   edit tx: Tx,
+  hotel_id: Text,
   night: Date,
   details: PartyDetails,
 ) -> Text {
-  desk = access.desk_of(db, user)
+  desk = access.desk_at(db, user, hotel_id)
   db.check_is_tonight(night, tx.now)
   id = tx.new_id()
   check_reference_is_free(db, desk, night, id, details.reference)

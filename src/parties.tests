@@ -12,8 +12,8 @@ pub fn needing(reference: Str, rooms: Int, step_free: Int = 0, note: Str = "") -
 }
 
 pub fn list_party(clerk: TestClient, details: PartyDetails) -> ListedParty {
-  night = clerk.send(Server.overflow.tonight()).night
-  ListedParty { id: clerk.send(Server.parties.add(night, details)), details }
+  shown = clerk.send(Server.overflow.tonight())
+  ListedParty { id: clerk.send(Server.parties.add(shown.hotel_id, shown.night, details)), details }
 }
 
 test "a desk lists a party once, corrects it and removes it" with scenarios, test_tabs {
@@ -48,8 +48,10 @@ test "a booking can't be listed twice, by two clerks together or by an edit" wit
     other = list_party(ann, needing("AS-2", 1))
     night = ann.send(Server.overflow.tonight()).night
     simulate(only: [], () => {
-      replies =
-        tasks.map_index(2, i => clerks[i].post_call(Server.parties.add(night, needing("AS-1", 2))))
+      replies = tasks.map_index(
+        2,
+        i => clerks[i].post_call(Server.parties.add(astor, night, needing("AS-1", 2))),
+      )
       expect replies.count(reply => reply.status() == 200) == 1
       expect replies.count(reply => reply.contains("already on tonight's list")) == 1
     })

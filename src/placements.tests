@@ -185,7 +185,7 @@ test "a posting that's lowered as a request is confirmed never ends up below it"
     seat("bea", birch)
     id = ask(ann, needing("AS-1", 3), birch)
     shown = bea.send(Server.offers.ours())
-    lowering = Server.offers.post(shown.night, Edit.of(shown.posting, some(spare(2))))
+    lowering = Server.offers.post(birch, shown.night, Edit.of(shown.posting, some(spare(2))))
     simulate(only: [], () => {
       replies = tasks.map_index(2, i => if i == 0 {
         bo.post_call(confirming(id))

@@ -6,6 +6,7 @@ import server/scenarios { TestClient }
 import server/two_worlds
 import ../share/party { ListedParty }
 import ./account { joined, signed_in }
+import ./board
 import ./main { play }
 import ./offers { post_rooms, spare }
 import ./parties { list_party, needing }
@@ -22,17 +23,18 @@ fn pry(outsider: TestClient, guess: ListedParty, hotel_id: Str) {
   _ = outsider.post_call(asking(guess, hotel_id))
 
   // A reference that was taken across hotels would give the party away.
-  _ = outsider.post_call(Server.parties.add(time.date(Clock.now()), guess.details))
+  their_hotel = outsider.send(Server.board.tonight())?.our_hotel_id else ""
+  _ = outsider.post_call(Server.parties.add(their_hotel, time.date(Clock.now()), guess.details))
 }
 
 test "a hotel that we've asked can't tell that we have another party, and nor can a coordinator" {
   set_time_limit(5m)
   two_worlds.run(play, worlds => {
-    Town { ann, bo, birch, crown, .. } = town()
+    Town { ann, bo, astor, birch, crown, .. } = town()
     outsiders = [copy bo, invited("di", :coordinator).0, signed_in("admin")]
     bo.send(confirming(ask(ann, needing("AS-1", 1), birch)))
     details = needing("AS-2", 2, step_free: 1, note: "Guide dog")
-    adding = Server.parties.add(time.date(Clock.now()), details)
+    adding = Server.parties.add(astor, time.date(Clock.now()), details)
     id = worlds.secretly(owner: ann, outsiders: outsiders, () => ann.post_call(adding)).text_at("")
 
     // A later placement's id mustn't count the parties that were listed before it.

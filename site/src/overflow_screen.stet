@@ -53,7 +53,7 @@ view OverflowScreen() at "/overflow" in Shell {
         </section>
       }
     </div>
-    <NewPartyForm night={@tonight.night}/>
+    <NewPartyForm hotel_id={@tonight.hotel_id} night={@tonight.night}/>
   </div>
 }
 

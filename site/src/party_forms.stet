@@ -6,16 +6,16 @@ import ../../share/party { ListedParty, PartyDetails }
 import ../../src/parties
 import ./parts { Field }
 
-pub view NewPartyForm(night: Date) {
+pub view NewPartyForm(hotel_id: Str, night: Date) {
   var draft = Draft<PartyDetails>.blank()
 
   <form
     id="new-party"
     class="card"
     edits={edit @draft}
-    key={1}
+    key={hotel_id}
     on.submit={
-      _ = await Server.parties.add(night, form)
+      _ = await Server.parties.add(hotel_id, night, form)
       form.reset()
     }
   >

@@ -11,9 +11,9 @@ pub view PostingForm(ours: OurRooms) {
     id="posting"
     class="card"
     edits={edit @draft}
-    key="{ours.night}"
+    key="{ours.hotel_id} {ours.night}"
     on.submit={
-      await Server.offers.post(ours.night, form)
+      await Server.offers.post(ours.hotel_id, ours.night, form)
       toasts.show("Your posting is on the board.", kind: :success)
     }
   >
