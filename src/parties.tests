@@ -79,3 +79,13 @@ test "a party can't be changed by another hotel, from a stale screen, or the nex
     expect ann.send(Server.overflow.tonight()).to_place.is_empty()
   })
 }
+
+test "a pasted reference that looks like one on the list is the same booking" with scenarios {
+  play(() => {
+    (ann, _) = clerk_at("Astor", "ann")
+    _ = list_party(ann, needing("4417 2290", 2))
+    pasted = each("4417\u{a0}2290", "4417  2290", "\u{202a}4417 2290\u{202c}")
+    expect list_party(ann, needing(pasted, 2)) fails e
+      and e.message.contains("already on tonight's list")
+  })
+}
