@@ -3,6 +3,7 @@ import calls { Edit }
 import unicode
 import server/backend { Staff, Tx }
 import ../share/hotel { Hotel }
+import ./spelling
 import ./state { State }
 
 pub data ListedHotel { key id: Text, hotel: Hotel }
@@ -43,7 +44,7 @@ export mutation update(_: Staff, edit db: State, id: Text, change: Edit<Hotel>) 
 // Desks and taxi drivers tell hotels apart by their names.
 fn check_name_is_free(db: State, id: Str, name: Str) {
   for row in db.hotels.all() {
-    if row.key() != id and unicode.name_key(row.value().name) == unicode.name_key(name) {
+    if row.key() != id and spelling.key(row.value().name) == spelling.key(name) {
       fail calls.invalid("Another hotel already has that name.", field: "name")
     }
   }

@@ -1,12 +1,12 @@
 // The parties that a desk has to move.
 import calls { Edit, Seen }
 import time { Date }
-import unicode
 import server/backend { Now, Tx, User }
 import server/private_rows { Private }
 import ../share/party { ListedParty, PartyDetails }
 import ./access { Desk }
 import ./rows { Guests, Party }
+import ./spelling
 import ./state { State }
 
 // `hotel_id` and `night` are what the form was for.
@@ -75,7 +75,7 @@ fn row_for(desk: Desk, night: Date, details: PartyDetails) -> Party {
 // If two clerks could both list a booking, it might be sent to two hotels.
 fn check_reference_is_free(db: State, desk: Desk, night: Date, id: Str, reference: Str) {
   for other in access.own_parties(db, desk, night) {
-    if other.id != id and unicode.name_key(other.details.reference) == unicode.name_key(reference) {
+    if other.id != id and spelling.key(other.details.reference) == spelling.key(reference) {
       fail calls.invalid("That reference is already on tonight's list.", field: "reference")
     }
   }

@@ -1,0 +1,64 @@
+import calls { Edit }
+import server/scenarios
+import ./account { signed_in }
+import ./hotels { hotel_named }
+import ./main { play }
+import ./parties { list_party, needing }
+import ./people { clerk_at }
+
+// Ways to write a character that a clerk would read as the same one.
+type Disguise =
+  | plain
+  | capital
+  | full_width
+  | after_soft_hyphen
+  | after_zero_width
+  | after_direction
+
+type Gap = space | two_spaces | no_break | tab | ideographic | around_zero_width
+
+fn written(letter: Char, disguise: Disguise) -> Text {
+  match disguise {
+    :plain => "{letter}"
+    :capital => "{letter}".upper_ascii()
+    :full_width => "{Char(Int(letter) + 0xfee0)}"
+    :after_soft_hyphen => "\u{ad}{letter}"
+    :after_zero_width => "\u{200b}{letter}"
+    :after_direction => "\u{200e}{letter}"
+  }
+}
+
+table spaces(gap: Gap) -> Str {
+  :space             => " "
+  :two_spaces        => "  "
+  :no_break          => "\u{a0}"
+  :tab               => "\t"
+  :ideographic       => "\u{3000}"
+  :around_zero_width => " \u{200b} "
+}
+
+test "names that read the same can't be used twice, and others can" (
+  disguises: [Disguise; 3],
+  gap: Gap,
+) with scenarios {
+  play(() => {
+    start = "{written('a', disguises[0])}{written('b', disguises[1])}{spaces(gap)}"
+    (same, other) = (start + written('1', disguises[2]), start + written('2', disguises[2]))
+    ((ann, _), admin) = (clerk_at("ab 1", "ann"), signed_in("admin"))
+
+    expect admin.send(Server.hotels.add(hotel_named(same))) fails e
+      and e.message == "Another hotel already has that name."
+    hotel_id = admin.send(Server.hotels.add(hotel_named(other)))
+    renaming = Edit.of(hotel_named(other), hotel_named(same))
+    expect admin.send(Server.hotels.update(hotel_id, renaming)) fails e
+      and e.message == "Another hotel already has that name."
+
+    _ = list_party(ann, needing(same, 1))
+    expect list_party(ann, needing("ab 1", 1)) fails e
+      and e.message == "That reference is already on tonight's list."
+    listed = list_party(ann, needing(other, 1))
+    correcting = Edit.of(listed.details, needing("ab 1", 1))
+    expect ann.send(Server.parties.update(listed.id, correcting)) fails e
+      and e.message == "That reference is already on tonight's list."
+  })
+}
