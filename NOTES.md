@@ -34,7 +34,7 @@ Rooms and parties:
 - As a party is confirmed, it's given ordinary rooms first, and step-free ones beyond its needs only once those have gone. It keeps them unless it cancels, and the receiving desk's card says so.
 - Of two parties with as many rooms, the one that needs more step-free rooms goes first, and then the one that was listed first. Of two hotels that cost the same, the one with the lower taxi fare is suggested.
 - A hotel that has declined a party isn't suggested for it again, though the desk can still choose to ask.
-- A desk can't list the same reference twice in a night, and two hotels can't share a name. Case doesn't count in either.
+- A desk can't list the same reference twice in a night, and two hotels can't share a name. Case, extra spaces, invisible marks and full-width letters don't count in either.
 - The currency can't change once any placement has been requested. The time zone can't change at an hour when that would end, reopen or step over a night that has postings or parties.
 - The ledger charges for every confirmed room, whether or not the guests were checked in. It leaves taxi fares out of what hotels owe each other, and records no payments.
 - What a clerk types or presses at one desk is never saved for another, if they're moved meanwhile.

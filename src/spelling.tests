@@ -37,13 +37,25 @@ table spaces(gap: Gap) -> Str {
   :around_zero_width => " \u{200b} "
 }
 
+// Writes "ab 1", or the same with another digit.
+fn name_ending(digit: Char, disguises: [Disguise; 3], gap: Gap) -> Text {
+  written('a', disguises[0])
+    + written('b', disguises[1])
+    + spaces(gap)
+    + written(digit, disguises[2])
+}
+
+test "a name has one key, however it's written" (disguises: [Disguise; 3], gap: Gap) {
+  expect key(name_ending('1', disguises, gap)) == key("ab 1")
+  expect key(name_ending('2', disguises, gap)) != key("ab 1")
+}
+
 test "names that read the same can't be used twice, and others can" (
   disguises: [Disguise; 3],
   gap: Gap,
 ) with scenarios {
   play(() => {
-    start = "{written('a', disguises[0])}{written('b', disguises[1])}{spaces(gap)}"
-    (same, other) = (start + written('1', disguises[2]), start + written('2', disguises[2]))
+    (same, other) = (name_ending('1', disguises, gap), name_ending('2', disguises, gap))
     ((ann, _), admin) = (clerk_at("ab 1", "ann"), signed_in("admin"))
 
     expect admin.send(Server.hotels.add(hotel_named(same))) fails e
