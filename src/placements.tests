@@ -1,8 +1,10 @@
 import calls { Edit, ExportCall }
 import tasks
+import test_tabs { css }
 import server/scenarios { TestClient, anonymous, wait }
 import ../share/party { PartyDetails }
 import ./account { joined, signed_in }
+import ./city_settings { set_city }
 import ./main { play }
 import ./offers { post_rooms, spare }
 import ./parties { list_party, needing }
@@ -240,5 +242,19 @@ test "a confirmation takes its rooms once, even if the server crashes or its dis
     _ = simulate(() => same_press.post_call(call))
     same_press.send(call)
     expect ask(ann, needing("AS-2", 4), birch) fails e and e.message.contains("only 3 rooms left")
+  })
+}
+
+test "a request isn't made in a currency that the desk hasn't seen" with test_tabs {
+  play(() => {
+    Town { ann, bo, .. } = town()
+    _ = list_party(ann, needing("AS-1", 2))
+    tab = ann.open_tab("/overflow")
+    expect tab.texts(css(".cost b")) == ["$210.00"]
+    tab.set_network(:late_request(5s))
+    tab.click("Request Birch for AS-1")
+    set_city("UTC", "GBP")
+    wait(20s)
+    expect bo.send(Server.offers.ours()).received.is_empty()
   })
 }
