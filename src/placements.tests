@@ -245,16 +245,30 @@ test "a confirmation takes its rooms once, even if the server crashes or its dis
   })
 }
 
-test "a request isn't made in a currency that the desk hasn't seen" with test_tabs {
+test "a slow request is made just if its cost still reads as it did on the screen" with test_tabs {
   play(() => {
     Town { ann, bo, .. } = town()
-    _ = list_party(ann, needing("AS-1", 2))
-    tab = ann.open_tab("/overflow")
-    expect tab.texts(css(".cost b")) == ["$210.00"]
+    listed = list_party(ann, needing("AS-1", 2))
+    (tab, colleague) = (ann.open_tab("/overflow"), ann.open_tab("/overflow", browser: "other"))
+    cost = tab.texts(css(".cost"))
+    expect cost == ["$210.00 2 × $100.00 + $10.00 taxi"]
     tab.set_network(:late_request(5s))
     tab.click("Request Birch for AS-1")
-    set_city("UTC", "GBP")
+
+    change = each("currency", "rate", "fare", "party", "spare rooms", "time zone")
+    match change {
+      "currency" => set_city("UTC", "GBP")
+      "rate" => post_rooms(bo, spare(5, rate: 101))
+      "fare" => post_rooms(bo, spare(5, fare: 11))
+      "party" =>
+        _ = ann.send(Server.parties.update(listed.id, Edit.of(listed.details, needing("AS-1", 3))))
+      "spare rooms" => post_rooms(bo, spare(9))
+      else => set_city("Europe/Berlin", "USD")
+    }
+
     wait(20s)
-    expect bo.send(Server.offers.ours()).received.is_empty()
+    is_made = not bo.send(Server.offers.ours()).received.is_empty()
+    expect is_made == (colleague.texts(css(".cost")) == cost)
+    expect is_made == (change is "spare rooms" | "time zone")
   })
 }
