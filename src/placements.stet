@@ -11,7 +11,7 @@ import ./rows { Guests, Offer, Placement, Step }
 import ./state { State }
 
 // What a desk saw when it chose to request a placement.
-pub data Quote { party: ListedParty, hotel_id: Text, price: Price }
+pub data Quote { party: ListedParty, hotel_id: Text, price: Price, currency: Text }
 
 // What a desk saw when it chose the next step. Nothing else about a placement can change.
 pub data Stage { id: Text, status: Status }
@@ -34,7 +34,7 @@ export mutation request(user: User, edit db: State, edit tx: Tx, seen: Seen<Quot
 
   listed = ListedParty { id: party_id, details: access.read_party(desk, saved) }
   seen.check_unchanged(
-    Quote { party: listed, hotel_id, price: offer.posting.price },
+    Quote { party: listed, hotel_id, price: offer.posting.price, currency: db.city.currency },
     message: "The price or the party has changed since you saw it. Have another look.",
   )
   check_has_room(db, hotel_id, offer, saved.need)
@@ -138,6 +138,7 @@ spec fn may_request(db: State, user_id: Str, now: Moment, quote: Quote) -> Bool 
 
   seen = quote.party.details
   is_as_seen = quote.price == offer.posting.price
+    and quote.currency == db.city.currency
     and seen.need == party.need
     and party.guests
       == Private(party.hotel_id, Guests { reference: seen.reference, note: seen.note })

@@ -17,8 +17,9 @@ pub fn asking(
   listed: ListedParty,
   hotel_id: Str,
   price: Price = spare(1).price,
+  currency: Str = "USD",
 ) -> ExportCall<Text> {
-  Server.placements.request(Seen.of(Quote { party: listed, hotel_id, price }))
+  Server.placements.request(Seen.of(Quote { party: listed, hotel_id, price, currency }))
 }
 
 // Lists a party, requests a placement for it, and returns the placement's id.
@@ -28,7 +29,8 @@ pub fn ask(
   hotel_id: Str,
   price: Price = spare(1).price,
 ) -> Text {
-  clerk.send(asking(list_party(clerk, details), hotel_id, price))
+  currency = clerk.send(Server.overflow.tonight()).city.currency
+  clerk.send(asking(list_party(clerk, details), hotel_id, price, currency))
 }
 
 pub fn moving(id: Str, from: Status, to: Status, message: Str = "") -> ExportCall<()> {

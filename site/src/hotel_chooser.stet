@@ -34,6 +34,7 @@ pub view HotelChooser(item: ToPlace, tonight: Overflow, on.close) {
             <RequestButton
               party={item.party}
               listing={listing}
+              currency={tonight.city.currency}
               aria-label="Ask {listing.hotel.name}"
             />
           }
@@ -44,9 +45,9 @@ pub view HotelChooser(item: ToPlace, tonight: Overflow, on.close) {
   </dialog.Dialog>
 }
 
-pub view RequestButton(party: ListedParty, listing: Listing, ...button) {
+pub view RequestButton(party: ListedParty, listing: Listing, currency: Str, ...button) {
   live decision =
-    calls.deciding_on(Quote { party, hotel_id: listing.hotel_id, price: listing.posting.price })
+    calls.deciding_on(Quote { party, hotel_id: listing.hotel_id, price: listing.posting.price, currency })
 
   <button on.click={_ = await Server.placements.request(@decision.seen)} ...>"Request"</button>
 }

@@ -47,6 +47,7 @@ pub view PartyCard(item: ToPlace, tonight: Overflow) {
             class="primary"
             party={item.party}
             listing={listing}
+            currency={tonight.city.currency}
             aria-label="Request {listing.hotel.name} for {@details.reference}"
           />
         }
