@@ -77,3 +77,20 @@ test "a month's last night is in both hotels' statements for it, even if it's co
     expect balances(ann, "2028-03").is_empty() and balances(ann, "9999-12").is_empty()
   })
 }
+
+test "the lines add up in a currency that's usually written with no decimals"
+    with scenarios, test_tabs {
+  play(() => {
+    set_city("UTC", "JPY")
+    Town { ann, bo, birch, .. } = town()
+    at_birch = spare(5, rate: 60.50)
+    post_rooms(bo, at_birch)
+    for reference in ["AS-1", "AS-2"] {
+      bo.send(confirming(ask(ann, needing(reference, 1), birch, at_birch.price)))
+    }
+
+    tab = ann.open_tab("/ledger")
+    expect tab.texts(css(".entries .cell")).chunks(6).map(row => row[4]) == ["¥60.50", "¥60.50"]
+    expect tab.is_visible("We pay ¥121")
+  })
+}
