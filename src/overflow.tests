@@ -1,6 +1,8 @@
 import calls { Edit }
 import test_tabs { css }
 import server/scenarios { TestClient, becomes_true, wait }
+import ../share/rooms { Amount, Money }
+import ./city_settings { set_city }
 import ./main { play }
 import ./offers { post_rooms, spare }
 import ./parties { list_party, needing }
@@ -201,5 +203,21 @@ test "a step-free room that went to guests who didn't need it isn't offered agai
     expect suggested(cy) == ["CR-1: nowhere", "CR-2: Birch"]
     expect cy.send(asking(wheelchair, birch)) fails e
       and e.message.contains("no step-free rooms left")
+  })
+}
+
+test "a cost is shown exactly, in any currency" (rate: Amount, fare: Amount)
+    with scenarios, test_tabs {
+  play(() => {
+    set_city("UTC", each("USD", "JPY", "KWD"))
+    Town { ann, bo, .. } = town()
+    post_rooms(bo, spare(5, rate: rate, fare: fare))
+    _ = list_party(ann, needing("AS-1", 3))
+    words = ann.open_tab("/overflow").texts(css(".cost"))[0].words().list()
+    figures = words.filter_map(word => {
+      Money.read(word.bytes.filter(it => it.is_digit() or it == '.').utf8_lossy())
+    })
+
+    expect figures == [rate * 3 + fare, 3, rate, fare]
   })
 }

@@ -1,6 +1,7 @@
 // The page. Each screen is a view with an address. To add one, write it in a file of its own and
 // import that file here.
 import calls { CallError }
+import locale
 import site
 import ./layout { Layout }
 import ./account_screen
@@ -8,11 +9,15 @@ import ./board_screen
 import ./hotels_screen
 import ./ledger_screen
 import ./overflow_screen
+import ./parts
 import ./people_screen
 import ./reset_screens
 import ./rooms_screen
 import ./sign_in { Welcome }
 import ./slip_screen
+
+// Amounts that were rounded one by one wouldn't add up.
+claim never uses locale.money except [parts.money_text]
 
 // The page's settings, which an ordinary app leaves as they are.
 const config = site.Config {}

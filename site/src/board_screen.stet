@@ -1,10 +1,9 @@
 // The first screen, which has every hotel's spare rooms for tonight.
-import locale
 import ../../src/board { Board }
 import ../../src/hotels { ListedHotel }
 import ./board_table { BoardTable }
 import ./layout { Shell }
-import ./parts { NightHeading, PhoneLink, Stat, rooms_text }
+import ./parts { NightHeading, PhoneLink, Stat, money_text, rooms_text }
 
 view BoardScreen() at "/" in Shell {
   live found = await Server.board.tonight()
@@ -39,7 +38,7 @@ view Totals(tonight: Board) {
     />
     <Stat
       label="Lowest rate"
-      figure={@lowest_rate.map(rate => locale.money(rate, tonight.city.currency)) else "–"}
+      figure={@lowest_rate.map(rate => money_text(rate, tonight.city.currency)) else "–"}
     />
   </dl>
 }

@@ -1,11 +1,10 @@
 // The board's table, which has a row for each hotel that has posted.
 import fields
-import locale
 import extra/data_table
 import widgets/relative_time { RelativeTime }
 import ../../share/rooms { Money }
 import ../../src/board { Board, Listing }
-import ./parts { PhoneLink }
+import ./parts { PhoneLink, money_text }
 
 // What the columns sort by.
 data BoardRow { id: Text, name: Text, rooms: Int, step_free: Int, rate: Money, taxi_fare: Money }
@@ -57,8 +56,8 @@ pub view BoardTable(tonight: Board) {
         "step_free" => <span class="figure" class.muted={row.step_free == 0}>
           if row.step_free == 0 { "None" } else { "{row.step_free}" }
         </span>
-        "rate" => <span class="figure">{locale.money(row.rate, tonight.city.currency)}</span>
-        else => <span class="figure">{locale.money(row.taxi_fare, tonight.city.currency)}</span>
+        "rate" => <span class="figure">{money_text(row.rate, tonight.city.currency)}</span>
+        else => <span class="figure">{money_text(row.taxi_fare, tonight.city.currency)}</span>
       }
     }
   </data_table.Table>

@@ -6,7 +6,7 @@ import extra/data_table
 import ../../share/rooms { Money }
 import ../../src/ledger { Entry, Statement }
 import ./layout { Shell }
-import ./parts { Stat }
+import ./parts { Stat, money_text }
 
 view LedgerScreen(month: YearMonth? = none) at "/ledger" in Shell {
   live statement = await Server.ledger.statement(month)
@@ -41,11 +41,11 @@ view Totals(statement: Statement) {
 
   <dl class="stats">
     <Stat label="Rooms that we used" figure="{@sent.sum(it => it.rooms)}"/>
-    <Stat label="Owed by us" figure={locale.money(@sent.sum(it => it.charge), statement.currency)}/>
+    <Stat label="Owed by us" figure={money_text(@sent.sum(it => it.charge), statement.currency)}/>
     <Stat label="Rooms that we gave" figure="{@taken_in.sum(it => it.rooms)}"/>
     <Stat
       label="Owed to us"
-      figure={locale.money(@taken_in.sum(it => it.charge), statement.currency)}
+      figure={money_text(@taken_in.sum(it => it.charge), statement.currency)}
     />
   </dl>
 }
@@ -74,8 +74,8 @@ view Balances(statement: Statement) {
         <span class="cell">
           match field {
             "hotel" => "{row.hotel}"
-            "we_owe" => "{locale.money(row.we_owe, statement.currency)}"
-            "they_owe" => "{locale.money(row.they_owe, statement.currency)}"
+            "we_owe" => "{money_text(row.we_owe, statement.currency)}"
+            "they_owe" => "{money_text(row.they_owe, statement.currency)}"
             else => <b>{settlement(row.net, statement.currency)}</b>
           }
         </span>
@@ -86,7 +86,7 @@ view Balances(statement: Statement) {
 
 fn settlement(net: Money, currency: Str) -> Text {
   if net == 0 { return "Even" }
-  "{if net > 0 { "They" } else { "We" }} pay {locale.money(net.abs(), currency)}"
+  "{if net > 0 { "They" } else { "We" }} pay {money_text(net.abs(), currency)}"
 }
 
 view Entries(statement: Statement) {
@@ -124,7 +124,7 @@ fn entry_text(entry: Entry, field: Str, currency: Str) -> Text {
     "reference" => entry.reference
     "hotel" => if entry.side is :sender { "To {entry.hotel}" } else { "From {entry.hotel}" }
     "rooms" => "{entry.rooms}"
-    "charge" => locale.money(entry.charge, currency)
-    else => locale.money(entry.taxi_fare, currency)
+    "charge" => money_text(entry.charge, currency)
+    else => money_text(entry.taxi_fare, currency)
   }
 }

@@ -1,9 +1,8 @@
 // The sending desk's screen.
-import locale
 import ../../share/rooms { Money }
 import ../../src/overflow { Overflow }
 import ./layout { Shell }
-import ./parts { NightHeading, Stat }
+import ./parts { NightHeading, Stat, money_text }
 import ./party_card { PartyCard }
 import ./party_forms { NewPartyForm }
 import ./placement_card { PlacementList }
@@ -26,7 +25,7 @@ view OverflowScreen() at "/overflow" in Shell {
     <Stat label="Rooms confirmed" figure="{@placed.sum(it => it.party.need.rooms)}"/>
     <Stat
       label="Cost, with suggestions"
-      figure={locale.money(expected_cost(@tonight), @tonight.city.currency)}
+      figure={money_text(expected_cost(@tonight), @tonight.city.currency)}
     />
   </dl>
   <div class="with-aside">

@@ -4,7 +4,7 @@ import locale
 import time { Date }
 import ../../share/hotel { Hotel }
 import ../../share/party { PartyDetails }
-import ../../share/rooms { Need, Price }
+import ../../share/rooms { Money, Need, Price }
 
 // An input and its label. If what's typed is refused, Stet puts the reason after the label, inside
 // the div.
@@ -35,6 +35,8 @@ pub view PhoneLink(hotel: Hotel) {
   <a class="phone" href="tel:{hotel.phone.replace(" ", "")}">{hotel.phone}</a>
 }
 
+pub fn money_text(amount: Money, currency: Str) -> Text { locale.money(amount, currency) }
+
 pub fn rooms_text(count: Int) -> Text { count.with_noun("room", "rooms") }
 
 // `children` are the small lines under the name.
@@ -44,10 +46,10 @@ pub view HotelName(hotel: Hotel, children: view()) {
 
 pub view Cost(price: Price, need: Need, currency: Str) {
   <span class="cost">
-    <b>{locale.money(price.total_for(need), currency)}</b>
+    <b>{money_text(price.total_for(need), currency)}</b>
     <small>
-      "{need.rooms} × {locale.money(price.rate, currency)}"
-      " + {locale.money(price.taxi_fare, currency)} taxi"
+      "{need.rooms} × {money_text(price.rate, currency)}"
+      " + {money_text(price.taxi_fare, currency)} taxi"
     </small>
   </span>
 }
