@@ -36,6 +36,7 @@ Rooms and parties:
 - A hotel that has declined a party isn't suggested for it again, though the desk can still choose to ask.
 - A desk can't list the same reference twice in a night, and two hotels can't share a name. Case, extra spaces, invisible marks and full-width letters don't count in either.
 - The currency can't change once any placement has been requested. The time zone can't change at an hour when that would end, reopen or step over a night that has postings or parties.
+- An amount has at most two decimals in any currency, and is never rounded when it's shown.
 - The ledger charges for every confirmed room, whether or not the guests were checked in. It leaves taxi fares out of what hotels owe each other, and records no payments.
 - What a clerk types or presses at one desk is never saved for another, if they're moved meanwhile.
 - A hotel with nobody at its desk is left out of the board's list of hotels to call.

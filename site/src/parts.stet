@@ -35,7 +35,11 @@ pub view PhoneLink(hotel: Hotel) {
   <a class="phone" href="tel:{hotel.phone.replace(" ", "")}">{hotel.phone}</a>
 }
 
-pub fn money_text(amount: Money, currency: Str) -> Text { locale.money(amount, currency) }
+// Some currencies are usually written with no decimals, but a desk may still have typed some.
+pub fn money_text(amount: Money, currency: Str) -> Text {
+  if amount.units % 100 == 0 { return locale.money(amount, currency) }
+  locale.money(amount, currency, decimals: 2)
+}
 
 pub fn rooms_text(count: Int) -> Text { count.with_noun("room", "rooms") }
 
