@@ -30,7 +30,7 @@ The proofs trust Stet's store and its sign-in. They're about what the server sav
 
 A new release tests the rows that it starts with for the limits on rooms and on step-free rooms, and for missing hotels and postings. The other rules are about changes, so they say nothing of rows that an earlier release saved.
 
-**Requests and answers go through** exactly when they should: the right desk takes the next step, tonight, on what its screen showed. A request also needs a party that's free and another hotel that it fits, and a confirmation needs the rooms.
+**Requests and answers go through** exactly when they should: the right desk takes the next step, tonight, on the party, price and currency that its screen showed. A request also needs a party that's free and another hotel that it fits, and a confirmation needs the rooms. A party only gets step-free rooms beyond its needs if no ordinary ones are left.
 
 **The suggestions that a desk is sent** are right for the saved rows. Each of its parties that has no hotel is listed once, largest first. Each gets the cheapest other hotel that hasn't declined it and that has its rooms and its step-free rooms, after that hotel's confirmations, the desk's own open requests and the suggestions above it. A party gets none only if there's no such hotel.
 
@@ -42,7 +42,8 @@ A new release tests the rows that it starts with for the limits on rooms and on 
 
 ## What's only tested
 - Which night it is, including when the clocks change.
-- That a desk's valid postings and parties are accepted and saved as they were typed, and that its queries answer at all. The proofs above say what's in an answer.
+- That a desk's valid postings and parties are accepted and saved as they were typed, for the hotel that they were typed at, and that its queries answer at all. The proofs above say what's in an answer.
+- That a third hotel's ledger gives no hint of a placement between two others.
 - How the planner breaks ties, the references and notes in an answer, and the counts in the menu.
 - That no mutation, and none of the coordinators' queries, gives a party away. The outsiders that are tried are the receiving hotel, a third hotel, a coordinator and an admin with no desk, a former clerk and a newcomer. NOTES.md has the one exception. The compiler also checks that only two functions in src/access.stet can open a reference or a note.
 - That someone with no desk doesn't see the board, and who may change accounts and roles.

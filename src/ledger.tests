@@ -1,5 +1,6 @@
 import test_tabs { css }
 import server/scenarios { TestClient, wait }
+import ../share/status { Status }
 import ./account { signed_in }
 import ./city_settings { set_city }
 import ./main { play }
@@ -92,5 +93,26 @@ test "the lines add up in a currency that's usually written with no decimals"
     tab = ann.open_tab("/ledger")
     expect tab.texts(css(".entries .cell")).chunks(6).map(row => row[4]) == ["¥60.50", "¥60.50"]
     expect tab.is_visible("We pay ¥121")
+  })
+}
+
+test "a third hotel's ledger doesn't change at any step of a placement between two others"
+    with scenarios {
+  play(() => {
+    Town { ann, bo, cy, birch, .. } = town()
+    bo.send(confirming(ask(cy, needing("CR-1", 1), birch)))
+    before = cy.send(Server.ledger.statement(none))
+    id = ask(ann, needing("AS-1", 2), birch)
+    expect cy.send(Server.ledger.statement(none)) == before
+    bo.send(confirming(id))
+    expect cy.send(Server.ledger.statement(none)) == before
+    (clerk, last_step) = if each(true, false) {
+      (bo, Status.arrived)
+    } else {
+      (ann, Status.canceled)
+    }
+
+    clerk.send(moving(id, :confirmed, last_step))
+    expect cy.send(Server.ledger.statement(none)) == before
   })
 }
