@@ -3,8 +3,14 @@
 ## Open questions
 - **How many taxi fares does a party pay?** The brief gives room counts but no head counts. For now a placement costs its rooms times the rate, plus one fare, however large the party is.
 - **Is step-free access a fact about a hotel, or about its rooms?** For now it's counted by the room: a hotel says how many of its spare rooms are step-free, and a party says how many of its rooms have to be.
-- **When does tonight end?** For now at 6:00 in the morning, city time, so a guest who turns up at 2:00 still belongs to the evening before.
+- **May the board assume that a hotel will move guests out of a step-free room that they don't need?** For now it doesn't, even before they arrive. A desk that has moved them can post one more of its rooms as step-free.
+- **Should a party with access needs go before a larger one?** For now it doesn't, as the brief says. So a large party can be suggested for the only hotel that has step-free rooms, and leave a wheelchair user with none, when both could have been placed.
+- **Should a request that no longer fits still count against that hotel?** For now it does. Until it's withdrawn, the desk's smaller parties aren't suggested for the rooms that are left there.
+- **When does tonight end?** For now at 6:00 in the morning, city time, so a guest who turns up at 2:00 still belongs to the evening before. At 6:00 both desks' lists empty with no warning. An open request is never answered, and a party that's still in the taxi can't be checked in or canceled, though it's charged.
 - **May a hotel take back a confirmation?** For now it can't, since the guests may be in the taxi. It phones the sending desk, which can cancel.
+- **How late may the sending desk cancel for free?** For now until the party is checked in or the night ends. So if the receiving desk forgets to check guests in, a cancellation at 5:55 takes their whole stay off the ledger.
+- **What should a new currency do to tonight's postings?** For now they keep their figures, so $100 becomes £100, which suits a board that was started in the wrong one. After the first request it can't be changed at all, even if it's still the default, USD.
+- **Should a hotel be suggested if nobody there can answer?** For now its posting stays on the board after its last clerk is disabled or taken off the desk. A disabled clerk also keeps their hotel on the list of hotels to call.
 - **Who says that someone works at a hotel?** For now a coordinator does, and is trusted: they can put anyone at any desk, themselves included, and then act for that hotel.
 - **May a coordinator with no desk learn that the board is in use?** For now they may. A refused currency tells them that some placement has been requested, and a refused time zone that some hotel has a posting or a party that night. Neither says whose, or how many.
 
