@@ -46,8 +46,12 @@ pub view HotelChooser(item: ToPlace, tonight: Overflow, on.close) {
 }
 
 pub view RequestButton(party: ListedParty, listing: Listing, currency: Str, ...button) {
-  live decision =
-    calls.deciding_on(Quote { party, hotel_id: listing.hotel_id, price: listing.posting.price, currency })
+  live decision = calls.deciding_on(Quote {
+    party,
+    hotel_id: listing.hotel_id,
+    price: listing.posting.price,
+    currency,
+  })
 
   <button on.click={_ = await Server.placements.request(@decision.seen)} ...>"Request"</button>
 }
