@@ -6,6 +6,7 @@ import ./city_settings { set_city }
 import ./main { play }
 import ./offers { post_rooms, spare }
 import ./parties { list_party, needing }
+import ./people { clerk_at }
 import ./placements { Town, ask, asking, confirming, moving, town }
 
 fn suggested(clerk: TestClient) -> List<Text> {
@@ -100,6 +101,49 @@ test "a request that has lost its step-free room doesn't hide the hotel's other 
     bo.send(confirming(ask(cy, needing("CR-1", 1, step_free: 1), birch)))
     _ = list_party(ann, needing("AS-2", 2))
     expect suggested(ann) == ["AS-2: Birch"]
+  })
+}
+
+test "a request that no longer fits hides no rooms, until it fits again" with scenarios, test_tabs {
+  play(() => {
+    Town { ann, bo, cy, birch, .. } = town()
+    post_rooms(clerk_at("Dorset", "di").0, spare(3, step_free: 1, rate: 180, fare: 25))
+    _ = ask(ann, needing("AS-1", 4), birch)
+    bo.send(confirming(ask(cy, needing("CR-1", 3), birch)))
+    _ = list_party(ann, needing("AS-2", 1, step_free: 1))
+    tab = ann.open_tab("/overflow")
+    offered = css(".to-place .hotel-name, .to-place .cost b")
+    expect tab.texts(offered) == ["Birch", "$110.00"]
+    expect tab.texts(css(".asked .remark")) == ["Birch now has only 2 rooms left."]
+
+    post_rooms(bo, spare(7, step_free: 1))
+    expect becomes_true(5s, () => tab.texts(offered) == ["Dorset", "$205.00"])
+    expect tab.texts(css(".asked h3")) == ["AS-1"] and tab.count(css(".asked .remark")) == 0
+
+    post_rooms(bo, spare(8, step_free: 1))
+    expect becomes_true(5s, () => tab.texts(offered) == ["Birch", "$110.00"])
+  })
+}
+
+test "a request that has lost its step-free room counts for no rooms, but one that fits does"
+    with scenarios {
+  play(() => {
+    Town { ann, bo, cy, birch, .. } = town()
+    _ = ask(ann, needing("AS-1", 2, step_free: 1), birch)
+    _ = ask(ann, needing("AS-2", 2), birch)
+    bo.send(confirming(ask(cy, needing("CR-1", 1, step_free: 1), birch)))
+    for details in [needing("AS-3", 2), needing("AS-4", 1)] { _ = list_party(ann, details) }
+    expect suggested(ann) == ["AS-3: Birch", "AS-4: nowhere"]
+  })
+}
+
+test "requests that each fit all count, even if they don't fit together" with scenarios {
+  play(() => {
+    Town { ann, bo, cy, birch, .. } = town()
+    for reference in ["AS-1", "AS-2"] { _ = ask(ann, needing(reference, 2), birch) }
+    bo.send(confirming(ask(cy, needing("CR-1", 2), birch)))
+    _ = list_party(ann, needing("AS-3", 1))
+    expect suggested(ann) == ["AS-3: nowhere"]
   })
 }
 
