@@ -153,11 +153,13 @@ fn waiting_party(party: ListedParty, sent: [Placement]) -> Waiting {
 fn vacancy(listing: Listing, sent: [Placement]) -> Vacancy {
   claim is_vacancy(result, listing, sent)
 
+  spec rooms = listing.left.rooms
+  spec step_free = listing.left.step_free
   var left = listing.left
   for done, placement in sent {
-    invariant left.rooms == listing.left.rooms - rooms_asked(sent[..done], listing.hotel_id)
+    invariant left.rooms == rooms - rooms_asked(sent[..done], listing.hotel_id, rooms, step_free)
     invariant left.step_free
-      == listing.left.step_free - step_free_asked(sent[..done], listing.hotel_id)
+      == step_free - step_free_asked(sent[..done], listing.hotel_id, rooms, step_free)
 
     if placement.receiver_id == listing.hotel_id and placement.status is :requested {
       left = left.minus(placement.need.space())
@@ -198,11 +200,12 @@ spec fn is_waiting(waiting: Waiting, party: ListedParty, sent: [Placement]) -> B
 }
 
 spec fn is_vacancy(it: Vacancy, listing: Listing, sent: [Placement]) -> Bool {
+  (rooms, step_free) = (listing.left.rooms, listing.left.step_free)
   it.hotel_id == listing.hotel_id
     and it.price == listing.posting.price
-    and it.left.rooms == listing.left.rooms - rooms_asked(sent, listing.hotel_id)
+    and it.left.rooms == rooms - rooms_asked(sent, listing.hotel_id, rooms, step_free)
     and it.left.step_free
-      == max(0, listing.left.step_free - step_free_asked(sent, listing.hotel_id))
+      == max(0, step_free - step_free_asked(sent, listing.hotel_id, rooms, step_free))
 }
 
 spec fn is_shown_as(suggestion: Suggestion, item: ToPlace, listings: [Listing]) -> Bool {

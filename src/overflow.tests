@@ -1,6 +1,7 @@
-import calls { Edit }
+import calls { Edit, Seen }
 import test_tabs { css }
 import server/scenarios { TestClient, becomes_true, wait }
+import ../share/party { PartyDetails }
 import ../share/rooms { Amount, Money }
 import ./city_settings { set_city }
 import ./main { play }
@@ -144,6 +145,41 @@ test "requests that each fit all count, even if they don't fit together" with sc
     bo.send(confirming(ask(cy, needing("CR-1", 2), birch)))
     _ = list_party(ann, needing("AS-3", 1))
     expect suggested(ann) == ["AS-3: nowhere"]
+  })
+}
+
+type FewRooms = Int where 1 <= it <= 5
+data SmallParty { rooms: FewRooms, has_wheelchair: Bool }
+
+fn SmallParty.listed_as(self, reference: Str) -> PartyDetails {
+  needing(reference, @rooms, step_free: if @has_wheelchair { 1 } else { 0 })
+}
+
+test "a desk's suggestions are the same without the requests that are flagged" (
+  asked: [SmallParty; 3],
+  rival: SmallParty,
+  waiting: [SmallParty; 2],
+) with scenarios {
+  set_time_limit(5m)
+  play(() => {
+    Town { ann, bo, cy, birch, .. } = town()
+    post_rooms(cy, spare(4, step_free: 1, rate: 200))
+    for i, party in asked { _ = ask(ann, party.listed_as("asked {i}"), birch) }
+    bo.send(confirming(ask(cy, rival.listed_as("CR-1"), birch)))
+    for i, party in waiting { _ = list_party(ann, party.listed_as("waiting {i}")) }
+
+    before = suggested(ann)
+    for flagged in ann.send(Server.overflow.tonight()).sent.filter(it => it.shortage is not none) {
+      ann.send(moving(flagged.id, :requested, :withdrawn))
+    }
+
+    for item in ann.send(Server.overflow.tonight()).to_place {
+      if item.party.details.reference.starts_with("asked") {
+        ann.send(Server.parties.remove(Seen.of(item.party)))
+      }
+    }
+
+    expect suggested(ann) == before
   })
 }
 

@@ -72,8 +72,8 @@ pub spec fn is_cheapest(
     }
 }
 
-// Another hotel hasn't declined the party, and has room for it after its confirmations, our open
-// requests and the suggestions above it.
+// Another hotel hasn't declined the party, and has room for it after its confirmations, those of
+// our open requests that it could still confirm, and the suggestions above it.
 pub spec fn can_take(
   hotel_id: Str,
   party: ListedParty,
@@ -84,8 +84,10 @@ pub spec fn can_take(
 ) -> Bool {
   offer = db.offers.row((night, hotel_id)) else return false
   sent = sent_by(db, our_id, night)
-  rooms_left = offer.posting.rooms - offer.taken.rooms - rooms_asked(sent, hotel_id)
-  step_free_left = offer.posting.step_free - offer.taken.step_free - step_free_asked(sent, hotel_id)
+  rooms = offer.posting.rooms - offer.taken.rooms
+  step_free = offer.posting.step_free - offer.taken.step_free
+  rooms_left = rooms - rooms_asked(sent, hotel_id, rooms, step_free)
+  step_free_left = step_free - step_free_asked(sent, hotel_id, rooms, step_free)
   hotel_id != our_id
     and db.hotels.row(hotel_id) is not none
     and not has_declined(hotel_id, party.id, sent)
@@ -104,18 +106,22 @@ pub spec fn cost(price: Price, need: Need) -> Int {
   need.rooms * price.rate.units + price.taxi_fare.units
 }
 
-pub spec fn rooms_asked(sent: [Placement], hotel_id: Str) -> Int {
-  sent.sum(it => if it.receiver_id == hotel_id and it.status is :requested {
-    it.need.rooms
-  } else {
-    0
-  })
+// The request is open, and it alone fits the `rooms` and `step_free` rooms that the hotel has left.
+spec fn could_be_confirmed(it: Placement, hotel_id: Str, rooms: Int, step_free: Int) -> Bool {
+  it.receiver_id == hotel_id
+    and it.status is :requested
+    and it.need.rooms <= rooms
+    and it.need.step_free <= step_free
 }
 
-pub spec fn step_free_asked(sent: [Placement], hotel_id: Str) -> Int {
-  claim 0 <= result <= rooms_asked(sent, hotel_id)
+pub spec fn rooms_asked(sent: [Placement], hotel_id: Str, rooms: Int, step_free: Int) -> Int {
+  sent.sum(it => if could_be_confirmed(it, hotel_id, rooms, step_free) { it.need.rooms } else { 0 })
+}
 
-  sent.sum(it => if it.receiver_id == hotel_id and it.status is :requested {
+pub spec fn step_free_asked(sent: [Placement], hotel_id: Str, rooms: Int, step_free: Int) -> Int {
+  claim 0 <= result <= rooms_asked(sent, hotel_id, rooms, step_free)
+
+  sent.sum(it => if could_be_confirmed(it, hotel_id, rooms, step_free) {
     it.need.step_free
   } else {
     0
