@@ -5,7 +5,6 @@
 - **Is step-free access a fact about a hotel, or about its rooms?** For now it's counted by the room: a hotel says how many of its spare rooms are step-free, and a party says how many of its rooms have to be.
 - **May the board assume that a hotel will move guests out of a step-free room that they don't need?** For now it doesn't, even before they arrive. A desk that has moved them can post one more of its rooms as step-free.
 - **Should a party with access needs go before a larger one?** For now it doesn't, as the brief says. So a large party can be suggested for the only hotel that has step-free rooms, and leave a wheelchair user with none, when both could have been placed.
-- **Should a request that no longer fits still count against that hotel?** For now it does. Until it's withdrawn, the desk's smaller parties aren't suggested for the rooms that are left there.
 - **When does tonight end?** For now at 6:00 in the morning, city time, so a guest who turns up at 2:00 still belongs to the evening before. At 6:00 both desks' lists empty with no warning. An open request is never answered, and a party that's still in the taxi can't be checked in or canceled, though it's charged.
 - **May a hotel take back a confirmation?** For now it can't, since the guests may be in the taxi. It phones the sending desk, which can cancel.
 - **How late may the sending desk cancel for free?** For now until the party is checked in or the night ends. So if the receiving desk forgets to check guests in, a cancellation at 5:55 takes their whole stay off the ledger.
@@ -25,7 +24,7 @@ Who may see and do what:
 Rooms and parties:
 - A party is never split. It's requested whole, from one hotel at a time, and can't be edited or removed while that request or its confirmation stands.
 - A party is never suggested for, or requested from, a hotel that lacks the rooms or the step-free rooms that it needs.
-- Suggestions take the largest party first, and give each the cheapest hotel that can still hold it.
+- Suggestions take the largest party first, and give each the cheapest hotel that can still hold it and hasn't declined it. A request that no longer fits never changes that choice.
 - A hotel never has more rooms confirmed than it has posted, of either kind, step-free or ordinary, even when several desks ask together. So it can't post fewer of either kind than it has confirmed.
 - A step-free room that a party has been given isn't offered to another, whether or not that party needed it.
 - Only the receiving hotel confirms, declines or checks in. Only the sending hotel requests, withdraws or cancels.
@@ -36,10 +35,10 @@ Rooms and parties:
 - Once a night is over, its postings, parties and placements stay as they were.
 
 ## Other rules
-- A request holds no rooms. Only a confirmation does. A desk's suggestions leave out the rooms that it has already asked for, but not those that other desks have.
+- A request holds no rooms. Only a confirmation does. A desk's suggestions leave out the rooms of its own open requests, but not those of other desks'. Each request is judged alone against what the hotel has left, so all that fit count, even if they don't fit together.
 - As a party is confirmed, it's given ordinary rooms first, and step-free ones beyond its needs only once those have gone. It keeps them unless it cancels, and the receiving desk's card says so.
 - Of two parties with as many rooms, the one that needs more step-free rooms goes first, and then the one that was listed first. Of two hotels that cost the same, the one with the lower taxi fare is suggested.
-- A hotel that has declined a party isn't suggested for it again, though the desk can still choose to ask.
+- A desk can still choose to ask a hotel that has declined the party.
 - A desk can't list the same reference twice in a night, and two hotels can't share a name. Case, extra spaces, invisible marks and full-width letters don't count in either.
 - The currency can't change once any placement has been requested. The time zone can't change at an hour when that would end, reopen or step over a night that has postings or parties.
 - An amount has at most two decimals in any currency, and is never rounded when it's shown.
@@ -47,5 +46,5 @@ Rooms and parties:
 - What a clerk types or presses at one desk is never saved for another, if they're moved meanwhile.
 - A hotel with nobody at its desk is left out of the board's list of hotels to call.
 - The receiving desk checks a party in when it arrives, and after that the placement can't be canceled.
-- A request that no longer fits is flagged to both desks, and stays until one of them ends it or the hotel posts more rooms.
+- A request that no longer fits, for rooms or for step-free rooms, is flagged to both desks and stays open until one of them ends it. Once it fits again, it loses the flag and counts in the suggestions.
 - Only a confirmed placement has a guest slip, and that shows no prices or notes.

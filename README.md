@@ -32,7 +32,7 @@ A new release tests the rows that it starts with for the limits on rooms and on 
 
 **Requests and answers go through** exactly when they should: the right desk takes the next step, tonight, on the party, price and currency that its screen showed. A request also needs a party that's free and another hotel that it fits, and a confirmation needs the rooms. A party only gets step-free rooms beyond its needs if no ordinary ones are left.
 
-**The suggestions that a desk is sent** are right for the saved rows. Each of its parties that has no hotel is listed once, largest first. Each gets the cheapest other hotel that hasn't declined it and that has its rooms and its step-free rooms, after that hotel's confirmations, the desk's own open requests and the suggestions above it. A party gets none only if there's no such hotel.
+**The suggestions that a desk is sent** are right for the saved rows. Each of its parties that has no hotel is listed once, largest first. Each gets the cheapest other hotel that hasn't declined it and that has its rooms and its step-free rooms, after that hotel's confirmations, those of the desk's own open requests that still fit there, and the suggestions above it. A party gets none only if there's no such hotel.
 
 **The ledger** lists only the desk's own confirmed placements, each in the month of its night. What it says is owed to or by a hotel is the rooms times the rate of all those between the two. So two hotels' statements for a month agree.
 

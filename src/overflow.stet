@@ -149,7 +149,8 @@ fn waiting_party(party: ListedParty, sent: [Placement]) -> Waiting {
   }
 }
 
-// A request holds no rooms, but a desk shouldn't be told to ask for the same ones twice.
+// A request holds no rooms, but a desk shouldn't be told to ask for the same ones twice. One
+// that no longer fits can't be confirmed, so it isn't asking for any of those that are left.
 fn vacancy(listing: Listing, sent: [Placement]) -> Vacancy {
   claim is_vacancy(result, listing, sent)
 
@@ -161,7 +162,8 @@ fn vacancy(listing: Listing, sent: [Placement]) -> Vacancy {
     invariant left.step_free
       == step_free - step_free_asked(sent[..done], listing.hotel_id, rooms, step_free)
 
-    if placement.receiver_id == listing.hotel_id and placement.status is :requested {
+    is_open = placement.receiver_id == listing.hotel_id and placement.status is :requested
+    if is_open and listing.left.holds(placement.need.space()) {
       left = left.minus(placement.need.space())
     }
   }

@@ -76,7 +76,7 @@ pub spec fn step_free_sent(plan: [Suggestion], at: Int) -> Int {
   plan.sum(it => if it.choice == at { it.party.need.step_free } else { 0 })
 }
 
-// What's left may begin below 0, if the desk has asked a hotel for more than it now has.
+// What's left may begin below 0, if the desk's requests together ask for more than a hotel has.
 spec fn is_not_overfilled(vacancy: Vacancy, at: Int, plan: [Suggestion]) -> Bool {
   rooms_sent(plan, at) <= max(0, vacancy.left.rooms)
     and step_free_sent(plan, at) <= max(0, vacancy.left.step_free)
