@@ -1,3 +1,4 @@
+import calls { ExportCall }
 import test_tabs { BrowserTab, css, open_tab }
 import server/scenarios { TestClient, anonymous, becomes_true, checkpoint, wait }
 import ./account { joined, mailed_code, signed_in }
@@ -25,6 +26,13 @@ pub fn seat(name: Str, hotel_id: Text?) {
   person = listed(admin, name)
   seen = Seen.of(Seat { person_id: person.id, hotel_id: person.hotel_id })
   admin.send(Server.people.set_desk(seen, hotel_id))
+}
+
+pub fn disable(name: Str) { signed_in("admin").send(disabling(name, true)) }
+pub fn enable(name: Str) { signed_in("admin").send(disabling(name, false)) }
+
+pub fn disabling(name: Str, is_disabled: Bool) -> ExportCall<()> {
+  Server.people.set_disabled(id_of(signed_in("admin"), name), is_disabled)
 }
 
 // Adds a hotel with one clerk, and returns the clerk and the hotel's id.

@@ -1,0 +1,96 @@
+import test_tabs { css }
+import server/scenarios { becomes_true, wait }
+import ./account { joined }
+import ./main { play }
+import ./offers { post_rooms, spare }
+import ./parties { list_party, needing }
+import ./people { clerk_at, disable, enable, seat }
+import ./placements { Town, ask, asking, confirming, moving, town }
+
+with scenarios, test_tabs
+
+const mark = "Nobody at the desk"
+
+test "a hotel isn't suggested and can't be asked while nobody is at its desk" {
+  play(() => {
+    Town { ann, cy, birch, .. } = town()
+    post_rooms(cy, spare(5, rate: 150))
+    listed = list_party(ann, needing("AS-1", 2))
+    (tab, board_tab) = (ann.open_tab("/overflow"), ann.open_tab("/"))
+    offered = css(".destination .hotel-name, .destination .cost b")
+    expect tab.texts(offered) == ["Birch", "$210.00"]
+
+    is_disabled = each(true, false)
+    if is_disabled { disable("bo") } else { seat("bo", none) }
+    expect becomes_true(5s, () => tab.texts(offered) == ["Crown", "$310.00"])
+    expect ann.send(asking(listed, birch)) fails e
+      and e.message == "That hotel has nobody at the desk, so it can't answer a request."
+    expect becomes_true(5s, () => board_tab.is_visible(mark))
+    expect board_tab.texts(css("td strong, td .badge")) == ["Birch", mark, "Crown"]
+
+    if is_disabled { enable("bo") } else { seat("bo", birch) }
+    expect becomes_true(5s, () => tab.texts(offered) == ["Birch", "$210.00"])
+    expect becomes_true(5s, () => not board_tab.is_visible(mark))
+    _ = ann.send(asking(listed, birch))
+  })
+}
+
+test "a second clerk keeps a hotel attended" {
+  play(() => {
+    Town { ann, birch, .. } = town()
+    _ = joined("bea")
+    seat("bea", birch)
+    disable("bo")
+    _ = list_party(ann, needing("AS-1", 2))
+    expect not ann.open_tab("/").is_visible(mark)
+    tab = ann.open_tab("/overflow")
+    tab.click("Request Birch for AS-1")
+    expect tab.texts(css(".asked h3")) == ["AS-1"] and not tab.is_visible(mark)
+  })
+}
+
+test "an unattended hotel's confirmations stand, and its open requests can be withdrawn" {
+  play(() => {
+    Town { ann, bo, birch, .. } = town()
+    _ = clerk_at("Dorset", "di")
+    confirmed = ask(ann, needing("AS-1", 2), birch)
+    bo.send(confirming(confirmed))
+    _ = ask(ann, needing("AS-2", 1), birch)
+    (tab, board_tab) = (ann.open_tab("/overflow"), ann.open_tab("/"))
+    expect board_tab.texts(css(".not-posted strong")) == ["Crown", "Dorset"]
+
+    for name in ["bo", "di"] { disable(name) }
+    expect becomes_true(5s, () => board_tab.texts(css(".not-posted strong")) == ["Crown"])
+    expect becomes_true(5s, () => tab.has_text(css(".asked"), mark))
+    expect tab.texts(css(".placed h3")) == ["AS-1"] and not tab.has_text(css(".placed"), mark)
+    expect ann.open_tab("/slips/{confirmed}").texts(css(".slip h2")) == ["Birch"]
+    expect ann.open_tab("/ledger").is_visible("We pay $200.00")
+
+    wait(1s)
+    tab.click("Withdraw AS-2")
+    tab.click("Withdraw request")
+    expect tab.texts(css(".to-place h3")) == ["AS-2"]
+  })
+}
+
+test "an unattended hotel is still compared, and a party that only it could take is told why" {
+  play(() => {
+    Town { ann, cy, crown, .. } = town()
+    post_rooms(cy, spare(2, rate: 150))
+    declined = ask(ann, needing("AS-2", 2), crown, spare(2, rate: 150).price)
+    cy.send(moving(declined, :requested, :declined))
+    _ = list_party(ann, needing("AS-1", 3))
+    disable("bo")
+
+    tab = ann.open_tab("/overflow")
+    expect tab.texts(css(".stuck .destination > p")) == [
+      "Every hotel that has room has nobody at the desk.",
+      "Every hotel that has room has declined, or has nobody at the desk.",
+    ]
+
+    tab.click("Compare hotels for AS-2")
+    expect tab.texts(css("dialog .hotel-name, dialog .badge, dialog .cost b"))
+      == ["Birch", mark, "$210.00", "Crown", "Declined", "$310.00"]
+    expect tab.is_disabled("Ask Birch") and not tab.is_disabled("Ask Crown")
+  })
+}
