@@ -1,9 +1,11 @@
 // What the sending desk sees: its parties, and where each is going or could go.
 import time { Date }
-import server/backend { Now, User }
+import server/backend { Now, Request, User }
+import server/members { Members }
 import ../share/city { City }
 import ../share/party { ListedParty }
 import ./access { Desk }
+import ./attendance
 import ./board { Listing }
 import ./overflow_spec {
   can_take, has_declined, has_rooms_and_access, is_cheapest, is_ours, is_right_plan, is_unplaced,
@@ -12,7 +14,7 @@ import ./overflow_spec {
 import ./planner { Suggestion, Vacancy, Waiting }
 import ./rows { Placement }
 import ./shown_placements { ShownPlacement }
-import ./state { State }
+import ./state { database, State }
 
 pub data Decline { hotel_id: Text, hotel_name: Text, message: Text }
 
@@ -29,11 +31,16 @@ pub data Overflow {
   sent: List<ShownPlacement>,
 }
 
-export query tonight(user: User, db: State, now: Now) -> Overflow {
+export query tonight(user: User, request: Request, now: Now) -> Overflow {
+  accounts = database.members()
+  database.read(request, db => shown_to(user, db, accounts, now))
+}
+
+pub fn shown_to(user: User, db: State, accounts: Members, now: Moment) -> Overflow {
   claim if succeeds {
     db.desks.row(user.id) is some(our_id)
       and result.night == db.night_at(now)
-      and is_right_plan(result.to_place, db, our_id, result.night)
+      and is_right_plan(result.to_place, db, accounts, our_id, result.night)
   }
 
   // Nobody is shown a hotel that lacks their rooms, or that has only stairs.
@@ -49,7 +56,15 @@ export query tonight(user: User, db: State, now: Now) -> Overflow {
     hotel_id: desk.hotel_id,
     night,
     city: db.city,
-    to_place: plan(db, desk, night, access.own_parties(db, desk, night), other_hotels, sent),
+    to_place: plan(
+      db,
+      accounts,
+      desk,
+      night,
+      access.own_parties(db, desk, night),
+      other_hotels,
+      sent,
+    ),
     other_hotels,
     sent: shown_placements.show_all(db, desk, sent_rows.filter(row => row.1.status.stands())),
   }
@@ -64,6 +79,7 @@ fn other_listings(db: State, desk: Desk, night: Date) -> List<Listing> {
 // Gives the parties that still need a hotel, largest first.
 fn plan(
   db: State,
+  accounts: Members,
   desk: Desk,
   night: Date,
   listed: [ListedParty],
@@ -74,7 +90,7 @@ fn plan(
   proved require access.are_parties_of(listed, db, desk.hotel_id, night)
   proved require identical(sent, sent_by(db, desk.hotel_id, night))
   proved require are_other_listings(other_hotels, db, desk.hotel_id, night)
-  claim if succeeds { is_right_plan(result, db, our_id, night) }
+  claim if succeeds { is_right_plan(result, db, accounts, our_id, night) }
   claim if succeeds {
     every item in result { has_rooms_and_access(item, db, night) }
   }
@@ -104,10 +120,10 @@ fn plan(
   }
 
   prove every turn in 0..shown.size {
-    is_cheapest(shown[turn], shown[..turn], db, our_id, night)
+    is_cheapest(shown[turn], shown[..turn], db, accounts, our_id, night)
       and has_rooms_and_access(shown[turn], db, night)
   } by {
-    best_is_cheapest(db, our_id, night, other_hotels, vacancies, suggestions, shown, turn)
+    best_is_cheapest(db, accounts, our_id, night, other_hotels, vacancies, suggestions, shown, turn)
   }
 
   // No party is lost or repeated.
@@ -248,6 +264,7 @@ proof fn totals_agree(suggestions: [Suggestion], shown: [ToPlace], listings: [Li
 
 proof fn best_is_cheapest(
   db: State,
+  accounts: Members,
   our_id: Str,
   night: Date,
   listings: [Listing],
@@ -265,12 +282,19 @@ proof fn best_is_cheapest(
   require is_waiting(suggestions[turn].party, shown[turn].party, sent)
   require planner.is_best(suggestions[turn], suggestions[..turn], vacancies)
 
-  claim is_cheapest(shown[turn], shown[..turn], db, our_id, night)
+  claim is_cheapest(shown[turn], shown[..turn], db, accounts, our_id, night)
   claim has_rooms_and_access(shown[turn], db, night)
 
   prove every at in 0..listings.size {
-    planner.suits(vacancies[at], at, suggestions[turn].party, suggestions[..turn])
-      == can_take(listings[at].hotel_id, shown[turn].party, shown[..turn], db, our_id, night)
+    planner.suits(vacancies[at], at, suggestions[turn].party, suggestions[..turn]) == can_take(
+      listings[at].hotel_id,
+      shown[turn].party,
+      shown[..turn],
+      db,
+      accounts,
+      our_id,
+      night,
+    )
   } by {
     totals_agree(suggestions[..turn], shown[..turn], listings, at)
   }

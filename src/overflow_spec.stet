@@ -1,23 +1,33 @@
 // What the claims in overflow.stet mean. They compare what a desk is shown with the saved rows, and
 // use none of the code that works out a suggestion.
 import time { Date }
+import server/members { Members }
 import ../share/party { ListedParty }
 import ../share/rooms { Need, Price }
 import ./access
+import ./attendance
 import ./overflow { ToPlace }
 import ./rows { Placement }
 import ./state { State }
 
 // Each of our parties that has no hotel is listed once, largest first, with the cheapest hotel that
 // can still take it.
-pub spec fn is_right_plan(plan: [ToPlace], db: State, our_id: Str, night: Date) -> Bool {
+pub spec fn is_right_plan(
+  plan: [ToPlace],
+  db: State,
+  accounts: Members,
+  our_id: Str,
+  night: Date,
+) -> Bool {
   wanted = unplaced_ids(db, our_id, night, sent_by(db, our_id, night))
   is_permutation(plan.map(it => it.party.id), wanted)
     and (every item in plan { is_ours(item.party, db, our_id, night) })
     and (every turn in 1..plan.size {
       plan[turn - 1].party.details.need.rooms >= plan[turn].party.details.need.rooms
     })
-    and every turn in 0..plan.size { is_cheapest(plan[turn], plan[..turn], db, our_id, night) }
+    and every turn in 0..plan.size {
+      is_cheapest(plan[turn], plan[..turn], db, accounts, our_id, night)
+    }
 }
 
 pub spec fn sent_by(db: State, our_id: Str, night: Date) -> [Placement] {
@@ -56,15 +66,16 @@ pub spec fn is_cheapest(
   item: ToPlace,
   earlier: [ToPlace],
   db: State,
+  accounts: Members,
   our_id: Str,
   night: Date,
 ) -> Bool {
   need = item.party.details.need
   (if item.suggested is some(chosen) {
-    can_take(chosen.hotel_id, item.party, earlier, db, our_id, night)
+    can_take(chosen.hotel_id, item.party, earlier, db, accounts, our_id, night)
   })
     and every hotel_id: Text {
-      if can_take(hotel_id, item.party, earlier, db, our_id, night) {
+      if can_take(hotel_id, item.party, earlier, db, accounts, our_id, night) {
         item.suggested is some(chosen)
           and db.offers.row((night, hotel_id)) is some(offer)
           and cost(chosen.posting.price, need) <= cost(offer.posting.price, need)
@@ -72,13 +83,14 @@ pub spec fn is_cheapest(
     }
 }
 
-// Another hotel hasn't declined the party, and has room for it after its confirmations, those of
-// our open requests that it could still confirm, and the suggestions above it.
+// Another hotel is attended, hasn't declined the party, and has room for it after its
+// confirmations, those of our open requests that it could still confirm, and the suggestions above.
 pub spec fn can_take(
   hotel_id: Str,
   party: ListedParty,
   earlier: [ToPlace],
   db: State,
+  accounts: Members,
   our_id: Str,
   night: Date,
 ) -> Bool {
@@ -90,6 +102,7 @@ pub spec fn can_take(
   step_free_left = step_free - step_free_asked(sent, hotel_id, rooms, step_free)
   hotel_id != our_id
     and db.hotels.row(hotel_id) is not none
+    and attendance.is_attended(db, accounts, hotel_id)
     and not has_declined(hotel_id, party.id, sent)
     and rooms_suggested(earlier, hotel_id) + party.details.need.rooms <= rooms_left
     and step_free_suggested(earlier, hotel_id) + party.details.need.step_free

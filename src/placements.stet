@@ -1,11 +1,13 @@
 // Requesting a placement, and each step after that.
 import calls { Seen }
 import server/backend { Tx, User }
+import server/members { Members }
 import server/private_rows { Private }
 import ../share/party { ListedParty }
 import ../share/rooms { Need, Note, Price }
 import ../share/status { Status }
 import ./access
+import ./attendance
 import ./parties
 import ./rows { Guests, Offer, Placement, Step }
 import ./state { State }
@@ -18,7 +20,7 @@ pub data Stage { id: Text, status: Status }
 
 export mutation request(user: User, edit db: State, edit tx: Tx, seen: Seen<Quote>) -> Text {
   // The rules would all hold if everything were refused, so this says exactly what's accepted.
-  claim succeeds == may_request(old db, user.id, old tx.now, seen.value)
+  claim succeeds == may_request(old db, old tx.members, user.id, old tx.now, seen.value)
   claim if succeeds {
     db.placements.row(result) is some(made)
       and made.party_id == seen.value.party.id
@@ -127,7 +129,7 @@ spec fn has_room(offer: Offer, need: Need) -> Bool {
     and offer.taken.step_free + need.step_free <= offer.posting.step_free
 }
 
-spec fn may_request(db: State, user_id: Str, now: Moment, quote: Quote) -> Bool {
+spec fn may_request(db: State, accounts: Members, user_id: Str, now: Moment, quote: Quote) -> Bool {
   party = db.parties.row(quote.party.id) else return false
   offer = db.offers.row((party.night, quote.hotel_id)) else return false
   is_free = every id: Text {
@@ -145,6 +147,7 @@ spec fn may_request(db: State, user_id: Str, now: Moment, quote: Quote) -> Bool 
 
   db.desks.row(user_id) == party.hotel_id
     and quote.hotel_id != party.hotel_id
+    and attendance.is_attended(db, accounts, quote.hotel_id)
     and party.night == db.night_at(now)
     and is_free
     and is_as_seen

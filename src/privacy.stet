@@ -3,6 +3,7 @@
 // privacy.tests tries the mutations too.
 import time { Date, YearMonth }
 import server/backend { Now, User }
+import server/members { Members }
 import ../share/status { Side }
 import ./access
 import ./account { Me }
@@ -30,12 +31,12 @@ type Answer =
 
 type Outcome<E> = answered(Answer) | refused(E)
 
-fn answer(db: State, user: User, now: Now, query: Query) -> Answer {
+fn answer(db: State, accounts: Members, user: User, now: Now, query: Query) -> Answer {
   match query {
     :me => :me(account.me(user, db))
     :board => :board(board.tonight(user, db, now))
     :our_rooms => :our_rooms(offers.ours(user, db, now))
-    :overflow => :overflow(overflow.tonight(user, db, now))
+    :overflow => :overflow(overflow.shown_to(user, db, accounts, now))
     :counts => :counts(attention.counts(user, db, now))
     :ledger(month) => :ledger(ledger.statement(user, db, now, month))
     :slip(id) => :slip(slips.for_placement(user, db, id))
@@ -51,6 +52,7 @@ fn outcome<E>(ask: fn() -> Answer fails E) -> Outcome<E> {
 // and even if their hotel has been asked to take that party.
 pub fn others_parties_change_no_answer(
   edit db: State,
+  accounts: Members,
   user: User,
   now: Now,
   query: Query,
@@ -63,14 +65,14 @@ pub fn others_parties_change_no_answer(
   if db.parties.get(id) is some(saved) and desk == saved.hotel_id { return proof_only(true) }
   if changed is some(party) and desk == party.hotel_id { return proof_only(true) }
 
-  before = outcome(() => answer(db, user, now, query))
+  before = outcome(() => answer(db, accounts, user, now, query))
   spec earlier = db
   if changed is some(party) { db.parties.put(id, party) } else { db.parties.remove(id) }
   proof {
     if desk is some(hotel_id) { same_parties(earlier, db, hotel_id) }
   }
 
-  after = outcome(() => answer(db, user, now, query))
+  after = outcome(() => answer(db, accounts, user, now, query))
   prove identical(before, after) by { cases query }
   proof_only(identical(before, after))
 }
@@ -79,6 +81,7 @@ pub fn others_parties_change_no_answer(
 // every desk may see. A ledger is left to its own claim, that each line is one of the desk's own.
 pub fn others_placements_change_no_answer(
   edit db: State,
+  accounts: Members,
   user: User,
   now: Now,
   query: Query,
@@ -92,7 +95,7 @@ pub fn others_placements_change_no_answer(
     return proof_only(true)
   }
 
-  before = outcome(() => answer(db, user, now, query))
+  before = outcome(() => answer(db, accounts, user, now, query))
   spec earlier = db
   if changed is some(placement) {
     db.placements.put(id, placement)
@@ -107,7 +110,7 @@ pub fn others_placements_change_no_answer(
     }
   }
 
-  after = outcome(() => answer(db, user, now, query))
+  after = outcome(() => answer(db, accounts, user, now, query))
   prove if query is :slip(_) { identical(before, after) }
   prove if query is :our_rooms { identical(before, after) }
   prove if query is :overflow { identical(before, after) }

@@ -1,6 +1,8 @@
 // What each rule in state.stet means. Each function compares the state before a change with the
 // state after it.
 import time { Date }
+import server/members { Members }
+import ./attendance
 import ./rows { Offer, Placement, Step }
 import ./state { State }
 
@@ -102,6 +104,14 @@ pub fn requests_match_offers(before: State, after: State) -> Bool {
     request.price == offer.posting.price
       and offer.taken.rooms + request.need.rooms <= offer.posting.rooms
       and offer.taken.step_free + request.need.step_free <= offer.posting.step_free
+  })
+}
+
+pub fn requests_can_be_answered(before: State, after: State, accounts: Members) -> Bool {
+  after.placements.all_changes(before.placements, (_, old_row, new_row) => {
+    if old_row is not none { return true }
+    request = new_row else return true
+    attendance.attended_hotels(after, accounts).has(request.receiver_id)
   })
 }
 

@@ -159,6 +159,10 @@ pub State is saved_state.Stored {
     kept_requests = tx.keeps_rule("a request fits what the hotel offers", requests_fit)
     proved require kept_requests
 
+    are_attended = rules.requests_can_be_answered(before, after, tx.members)
+    kept_attended = tx.keeps_rule("no request is made to an unattended hotel", are_attended)
+    proved require kept_attended
+
     stay_together = rules.parties_stay_together(before, after)
     kept_together = tx.keeps_rule("a party is never split", stay_together)
     proved require kept_together

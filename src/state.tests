@@ -77,8 +77,15 @@ fn broken_rule(
   now: Moment = evening,
   make_edit: fn(edit State),
 ) -> Text? {
-  before = sample_state()
-  var after = copy before, tx = saved_state.fake_tx(user_id, now, role.rank())
+  var before = sample_state(), tx = saved_state.fake_tx(user_id, now, role.rank())
+
+  // A hotel can only be asked if someone at its desk has an account.
+  for hotel_id in ["birch", "crown"] {
+    porter = members.add_account(edit tx, "porter-{hotel_id}", members.no_password(), database)
+    before.desks.insert(porter.id, hotel_id)
+  }
+
+  var after = copy before
   make_edit(edit after)
   saved_state.run_rules(before, after, edit tx)
   tx.broken_rule.map(rule => "{rule.text()}")
@@ -218,6 +225,27 @@ test "a request fits what the hotel offers" {
       price: spare(1, rate: 1).price,
     })
   })
+}
+
+test "no request is made to an unattended hotel" {
+  var before = sample_state(), tx = saved_state.fake_tx("ann", evening)
+  before.desks.remove("bo")
+  bea = members.add_account(edit tx, "bea", members.no_password(), database)
+  situation = each("at the desk", "disabled", "at another desk")
+  before.desks.insert(bea.id, if situation == "at another desk" { "crown" } else { "birch" })
+  if situation == "disabled" {
+    members.disable(edit tx, bea.id, members.allowed_by_app(), database)
+  }
+
+  var after = copy before
+  after.placements.put("new", request(before, "unasked", "birch"))
+  saved_state.run_rules(before, after, edit tx)
+  expect tx.broken_rule.map(rule => "{rule.text()}")
+    == if situation == "at the desk" {
+      none
+    } else {
+      some("no request is made to an unattended hotel")
+    }
 }
 
 test "a party is never split" {
