@@ -9,7 +9,6 @@
 - **May a hotel take back a confirmation?** For now it can't, since the guests may be in the taxi. It phones the sending desk, which can cancel.
 - **How late may the sending desk cancel for free?** For now until the party is checked in or the night ends. So if the receiving desk forgets to check guests in, a cancellation at 5:55 takes their whole stay off the ledger.
 - **What should a new currency do to tonight's postings?** For now they keep their figures, so $100 becomes £100, which suits a board that was started in the wrong one. After the first request it can't be changed at all, even if it's still the default, USD.
-- **Should a hotel be suggested if nobody there can answer?** For now its posting stays on the board after its last clerk is disabled or taken off the desk. A disabled clerk also keeps their hotel on the list of hotels to call.
 - **Who says that someone works at a hotel?** For now a coordinator does, and is trusted: they can put anyone at any desk, themselves included, and then act for that hotel.
 - **May a coordinator with no desk learn that the board is in use?** For now they may. A refused currency tells them that some placement has been requested, and a refused time zone that some hotel has a posting or a party that night. Neither says whose, or how many.
 
@@ -24,7 +23,8 @@ Who may see and do what:
 Rooms and parties:
 - A party is never split. It's requested whole, from one hotel at a time, and can't be edited or removed while that request or its confirmation stands.
 - A party is never suggested for, or requested from, a hotel that lacks the rooms or the step-free rooms that it needs.
-- Suggestions take the largest party first, and give each the cheapest hotel that can still hold it and hasn't declined it. A request that no longer fits never changes that choice.
+- Suggestions take the largest party first, and give each the cheapest attended hotel that can still hold it and hasn't declined it. A request that no longer fits never changes that choice.
+- No request is ever made to an unattended hotel, which is one that has nobody at its desk, or only people who are disabled.
 - A hotel never has more rooms confirmed than it has posted, of either kind, step-free or ordinary, even when several desks ask together. So it can't post fewer of either kind than it has confirmed.
 - A step-free room that a party has been given isn't offered to another, whether or not that party needed it.
 - Only the receiving hotel confirms, declines or checks in. Only the sending hotel requests, withdraws or cancels.
@@ -44,7 +44,8 @@ Rooms and parties:
 - An amount has at most two decimals in any currency, and is never rounded when it's shown.
 - The ledger charges for every confirmed room, whether or not the guests were checked in. It leaves taxi fares out of what hotels owe each other, and records no payments.
 - What a clerk types or presses at one desk is never saved for another, if they're moved meanwhile.
-- A hotel with nobody at its desk is left out of the board's list of hotels to call.
+- An unattended hotel's posting stays on the board, in the board's totals and in the comparison of hotels. It's marked "Nobody at the desk", as are the open requests to it, which can still be withdrawn. The hotel is left off the list of hotels to call, and its confirmations, slips and charges stand.
+- Anyone at a desk who isn't disabled makes its hotel attended, even if they're signed out or haven't accepted their invitation.
 - The receiving desk checks a party in when it arrives, and after that the placement can't be canceled.
 - A request that no longer fits, for rooms or for step-free rooms, is flagged to both desks and stays open until one of them ends it. Once it fits again, it loses the flag and counts in the suggestions.
 - Only a confirmed placement has a guest slip, and that shows no prices or notes.

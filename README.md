@@ -16,13 +16,14 @@ It's written in Stet. Its tests and `stet run --watch` need Node 22.15 or later,
 Admins give out roles, and can demote or disable each other.
 
 ## What's proved
-The proofs trust Stet's store and its sign-in. They're about what the server saves and answers, and not about the page. They take "tonight" from one function, which is only tested.
+The proofs trust Stet's store and its sign-in. They're about what the server saves and answers, and not about the page. They take "tonight" from one function, which is only tested. So are the two lines that fetch the saved rows and the accounts for the board and for the suggestions.
 
 **Every mutation keeps these,** whoever calls it and however many call at once. They're also checked on every change as it's saved.
 - A hotel never has more rooms confirmed than it has posted, or more step-free ones, or more ordinary ones. So a step-free room that goes to guests who don't need it counts as taken, and stays so until they cancel.
 - Only someone at the receiving hotel's desk confirms, declines or checks in, and only someone at the sending one's requests, withdraws or cancels.
 - A party is requested whole, from one hotel at a time, and can't change while that request or its confirmation stands.
 - A request has its party's night, reference and note. It's at the hotel's posted price, and fits the rooms and the step-free rooms that are left. Those terms never change, and it's never erased.
+- A request is only made to an attended hotel: one that has someone at its desk who isn't disabled.
 - Each step is added to the placement's history, with who took it and when. No earlier step is changed.
 - No hotel or posting is ever removed, and each one that a saved row names exists.
 - Only a hotel's own desk changes its posting and its parties, and only a coordinator changes the hotels, the desks or the city's settings.
@@ -30,9 +31,9 @@ The proofs trust Stet's store and its sign-in. They're about what the server sav
 
 A new release tests the rows that it starts with for the limits on rooms and on step-free rooms, and for missing hotels and postings. The other rules are about changes, so they say nothing of rows that an earlier release saved.
 
-**Requests and answers go through** exactly when they should: the right desk takes the next step, tonight, on the party, price and currency that its screen showed. A request also needs a party that's free and another hotel that it fits, and a confirmation needs the rooms. A party only gets step-free rooms beyond its needs if no ordinary ones are left.
+**Requests and answers go through** exactly when they should: the right desk takes the next step, tonight, on the party, price and currency that its screen showed. A request also needs a party that's free and another hotel that's attended and that it fits, and a confirmation needs the rooms. A party only gets step-free rooms beyond its needs if no ordinary ones are left.
 
-**The suggestions that a desk is sent** are right for the saved rows. Each of its parties that has no hotel is listed once, largest first. Each gets the cheapest other hotel that hasn't declined it and that has its rooms and its step-free rooms, after that hotel's confirmations, those of the desk's own open requests that still fit there, and the suggestions above it. A party gets none only if there's no such hotel.
+**The suggestions that a desk is sent** are right for the saved rows. Each of its parties that has no hotel is listed once, largest first. Each gets the cheapest other hotel that's attended, hasn't declined it and has its rooms and its step-free rooms, after that hotel's confirmations, those of the desk's own open requests that still fit there, and the suggestions above it. A party gets none only if there's no such hotel.
 
 **The ledger** lists only the desk's own confirmed placements, each in the month of its night. What it says is owed to or by a hotel is the rooms times the rate of all those between the two. So two hotels' statements for a month agree.
 

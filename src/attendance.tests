@@ -1,11 +1,13 @@
+import tasks
 import test_tabs { css }
-import server/scenarios { becomes_true, wait }
-import ./account { joined }
+import server/scenarios { becomes_true, kill, start, wait }
+import ./account { joined, signed_in }
 import ./main { play }
 import ./offers { post_rooms, spare }
 import ./parties { list_party, needing }
-import ./people { clerk_at, disable, enable, seat }
+import ./people { clerk_at, disable, disabling, enable, seat }
 import ./placements { Town, ask, asking, confirming, moving, town }
+import ./overflow
 
 with scenarios, test_tabs
 
@@ -92,5 +94,47 @@ test "an unattended hotel is still compared, and a party that only it could take
     expect tab.texts(css("dialog .hotel-name, dialog .badge, dialog .cost b"))
       == ["Birch", mark, "$210.00", "Crown", "Declined", "$310.00"]
     expect tab.is_disabled("Ask Birch") and not tab.is_disabled("Ask Crown")
+  })
+}
+
+test "a request that's made as the last clerk is disabled is either refused or left open" {
+  play(() => {
+    Town { ann, birch, .. } = town()
+    (admin, leaving) = (signed_in("admin"), disabling("bo", true))
+    listed = list_party(ann, needing("AS-1", 2))
+    simulate(only: [], () => {
+      replies = tasks.map_index(2, i => if i == 0 {
+        ann.post_call(asking(listed, birch))
+      } else {
+        admin.post_call(leaving)
+      })
+
+      shown = ann.send(Server.overflow.tonight())
+      expect replies[1].status() == 200 and not shown.other_hotels[0].is_attended
+      if replies[0].status() == 200 {
+        expect shown.sent.size == 1 and shown.to_place.is_empty()
+      } else {
+        expect replies[0].contains("nobody at the desk") and shown.sent.is_empty()
+        expect shown.to_place[0].suggested is none
+      }
+    })
+  })
+}
+
+test "a hotel is attended just while some clerk is both at its desk and not disabled" {
+  play(() => {
+    Town { ann, birch, crown, .. } = town()
+    _ = joined("bea")
+    (bo_desk, bea_desk) = (each(birch, crown), each(birch, crown))
+    seat("bo", bo_desk)
+    seat("bea", bea_desk)
+    disable("bea")
+    kill()
+    start([])
+
+    listed = list_party(ann, needing("AS-1", 2))
+    is_suggested = ann.send(Server.overflow.tonight()).to_place[0].suggested is not none
+    is_asked = ann.post_call(asking(listed, birch)).status() == 200
+    expect is_suggested == (bo_desk == birch) and is_asked == (bo_desk == birch)
   })
 }

@@ -1,12 +1,14 @@
 // What every desk sees: each hotel's spare rooms for tonight.
 import time { Date }
-import server/backend { Now, User }
+import server/backend { Now, Request, User }
+import server/members { Members }
 import ../share/city { City }
 import ../share/hotel { Hotel }
 import ../share/rooms { Posting, Space }
 import ./access
+import ./attendance
 import ./hotels { ListedHotel }
-import ./state { State }
+import ./state { database, State }
 
 pub data Listing {
   key hotel_id: Text,
@@ -14,6 +16,7 @@ pub data Listing {
   posting: Posting,
   posted_at: Moment,
   left: Space,
+  is_attended: Bool,
 }
 
 pub data Board {
@@ -25,25 +28,33 @@ pub data Board {
 }
 
 // Gives none to someone who is still waiting for a desk.
-export query tonight(user: User, db: State, now: Now) -> Board? {
+export query tonight(user: User, request: Request, now: Now) -> Board? {
+  accounts = database.members()
+  database.read(request, db => shown_to(user, db, accounts, now))
+}
+
+pub fn shown_to(user: User, db: State, accounts: Members, now: Moment) -> Board? {
   if not access.may_see_board(db, user) { return none }
   night = db.night_at(now)
 
-  // A hotel with nobody at its desk has left the board, or hasn't started yet.
-  staffed = Set.of(db.desks.all().values())
+  attended = attendance.attended_hotels(db, accounts)
   Board {
     night,
     city: db.city,
     our_hotel_id: access.find_desk(db, user)?.hotel_id,
-    listings: listings(db, night),
+    listings: listings(db, accounts, night),
     not_posted: hotels.by_name(db)
-      .filter(it => staffed.has(it.id) and not db.offers.has((night, it.id))),
+      .filter(it => attended.has(it.id) and not db.offers.has((night, it.id))),
   }
 }
 
 // The hotels that have posted for a night, in the order of their names.
-pub fn listings(db: State, night: Date) -> List<Listing> {
+pub fn listings(db: State, accounts: Members, night: Date) -> List<Listing> {
   claim every listing in result { is_true_listing(listing, db, night) }
+  claim every listing in result {
+    listing.is_attended == attendance.is_attended(db, accounts, listing.hotel_id)
+  }
+
   claim every id: Text {
     if db.hotels.row(id) is not none and db.offers.row((night, id)) is not none {
       any listing in result { listing.hotel_id == id }
@@ -52,6 +63,7 @@ pub fn listings(db: State, night: Date) -> List<Listing> {
 
   claim result.all_distinct(it => it.hotel_id)
 
+  attended = attendance.attended_hotels(db, accounts)
   hotels.by_name(db).filter_map(listed => {
     offer = try db.offers.get((night, listed.id))
     some(Listing {
@@ -60,6 +72,7 @@ pub fn listings(db: State, night: Date) -> List<Listing> {
       posting: offer.posting,
       posted_at: offer.posted_at,
       left: offer.left(),
+      is_attended: attended.has(listed.id),
     })
   })
 }

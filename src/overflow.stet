@@ -51,7 +51,9 @@ pub fn shown_to(user: User, db: State, accounts: Members, now: Moment) -> Overfl
   (desk, night) = (access.desk_of(db, user), db.night_at(now))
   sent_rows = access.own_placements(db, desk, :sender, night)
   sent = sent_rows.map(row => row.1)
-  other_hotels = other_listings(db, desk, night)
+  other_hotels = board.listings(db, accounts, night).filter(it => it.hotel_id != desk.hotel_id)
+  candidates = other_hotels.filter(it => it.is_attended)
+  prove are_candidates(candidates, db, accounts, desk.hotel_id, night)
   Overflow {
     hotel_id: desk.hotel_id,
     night,
@@ -62,18 +64,12 @@ pub fn shown_to(user: User, db: State, accounts: Members, now: Moment) -> Overfl
       desk,
       night,
       access.own_parties(db, desk, night),
-      other_hotels,
+      candidates,
       sent,
     ),
     other_hotels,
     sent: shown_placements.show_all(db, desk, sent_rows.filter(row => row.1.status.stands())),
   }
-}
-
-fn other_listings(db: State, desk: Desk, night: Date) -> List<Listing> {
-  claim are_other_listings(result, db, desk.hotel_id, night)
-
-  board.listings(db, night).filter(it => it.hotel_id != desk.hotel_id)
 }
 
 // Gives the parties that still need a hotel, largest first.
@@ -83,13 +79,13 @@ fn plan(
   desk: Desk,
   night: Date,
   listed: [ListedParty],
-  other_hotels: [Listing],
+  candidates: [Listing],
   sent: [Placement],
 ) -> List<ToPlace> {
   spec our_id = desk.hotel_id
   proved require access.are_parties_of(listed, db, desk.hotel_id, night)
   proved require identical(sent, sent_by(db, desk.hotel_id, night))
-  proved require are_other_listings(other_hotels, db, desk.hotel_id, night)
+  proved require are_candidates(candidates, db, accounts, desk.hotel_id, night)
   claim if succeeds { is_right_plan(result, db, accounts, our_id, night) }
   claim if succeeds {
     every item in result { has_rooms_and_access(item, db, night) }
@@ -97,12 +93,12 @@ fn plan(
 
   unplaced = unplaced_parties(listed, sent)
   waiting = unplaced.map(party => waiting_party(party, sent))
-  vacancies = other_hotels.map(listing => vacancy(listing, sent))
+  vacancies = candidates.map(listing => vacancy(listing, sent))
   suggestions = planner.suggest(waiting, vacancies)
   shown = suggestions.map(suggestion => ToPlace {
     party: unplaced.first_where(it => it.id == suggestion.party.party_id)
       else panic("it was passed in"),
-    suggested: suggestion.choice.map(at => other_hotels[at]),
+    suggested: suggestion.choice.map(at => candidates[at]),
     declines: declines_of(db, suggestion.party.party_id, sent),
   })
 
@@ -116,14 +112,14 @@ fn plan(
   prove every turn in 0..shown.size {
     is_ours(shown[turn].party, db, our_id, night)
       and is_waiting(suggestions[turn].party, shown[turn].party, sent)
-      and is_shown_as(suggestions[turn], shown[turn], other_hotels)
+      and is_shown_as(suggestions[turn], shown[turn], candidates)
   }
 
   prove every turn in 0..shown.size {
     is_cheapest(shown[turn], shown[..turn], db, accounts, our_id, night)
       and has_rooms_and_access(shown[turn], db, night)
   } by {
-    best_is_cheapest(db, accounts, our_id, night, other_hotels, vacancies, suggestions, shown, turn)
+    best_is_cheapest(db, accounts, our_id, night, candidates, vacancies, suggestions, shown, turn)
   }
 
   // No party is lost or repeated.
@@ -199,13 +195,25 @@ fn declines_of(db: State, party_id: Str, sent: [Placement]) -> List<Decline> {
 
 // ## From the planner's claims to these
 
-spec fn are_other_listings(listings: [Listing], db: State, our_id: Str, night: Date) -> Bool {
+// They're the listings of all the other hotels that are attended.
+spec fn are_candidates(
+  listings: [Listing],
+  db: State,
+  accounts: Members,
+  our_id: Str,
+  night: Date,
+) -> Bool {
   listings.all_distinct(it => it.hotel_id)
     and (every it in listings {
-      it.hotel_id != our_id and board.is_true_listing(it, db, night)
+      it.hotel_id != our_id
+        and attendance.is_attended(db, accounts, it.hotel_id)
+        and board.is_true_listing(it, db, night)
     })
     and every id: Text {
-      if id != our_id and db.hotels.row(id) is not none and db.offers.row((night, id)) is not none {
+      if id != our_id
+          and attendance.is_attended(db, accounts, id)
+          and db.hotels.row(id) is not none
+          and db.offers.row((night, id)) is not none {
         any it in listings { it.hotel_id == id }
       }
     }
@@ -275,7 +283,7 @@ proof fn best_is_cheapest(
 ) {
   spec sent = sent_by(db, our_id, night)
 
-  require are_other_listings(listings, db, our_id, night), vacancies.size == listings.size
+  require are_candidates(listings, db, accounts, our_id, night), vacancies.size == listings.size
   require every at in 0..listings.size { is_vacancy(vacancies[at], listings[at], sent) }
   require 0 <= turn < shown.size, suggestions.size == shown.size
   require every i in 0..shown.size { is_shown_as(suggestions[i], shown[i], listings) }

@@ -31,6 +31,7 @@ export mutation request(user: User, edit db: State, edit tx: Tx, seen: Seen<Quot
   (party_id, hotel_id) = (seen.value.party.id, seen.value.hotel_id)
   saved = parties.unplaced(db, desk, party_id, tx.now)
   if hotel_id == desk.hotel_id { fail calls.invalid("That's your own hotel.") }
+  check_is_attended(db, tx.members, hotel_id)
   offer = db.offers.get((saved.night, hotel_id))
     else fail calls.invalid("That hotel hasn't posted any rooms for tonight.")
 
@@ -99,6 +100,14 @@ export mutation move_to(
   placement.history.push(Step { status: to, user_id: user.id, at: tx.now, message })
   db.placements.put(id, placement)
   db.offers.put(offer_key, offer)
+}
+
+fn check_is_attended(db: State, accounts: Members, hotel_id: Str) {
+  claim succeeds == attendance.is_attended(db, accounts, hotel_id)
+
+  if not attendance.attended_hotels(db, accounts).has(hotel_id) {
+    fail calls.invalid("That hotel has nobody at the desk, so it can't answer a request.")
+  }
 }
 
 fn check_has_room(db: State, hotel_id: Str, offer: Offer, need: Need) {

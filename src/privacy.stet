@@ -34,7 +34,7 @@ type Outcome<E> = answered(Answer) | refused(E)
 fn answer(db: State, accounts: Members, user: User, now: Now, query: Query) -> Answer {
   match query {
     :me => :me(account.me(user, db))
-    :board => :board(board.tonight(user, db, now))
+    :board => :board(board.shown_to(user, db, accounts, now))
     :our_rooms => :our_rooms(offers.ours(user, db, now))
     :overflow => :overflow(overflow.shown_to(user, db, accounts, now))
     :counts => :counts(attention.counts(user, db, now))

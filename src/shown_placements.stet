@@ -18,6 +18,7 @@ pub data ShownPlacement {
   status: Status,
   party: PartyDetails,
   sender: Hotel,
+  receiver_id: Text,
   receiver: Hotel,
   price: Price,
   history: List<ShownStep>,
@@ -37,6 +38,7 @@ pub fn show(db: State, desk: Desk, id: Str, saved: Placement) -> ShownPlacement 
     status: saved.status,
     party: access.read_placed_party(desk, saved),
     sender: db.hotel(saved.sender_id),
+    receiver_id: saved.receiver_id,
     receiver: db.hotel(saved.receiver_id),
     price: saved.price,
     history: saved.history.map(step => ShownStep {

@@ -4,7 +4,7 @@ import extra/data_table
 import widgets/relative_time { RelativeTime }
 import ../../share/rooms { Money }
 import ../../src/board { Board, Listing }
-import ./parts { PhoneLink, money_text }
+import ./parts { PhoneLink, UnattendedMark, money_text }
 
 // What the columns sort by.
 data BoardRow { id: Text, name: Text, rooms: Int, step_free: Int, rate: Money, taxi_fare: Money }
@@ -67,6 +67,7 @@ view HotelCell(listing: Listing, is_ours: Bool) {
   <div class="hotel-cell">
     <span>
       <strong>{listing.hotel.name}</strong> if is_ours { <span class="badge primary">"Us"</span> }
+      if not listing.is_attended { <UnattendedMark/> }
     </span>
     <small class="muted">"{listing.hotel.address} · " <PhoneLink hotel={listing.hotel}/></small>
     if not listing.posting.note.is_blank() { <small>{listing.posting.note}</small> }

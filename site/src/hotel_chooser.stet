@@ -6,7 +6,7 @@ import ../../share/party { ListedParty }
 import ../../src/board { Listing }
 import ../../src/overflow { Overflow, ToPlace }
 import ../../src/placements { Quote }
-import ./parts { Cost, HotelName, rooms_text }
+import ./parts { Cost, HotelName, UnattendedMark, rooms_text }
 
 pub view HotelChooser(item: ToPlace, tonight: Overflow, on.close) {
   live need = item.party.details.need
@@ -24,6 +24,7 @@ pub view HotelChooser(item: ToPlace, tonight: Overflow, on.close) {
               "{rooms_text(listing.left.rooms)} left, {listing.left.step_free} step-free"
             </small>
           </HotelName>
+          if not listing.is_attended { <UnattendedMark/> }
           if item.declines.any(it => it.hotel_id == listing.hotel_id) {
             <span class="badge warning">"Declined"</span>
           }
@@ -35,6 +36,7 @@ pub view HotelChooser(item: ToPlace, tonight: Overflow, on.close) {
               party={item.party}
               listing={listing}
               currency={tonight.city.currency}
+              disabled={not listing.is_attended}
               aria-label="Ask {listing.hotel.name}"
             />
           }

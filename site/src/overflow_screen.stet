@@ -11,6 +11,7 @@ view OverflowScreen() at "/overflow" in Shell {
   live tonight = await Server.overflow.tonight()
   live asked = @tonight.sent.filter(it => it.status is :requested)
   live placed = @tonight.sent.filter(it => it.status.holds_rooms())
+  live unattended = @tonight.other_hotels.filter(it => not it.is_attended).map(it => it.hotel_id)
 
   <header>
     <NightHeading title="Our overflow" night={@tonight.night}/>
@@ -42,7 +43,7 @@ view OverflowScreen() at "/overflow" in Shell {
       if not @asked.is_empty() {
         <section class="stack asked">
           <h2>"Waiting for an answer"</h2>
-          <PlacementList shown={@asked} side={:sender} city={@tonight.city}/>
+          <PlacementList shown={@asked} side={:sender} city={@tonight.city} unattended={@unattended}/>
         </section>
       }
       if not @placed.is_empty() {

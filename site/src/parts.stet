@@ -28,6 +28,8 @@ pub view PartySummary(details: PartyDetails) {
   </div>
 }
 
+pub view UnattendedMark() { <span class="badge danger">"Nobody at the desk"</span> }
+
 // One figure in a `<dl class="stats">`.
 pub view Stat(label: Str, figure: Str) { <div><dt>{label}</dt><dd>{figure}</dd></div> }
 

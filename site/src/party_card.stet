@@ -63,14 +63,19 @@ fn why_not_placed(item: ToPlace, other_hotels: [Listing]) -> Str {
   need = item.party.details.need
   large_enough = other_hotels.filter(it => it.left.rooms >= need.rooms)
   suitable = large_enough.filter(it => it.left.step_free >= need.step_free)
+  willing = suitable.filter(listing => not item.declines.any(it => it.hotel_id == listing.hotel_id))
   if other_hotels.is_empty() {
     "No other hotel has posted rooms yet."
   } else if large_enough.is_empty() {
     "No hotel has room for this whole party."
   } else if suitable.is_empty() {
     "The hotels with enough rooms don't have enough step-free ones."
-  } else if suitable.all(listing => item.declines.any(it => it.hotel_id == listing.hotel_id)) {
+  } else if willing.is_empty() {
     "Every hotel that has room has declined."
+  } else if suitable.all(it => not it.is_attended) {
+    "Every hotel that has room has nobody at the desk."
+  } else if willing.all(it => not it.is_attended) {
+    "Every hotel that has room has declined, or has nobody at the desk."
   } else {
     "The rooms that would fit are suggested or requested for your other parties."
   }

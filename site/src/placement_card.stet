@@ -3,23 +3,25 @@ import locale
 import ../../share/city { City }
 import ../../share/status { Side, Status }
 import ../../src/shown_placements { ShownPlacement, ShownStep }
-import ./parts { Cost, HotelName, PartySummary, PhoneLink, quoted }
+import ./parts { Cost, HotelName, PartySummary, PhoneLink, UnattendedMark, quoted }
 import ./placement_buttons { PlacementButtons }
 
-pub view PlacementList(shown: [ShownPlacement], side: Side, city: City) {
+// A placement is marked if its receiving hotel's id is in `unattended`.
+pub view PlacementList(shown: [ShownPlacement], side: Side, city: City, unattended: List<Text> = []) {
   <ul class="cards">
     for placement in shown {
-      <PlacementCard placement={placement} side={side} city={city}/>
+      <PlacementCard placement={placement} side={side} city={city} is_unattended={unattended.has(placement.receiver_id)}/>
     }
   </ul>
 }
 
-view PlacementCard(placement: ShownPlacement, side: Side, city: City) {
+view PlacementCard(placement: ShownPlacement, side: Side, city: City, is_unattended: Bool) {
   live other = if side is :sender { placement.receiver } else { placement.sender }
 
   <li class="card party {placement.status.name}" tabindex="-1">
     <header>
       <PartySummary details={placement.party}/>
+      if is_unattended { <UnattendedMark/> }
       <span class="status {tone(placement.status)}">{label(placement.status)}</span>
     </header>
     if placement.shortage is some(shortage) {
