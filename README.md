@@ -47,6 +47,7 @@ A new release tests the rows that it starts with for the limits on rooms and on 
 - That a third hotel's ledger gives no hint of a placement between two others.
 - How the planner breaks ties, the references and notes in an answer, and the counts in the menu.
 - That no mutation, and none of the coordinators' queries, gives a party away. The outsiders that are tried are the receiving hotel, a third hotel, a coordinator and an admin with no desk, a former clerk and a newcomer. NOTES.md has the one exception. The compiler also checks that only two functions in src/access.stet can open a reference or a note.
+- That no route lets one pair of hotels use another's ids. test/access_coverage.sh fails if that test can't try a route.
 - That someone with no desk doesn't see the board, and who may change accounts and roles.
 - That a desk can't list one booking twice, and that two hotels can't share a name.
 - The wording of refusals, and everything on the page, including its totals, stale screens, lost replies and restarts.

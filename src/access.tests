@@ -23,6 +23,9 @@ test "each route keeps users apart" with scenarios {
     :shared_reply("/_calls/board/tonight"),
     :shared_input("/_calls/placements/request", "hotel_id"),  // A desk may ask any hotel.
 
+    // A reference is free text, which two hotels may both use. The party's id is still tried.
+    :shared_input("/_calls/parties/update", "reference"),
+
     // This has the board in it too. privacy.stet proves that it shows nobody else's parties.
     :shared_reply("/_calls/overflow/tonight"),
   ])
@@ -101,6 +104,8 @@ fn set_up_users(name: Str) -> Customer {
   _ = ask(sender, needing("{name}-2", 2), receiver_hotel)
   (kept, dropped) =
     (list_party(sender, needing("{name}-3", 2)), list_party(sender, needing("{name}-4", 1)))
+
+  // The test sends this many times, and an edit that changed anything would only work once.
   _ = sender.send(Server.parties.update(kept.id, Edit.of(kept.details, kept.details)))
   sender.send(Server.parties.remove(Seen.of(dropped)))
   _ = sender.send(Server.ledger.statement(time.date(Clock.now()).year_month()))

@@ -80,6 +80,19 @@ test "a party can't be changed by another hotel, from a stale screen, or the nex
   })
 }
 
+test "a party can be given another hotel's reference, which leaves that hotel's party alone"
+    with scenarios {
+  play(() => {
+    ((ann, _), (bo, _)) = (clerk_at("Astor", "ann"), clerk_at("Birch", "bo"))
+    theirs = list_party(ann, needing("4417", 2, note: "Guide dog"))
+    ours = list_party(bo, needing("BI-1", 1))
+    renamed = needing("4417", 1)
+    expect bo.send(Server.parties.update(ours.id, Edit.of(ours.details, renamed))) == renamed
+    expect bo.send(Server.overflow.tonight()).to_place.map(it => it.party.details) == [renamed]
+    expect ann.send(Server.overflow.tonight()).to_place.map(it => it.party) == [theirs]
+  })
+}
+
 test "a pasted reference that looks like one on the list is the same booking" with scenarios {
   play(() => {
     (ann, _) = clerk_at("Astor", "ann")
