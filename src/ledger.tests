@@ -1,4 +1,4 @@
-import test_tabs { css }
+import test_tabs { BrowserTab, css }
 import server/scenarios { TestClient, wait }
 import ../share/status { Status }
 import ./account { signed_in }
@@ -114,5 +114,34 @@ test "a third hotel's ledger doesn't change at any step of a placement between t
 
     clerk.send(moving(id, :confirmed, last_step))
     expect cy.send(Server.ledger.statement(none)) == before
+  })
+}
+
+// Gives the references of the lines that a search finds.
+fn found_by(tab: BrowserTab, search: Str) -> List<Text> {
+  tab.type("Search", search)
+  wait(1s)
+  tab.texts(css(".entries .cell")).chunks(6).map(row => row[1]).sorted()
+}
+
+test "a search finds a line by what it shows, and by its plain date and figures"
+    with scenarios, test_tabs {
+  play(() => {
+    Town { ann, bo, astor, birch, .. } = town()
+    post_rooms(ann, spare(1, rate: 90))
+    bo.send(confirming(ask(ann, needing("AS-1", 2), birch)))
+    ann.send(confirming(ask(bo, needing("BI-1", 1), astor, spare(1, rate: 90).price)))
+
+    tab = ann.open_tab("/ledger")
+    for search in ["Birch", "2027-03-01", "Mar 1, 2027", "10.00"] {
+      expect found_by(tab, search) == ["AS-1", "BI-1"]
+    }
+
+    for search in ["as-1", "birch 200", "To Birch", "$200.00"] {
+      expect found_by(tab, search) == ["AS-1"]
+    }
+
+    expect found_by(tab, "From Birch") == ["BI-1"]
+    expect found_by(tab, "Crown").is_empty()
   })
 }
