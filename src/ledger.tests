@@ -145,3 +145,23 @@ test "a search finds a line by what it shows, and by its plain date and figures"
     expect found_by(tab, "Crown").is_empty()
   })
 }
+
+test "the text of any cell finds its line, in any currency" with scenarios, test_tabs {
+  set_time_limit(5m)
+  play(() => {
+    set_city("UTC", each("USD", "JPY", "CHF"))
+    Town { ann, bo, astor, birch, .. } = town()
+    (at_astor, at_birch) = (spare(1, rate: 60.50, fare: 0), spare(5, rate: 1250, fare: 1000))
+    post_rooms(ann, at_astor)
+    post_rooms(bo, at_birch)
+    bo.send(confirming(ask(ann, needing("AS 1", 3), birch, at_birch.price)))
+    ann.send(confirming(ask(bo, needing("Müller/2", 1), astor, at_astor.price)))
+
+    tab = ann.open_tab("/ledger")
+    cells = tab.texts(css(".entries .cell"))
+    expect cells.size == 12
+    for line in cells.chunks(6) {
+      for cell in line { expect found_by(tab, cell).has(line[1]) }
+    }
+  })
+}
