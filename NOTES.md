@@ -43,6 +43,7 @@ Rooms and parties:
 - The currency can't change once any placement has been requested. The time zone can't change at an hour when that would end, reopen or step over a night that has postings or parties.
 - An amount has at most two decimals in any currency, and is never rounded when it's shown.
 - The ledger charges for every confirmed room, whether or not the guests were checked in. It leaves taxi fares out of what hotels owe each other, and records no payments.
+- The ledger's search finds a line by the text of any of its cells, or by its plain date and figures, such as 2027-03-01. A line has to contain each word.
 - What a clerk types or presses at one desk is never saved for another, if they're moved meanwhile.
 - An unattended hotel's posting stays on the board, in the board's totals and in the comparison of hotels. It's marked "Nobody at the desk", as are the open requests to it, which can still be withdrawn. The hotel is left off the list of hotels to call, and its confirmations, slips and charges stand.
 - Anyone at a desk who isn't disabled makes its hotel attended, even if they're signed out or haven't accepted their invitation.

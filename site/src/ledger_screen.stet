@@ -1,4 +1,5 @@
 // A month's placements, and what each pair of hotels owes for them.
+import fields
 import icons { Icon }
 import locale
 import time { YearMonth }
@@ -89,20 +90,28 @@ fn settlement(net: Money, currency: Str) -> Text {
   "{if net > 0 { "They" } else { "We" }} pay {money_text(net.abs(), currency)}"
 }
 
+// The table searches a row's fields, and not what's drawn for them. So `cells` has that text too.
+data Line { entry: Entry, cells: Text }
+
+Line is fields.Fields
+
 view Entries(statement: Statement) {
   live columns = [
-    data_table.column("night", "Night"),
-    data_table.column("reference", "Reference"),
-    data_table.column("hotel", "Hotel"),
-    data_table.column("rooms", "Rooms"),
-    data_table.column("charge", "Room charge"),
-    data_table.column("taxi_fare", "Taxi"),
+    data_table.column("entry.night", "Night"),
+    data_table.column("entry.reference", "Reference", also_shows: ["cells"]),
+    data_table.column("entry.hotel", "Hotel"),
+    data_table.column("entry.rooms", "Rooms"),
+    data_table.column("entry.charge", "Room charge"),
+    data_table.column("entry.taxi_fare", "Taxi"),
   ]
   live table = data_table.table(
-    statement.entries,
-    row => row.id,
+    statement.entries.map(entry => Line {
+      entry,
+      cells: @columns.map(it => entry_text(entry, it.field, statement.currency)).join(" "),
+    }),
+    row => row.entry.id,
     @columns,
-    default_sort: "-night",
+    default_sort: "-entry.night",
     is_paged: false,
   )
 
@@ -112,7 +121,7 @@ view Entries(statement: Statement) {
     </div>
     <data_table.Table table={@table} label="Placements">
       view cell(row, field) {
-        <span class="cell">{entry_text(row, field, statement.currency)}</span>
+        <span class="cell">{entry_text(row.entry, field, statement.currency)}</span>
       }
     </data_table.Table>
   </div>
@@ -120,11 +129,11 @@ view Entries(statement: Statement) {
 
 fn entry_text(entry: Entry, field: Str, currency: Str) -> Text {
   match field {
-    "night" => locale.date(entry.night, :month_and_day)
-    "reference" => entry.reference
-    "hotel" => if entry.side is :sender { "To {entry.hotel}" } else { "From {entry.hotel}" }
-    "rooms" => "{entry.rooms}"
-    "charge" => money_text(entry.charge, currency)
+    "entry.night" => locale.date(entry.night, :month_and_day)
+    "entry.reference" => entry.reference
+    "entry.hotel" => if entry.side is :sender { "To {entry.hotel}" } else { "From {entry.hotel}" }
+    "entry.rooms" => "{entry.rooms}"
+    "entry.charge" => money_text(entry.charge, currency)
     else => money_text(entry.taxi_fare, currency)
   }
 }
