@@ -165,3 +165,43 @@ test "the text of any cell finds its line, in any currency" with scenarios, test
     }
   })
 }
+
+const canceled_heading = "Confirmed, then canceled"
+
+fn canceled_lines(tab: BrowserTab) -> List<Text> {
+  tab.texts(css(".cancellations .cell")).chunks(7).map(row => row.join(" | "))
+}
+
+test "a stay that's canceled just before morning is in both hotels' ledgers, and in no total"
+    with scenarios, test_tabs {
+  play(() => {
+    // Scenes start at 18:00 on March 1 in Tokyo, where it's April while it's still March in UTC.
+    set_city("Asia/Tokyo", "USD")
+    Town { birch, .. } = town()
+    wait(24h * 30)
+    (ann, bo, cy) = (signed_in("ann"), signed_in("bo"), signed_in("cy"))
+    post_rooms(bo, spare(5, step_free: 1))
+    stay = ask(ann, needing("AS-1", 2), birch)
+    bo.send(confirming(stay))
+    bo.send(moving(ask(ann, needing("AS-2", 1), birch), :requested, :declined))
+    ann.send(moving(ask(ann, needing("AS-3", 1), birch), :requested, :withdrawn))
+    wait(11h + 55m)
+    ann.send(moving(stay, :confirmed, :canceled))
+    wait(65m)
+
+    for (clerk, other) in [(ann, "To Birch"), (bo, "From Astor")] {
+      tab = clerk.open_tab("/ledger?month=2027-03")
+      expect canceled_lines(tab)
+        == ["Mar 31 | AS-1 | {other} | 2 | $200.00 | ann | Apr 1, 2027, 5:55 AM"]
+      expect tab.texts(css("main h2")) == [canceled_heading]
+      expect tab.texts(css(".stats dd")) == ["0", "$0.00", "0", "$0.00"]
+      expect not tab.has_text(css("main"), "No placements were confirmed")
+
+      tab.click("The month after")
+      expect tab.is_visible("No placements were confirmed in April 2027.")
+      expect not tab.is_visible(canceled_heading)
+    }
+
+    expect not cy.open_tab("/ledger?month=2027-03").is_visible(canceled_heading)
+  })
+}
