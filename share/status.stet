@@ -31,3 +31,14 @@ claim every from: Status {
     if from.holds_rooms() and from.can_become(to) and to.set_by() is :receiver { to.holds_rooms() }
   }
 }
+
+// The ledger goes by a placement's status to tell that it was ever confirmed. It has one of these
+// three from the step that confirms it, and from then on.
+claim every from: Status {
+  every to: Status {
+    if from.can_become(to) {
+      (to is :confirmed | :arrived | :canceled)
+        == (to is :confirmed or from is :confirmed | :arrived | :canceled)
+    }
+  }
+}

@@ -11,7 +11,11 @@ import ./ledger_spec {
 import ./rows { Placement }
 import ./state { State }
 
-// `side` is ours, and the hotel is the other one.
+// Who canceled a placement, and when.
+pub data Cancellation { name: Text, at: Moment }
+
+// `side` is ours, and the hotel is the other one. If there's a cancellation, the charge was
+// dropped.
 pub data Entry {
   id: Text,
   night: Date,
@@ -22,19 +26,23 @@ pub data Entry {
   rooms: Int,
   charge: Money,
   taxi_fare: Money,
+  cancellation: Cancellation?,
 }
 
 // `net` is above zero if they owe us.
 pub data Balance { hotel_id: Text, hotel: Text, we_owe: Money, they_owe: Money, net: Money }
 
+pub Cancellation is fields.Fields
 pub Entry is fields.Fields
 pub Balance is fields.Fields
 
+// `entries` are the placements that are charged, and the balances add up only those.
 pub data Statement {
   month: YearMonth,
   currency: Text,
   entries: List<Entry>,
   balances: List<Balance>,
+  canceled: List<Entry>,
 }
 
 // With no month, it gives the one that tonight is in.
@@ -49,7 +57,13 @@ export query statement(user: User, db: State, now: Now, wanted: YearMonth?) -> S
   nights = nights_of(month)
   entries = entries_for(db, desk, nights)
   proof same_nights(db.placements.entries(), nights, month)
-  Statement { month, currency: db.city.currency, balances: balances_for(entries), entries }
+  Statement {
+    month,
+    currency: db.city.currency,
+    balances: balances_for(entries),
+    entries,
+    canceled: [],
+  }
 }
 
 fn nights_of(month: YearMonth) -> List<Date> {
@@ -129,6 +143,7 @@ fn entry_for(db: State, desk: Desk, side: Side, id: Str, placement: Placement) -
     rooms: placement.need.rooms,
     charge: placement.price.rate * placement.need.rooms,
     taxi_fare: placement.price.taxi_fare,
+    cancellation: none,
   }
 }
 

@@ -6,11 +6,21 @@ import ./ledger { Balance, Entry, Statement }
 import ./rows { Placement }
 import ./state { State }
 
-// Each line is a placement of ours, the lines add up to what's owed, and so does each balance.
+// Each line is a placement of ours, and each that was ever confirmed has one. The lines that are
+// charged add up to what's owed, and so does each balance.
 pub spec fn is_right_statement(shown: Statement, db: State, our_id: Str) -> Bool {
   (every entry in shown.entries {
-    is_true_entry(entry, db, our_id) and is_in(entry.night, shown.month)
+    is_true_entry(entry, db, our_id)
+      and is_in(entry.night, shown.month)
+      and entry.cancellation is none
   })
+    and (every entry in shown.canceled {
+      is_true_entry(entry, db, our_id)
+        and is_in(entry.night, shown.month)
+        and entry.cancellation is not none
+    })
+    and is_latest_first(shown.canceled)
+    and has_each_stay_once(shown, db, our_id)
     and are_balances_of(shown.balances, shown.entries)
     and every other_id: Text {
       charged(shown.entries, :sender, other_id)
@@ -18,6 +28,37 @@ pub spec fn is_right_statement(shown: Statement, db: State, our_id: Str) -> Bool
         and charged(shown.entries, :receiver, other_id)
           == owed(db.placements.entries(), other_id, our_id, shown.month)
     }
+}
+
+pub spec fn has_each_stay_once(shown: Statement, db: State, our_id: Str) -> Bool {
+  every id: Text {
+    every side: Side {
+      if db.placements.row(id) is some(saved)
+          and is_our_stay(saved, our_id, side)
+          and is_in(saved.night, shown.month) {
+        lines_for(shown.entries, id, side) + lines_for(shown.canceled, id, side) == 1
+      }
+    }
+  }
+}
+
+// We're on that side of the placement, and it was confirmed at some time. share/status.stet proves
+// that those are the ones with these statuses.
+pub spec fn is_our_stay(saved: Placement, our_id: Str, side: Side) -> Bool {
+  saved.status is :confirmed | :arrived | :canceled
+    and our_id == if side is :sender { saved.sender_id } else { saved.receiver_id }
+}
+
+pub spec fn lines_for(entries: [Entry], id: Str, side: Side) -> Int {
+  entries.count(it => it.id == id and it.side == side)
+}
+
+pub spec fn is_latest_first(canceled: [Entry]) -> Bool {
+  every i in 1..canceled.size {
+    canceled[i - 1].cancellation is some(above)
+      and canceled[i].cancellation is some(below)
+      and above.at >= below.at
+  }
 }
 
 // A placement belongs to the month of its night, whenever it was confirmed.
@@ -43,7 +84,14 @@ pub spec fn is_true_entry(entry: Entry, db: State, our_id: Str) -> Bool {
   } else {
     saved.receiver_id == our_id and saved.sender_id == entry.hotel_id
   })
-    and saved.status is :confirmed | :arrived
+    and (if entry.cancellation is some(shown) {
+      saved.status is :canceled
+        and saved.history.last() is some(step)
+        and shown.at == step.at
+        and shown.name == (db.names.row(step.user_id) else "")
+    } else {
+      saved.status is :confirmed | :arrived
+    })
     and db.hotels.row(entry.hotel_id)?.name == entry.hotel
     and entry.night == saved.night
     and entry.rooms == saved.need.rooms

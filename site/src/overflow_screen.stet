@@ -43,7 +43,12 @@ view OverflowScreen() at "/overflow" in Shell {
       if not @asked.is_empty() {
         <section class="stack asked">
           <h2>"Waiting for an answer"</h2>
-          <PlacementList shown={@asked} side={:sender} city={@tonight.city} unattended={@unattended}/>
+          <PlacementList
+            shown={@asked}
+            side={:sender}
+            city={@tonight.city}
+            unattended={@unattended}
+          />
         </section>
       }
       if not @placed.is_empty() {

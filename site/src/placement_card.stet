@@ -7,10 +7,20 @@ import ./parts { Cost, HotelName, PartySummary, PhoneLink, UnattendedMark, quote
 import ./placement_buttons { PlacementButtons }
 
 // A placement is marked if its receiving hotel's id is in `unattended`.
-pub view PlacementList(shown: [ShownPlacement], side: Side, city: City, unattended: List<Text> = []) {
+pub view PlacementList(
+  shown: [ShownPlacement],
+  side: Side,
+  city: City,
+  unattended: List<Text> = [],
+) {
   <ul class="cards">
     for placement in shown {
-      <PlacementCard placement={placement} side={side} city={city} is_unattended={unattended.has(placement.receiver_id)}/>
+      <PlacementCard
+        placement={placement}
+        side={side}
+        city={city}
+        is_unattended={unattended.has(placement.receiver_id)}
+      />
     }
   </ul>
 }
