@@ -7,7 +7,6 @@
 - **Should a party with access needs go before a larger one?** For now it doesn't, as the brief says. So a large party can be suggested for the only hotel that has step-free rooms, and leave a wheelchair user with none, when both could have been placed.
 - **When does tonight end?** For now at 6:00 in the morning, city time, so a guest who turns up at 2:00 still belongs to the evening before. At 6:00 both desks' lists empty with no warning. An open request is never answered, and a party that's still in the taxi can't be checked in or canceled, though it's charged.
 - **May a hotel take back a confirmation?** For now it can't, since the guests may be in the taxi. It phones the sending desk, which can cancel.
-- **How late may the sending desk cancel for free?** For now until the party is checked in or the night ends. So if the receiving desk forgets to check guests in, a cancellation at 5:55 takes their whole stay off the ledger.
 - **What should a new currency do to tonight's postings?** For now they keep their figures, so $100 becomes £100, which suits a board that was started in the wrong one. After the first request it can't be changed at all, even if it's still the default, USD.
 - **Who says that someone works at a hotel?** For now a coordinator does, and is trusted: they can put anyone at any desk, themselves included, and then act for that hotel.
 - **May a coordinator with no desk learn that the board is in use?** For now they may. A refused currency tells them that some placement has been requested, and a refused time zone that some hotel has a posting or a party that night. Neither says whose, or how many.
@@ -31,6 +30,7 @@ Rooms and parties:
 - Only a hotel's own desk changes its posting and its parties.
 - A placement's price is the one that was posted when it was requested, and never changes. No placement is ever erased.
 - A placement's history records each step, with who took it and when, and is never rewritten.
+- Every placement that was ever confirmed is in both hotels' ledgers exactly once, as charged or as canceled. No third hotel learns anything from either.
 - No hotel is ever removed, and nor is a night's posting, though it can be lowered to no rooms.
 - Once a night is over, its postings, parties and placements stay as they were.
 
@@ -43,10 +43,11 @@ Rooms and parties:
 - The currency can't change once any placement has been requested. The time zone can't change at an hour when that would end, reopen or step over a night that has postings or parties.
 - An amount has at most two decimals in any currency, and is never rounded when it's shown.
 - The ledger charges for every confirmed room, whether or not the guests were checked in. It leaves taxi fares out of what hotels owe each other, and records no payments.
-- The ledger's search finds a line by the text of any of its cells, or by its plain date and figures, such as 2027-03-01. A line has to contain each word.
+- The ledger has a separate list, "Confirmed, then canceled", for the month of each placement's night. A line has the night, the reference, the other hotel, the rooms, the room charge that was dropped, and who canceled and when, in city time. The latest cancellation is first. The list is hidden if it's empty, and adds nothing to any total or balance.
+- The ledger's search covers both lists. It finds a line by the text of any of its cells, or by its plain date and figures, such as 2027-03-01. A line has to contain each word.
 - What a clerk types or presses at one desk is never saved for another, if they're moved meanwhile.
 - An unattended hotel's posting stays on the board, in the board's totals and in the comparison of hotels. It's marked "Nobody at the desk", as are the open requests to it, which can still be withdrawn. The hotel is left off the list of hotels to call, and its confirmations, slips and charges stand.
 - Anyone at a desk who isn't disabled makes its hotel attended, even if they're signed out or haven't accepted their invitation.
-- The receiving desk checks a party in when it arrives, and after that the placement can't be canceled.
+- The receiving desk checks a party in when it arrives. The sending desk can cancel for free until then, or until the night ends.
 - A request that no longer fits, for rooms or for step-free rooms, is flagged to both desks and stays open until one of them ends it. Once it fits again, it loses the flag and counts in the suggestions.
 - Only a confirmed placement has a guest slip, and that shows no prices or notes.

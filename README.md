@@ -1,6 +1,8 @@
 # Rooms for Tonight's Overflow
 
-A board where an overbooked hotel places its extra guests in nearby hotels' spare rooms, and keeps each party together. Desks post tonight's rooms and list the parties that they have to move. The board suggests a hotel for each, the sending desk requests it, and the receiving desk confirms. Guests get a printed slip, and a monthly ledger shows what the hotels owe each other. NOTES.md has the rules and the open questions.
+A board where an overbooked hotel places its extra guests in nearby hotels' spare rooms, and keeps each party together. Desks post tonight's rooms and list the parties that they have to move. The board suggests a hotel for each, the sending desk requests it, and the receiving desk confirms. Guests get a printed slip, and a monthly ledger shows what the hotels owe each other. NOTES.md has the rules.
+
+The board can't know whether guests stayed, so canceling is free until they're checked in or the night ends. If the receiving desk forgets to check them in, the sender can cancel at 5:55 and owe nothing. Both ledgers then list the stay under "Confirmed, then canceled", for the two hotels to settle between them.
 
 ## Starting it
 It's written in Stet. Its tests and `stet run --watch` need Node 22.15 or later, and the tests of its tables need Chromium.
@@ -35,7 +37,7 @@ A new release tests the rows that it starts with for the limits on rooms and on 
 
 **The suggestions that a desk is sent** are right for the saved rows. Each of its parties that has no hotel is listed once, largest first. Each gets the cheapest other hotel that's attended, hasn't declined it and has its rooms and its step-free rooms, after that hotel's confirmations, those of the desk's own open requests that still fit there, and the suggestions above it. A party gets none only if there's no such hotel.
 
-**The ledger** lists only the desk's own confirmed placements, each in the month of its night. What it says is owed to or by a hotel is the rooms times the rate of all those between the two. So two hotels' statements for a month agree.
+**The ledger** lists each of the desk's own placements that was ever confirmed exactly once, in the month of its night, and no others. It's charged unless it was canceled. A canceled one says who took its last step and when, and the latest is first. What's owed to or by a hotel is the rooms times the rate of all the charged ones between the two. So two hotels' statements for a month agree.
 
 **No query that a clerk can call** gives a different answer or refusal, to anyone, because of another hotel's party. That includes a party that was edited after their hotel declined it. Nor does one depend on a placement between two other hotels, apart from the rooms that it takes off the board. That second proof leaves out the ledger. Both cover just the queries that are listed in src/privacy.stet, and say nothing of timing or panics.
 

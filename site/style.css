@@ -51,7 +51,7 @@ form.card > p { margin: 0 }
 .keys { display: flex; flex-wrap: wrap; justify-content: end; gap: 2px; max-width: 7.5rem }
 .keys i { width: 6px; height: 16px; border-radius: 2px; background: var(--border) }
 .keys .free { background: var(--primary-text) }
-.not-posted, .entries { margin-block-start: 2.5rem }
+.not-posted, .entries, .cancellations { margin-block-start: 2.5rem }
 .not-posted .card { display: flex; gap: .75rem; padding: .5rem .9rem }
 
 /* Each party has a card, with who they are on top and where they're going below. */

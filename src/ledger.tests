@@ -1,12 +1,13 @@
 import test_tabs { BrowserTab, css }
-import server/scenarios { TestClient, wait }
+import server/scenarios { TestClient, becomes_true, kill, start, wait }
 import ../share/status { Status }
-import ./account { signed_in }
+import ./account { joined, signed_in }
 import ./city_settings { set_city }
 import ./main { play }
 import ./offers { post_rooms, spare }
-import ./parties { needing }
-import ./placements { Town, ask, confirming, moving, town }
+import ./parties { list_party, needing }
+import ./people { disable, seat }
+import ./placements { Town, ask, asking, confirming, moving, town }
 
 test "the ledger adds up a month's confirmed rooms, hotel by hotel" with scenarios, test_tabs {
   play(() => {
@@ -121,7 +122,7 @@ test "a third hotel's ledger doesn't change at any step of a placement between t
 fn found_by(tab: BrowserTab, search: Str) -> List<Text> {
   tab.type("Search", search)
   wait(1s)
-  tab.texts(css(".entries .cell")).chunks(6).map(row => row[1]).sorted()
+  tab.texts(css(".entries td:nth-child(2) .cell, .cancellations td:nth-child(2) .cell")).sorted()
 }
 
 test "a search finds a line by what it shows, and by its plain date and figures"
@@ -157,10 +158,15 @@ test "the text of any cell finds its line, in any currency" with scenarios, test
     bo.send(confirming(ask(ann, needing("AS 1", 3), birch, at_birch.price)))
     ann.send(confirming(ask(bo, needing("Müller/2", 1), astor, at_astor.price)))
 
+    dropped = ask(ann, needing("AS-2", 2), birch, at_birch.price)
+    bo.send(confirming(dropped))
+    ann.send(moving(dropped, :confirmed, :canceled))
+
     tab = ann.open_tab("/ledger")
-    cells = tab.texts(css(".entries .cell"))
-    expect cells.size == 12
-    for line in cells.chunks(6) {
+    (cells, canceled) = (tab.texts(css(".entries .cell")), tab.texts(css(".cancellations .cell")))
+    expect cells.size == 12 and canceled.size == 7
+    expect found_by(tab, "AS-2") == ["AS-2"] and found_by(tab, "From") == ["Müller/2"]
+    for line in [cells[..6], cells[6..], canceled[..]] {
       for cell in line { expect found_by(tab, cell).has(line[1]) }
     }
   })
@@ -203,5 +209,43 @@ test "a stay that's canceled just before morning is in both hotels' ledgers, and
     }
 
     expect not cy.open_tab("/ledger?month=2027-03").is_visible(canceled_heading)
+  })
+}
+
+test "the latest cancellation is first, and a party that's placed again has a line each time"
+    with scenarios, test_tabs {
+  play(() => {
+    Town { ann, bo, astor, birch, .. } = town()
+    abe = joined("abe")
+    seat("abe", astor)
+    post_rooms(ann, spare(1, rate: 90))
+    listed = list_party(ann, needing("AS-1", 2))
+    (first, second) = (ann.send(asking(listed, birch)), ask(ann, needing("AS-2", 3), birch))
+    theirs = ask(bo, needing("BI-1", 1), astor, spare(1, rate: 90).price)
+    for (clerk, id) in [(bo, first), (bo, second), (ann, theirs)] { clerk.send(confirming(id)) }
+    for (clerk, id) in [(abe, second), (bo, theirs)] {
+      wait(1h)
+      clerk.send(moving(id, :confirmed, :canceled))
+    }
+
+    disable("abe")
+    kill()
+    start([])
+    tab = ann.open_tab("/ledger")
+    wait(1m)
+    ann.send(moving(first, :confirmed, :canceled))
+    bo.send(confirming(ann.send(asking(listed, birch))))
+    expect becomes_true(
+      5s,
+      () => canceled_lines(tab) == [
+        "Mar 1 | AS-1 | To Birch | 2 | $200.00 | ann | Mar 1, 2027, 11:01 AM",
+        "Mar 1 | BI-1 | From Birch | 1 | $90.00 | bo | Mar 1, 2027, 11:00 AM",
+        "Mar 1 | AS-2 | To Birch | 3 | $300.00 | abe | Mar 1, 2027, 10:00 AM",
+      ],
+    )
+    expect tab.texts(css(".entries .cell")).join(" | ")
+      == "Mar 1 | AS-1 | To Birch | 2 | $200.00 | $10.00"
+    expect tab.texts(css(".stats dd")) == ["2", "$200.00", "0", "$0.00"]
+    expect tab.is_visible("We pay $200.00")
   })
 }

@@ -3,7 +3,7 @@ import fields
 import icons { Icon }
 import locale
 import time { YearMonth }
-import extra/data_table
+import extra/data_table { Column, Query }
 import ../../share/rooms { Money }
 import ../../src/ledger { Entry, Statement }
 import ./layout { Shell }
@@ -27,12 +27,12 @@ view LedgerScreen(month: YearMonth? = none) at "/ledger" in Shell {
       </a>
     }
   </header>
-  if @statement.entries.is_empty() {
+  if @statement.entries.is_empty() and @statement.canceled.is_empty() {
     <p class="empty">"No placements were confirmed in {@month_name}."</p>
   } else {
     <Totals statement={@statement}/>
-    <Balances statement={@statement}/>
-    <Entries statement={@statement}/>
+    if not @statement.entries.is_empty() { <Balances statement={@statement}/> }
+    <Lists statement={@statement}/>
   }
 }
 
@@ -95,45 +95,96 @@ data Line { entry: Entry, cells: Text }
 
 Line is fields.Fields
 
-view Entries(statement: Statement) {
+// One search covers both lists, and its box is above whichever comes first.
+view Lists(statement: Statement) {
+  var search = ""
+
+  if not statement.entries.is_empty() {
+    <div class="stack entries">
+      <Lines
+        title="Placements"
+        entries={statement.entries}
+        last_columns={[
+          data_table.column("entry.charge", "Room charge"),
+          data_table.column("entry.taxi_fare", "Taxi"),
+        ]}
+        default_sort="-entry.night"
+        statement={statement}
+        search={edit @search}
+        has_search_box={true}
+      />
+    </div>
+  }
+  if not statement.canceled.is_empty() {
+    <div class="stack cancellations">
+      <Lines
+        title="Confirmed, then canceled"
+        entries={statement.canceled}
+        last_columns={[
+          data_table.column("entry.charge", "Charge dropped"),
+          data_table.column("entry.cancellation.name", "Canceled by"),
+          data_table.column("entry.cancellation.at", "Canceled at"),
+        ]}
+        default_sort="-entry.cancellation.at"
+        statement={statement}
+        search={edit @search}
+        has_search_box={statement.entries.is_empty()}
+      />
+    </div>
+  }
+}
+
+view Lines(
+  title: Str,
+  entries: [Entry],
+  last_columns: List<Column>,
+  default_sort: Str,
+  statement: Statement,
+  edit search: Text,
+  has_search_box: Bool,
+) {
+  var sort = ""
   live columns = [
     data_table.column("entry.night", "Night"),
     data_table.column("entry.reference", "Reference", also_shows: ["cells"]),
     data_table.column("entry.hotel", "Hotel"),
     data_table.column("entry.rooms", "Rooms"),
-    data_table.column("entry.charge", "Room charge"),
-    data_table.column("entry.taxi_fare", "Taxi"),
-  ]
+  ] + last_columns
+  live lines = entries.map(entry => Line {
+    entry,
+    cells: @columns.map(it => entry_text(entry, it.field, statement)).join(" "),
+  })
+
   live table = data_table.table(
-    statement.entries.map(entry => Line {
-      entry,
-      cells: @columns.map(it => entry_text(entry, it.field, statement.currency)).join(" "),
-    }),
+    @lines,
     row => row.entry.id,
     @columns,
-    default_sort: "-entry.night",
+    Query { search: @search, sort: @sort },
+    default_sort: default_sort,
     is_paged: false,
+    on.query: (@search, @sort) = (value.search, value.sort),
   )
 
-  <div class="stack entries">
-    <div class="row">
-      <h2>"Placements"</h2><div class="end"><data_table.Search table={@table}/></div>
-    </div>
-    <data_table.Table table={@table} label="Placements">
-      view cell(row, field) {
-        <span class="cell">{entry_text(row.entry, field, statement.currency)}</span>
-      }
-    </data_table.Table>
+  <div class="row">
+    <h2>{title}</h2>
+    if has_search_box { <div class="end"><data_table.Search table={@table}/></div> }
   </div>
+  <data_table.Table table={@table} label={title}>
+    view cell(row, field) {
+      <span class="cell">{entry_text(row.entry, field, statement)}</span>
+    }
+  </data_table.Table>
 }
 
-fn entry_text(entry: Entry, field: Str, currency: Str) -> Text {
+fn entry_text(entry: Entry, field: Str, statement: Statement) -> Text {
   match field {
     "entry.night" => locale.date(entry.night, :month_and_day)
     "entry.reference" => entry.reference
     "entry.hotel" => if entry.side is :sender { "To {entry.hotel}" } else { "From {entry.hotel}" }
     "entry.rooms" => "{entry.rooms}"
-    "entry.charge" => money_text(entry.charge, currency)
-    else => money_text(entry.taxi_fare, currency)
+    "entry.charge" => money_text(entry.charge, statement.currency)
+    "entry.taxi_fare" => money_text(entry.taxi_fare, statement.currency)
+    "entry.cancellation.name" => entry.cancellation?.name else ""
+    else => entry.cancellation.map(it => locale.date_time(it.at, zone: statement.time_zone)) else ""
   }
 }
