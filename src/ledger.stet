@@ -332,9 +332,7 @@ proof fn each_row_once(db: State, our_id: Str, id: Str, side: Side, night: Date)
   spec rows = access.placements_of(db, our_id, side, night)
   claim stays_among(rows, our_id, id, side) == lines_due(db, our_id, id, side, [night])
 
-  prove rows.all_distinct(row => row.0)
   at_most_one(rows, our_id, id, side)
-  count_range(rows, row => row.0 == id and is_our_stay(row.1, our_id, side))
 }
 
 proof fn at_most_one(rows: [(Text, Placement)], our_id: Str, id: Str, side: Side) {
@@ -357,8 +355,6 @@ proof fn both_parts_count(a: [Entry], b: [Entry]) {
         == charged(billed(a), side, hotel_id) + charged(billed(b), side, hotel_id)
     }
   }
-
-  filter_join(a, b, it => it.cancellation is none)
 }
 
 proof fn split_loses_no_line(stays: [Entry], canceled: [Entry], id: Str, side: Side) {
@@ -368,7 +364,4 @@ proof fn split_loses_no_line(stays: [Entry], canceled: [Entry], id: Str, side: S
 
   claim lines_for(billed(stays), id, side) + lines_for(canceled, id, side)
     == lines_for(stays, id, side)
-
-  permutation_filter(canceled, unsorted, it => it.id == id and it.side == side)
-  prove lines_for(canceled, id, side) == lines_for(unsorted, id, side)
 }

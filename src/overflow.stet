@@ -166,14 +166,8 @@ fn waiting_party(party: ListedParty, sent: [Placement]) -> Waiting {
 fn vacancy(listing: Listing, sent: [Placement]) -> Vacancy {
   claim is_vacancy(result, listing, sent)
 
-  spec rooms = listing.left.rooms
-  spec step_free = listing.left.step_free
   var left = listing.left
-  for done, placement in sent {
-    invariant left.rooms == rooms - rooms_asked(sent[..done], listing.hotel_id, rooms, step_free)
-    invariant left.step_free
-      == step_free - step_free_asked(sent[..done], listing.hotel_id, rooms, step_free)
-
+  for placement in sent {
     is_open = placement.receiver_id == listing.hotel_id and placement.status is :requested
     if is_open and listing.left.holds(placement.need.space()) {
       left = left.minus(placement.need.space())

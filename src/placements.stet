@@ -36,6 +36,11 @@ export mutation request(user: User, edit db: State, edit tx: Tx, seen: Seen<Quot
     else fail calls.invalid("That hotel hasn't posted any rooms for tonight.")
 
   listed = ListedParty { id: party_id, details: access.read_party(desk, saved) }
+  prove saved.guests == Private(saved.hotel_id, Guests {
+    reference: listed.details.reference,
+    note: listed.details.note,
+  })
+
   seen.check_unchanged(
     Quote { party: listed, hotel_id, price: offer.posting.price, currency: db.city.currency },
     message: "The price or the party has changed since you saw it. Have another look.",
