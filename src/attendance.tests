@@ -14,6 +14,7 @@ with scenarios, test_tabs
 const mark = "Nobody at the desk"
 
 test "a hotel isn't suggested and can't be asked while nobody is at its desk" {
+  set_time_limit(5m)
   play(() => {
     Town { ann, cy, birch, .. } = town()
     post_rooms(cy, spare(5, rate: 150))

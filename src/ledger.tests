@@ -231,8 +231,8 @@ test "the latest cancellation is first, and a party that's placed again has a li
     disable("abe")
     kill()
     start([])
-    tab = ann.open_tab("/ledger")
     wait(1m)
+    tab = ann.open_tab("/ledger")
     ann.send(moving(first, :confirmed, :canceled))
     bo.send(confirming(ann.send(asking(listed, birch))))
     expect becomes_true(
@@ -247,5 +247,8 @@ test "the latest cancellation is first, and a party that's placed again has a li
       == "Mar 1 | AS-1 | To Birch | 2 | $200.00 | $10.00"
     expect tab.texts(css(".stats dd")) == ["2", "$200.00", "0", "$0.00"]
     expect tab.is_visible("We pay $200.00")
+
+    tab.click(css(".cancellations th button", text: "Rooms"))
+    expect canceled_lines(tab).map(line => line.split_text(" | ").list()[3]) == ["1", "2", "3"]
   })
 }

@@ -121,9 +121,9 @@ view Lists(statement: Statement) {
         title="Confirmed, then canceled"
         entries={statement.canceled}
         last_columns={[
-          data_table.column("entry.charge", "Charge dropped"),
-          data_table.column("entry.cancellation.name", "Canceled by"),
-          data_table.column("entry.cancellation.at", "Canceled at"),
+          data_table.column("entry.charge", "Not charged"),
+          data_table.column("entry.cancellation.name", "Canceled by", width: 175),
+          data_table.column("entry.cancellation.at", "Canceled at", width: 190),
         ]}
         default_sort="-entry.cancellation.at"
         statement={statement}

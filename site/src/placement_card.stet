@@ -31,7 +31,6 @@ view PlacementCard(placement: ShownPlacement, side: Side, city: City, is_unatten
   <li class="card party {placement.status.name}" tabindex="-1">
     <header>
       <PartySummary details={placement.party}/>
-      if is_unattended { <UnattendedMark/> }
       <span class="status {tone(placement.status)}">{label(placement.status)}</span>
     </header>
     if placement.shortage is some(shortage) {
@@ -48,6 +47,7 @@ view PlacementCard(placement: ShownPlacement, side: Side, city: City, is_unatten
             hotel={@other}
           />
         </small>
+        if is_unattended { <UnattendedMark/> }
       </HotelName>
       <Cost price={placement.price} need={placement.party.need} currency={city.currency}/>
       <PlacementButtons placement={placement} side={side}/>
