@@ -1,23 +1,14 @@
 # Notes
 
-## Open questions
-- **How many taxi fares does a party pay?** The brief gives room counts but no head counts. For now a placement costs its rooms times the rate, plus one fare, however large the party is.
-- **Is step-free access a fact about a hotel, or about its rooms?** For now it's counted by the room: a hotel says how many of its spare rooms are step-free, and a party says how many of its rooms have to be.
-- **May the board assume that a hotel will move guests out of a step-free room that they don't need?** For now it doesn't, even before they arrive. A desk that has moved them can post one more of its rooms as step-free.
-- **Should a party with access needs go before a larger one?** For now it doesn't, as the brief says. So a large party can be suggested for the only hotel that has step-free rooms, and leave a wheelchair user with none, when both could have been placed.
-- **When does tonight end?** For now at 6:00 in the morning, city time, so a guest who turns up at 2:00 still belongs to the evening before. At 6:00 both desks' lists empty with no warning. An open request is never answered, and a party that's still in the taxi can't be checked in or canceled, though it's charged.
-- **May a hotel take back a confirmation?** For now it can't, since the guests may be in the taxi. It phones the sending desk, which can cancel.
-- **What should a new currency do to tonight's postings?** For now they keep their figures, so $100 becomes £100, which suits a board that was started in the wrong one. After the first request it can't be changed at all, even if it's still the default, USD.
-- **Who says that someone works at a hotel?** For now a coordinator does, and is trusted: they can put anyone at any desk, themselves included, and then act for that hotel.
-- **May a coordinator with no desk learn that the board is in use?** For now they may. A refused currency tells them that some placement has been requested, and a refused time zone that some hotel has a posting or a party that night. Neither says whose, or how many.
-
 ## Rules that always hold
 Who may see and do what:
 - A visitor sees only the sign-in page. Someone who has joined sees nothing of the board until a coordinator puts them at a desk.
 - A clerk works at one hotel's desk. They see every hotel's spare rooms and prices, post their own hotel's, list its parties, request placements for them, and answer the requests that it gets.
 - Only a coordinator adds or edits hotels, puts people at desks, and sets the city's time zone and currency. Without a desk, they see the board but no parties or placements.
+- A coordinator is trusted to say who works where. They can put anyone at any desk, themselves included, and then act for that hotel.
 - An admin is a coordinator who also gives out roles.
 - Our parties are seen only by our desk. A hotel that we ask sees that one party, as it was when we asked.
+- A coordinator with no desk may learn that the board is in use. A refused currency tells them that some placement has been requested, and a refused time zone that some hotel has a posting or a party that night. Neither says whose, or how many.
 
 Rooms and parties:
 - A party is never split. It's requested whole, from one hotel at a time, and can't be edited or removed while that request or its confirmation stands.
@@ -25,8 +16,9 @@ Rooms and parties:
 - Suggestions take the largest party first, and give each the cheapest attended hotel that can still hold it and hasn't declined it. A request that no longer fits never changes that choice.
 - No request is ever made to an unattended hotel, which is one that has nobody at its desk, or only people who are disabled.
 - A hotel never has more rooms confirmed than it has posted, of either kind, step-free or ordinary, even when several desks ask together. So it can't post fewer of either kind than it has confirmed.
-- A step-free room that a party has been given isn't offered to another, whether or not that party needed it.
+- A step-free room that a party has been given isn't offered to another, whether or not that party needed it, and even before it arrives. A desk that has moved those guests can post one more of its rooms as step-free.
 - Only the receiving hotel confirms, declines or checks in. Only the sending hotel requests, withdraws or cancels.
+- A hotel can't take back a confirmation, since the guests may be in the taxi. It phones the sending desk, which can cancel.
 - Only a hotel's own desk changes its posting and its parties.
 - A placement's price is the one that was posted when it was requested, and never changes. No placement is ever erased.
 - A placement's history records each step, with who took it and when, and is never rewritten.
@@ -35,14 +27,19 @@ Rooms and parties:
 - Once a night is over, its postings, parties and placements stay as they were.
 
 ## Other rules
-- A request holds no rooms. Only a confirmation does. A desk's suggestions leave out the rooms of its own open requests, but not those of other desks'. Each request is judged alone against what the hotel has left, so all that fit count, even if they don't fit together.
+- A night ends at 6:00 in the morning, city time, so a guest who turns up at 2:00 belongs to the evening before. At 6:00 both desks' lists empty with no warning. An open request is never answered, and a party that's still in the taxi can't be checked in or canceled, though it's charged.
+- A placement costs its rooms times the rate, plus one taxi fare, however large the party is.
+- Step-free access is counted by the room. A hotel says how many of its spare rooms are step-free, and a party says how many of its rooms have to be.
+- Access needs don't put a party before a larger one. So a large party can be suggested for the only hotel that has step-free rooms, and leave a wheelchair user with none, when both could have been placed.
+- A request holds no rooms. Only a confirmation does. A desk's suggestions leave out the rooms of its own open requests, but not those of other desks. Each request is judged alone against what the hotel has left, so all that fit count, even if they don't fit together.
 - As a party is confirmed, it's given ordinary rooms first, and step-free ones beyond its needs only once those have gone. It keeps them unless it cancels, and the receiving desk's card says so.
 - Of two parties with as many rooms, the one that needs more step-free rooms goes first, and then the one that was listed first. Of two hotels that cost the same, the one with the lower taxi fare is suggested.
 - A desk can still choose to ask a hotel that has declined the party.
 - A desk can't list the same reference twice in a night, and two hotels can't share a name. Case, extra spaces, invisible marks and full-width letters don't count in either.
-- The currency can't change once any placement has been requested. The time zone can't change at an hour when that would end, reopen or step over a night that has postings or parties.
+- The currency can't change once any placement has been requested, even if it's still the default, USD. Until then, postings keep their figures in a new one, so $100 becomes £100.
+- The time zone can't change at an hour when that would end, reopen or step over a night that has postings or parties.
 - An amount has at most two decimals in any currency, and is never rounded when it's shown.
-- The ledger charges for every confirmed room, whether or not the guests were checked in. It leaves taxi fares out of what hotels owe each other, and records no payments.
+- The ledger charges for every confirmed room that wasn't canceled, whether or not the guests were checked in. It leaves taxi fares out of what hotels owe each other, and records no payments.
 - The ledger has a separate list, "Confirmed, then canceled", for the month of each placement's night. A line has the night, the reference, the other hotel, the rooms, the room charge that was dropped, and who canceled and when, in city time. The latest cancellation is first. The list is hidden if it's empty, and adds nothing to any total or balance.
 - The ledger's search covers both lists. It finds a line by the text of any of its cells, or by its plain date and figures, such as 2027-03-01. A line has to contain each word.
 - What a clerk types or presses at one desk is never saved for another, if they're moved meanwhile.

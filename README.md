@@ -46,18 +46,18 @@ A new release tests the rows that it starts with for the limits on rooms and on 
 ## What's only tested
 - Which night it is, including when the clocks change.
 - That a desk's valid postings and parties are accepted and saved as they were typed, for the hotel that they were typed at, and that its queries answer at all. The proofs above say what's in an answer.
-- That a third hotel's ledger gives no hint of a placement between two others.
+- That a third hotel's ledger gives no hint of a placement between two others, canceled or not, beyond having no line for it.
 - How the planner breaks ties, the references and notes in an answer, and the counts in the menu.
 - That no mutation, and none of the coordinators' queries, gives a party away. The outsiders that are tried are the receiving hotel, a third hotel, a coordinator and an admin with no desk, a former clerk and a newcomer. NOTES.md has the one exception. The compiler also checks that only two functions in src/access.stet can open a reference or a note.
 - That no route lets one pair of hotels use another's ids. test/access_coverage.sh fails if that test can't try a route.
 - That someone with no desk doesn't see the board, and who may change accounts and roles.
 - That a desk can't list one booking twice, and that two hotels can't share a name.
-- The wording of refusals, and everything on the page, including its totals, stale screens, lost replies and restarts.
+- The wording of refusals, and everything on the page, including its totals, the ledger's search, the marks on unattended hotels, the list of hotels to call, stale screens, lost replies and restarts.
 
 That only a coordinator sets someone else's name isn't proved, but is checked on every change.
 
 ## Reading the code
-Start at src/state.stet and src/rules.stet for the data and its rules, src/access.stet for who may do what, and src/planner.stet for the suggestions. Most other files in src/ export what the screens in site/src/ call, and share/ has what both sides use. The .tests files are the tests. src/overflow_spec.stet, src/ledger_spec.stet and src/privacy.stet never run, and say exactly what's proved of the answers.
+Start at src/state.stet and src/rules.stet for the data and its rules, src/access.stet for who may do what, src/attendance.stet for which hotels can answer, and src/planner.stet for the suggestions. Most other files in src/ export what the screens in site/src/ call, and share/ has what both sides use. The .tests files are the tests. src/overflow_spec.stet, src/ledger_spec.stet and src/privacy.stet never run, and say exactly what's proved of the answers.
 
 The page uses Stet's look, data table, dialogs, menus, combobox, toasts and tooltips. Parties, people and the comparison of hotels are lists and not data tables, since their order is fixed and each row has controls that need to wrap.
 
