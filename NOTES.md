@@ -7,13 +7,16 @@ Who may see and do what:
 - Only a coordinator adds or edits hotels, puts people at desks, and sets the city's time zone and currency. Without a desk, they see the board but no parties or placements.
 - A coordinator is trusted to say who works where. They can put anyone at any desk, themselves included, and then act for that hotel.
 - An admin is a coordinator who also gives out roles.
-- Our parties are seen only by our desk. A hotel that we ask sees that one party, as it was when we asked.
+- Our parties and our plans are seen only by our desk. A hotel that we ask sees that one party, as it was when we asked, and learns nothing of the rest of a plan.
 - A coordinator with no desk may learn that the board is in use. A refused currency tells them that some placement has been requested, and a refused time zone that some hotel has a posting or a party that night. Neither says whose, or how many.
 
 Rooms and parties:
 - A party is never split. It's requested whole, from one hotel at a time, and can't be edited or removed while that request or its confirmation stands.
 - A party is never suggested for, or requested from, a hotel that lacks the rooms or the step-free rooms that it needs.
 - Suggestions take the largest party first, and give each the cheapest attended hotel that can still hold it and hasn't declined it. A request that no longer fits never changes that choice.
+- A fuller plan places every party that the suggestions do, and at least one more. It has the same parties, hotels and rooms to work with, and never moves a request or a confirmation.
+- If nothing else changes, the hotels can confirm all of a plan's requests, in any order.
+- A plan is requested exactly as the clerk saw it, or not at all.
 - No request is ever made to an unattended hotel, which is one that has nobody at its desk, or only people who are disabled.
 - A hotel never has more rooms confirmed than it has posted, of either kind, step-free or ordinary, even when several desks ask together. So it can't post fewer of either kind than it has confirmed.
 - A step-free room that a party has been given isn't offered to another, whether or not that party needed it, and even before it arrives. A desk that has moved those guests can post one more of its rooms as step-free.
@@ -30,11 +33,17 @@ Rooms and parties:
 - A night ends at 6:00 in the morning, city time, so a guest who turns up at 2:00 belongs to the evening before. At 6:00 both desks' lists empty with no warning. An open request is never answered, and a party that's still in the taxi can't be checked in or canceled, though it's charged.
 - A placement costs its rooms times the rate, plus one taxi fare, however large the party is.
 - Step-free access is counted by the room. A hotel says how many of its spare rooms are step-free, and a party says how many of its rooms have to be.
-- Access needs don't put a party before a larger one. So a large party can be suggested for the only hotel that has step-free rooms, and leave a wheelchair user with none, when both could have been placed.
+- Access needs don't put a party before a larger one. So a large party can be suggested for the only hotel that has step-free rooms, and leave a wheelchair user with none. A fuller plan is then offered beside the suggestions, if one is found.
+- The best fuller plan places the most parties that need step-free rooms. Ties go to the most rooms placed, then the lowest total cost, then the fewest parties moved from their suggested hotel. The same facts always give the same plan.
+- A fuller plan's total, and the suggestions' total that it's compared with, leave out the requests and confirmations that stand.
+- The offer has "Request this plan", and the suggestions have "Request all" if two or more parties have one. Each first shows the parties, hotels and total, which don't change while they're read.
+- Accepting makes an ordinary request for each party that has a hotel in the plan, all or none. Each is then answered or withdrawn on its own.
+- A plan is refused, naming the party, if one in it has been edited or removed, or has a request or a confirmation that stands. It's refused, naming the hotel, if one in it has changed its price, is unattended, has declined its party, or can't hold all of its share after our open requests that still fit. It's also refused if the night has ended, the currency has changed or the clerk has left that desk.
+- Nothing else stops a plan. A party that it leaves out isn't in it, and a party or a price that's been changed and changed back counts as unchanged.
 - A request holds no rooms. Only a confirmation does. A desk's suggestions leave out the rooms of its own open requests, but not those of other desks. Each request is judged alone against what the hotel has left, so all that fit count, even if they don't fit together.
 - As a party is confirmed, it's given ordinary rooms first, and step-free ones beyond its needs only once those have gone. It keeps them unless it cancels, and the receiving desk's card says so.
 - Of two parties with as many rooms, the one that needs more step-free rooms goes first, and then the one that was listed first. Of two hotels that cost the same, the one with the lower taxi fare is suggested.
-- A desk can still choose to ask a hotel that has declined the party.
+- A desk can still choose to ask a hotel that has declined the party, though not as part of a plan.
 - A desk can't list the same reference twice in a night, and two hotels can't share a name. Case, extra spaces, invisible marks and full-width letters don't count in either.
 - The currency can't change once any placement has been requested, even if it's still the default, USD. Until then, postings keep their figures in a new one, so $100 becomes £100.
 - The time zone can't change at an hour when that would end, reopen or step over a night that has postings or parties.
