@@ -18,7 +18,7 @@ It's written in Stet. Its tests and `stet run --watch` need Node 22.15 or later,
 Admins give out roles, and can demote or disable each other.
 
 ## What's proved
-The proofs trust Stet's store and its sign-in. They're about what the server saves and answers, and not about the page. They take "tonight" from one function, which is only tested. So are the two lines that fetch the saved rows and the accounts for the board and for the suggestions.
+The proofs trust Stet's store and its sign-in. They're about what the server saves and answers, and not about the page. They take "tonight" from one function, which is only tested. What they say of the board and the overflow screen is proved of the very answer that's sent, for the caller, the time, and the rows and accounts that the store gave.
 
 **Every mutation keeps these,** whoever calls it and however many call at once. They're also checked on every change as it's saved.
 - A hotel never has more rooms confirmed than it has posted, or more step-free ones, or more ordinary ones. So a step-free room that goes to guests who don't need it counts as taken, and stays so until they cancel.

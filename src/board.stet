@@ -1,4 +1,5 @@
 // What every desk sees: each hotel's spare rooms for tonight.
+import calls { CallError }
 import time { Date }
 import server/backend { Now, Request, User }
 import server/members { Members }
@@ -8,7 +9,7 @@ import ../share/rooms { Posting, Space }
 import ./access
 import ./attendance
 import ./hotels { ListedHotel }
-import ./state { database, State }
+import ./state { are_as_saved, database, State }
 
 pub data Listing {
   key hotel_id: Text,
@@ -29,6 +30,17 @@ pub data Board {
 
 // Gives none to someone who is still waiting for a desk.
 export query tonight(user: User, request: Request, now: Now) -> Board? {
+  // What's proved of shown_to is true of the very answer that's sent.
+  claim before shown_to(asker, db, accounts, at) {
+    identical(asker, user) and at == now and are_as_saved(db, accounts)
+  }
+
+  claim if succeeds {
+    any shown_to returned answer { identical(answer, result) }
+  }
+
+  claim never fails CallError(_)
+
   accounts = database.members()
   database.read(request, db => shown_to(user, db, accounts, now))
 }

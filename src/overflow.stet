@@ -1,4 +1,5 @@
 // What the sending desk sees: its parties, and where each is going or could go.
+import calls { CallError }
 import time { Date }
 import server/backend { Now, Request, User }
 import server/members { Members }
@@ -14,7 +15,7 @@ import ./overflow_spec {
 import ./planner { Suggestion, Vacancy, Waiting }
 import ./rows { Placement }
 import ./shown_placements { ShownPlacement }
-import ./state { database, State }
+import ./state { are_as_saved, database, State }
 
 pub data Decline { hotel_id: Text, hotel_name: Text, message: Text }
 
@@ -32,6 +33,19 @@ pub data Overflow {
 }
 
 export query tonight(user: User, request: Request, now: Now) -> Overflow {
+  // What's proved of shown_to is true of the very answer or refusal that's sent.
+  claim before shown_to(asker, db, accounts, at) {
+    identical(asker, user) and at == now and are_as_saved(db, accounts)
+  }
+
+  claim if succeeds {
+    any shown_to returned answer { identical(answer, result) }
+  }
+
+  claim if fails CallError(sent) {
+    any shown_to failed refusal { identical(refusal, sent) }
+  }
+
   accounts = database.members()
   database.read(request, db => shown_to(user, db, accounts, now))
 }

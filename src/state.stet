@@ -96,6 +96,13 @@ pub fn State.check_is_tonight(self, night: Date, now: Moment) {
 
 pub const database = saved_state.Database<State>.new()
 
+// They're the rows and the accounts that the store last gave to this call.
+pub spec fn are_as_saved(db: State, accounts: members.Members) -> Bool {
+  (last saved_state.Database<State>.state(_) returned rows and identical(rows.value, db))
+    and (last saved_state.Database<State>.members(_) returned people
+      and identical(people.value, accounts))
+}
+
 // Users sign in with an email address that they've shown is theirs. Their session is in a cookie.
 pub const store_options: saved_state.Options = saved_state.Options {
   members: members.Options {
