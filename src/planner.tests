@@ -1,6 +1,6 @@
 import ../share/rooms { Amount }
 
-fn hotel(
+pub fn hotel(
   hotel_id: Str,
   rooms: Int,
   step_free: Int = 0,
@@ -10,14 +10,18 @@ fn hotel(
   Vacancy { hotel_id, left: Space { rooms, step_free }, price: Price { rate, taxi_fare: fare } }
 }
 
-fn group(party_id: Str, rooms: Int, step_free: Int = 0) -> Waiting {
+pub fn group(party_id: Str, rooms: Int, step_free: Int = 0) -> Waiting {
   Waiting { party_id, need: Need { rooms, step_free } }
 }
 
-fn planned(parties: [Waiting], vacancies: [Vacancy]) -> List<Text> {
-  suggest(parties, vacancies).map(it => {
+pub fn in_words(plan: [Suggestion], vacancies: [Vacancy]) -> List<Text> {
+  plan.map(it => {
     "{it.party.party_id} to {it.choice.map(at => vacancies[at].hotel_id) else "nowhere"}"
   })
+}
+
+fn planned(parties: [Waiting], vacancies: [Vacancy]) -> List<Text> {
+  in_words(suggest(parties, vacancies), vacancies)
 }
 
 test "the largest party gets the cheapest hotel, and a small one gets what's left of it" {
