@@ -38,7 +38,7 @@ pub fn suggest(parties: [Waiting], vacancies: [Vacancy]) -> List<Suggestion> {
   plan
 }
 
-fn cheapest(party: Waiting, vacancies: [Vacancy]) -> Size? {
+pub fn cheapest(party: Waiting, vacancies: [Vacancy]) -> Size? {
   claim is_cheapest(result, party, vacancies, vacancies.size)
 
   var best: Size? = none
@@ -57,7 +57,7 @@ fn cheapest(party: Waiting, vacancies: [Vacancy]) -> Size? {
   best
 }
 
-fn can_take(vacancy: Vacancy, party: Waiting) -> Bool {
+pub fn can_take(vacancy: Vacancy, party: Waiting) -> Bool {
   vacancy.left.holds(party.need.space()) and not party.declined_by.has(vacancy.hotel_id)
 }
 
@@ -106,7 +106,7 @@ pub spec fn is_best(suggestion: Suggestion, earlier: [Suggestion], vacancies: [V
 
 // ## What the loops keep true
 
-spec fn is_left_after(plan: [Suggestion], vacancies: [Vacancy], remaining: [Vacancy]) -> Bool {
+pub spec fn is_left_after(plan: [Suggestion], vacancies: [Vacancy], remaining: [Vacancy]) -> Bool {
   remaining.size == vacancies.size and every at in 0..vacancies.size {
     remaining[at].hotel_id == vacancies[at].hotel_id
       and remaining[at].price == vacancies[at].price
