@@ -81,6 +81,15 @@ form.card > p { margin: 0 }
 .history b { color: var(--foreground); font-weight: 500 }
 .chooser { width: 42rem }
 
+/* A plan has a line for each party that it places. */
+.fuller { margin: 0; border-top: .25rem solid var(--brass); overflow-wrap: anywhere }
+.fuller > :is(h2, p), .no-plan, .total { margin: 0 }
+.plan .hotel { flex: 1 1 8rem }
+.plan .mark { color: var(--primary-text); font-weight: 600 }
+.total { flex: 1 1 auto }
+.total b { font-size: 1.15rem }
+.total small { display: block; color: var(--muted-foreground) }
+
 /* The guests' slip */
 .slip { max-width: 34rem; padding: 2rem; border-top: .5rem solid var(--brass); overflow-wrap: anywhere }
 .slip > svg { width: 2rem; height: 2rem; color: var(--primary-text) }

@@ -9,10 +9,11 @@ import ./access { Desk }
 import ./attendance
 import ./board { Listing }
 import ./overflow_spec {
-  can_take, has_declined, has_rooms_and_access, is_cheapest, is_ours, is_right_plan, is_unplaced,
-  rooms_asked, rooms_suggested, sent_by, step_free_asked, step_free_suggested,
+  can_take, has_declined, has_rooms_and_access, is_cheapest, is_ours, is_right_offer, is_right_plan,
+  is_safe, is_unplaced, rooms_asked, rooms_suggested, sent_by, step_free_asked, step_free_suggested,
 }
 import ./planner { Suggestion, Vacancy, Waiting }
+import ./rearranger { Finding }
 import ./rows { Placement }
 import ./shown_placements { ShownPlacement }
 import ./state { are_as_saved, database, State }
@@ -22,13 +23,15 @@ pub data Decline { hotel_id: Text, hotel_name: Text, message: Text }
 // `suggested` is none if no hotel can take the party.
 pub data ToPlace { party: ListedParty, suggested: Listing?, declines: List<Decline> }
 
-// `sent` has only the placements that stand.
+// A `fuller` plan has the parties of `to_place`, in the same order. `sent` has only the placements
+// that stand.
 pub data Overflow {
   hotel_id: Text,
   night: Date,
   city: City,
   other_hotels: List<Listing>,
   to_place: List<ToPlace>,
+  fuller: Finding<List<ToPlace>>,
   sent: List<ShownPlacement>,
 }
 
@@ -55,6 +58,7 @@ pub fn shown_to(user: User, db: State, accounts: Members, now: Moment) -> Overfl
     db.desks.row(user.id) is some(our_id)
       and result.night == db.night_at(now)
       and is_right_plan(result.to_place, db, accounts, our_id, result.night)
+      and is_right_offer(result.fuller, result.to_place, db, accounts, our_id, result.night)
   }
 
   // Nobody is shown a hotel that lacks their rooms, or that has only stairs.
@@ -68,25 +72,20 @@ pub fn shown_to(user: User, db: State, accounts: Members, now: Moment) -> Overfl
   other_hotels = board.listings(db, accounts, night).filter(it => it.hotel_id != desk.hotel_id)
   candidates = other_hotels.filter(it => it.is_attended)
   prove are_candidates(candidates, db, accounts, desk.hotel_id, night)
+  listed = access.own_parties(db, desk, night)
+  (to_place, fuller) = plan(db, accounts, desk, night, listed, candidates, sent)
   Overflow {
     hotel_id: desk.hotel_id,
     night,
     city: db.city,
-    to_place: plan(
-      db,
-      accounts,
-      desk,
-      night,
-      access.own_parties(db, desk, night),
-      candidates,
-      sent,
-    ),
+    to_place,
+    fuller,
     other_hotels,
     sent: shown_placements.show_all(db, desk, sent_rows.filter(row => row.1.status.stands())),
   }
 }
 
-// Gives the parties that still need a hotel, largest first.
+// Gives the parties that still need a hotel, largest first, and any plan that places more of them.
 fn plan(
   db: State,
   accounts: Members,
@@ -95,14 +94,18 @@ fn plan(
   listed: [ListedParty],
   candidates: [Listing],
   sent: [Placement],
-) -> List<ToPlace> {
+) -> (List<ToPlace>, Finding<List<ToPlace>>) {
   spec our_id = desk.hotel_id
   proved require access.are_parties_of(listed, db, desk.hotel_id, night)
   proved require identical(sent, sent_by(db, desk.hotel_id, night))
   proved require are_candidates(candidates, db, accounts, desk.hotel_id, night)
-  claim if succeeds { is_right_plan(result, db, accounts, our_id, night) }
+  claim if succeeds { is_right_plan(result.0, db, accounts, our_id, night) }
   claim if succeeds {
-    every item in result { has_rooms_and_access(item, db, night) }
+    is_right_offer(result.1, result.0, db, accounts, our_id, night)
+  }
+
+  claim if succeeds {
+    every item in result.0 { has_rooms_and_access(item, db, night) }
   }
 
   unplaced = unplaced_parties(listed, sent)
@@ -144,7 +147,51 @@ fn plan(
     suggestions.map(it => it.party).map(it => it.party_id),
   )
   prove identical(unplaced.map(it => it.id), waiting.map(it => it.party_id))
-  shown
+  (shown, fuller_plan(db, accounts, desk, night, candidates, vacancies, suggestions, shown))
+}
+
+fn fuller_plan(
+  db: State,
+  accounts: Members,
+  desk: Desk,
+  night: Date,
+  candidates: [Listing],
+  vacancies: [Vacancy],
+  suggestions: [Suggestion],
+  shown: [ToPlace],
+) -> Finding<List<ToPlace>> {
+  spec our_id = desk.hotel_id
+  spec sent = sent_by(db, our_id, night)
+  proved require are_candidates(candidates, db, accounts, our_id, night)
+  proved require vacancies.size == candidates.size, suggestions.size == shown.size
+  proved require every at in 0..candidates.size { is_vacancy(vacancies[at], candidates[at], sent) }
+  proved require every turn in 0..shown.size {
+    is_waiting(suggestions[turn].party, shown[turn].party, sent)
+      and is_shown_as(suggestions[turn], shown[turn], candidates)
+  }
+
+  claim is_right_offer(result, shown, db, accounts, our_id, night)
+
+  found = match rearranger.look(suggestions, vacancies) {
+    :found(found) => found
+    :all_placed => return :all_placed
+    :impossible => return :impossible
+    :none_found => return :none_found
+  }
+
+  offered = List.filled_by(shown.size, turn => ToPlace {
+    ..shown[turn],
+    suggested: found[turn].choice.map(at => candidates[at]),
+  })
+
+  prove every turn in 0..offered.size { is_shown_as(found[turn], offered[turn], candidates) }
+  prove every turn in 0..offered.size {
+    is_safe(offered[turn], offered[..turn], db, accounts, our_id, night)
+  } by {
+    suits_is_can_take(db, accounts, our_id, night, candidates, vacancies, found, offered, turn)
+  }
+
+  :found(offered)
 }
 
 pub fn unplaced_parties(listed: [ListedParty], sent: [Placement]) -> List<ListedParty> {
@@ -278,6 +325,40 @@ proof fn totals_agree(suggestions: [Suggestion], shown: [ToPlace], listings: [Li
   }
 }
 
+proof fn suits_is_can_take(
+  db: State,
+  accounts: Members,
+  our_id: Str,
+  night: Date,
+  listings: [Listing],
+  vacancies: [Vacancy],
+  suggestions: [Suggestion],
+  shown: [ToPlace],
+  turn: Int,
+) {
+  spec sent = sent_by(db, our_id, night)
+
+  require are_candidates(listings, db, accounts, our_id, night), vacancies.size == listings.size
+  require every at in 0..listings.size { is_vacancy(vacancies[at], listings[at], sent) }
+  require 0 <= turn < shown.size, suggestions.size == shown.size
+  require every i in 0..shown.size { is_shown_as(suggestions[i], shown[i], listings) }
+  require is_waiting(suggestions[turn].party, shown[turn].party, sent)
+
+  claim every at in 0..listings.size {
+    planner.suits(vacancies[at], at, suggestions[turn].party, suggestions[..turn]) == can_take(
+      listings[at].hotel_id,
+      shown[turn].party,
+      shown[..turn],
+      db,
+      accounts,
+      our_id,
+      night,
+    )
+  } by {
+    totals_agree(suggestions[..turn], shown[..turn], listings, at)
+  }
+}
+
 proof fn best_is_cheapest(
   db: State,
   accounts: Members,
@@ -301,17 +382,5 @@ proof fn best_is_cheapest(
   claim is_cheapest(shown[turn], shown[..turn], db, accounts, our_id, night)
   claim has_rooms_and_access(shown[turn], db, night)
 
-  prove every at in 0..listings.size {
-    planner.suits(vacancies[at], at, suggestions[turn].party, suggestions[..turn]) == can_take(
-      listings[at].hotel_id,
-      shown[turn].party,
-      shown[..turn],
-      db,
-      accounts,
-      our_id,
-      night,
-    )
-  } by {
-    totals_agree(suggestions[..turn], shown[..turn], listings, at)
-  }
+  suits_is_can_take(db, accounts, our_id, night, listings, vacancies, suggestions, shown, turn)
 }

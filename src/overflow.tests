@@ -10,7 +10,7 @@ import ./parties { list_party, needing }
 import ./people { clerk_at }
 import ./placements { Town, ask, asking, confirming, moving, town }
 
-fn suggested(clerk: TestClient) -> List<Text> {
+pub fn suggested(clerk: TestClient) -> List<Text> {
   to_place = clerk.send(Server.overflow.tonight()).to_place
   to_place.map(it => "{it.party.details.reference}: {it.suggested?.hotel.name else "nowhere"}")
 }

@@ -7,6 +7,7 @@ import ../share/rooms { Need, Price }
 import ./access
 import ./attendance
 import ./overflow { ToPlace }
+import ./rearranger { Finding }
 import ./rows { Placement }
 import ./state { State }
 
@@ -28,6 +29,53 @@ pub spec fn is_right_plan(
     and every turn in 0..plan.size {
       is_cheapest(plan[turn], plan[..turn], db, accounts, our_id, night)
     }
+}
+
+// Nothing is offered or said just if everyone has a suggestion. A plan is only said to be impossible
+// for up to 12 parties. That it then is, and that a plan is the best, are left to the tests.
+pub spec fn is_right_offer(
+  finding: Finding<List<ToPlace>>,
+  suggestions: [ToPlace],
+  db: State,
+  accounts: Members,
+  our_id: Str,
+  night: Date,
+) -> Bool {
+  is_anyone_left_out = any item in suggestions { item.suggested is none }
+  match finding {
+    :all_placed => not is_anyone_left_out
+    :impossible => is_anyone_left_out and suggestions.size <= 12
+    :none_found => is_anyone_left_out and suggestions.size > 12
+    :found(plan) => places_more(plan, suggestions) and every turn in 0..plan.size {
+      is_safe(plan[turn], plan[..turn], db, accounts, our_id, night)
+    }
+  }
+}
+
+// It has the same parties, and places each that the suggestions do, and at least one more.
+spec fn places_more(plan: [ToPlace], suggestions: [ToPlace]) -> Bool {
+  plan.size == suggestions.size
+    and (every turn in 0..plan.size {
+      plan[turn].party == suggestions[turn].party
+        and (plan[turn].suggested is not none or suggestions[turn].suggested is none)
+    })
+    and any turn in 0..plan.size {
+      plan[turn].suggested is not none and suggestions[turn].suggested is none
+    }
+}
+
+// If the party is given a hotel, that's shown truly, and can take it as well as those above it.
+pub spec fn is_safe(
+  item: ToPlace,
+  earlier: [ToPlace],
+  db: State,
+  accounts: Members,
+  our_id: Str,
+  night: Date,
+) -> Bool {
+  chosen = item.suggested else return true
+  can_take(chosen.hotel_id, item.party, earlier, db, accounts, our_id, night)
+    and has_rooms_and_access(item, db, night)
 }
 
 pub spec fn sent_by(db: State, our_id: Str, night: Date) -> [Placement] {

@@ -6,6 +6,7 @@ import ./parts { NightHeading, Stat, money_text }
 import ./party_card { PartyCard }
 import ./party_forms { NewPartyForm }
 import ./placement_card { PlacementList }
+import ./plan_offer { PlanOffer, total_of }
 
 view OverflowScreen() at "/overflow" in Shell {
   live tonight = await Server.overflow.tonight()
@@ -31,6 +32,7 @@ view OverflowScreen() at "/overflow" in Shell {
   </dl>
   <div class="with-aside">
     <div class="stack lists">
+      <PlanOffer tonight={@tonight}/>
       <section class="stack to-place">
         <h2>"To place, largest first"</h2>
         if @tonight.to_place.is_empty() { <p class="empty">"Nobody is waiting for a hotel."</p> }
@@ -64,7 +66,5 @@ view OverflowScreen() at "/overflow" in Shell {
 
 // What tonight will cost if every request and suggestion is confirmed.
 fn expected_cost(tonight: Overflow) -> Money {
-  suggested =
-    tonight.to_place.filter_map(it => it.suggested?.posting.price.total_for(it.party.details.need))
-  suggested.sum(it => it) + tonight.sent.sum(it => it.price.total_for(it.party.need))
+  total_of(tonight.to_place) + tonight.sent.sum(it => it.price.total_for(it.party.need))
 }
