@@ -49,9 +49,13 @@ pub fn may_see_board(db: State, user: User) -> Bool {
 // ## Parties
 
 // Another hotel's party gets the same answer as one that doesn't exist.
-pub fn own_party(db: State, desk: Desk, id: Str) -> Party {
+pub fn find_party(db: State, desk: Desk, id: Str) -> Party? {
   if db.parties.get(id) is some(saved) and saved.hotel_id == desk.hotel_id { return saved }
-  fail calls.not_found("That party is no longer on your list.")
+  none
+}
+
+pub fn own_party(db: State, desk: Desk, id: Str) -> Party {
+  find_party(db, desk, id) else fail calls.not_found("That party is no longer on your list.")
 }
 
 // The desk's parties, in the order that they were listed.

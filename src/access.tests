@@ -11,7 +11,9 @@ import ./main { play }
 import ./offers { post_rooms, spare }
 import ./parties { list_party, needing }
 import ./people { clerk_at, invited, seat }
-import ./placements { Town, ask, asking, confirming, moving, town }
+import ./placements { Quote, Town, ask, asking, confirming, moving, town }
+import ./plans
+import ./overflow
 
 // This fails if a user can see or change what's another's, or use what's only for staff. It finds
 // each export by itself. What the app is meant to share is listed here.
@@ -22,6 +24,7 @@ test "each route keeps users apart" with scenarios {
     :shared("/_calls/reset/*"),
     :shared_reply("/_calls/board/tonight"),
     :shared_input("/_calls/placements/request", "hotel_id"),  // A desk may ask any hotel.
+    :shared_input("/_calls/plans/request", "hotel_id"),
 
     // A reference is free text, which two hotels may both use. The party's id is still tried.
     :shared_input("/_calls/parties/update", "reference"),
@@ -99,6 +102,14 @@ fn set_up_users(name: Str) -> Customer {
     if from is :confirmed { receiver.send(confirming(id)) }
     clerk = if last_step.set_by() is :sender { sender } else { receiver }
     clerk.send(moving(id, from, last_step))
+  }
+
+  // This plan is withdrawn, so that its party and its rooms are free again.
+  planned = list_party(sender, needing("{name}-5", 1))
+  quote = Quote { party: planned, hotel_id: receiver_hotel, price: spare(4).price, currency: "USD" }
+  sender.send(Server.plans.request(sender_hotel, [quote]))
+  for open in sender.send(Server.overflow.tonight()).sent.filter(it => it.status is :requested) {
+    sender.send(moving(open.id, :requested, :withdrawn))
   }
 
   _ = ask(sender, needing("{name}-2", 2), receiver_hotel)

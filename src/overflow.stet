@@ -5,6 +5,7 @@ import server/backend { Now, Request, User }
 import server/members { Members }
 import ../share/city { City }
 import ../share/party { ListedParty }
+import ../share/rooms { Space }
 import ./access { Desk }
 import ./attendance
 import ./board { Listing }
@@ -211,7 +212,7 @@ pub fn unplaced_parties(listed: [ListedParty], sent: [Placement]) -> List<Listed
   unplaced
 }
 
-fn waiting_party(party: ListedParty, sent: [Placement]) -> Waiting {
+pub fn waiting_party(party: ListedParty, sent: [Placement]) -> Waiting {
   claim is_waiting(result, party, sent)
 
   declines = sent.filter(it => it.party_id == party.id and it.status is :declined)
@@ -222,22 +223,32 @@ fn waiting_party(party: ListedParty, sent: [Placement]) -> Waiting {
   }
 }
 
-// A request holds no rooms, but a desk shouldn't be told to ask for the same ones twice. One
-// that no longer fits can't be confirmed, so it isn't asking for any of those that are left.
 fn vacancy(listing: Listing, sent: [Placement]) -> Vacancy {
   claim is_vacancy(result, listing, sent)
 
-  var left = listing.left
+  left = left_to_ask(listing.hotel_id, listing.left, sent)
+  Vacancy { hotel_id: listing.hotel_id, left, price: listing.posting.price }
+}
+
+// A request holds no rooms, but a desk shouldn't be told to ask for the same ones twice. One
+// that no longer fits can't be confirmed, so it isn't asking for any of those that are left.
+pub fn left_to_ask(hotel_id: Str, unconfirmed: Space, sent: [Placement]) -> Space {
+  spec rooms = unconfirmed.rooms
+  spec step_free = unconfirmed.step_free
+  claim result.rooms == rooms - rooms_asked(sent, hotel_id, rooms, step_free)
+  claim result.step_free == max(0, step_free - step_free_asked(sent, hotel_id, rooms, step_free))
+
+  var left = unconfirmed
   for placement in sent {
-    is_open = placement.receiver_id == listing.hotel_id and placement.status is :requested
-    if is_open and listing.left.holds(placement.need.space()) {
+    is_open = placement.receiver_id == hotel_id and placement.status is :requested
+    if is_open and unconfirmed.holds(placement.need.space()) {
       left = left.minus(placement.need.space())
     }
   }
 
   // Having asked for too many step-free rooms mustn't rule out a party that needs none.
   left.step_free = max(0, left.step_free)
-  Vacancy { hotel_id: listing.hotel_id, left, price: listing.posting.price }
+  left
 }
 
 fn declines_of(db: State, party_id: Str, sent: [Placement]) -> List<Decline> {

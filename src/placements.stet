@@ -9,7 +9,7 @@ import ../share/status { Status }
 import ./access
 import ./attendance
 import ./parties
-import ./rows { Guests, Offer, Placement, Step }
+import ./rows { Guests, Offer, Party, Placement, Step }
 import ./state { State }
 
 // What a desk saw when it chose to request a placement.
@@ -48,18 +48,21 @@ export mutation request(user: User, edit db: State, edit tx: Tx, seen: Seen<Quot
   check_has_room(db, hotel_id, offer, saved.need)
 
   id = tx.new_id()
-  db.placements.insert(id, Placement {
-    night: saved.night,
-    party_id,
-    sender_id: desk.hotel_id,
-    receiver_id: hotel_id,
-    need: saved.need,
-    guests: saved.guests,
-    price: offer.posting.price,
-    history: [Step { status: :requested, user_id: user.id, at: tx.now }],
-  })
-
+  db.placements.insert(id, new_request(seen.value, saved, user.id, tx.now))
   id
+}
+
+pub fn new_request(quote: Quote, party: Party, user_id: Str, now: Moment) -> Placement {
+  Placement {
+    night: party.night,
+    party_id: quote.party.id,
+    sender_id: party.hotel_id,
+    receiver_id: quote.hotel_id,
+    need: party.need,
+    guests: party.guests,
+    price: quote.price,
+    history: [Step { status: :requested, user_id, at: now }],
+  }
 }
 
 // Confirms, declines, withdraws, cancels or checks in. `message` is for the other desk.

@@ -13,6 +13,7 @@ import ./overflow
 import ./parties
 import ./people
 import ./placements
+import ./plans
 import ./reset
 import ./slips
 import ./state { database }
@@ -37,6 +38,7 @@ pub fn add(edit router: backend.Router) {
   parties.add_routes(edit router)
   people.add_routes(edit router)
   placements.add_routes(edit router)
+  plans.add_routes(edit router)
   reset.add_routes(edit router)
   slips.add_routes(edit router)
   backend.add_sign_out(edit router, database)

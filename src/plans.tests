@@ -1,0 +1,207 @@
+import calls { Edit, ExportCall, Seen }
+import tasks
+import server/scenarios { TestClient, wait }
+import ../share/rooms { Posting }
+import ./account { joined }
+import ./city_settings { set_city }
+import ./main { play }
+import ./offers { post_rooms, spare }
+import ./overflow { Overflow, ToPlace, suggested }
+import ./parties { list_party, needing }
+import ./people { clerk_at, disable, seat }
+import ./placements { Town, ask, asking, confirming, moving, town }
+import ./rearranger { busy_night, couple_left_out, crown_declines, town_with, wheelchair_left_out }
+
+with scenarios
+
+fn quotes_in(plan: [ToPlace], currency: Str) -> List<Quote> {
+  plan.filter_map(item => {
+    listing = try item.suggested
+    some(Quote {
+      party: item.party,
+      hotel_id: listing.hotel_id,
+      price: listing.posting.price,
+      currency,
+    })
+  })
+}
+
+// The call that accepts the fuller plan as it is now, or the suggestions if there's none.
+pub fn accepting(clerk: TestClient) -> ExportCall<()> {
+  shown = clerk.send(Server.overflow.tonight())
+  plan = if shown.fuller is :found(fuller) { fuller } else { shown.to_place }
+  Server.plans.request(shown.hotel_id, quotes_in(plan, shown.city.currency))
+}
+
+// The desk's requests and confirmations.
+fn standing(clerk: TestClient) -> List<Text> {
+  clerk.send(Server.overflow.tonight()).sent
+    .map(it => "{it.party.reference}: {it.receiver.name} for {it.price.total_for(it.party.need)}")
+    .sorted()
+}
+
+// Returns the references that it confirmed.
+fn confirm_all(clerk: TestClient) -> List<Text> {
+  received = clerk.send(Server.offers.ours()).received
+  for placement in received { clerk.send(confirming(placement.id)) }
+  received.map(it => it.party.reference)
+}
+
+test "each hotel gets only its own part of a plan, and can confirm it" {
+  play(() => {
+    Town { ann, bo, cy, .. } = wheelchair_left_out()
+    ann.send(accepting(ann))
+    expect standing(ann) == ["AS-1: Crown for 460.00", "AS-2: Birch for 110.00"]
+    expect ann.send(Server.overflow.tonight()).other_hotels.map(it => it.left.rooms) == [3, 3]
+    expect confirm_all(bo) == ["AS-2"] and confirm_all(cy) == ["AS-1"]
+  })
+}
+
+test "a plan for 22 parties makes 22 requests, which can all be confirmed" {
+  set_time_limit(2m)
+  play(() => {
+    Town { ann, bo, cy, .. } = busy_night(43)
+    ann.send(accepting(ann))
+    expect confirm_all(bo).size == 1 and confirm_all(cy).size == 21
+  })
+}
+
+table Upset       | cause: Str {
+  new_rate        | "Crown has changed its price"
+  new_fare        | "Birch has changed its price"
+  rooms_confirmed | "Birch no longer has the rooms for its share of the plan"
+  rooms_asked_for | "Birch no longer has the rooms for its share of the plan"
+  unattended      | "Crown has nobody at the desk"
+  declined        | "Crown has declined AS-1"
+  party_edited    | "AS-3 has been edited"
+  party_removed   | "AS-3 is no longer on your list"
+  party_requested | "A hotel has already been asked to take AS-3"
+  party_confirmed | "A hotel has already been asked to take AS-3"
+  night_over      | "That night is over"
+  new_currency    | "The currency has changed"
+}
+
+test "a plan that's been upset makes no request, and the clerk is told the cause" {
+  set_time_limit(5m)
+  play(() => {
+    at = couple_left_out()
+    Town { ann, bo, cy, birch, .. } = copy at
+    (di, dorset) = clerk_at("Dorset", "di")
+    (call, last) = (accepting(ann), ann.send(Server.overflow.tonight()).to_place[2].party)
+    upset = Upset.all[each(0..Upset.all.size)]
+    match upset {
+      :new_rate => post_rooms(cy, spare(3, rate: 125))
+      :new_fare => post_rooms(bo, spare(4, fare: 9))
+      :rooms_confirmed => bo.send(confirming(ask(cy, needing("CR-1", 1), birch)))
+      :rooms_asked_for => _ = ask(ann, needing("AS-4", 1), birch)
+      :unattended => disable("cy")
+      :declined => crown_declines(at, "AS-1")
+      :party_edited => {
+        edited = needing("AS-3", 2, note: "A crib")
+        _ = ann.send(Server.parties.update(last.id, Edit.of(last.details, edited)))
+      }
+      :party_removed => ann.send(Server.parties.remove(Seen.of(last)))
+      :party_requested | :party_confirmed => {
+        post_rooms(di, spare(2))
+        id = ann.send(asking(last, dorset))
+        if upset is :party_confirmed { di.send(confirming(id)) }
+      }
+      :night_over => wait(21h)
+      :new_currency => set_city("UTC", "GBP")
+    }
+
+    before = standing(ann)
+    expect ann.send(call) fails e and e.message == "{upset.cause}, so no request was made."
+    expect standing(ann) == before
+  })
+}
+
+test "if a party has just been requested from its hotel in the plan, it's the party that's named" {
+  play(() => {
+    Town { ann, birch, .. } = couple_left_out()
+    call = accepting(ann)
+    _ = ann.send(asking(ann.send(Server.overflow.tonight()).to_place[2].party, birch))
+    expect ann.send(call) fails e and e.message.contains("asked to take AS-3")
+  })
+}
+
+test "step-free rooms have to hold a hotel's whole share too" {
+  play(() => {
+    parties = [needing("AS-1", 1, step_free: 1), needing("AS-2", 1, step_free: 1)]
+    Town { ann, bo, .. } = town_with(spare(5, step_free: 2), spare(0), parties)
+    call = accepting(ann)
+    post_rooms(bo, spare(5, step_free: 1))
+    expect ann.send(call) fails e
+      and e.message.starts_with("Birch no longer has the step-free rooms")
+  })
+}
+
+test "other changes don't stop a plan, or alter it" {
+  set_time_limit(5m)
+  play(() => {
+    Town { ann, bo, cy, birch, .. } = couple_left_out()
+    call = accepting(ann)
+    match each(
+      "cheaper hotel",
+      "new party",
+      "more rooms",
+      "rival request",
+      "withdrawn",
+      "flagged",
+    ) {
+      "cheaper hotel" => post_rooms(clerk_at("Dorset", "di").0, spare(9, rate: 50))
+      "new party" => _ = list_party(ann, needing("AS-4", 4))
+      "more rooms" => post_rooms(bo, Posting { ..spare(9, step_free: 2), note: "Late bar" })
+      "rival request" => _ = ask(cy, needing("CR-1", 4), birch)
+      "withdrawn" => {
+        last = ann.send(Server.overflow.tonight()).to_place[2].party
+        ann.send(moving(ann.send(asking(last, birch)), :requested, :withdrawn))
+      }
+      else => {
+        post_rooms(bo, spare(5))
+        _ = ask(ann, needing("too large", 5), birch)
+        post_rooms(bo, spare(4))
+      }
+    }
+
+    ann.send(call)
+    expect standing(ann).filter(it => it.starts_with("AS"))
+      == ["AS-1: Crown for 370.00", "AS-2: Birch for 210.00", "AS-3: Birch for 210.00"]
+  })
+}
+
+test "a plan is refused once its clerk has left the desk, and for any other desk" {
+  play(() => {
+    Town { ann, cy, astor, crown, .. } = couple_left_out()
+    call = accepting(ann)
+    quotes = quotes_in(ann.send(Server.overflow.tonight()).to_place, "USD")
+    expect cy.send(call) fails e and e.kind is :forbidden
+    expect cy.send(Server.plans.request(crown, quotes)) fails e
+      and e.message.starts_with("AS-1 is no longer on your list")
+
+    seat("ann", each(some(crown), none))
+    expect ann.send(call) fails e and e.kind is :forbidden
+    seat("ann", astor)
+    expect standing(ann).is_empty()
+  })
+}
+
+test "a made-up plan can't send a party twice, or to its own hotel, or to one that hasn't posted" {
+  play(() => {
+    Town { ann, astor, birch, crown, .. } = town()
+    post_rooms(ann, spare(5))
+    party = list_party(ann, needing("AS-1", 1))
+    first = Quote { party, hotel_id: birch, price: spare(1).price, currency: "USD" }
+    other = Quote { ..first, party: list_party(ann, needing("AS-2", 1)) }
+    for (second, cause) in [
+      (copy first, "AS-1 is in the plan twice"),
+      (Quote { ..other, hotel_id: astor }, "Astor is your own hotel"),
+      (Quote { ..other, hotel_id: crown }, "One of the hotels hasn't posted"),
+    ] {
+      expect ann.send(Server.plans.request(astor, [first, second])) fails e
+        and e.message.starts_with(cause)
+    }
+
+    expect standing(ann).is_empty()
+  })
+}
