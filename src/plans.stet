@@ -1,5 +1,7 @@
 // Requesting all of a plan at once: the suggestions, or a fuller one.
 import calls
+import codec
+import sha256
 import time { Date }
 import server/backend { Tx, User }
 import ../share/party { ListedParty }
@@ -39,10 +41,19 @@ export mutation request(
   // This comes last, since a party that's already been requested would be counted twice.
   for quote in quotes { check_share(db, night, sent, quotes, quote.hotel_id) }
 
+  plan_id = tx.new_id()
   for quote in quotes {
     party = access.own_party(db, desk, quote.party.id)
-    db.placements.insert(tx.new_id(), placements.new_request(quote, party, user.id, tx.now))
+    made = placements.new_request(quote, party, user.id, tx.now)
+    db.placements.insert(request_id(plan_id, quote.party.id), made)
   }
+}
+
+// A new id begins with a counter, so with one for each request, a hotel could tell from the gaps
+// how many went elsewhere. These all begin as the plan's does, and the rest of that is never shown.
+fn request_id(plan_id: Str, party_id: Str) -> Text {
+  scrambled = codec.hex(sha256.hmac(plan_id, party_id).to_send())
+  plan_id.first_bytes(14) + scrambled.first_bytes(18)
 }
 
 fn check_party(db: State, desk: Desk, night: Date, seen: ListedParty) {

@@ -11,7 +11,8 @@ import ./main { play }
 import ./offers { post_rooms, spare }
 import ./parties { list_party, needing }
 import ./people { invited, seat }
-import ./placements { Town, ask, asking, confirming, moving, town }
+import ./placements { Quote, Town, ask, asking, confirming, moving, town }
+import ./plans
 
 with scenarios
 
@@ -24,7 +25,12 @@ fn pry(outsider: TestClient, guess: ListedParty, hotel_id: Str) {
 
   // A reference that was taken across hotels would give the party away.
   their_hotel = outsider.send(Server.board.tonight())?.our_hotel_id else ""
+  _ = outsider.post_call(Server.plans.request(their_hotel, [quote_for(guess, hotel_id)]))
   _ = outsider.post_call(Server.parties.add(their_hotel, time.date(Clock.now()), guess.details))
+}
+
+fn quote_for(party: ListedParty, hotel_id: Str) -> Quote {
+  Quote { party, hotel_id, price: spare(1).price, currency: "USD" }
 }
 
 test "a hotel that we've asked can't tell that we have another party, and nor can a coordinator" {
@@ -84,5 +90,24 @@ test "a coordinator, a rival desk and a former clerk can't tell that a request w
       _ = outsider.post_call(confirming(id))
       pry(outsider, listed, birch)
     }
+  })
+}
+
+test "a hotel can't tell that its requests came with others for another hotel" {
+  set_time_limit(5m)
+  two_worlds.run(play, worlds => {
+    Town { ann, bo, cy, astor, birch, crown } = town()
+    post_rooms(cy, spare(9))
+    quotes = List.filled_by(4, i => {
+      quote_for(list_party(ann, needing("AS-{i}", 1)), if i % 2 == 0 { crown } else { birch })
+    })
+
+    _ = worlds.secretly_either(
+      owner: ann,
+      outsiders: [copy bo],
+      () => ann.post_call(Server.plans.request(astor, quotes)),
+      () => ann.post_call(Server.plans.request(astor, [quotes[1], quotes[3]])),
+    )
+    pry(bo, quotes[0].party, crown)
   })
 }
