@@ -89,6 +89,11 @@ form.card > p { margin: 0 }
 .total { flex: 1 1 auto }
 .total b { font-size: 1.15rem }
 .total small { display: block; color: var(--muted-foreground) }
+.to-place > header h2 { margin: 0 }
+.chosen-plan { width: 42rem; overflow-wrap: anywhere }
+@media screen {
+  .chosen-plan .plan { max-height: 50dvh; overflow-y: auto }
+}
 
 /* The guests' slip */
 .slip { max-width: 34rem; padding: 2rem; border-top: .5rem solid var(--brass); overflow-wrap: anywhere }

@@ -1,6 +1,7 @@
 import calls { Edit, ExportCall, Seen }
 import tasks
-import server/scenarios { TestClient, wait }
+import test_tabs { css }
+import server/scenarios { TestClient, becomes_true, wait }
 import ../share/rooms { Posting }
 import ./account { joined }
 import ./city_settings { set_city }
@@ -10,7 +11,9 @@ import ./overflow { Overflow, ToPlace, suggested }
 import ./parties { list_party, needing }
 import ./people { clerk_at, disable, seat }
 import ./placements { Town, ask, asking, confirming, moving, town }
-import ./rearranger { busy_night, couple_left_out, crown_declines, town_with, wheelchair_left_out }
+import ./rearranger {
+  busy_night, couple_left_out, crown_declines, plan_in, town_with, wheelchair_left_out,
+}
 
 with scenarios
 
@@ -203,5 +206,119 @@ test "a made-up plan can't send a party twice, or to its own hotel, or to one th
     }
 
     expect standing(ann).is_empty()
+  })
+}
+
+// ## On the overflow screen
+
+const couple_placed =
+  "AS-1 | Crown | $370.00 | AS-2 | Birch | $210.00 | AS-3 | Birch | $210.00 | Total $790.00"
+
+test "a clerk reads the offer, goes back, and then accepts it" with test_tabs {
+  play(() => {
+    ann = wheelchair_left_out().ann
+    tab = ann.open_tab("/overflow")
+    expect not tab.is_visible("Request all")
+    tab.click("Request this plan")
+    expect tab.is_visible("Request rooms for 2 parties?")
+    expect plan_in(tab, "dialog")
+      .starts_with("AS-1 | Crown | $460.00 | AS-2 | Birch | $110.00 | Total $570.00")
+    tab.click("Go back")
+    expect standing(ann).is_empty()
+
+    tab.click("Request this plan")
+    tab.click("Send requests")
+    expect standing(ann) == ["AS-1: Crown for 460.00", "AS-2: Birch for 110.00"]
+    expect tab.count(css(".chosen-plan, .fuller, .no-plan")) == 0
+    expect tab.texts(css(".stats dd")) == ["0", "4", "0", "$570.00"]
+  })
+}
+
+test "a plan doesn't change as it's read, and is requested as it's shown or not at all"
+    with test_tabs {
+  set_time_limit(5m)
+  play(() => {
+    Town { ann, cy, .. } = couple_left_out()
+    tab = ann.open_tab("/overflow")
+    tab.click("Request this plan")
+    cause =
+      each("", "Crown has changed its price", "The currency has changed", "That night is over")
+    match cause {
+      "" => post_rooms(clerk_at("Dorset", "di").0, spare(9, rate: 50))
+      "Crown has changed its price" => post_rooms(cy, spare(3, rate: 125))
+      "The currency has changed" => set_city("UTC", "GBP")
+      else => wait(21h)
+    }
+
+    // The screen behind the dialog has moved on.
+    expect becomes_true(2m, () => not plan_in(tab, ".fuller").contains("Total $790.00"))
+    wait(1s)
+    expect plan_in(tab, "dialog").starts_with(couple_placed)
+    tab.click("Send requests")
+    if cause.is_empty() {
+      expect standing(ann)
+        == ["AS-1: Crown for 370.00", "AS-2: Birch for 210.00", "AS-3: Birch for 210.00"]
+    } else {
+      expect tab.has_text(css(".chosen-plan"), "{cause}, so no request was made.")
+      expect standing(ann).is_empty() and plan_in(tab, "dialog").starts_with(couple_placed)
+    }
+  })
+}
+
+test "Request all leaves out a party that has no suggestion, and each is then answered alone"
+    with test_tabs {
+  play(() => {
+    Town { ann, bo, .. } = couple_left_out()
+    tab = ann.open_tab("/overflow")
+    tab.click("Request all")
+    expect plan_in(tab, "dialog")
+      .starts_with("AS-1 | Birch | $310.00 | AS-2 | Crown | $250.00 | Total $560.00")
+    tab.click("Send requests")
+    expect standing(ann) == ["AS-1: Birch for 310.00", "AS-2: Crown for 250.00"]
+    expect suggested(ann) == ["AS-3: nowhere"] and tab.count(css(".fuller")) == 0
+
+    bo.send(moving(bo.send(Server.offers.ours()).received[0].id, :requested, :declined))
+    offered = css(".to-place .hotel-name, .to-place .cost b")
+    expect becomes_true(5s, () => tab.texts(offered) == ["Birch", "$210.00"])
+    expect suggested(ann) == ["AS-1: nowhere", "AS-3: Birch"]
+    expect standing(ann) == ["AS-2: Crown for 250.00"]
+  })
+}
+
+// ## Races and faults
+
+test "when two clerks accept plans together, one is requested whole and the other is refused" {
+  play(() => {
+    Town { ann, astor, .. } = couple_left_out()
+    clerks = [copy ann, joined("abe")]
+    seat("abe", astor)
+    all = Server.plans.request(
+      astor,
+      quotes_in(ann.send(Server.overflow.tonight()).to_place, "USD"),
+    )
+    is_same = each(true, false)
+    presses = [copy all, if is_same { all } else { accepting(ann) }]
+    simulate(only: [], () => {
+      replies = tasks.map_index(2, i => clerks[i].post_call(presses[i]))
+      expect replies.count(reply => reply.status() == 200) == 1
+      expect replies.count(reply => reply.contains("already been asked to take AS-1")) == 1
+      if is_same or replies[0].status() == 200 {
+        expect standing(ann) == ["AS-1: Birch for 310.00", "AS-2: Crown for 250.00"]
+      } else {
+        expect standing(ann)
+          == ["AS-1: Crown for 370.00", "AS-2: Birch for 210.00", "AS-3: Birch for 210.00"]
+      }
+    })
+  })
+}
+
+test "a plan is saved whole or not at all, and once, even if the server crashes or its disk fails" {
+  play(() => {
+    ann = couple_left_out().ann
+    (call, same_press) = (accepting(ann), ann.with_header("idempotency-key", "one-press"))
+    _ = simulate(() => same_press.post_call(call))
+    expect standing(ann).size is 0 | 3
+    same_press.send(call)
+    expect standing(ann).size == 3
   })
 }

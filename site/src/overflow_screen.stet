@@ -1,18 +1,25 @@
 // The sending desk's screen.
 import ../../share/rooms { Money }
-import ../../src/overflow { Overflow }
+import ../../src/overflow { Overflow, ToPlace }
 import ./layout { Shell }
 import ./parts { NightHeading, Stat, money_text }
 import ./party_card { PartyCard }
 import ./party_forms { NewPartyForm }
 import ./placement_card { PlacementList }
-import ./plan_offer { PlanOffer, total_of }
+import ./plan_offer { ChosenPlan, PlanDialog, PlanOffer, total_of }
 
 view OverflowScreen() at "/overflow" in Shell {
   live tonight = await Server.overflow.tonight()
   live asked = @tonight.sent.filter(it => it.status is :requested)
   live placed = @tonight.sent.filter(it => it.status.holds_rooms())
   live unattended = @tonight.other_hotels.filter(it => not it.is_attended).map(it => it.hotel_id)
+
+  // This is here so that its dialog stays, even if the offer or the button that opened it goes.
+  var chosen: ChosenPlan? = none
+
+  fn choose(plan: List<ToPlace>) {
+    @chosen = ChosenPlan { sender_id: @tonight.hotel_id, currency: @tonight.city.currency, plan }
+  }
 
   <header>
     <NightHeading title="Our overflow" night={@tonight.night}/>
@@ -32,9 +39,14 @@ view OverflowScreen() at "/overflow" in Shell {
   </dl>
   <div class="with-aside">
     <div class="stack lists">
-      <PlanOffer tonight={@tonight}/>
+      <PlanOffer tonight={@tonight} on.choose={choose(value)}/>
       <section class="stack to-place">
-        <h2>"To place, largest first"</h2>
+        <header class="row">
+          <h2>"To place, largest first"</h2>
+          if @tonight.to_place.count(it => it.suggested is not none) >= 2 {
+            <button class="end" on.click={choose(@tonight.to_place)}>"Request all"</button>
+          }
+        </header>
         if @tonight.to_place.is_empty() { <p class="empty">"Nobody is waiting for a hotel."</p> }
         <ul class="cards">
           for item in @tonight.to_place key item.party.id {
@@ -62,6 +74,7 @@ view OverflowScreen() at "/overflow" in Shell {
     </div>
     <NewPartyForm hotel_id={@tonight.hotel_id} night={@tonight.night}/>
   </div>
+  if @chosen is some(chosen) { <PlanDialog chosen={chosen} on.close={@chosen = none}/> }
 }
 
 // What tonight will cost if every request and suggestion is confirmed.

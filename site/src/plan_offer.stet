@@ -1,18 +1,21 @@
-// A plan that places more parties than the suggestions do, or word that there's none.
+// A plan that places more parties than the suggestions do, and the dialog that requests a plan.
+import widgets/dialog
 import ../../share/rooms { Money }
 import ../../src/overflow { Overflow, ToPlace }
+import ../../src/placements { Quote }
+import ../../src/plans
 import ./parts { Cost, HotelName, PartySummary, money_text }
 
-pub view PlanOffer(tonight: Overflow) {
+pub view PlanOffer(tonight: Overflow, on.choose: List<ToPlace>) {
   match tonight.fuller {
-    :found(plan) => <FullerPlan plan={plan} tonight={tonight}/>
+    :found(plan) => <FullerPlan plan={plan} tonight={tonight} on.choose={on.choose(plan)}/>
     :impossible => <p class="alert no-plan">"No rearranging would place more parties."</p>
     :none_found => <p class="alert no-plan">"No plan that places more parties was found."</p>
     :all_placed => {}
   }
 }
 
-view FullerPlan(plan: List<ToPlace>, tonight: Overflow) {
+view FullerPlan(plan: List<ToPlace>, tonight: Overflow, on.choose) {
   live currency = tonight.city.currency
   live left_out = plan.filter(it => it.suggested is none).map(it => it.party.details.reference)
   live gained = tonight.to_place.count(it => it.suggested is none) - @left_out.size
@@ -32,8 +35,45 @@ view FullerPlan(plan: List<ToPlace>, tonight: Overflow) {
         <b>"Total {money_text(total_of(plan), @currency)}"</b>
         <small>{difference(total_of(plan) - total_of(tonight.to_place), @currency)}</small>
       </p>
+      <button class="primary" on.click={on.choose()}>"Request this plan"</button>
     </footer>
   </section>
+}
+
+// A copy of all that the dialog shows and sends, so that none of it changes while it's read.
+pub data ChosenPlan { sender_id: Text, currency: Text, plan: List<ToPlace> }
+
+pub view PlanDialog(chosen: ChosenPlan, on.close) {
+  live quotes = chosen.plan.filter_map(item => item.suggested.map(listing => Quote {
+    party: item.party,
+    hotel_id: listing.hotel_id,
+    price: listing.posting.price,
+    currency: chosen.currency,
+  }))
+
+  <dialog.Dialog class="chosen-plan" aria-label="Request a plan" on.close={on.close()}>
+    <form
+      on.submit={
+        await Server.plans.request(chosen.sender_id, @quotes)
+        on.close()
+      }
+    >
+      <h2>"Request rooms for {@quotes.size.with_noun("party", "parties")}?"</h2>
+      <ul class="list plan" tabindex="0" aria-label="Parties and hotels">
+        for item in chosen.plan key item.party.id {
+          <PlanLine item={item} currency={chosen.currency}/>
+        }
+      </ul>
+      <p class="total">
+        <b>"Total {money_text(total_of(chosen.plan), chosen.currency)}"</b>
+        <small>"Each request is answered on its own, and holds no rooms until it's confirmed."</small>
+      </p>
+      <footer>
+        <button type="button" on.click={on.close()}>"Go back"</button>
+        <button class="primary">"Send requests"</button>
+      </footer>
+    </form>
+  </dialog.Dialog>
 }
 
 // Draws nothing for a party that has no hotel.
