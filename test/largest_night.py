@@ -1,0 +1,120 @@
+#!/usr/bin/env python3
+# Runs the built server with 100 hotels, and first 12 and then 1,000 parties. It fails if the
+# overflow screen's query takes over a second, or if the plan that it offers can't be requested.
+import http.client, json, os, subprocess, sys, time, uuid
+
+PORT = int(os.environ["PORT"])
+ADMIN = {"email": "admin@example.com", "password": "a-password"}
+LONGEST_NOTE = "\U0001F6CF" * 200
+cookie = ""
+
+
+def call(route, **arguments):
+    global cookie
+    connection = http.client.HTTPConnection("127.0.0.1", PORT, timeout=60)
+    headers = {"content-type": "application/json", "idempotency-key": uuid.uuid4().hex, "cookie": cookie}
+    body = json.dumps(arguments, ensure_ascii=False).encode()
+    connection.request("POST", "/_calls/" + route, body, headers)
+    reply = connection.getresponse()
+    text = reply.read()
+    assert reply.status == 200, (route, reply.status, text[:500])
+    cookie = reply.getheader("set-cookie", cookie).split(";")[0]
+    return json.loads(text)
+
+
+def sign_in():
+    for _ in range(300):
+        try:
+            return call("account/sign_in", **ADMIN)
+        except ConnectionError:
+            time.sleep(0.1)
+    sys.exit("the server didn't start")
+
+
+def seat(email, hotel_id):
+    person = next(it for it in call("people/list") if it["email"] == email)
+    seen = {"person_id": person["id"], "hotel_id": person.get("hotel_id")}
+    call("people/set_desk", seen=seen, hotel_id=hotel_id)
+
+
+def add_hotel(number):
+    hotel = {"name": f"Hotel {number:03}", "address": "1 Main Street", "phone": "555 0100"}
+    hotel_id = call("hotels/add", hotel=hotel)
+    call("people/invite", name=f"Clerk {number}", email=f"clerk{number}@example.com", role="clerk")
+    seat(f"clerk{number}@example.com", hotel_id)
+    return hotel_id
+
+
+def post(hotel_id, rooms, step_free, rate):
+    seat(ADMIN["email"], hotel_id)
+    shown = call("offers/ours")
+    posting = {"rooms": rooms, "step_free": step_free, "price": {"rate": rate, "taxi_fare": 10}}
+    change = {"was": shown.get("posting"), "now": posting}
+    call("offers/post", hotel_id=hotel_id, night=shown["night"], change=change)
+
+
+def list_parties(hotel_id, needs):
+    seat(ADMIN["email"], hotel_id)
+    night = call("offers/ours")["night"]
+    for rooms, step_free in needs:
+        need = {"rooms": rooms, "step_free": step_free}
+        details = {"reference": uuid.uuid4().hex[:30], "need": need, "note": LONGEST_NOTE}
+        call("parties/add", hotel_id=hotel_id, night=night, details=details)
+
+
+def timed(what, route, **arguments):
+    began = time.monotonic()
+    answer = call(route, **arguments)
+    seconds = time.monotonic() - began
+    print(f"{what}: {seconds:.3f} s")
+    return seconds, answer
+
+
+def check_plan(count):
+    # Other tests run beside this one, so it goes by the quickest of a few tries.
+    tries = [timed(f"the screen, with {count} parties", "overflow/tonight") for _ in range(5)]
+    assert min(seconds for seconds, _ in tries) < 1
+    shown = tries[0][1]
+    assert all(answer == shown for _, answer in tries)
+    assert any(it.get("suggested") is None for it in shown["to_place"])
+
+    quotes = [
+        {
+            "party": it["party"],
+            "hotel_id": it["suggested"]["hotel_id"],
+            "price": it["suggested"]["posting"]["price"],
+            "currency": "USD",
+        }
+        for it in shown["fuller"]["found"]
+    ]
+    timed(f"requesting {count}", "plans/request", sender_id=shown["hotel_id"], quotes=quotes)
+    after = timed("the screen afterward", "overflow/tonight")[1]
+    assert len(after["sent"]) == count and after["to_place"] == []
+
+
+settings = {
+    "ADMIN_EMAIL": ADMIN["email"],
+    "ADMIN_PASSWORD": ADMIN["password"],
+    "SMTP": "log",
+}
+server = subprocess.Popen(
+    os.environ["PROGRAM"], env=os.environ | settings, stdout=subprocess.DEVNULL, stderr=subprocess.DEVNULL
+)
+try:
+    sign_in()
+    first_sender, second_sender, cheapest, *others = [add_hotel(number) for number in range(102)]
+
+    # Nearly any hotel can take any group, which is the most work. The suggestions fill the only
+    # hotel that has step-free rooms, just before the parties that need them.
+    for number, hotel_id in enumerate(others):
+        post(hotel_id, 999, 0, 300 - number)
+    post(cheapest, 22, 22, 100)
+    list_parties(first_sender, [(2, 0)] * 11 + [(1, 1)])
+    check_plan(12)
+
+    post(cheapest, 999, 999, 100)
+    list_parties(second_sender, [(2, 0)] * 499 + [(1, 1)] * 501)
+    check_plan(1000)
+finally:
+    server.terminate()
+    server.wait()
