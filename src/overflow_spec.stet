@@ -31,8 +31,9 @@ pub spec fn is_right_plan(
     }
 }
 
-// Nothing is offered or said just if everyone has a suggestion. A plan is only said to be impossible
-// for up to 12 parties. That it then is, and that a plan is the best, are left to the tests.
+// Nothing is offered or said just if everyone has a suggestion. A plan is only said to be
+// impossible for up to 12 parties. That it then is, and that a plan is the best, are left to the
+// tests.
 pub spec fn is_right_offer(
   finding: Finding<List<ToPlace>>,
   suggestions: [ToPlace],

@@ -86,6 +86,17 @@ export mutation move_to(
           >= offer.posting.rooms - offer.posting.step_free)
   }
 
+  // If a hotel had room for this party and others together, it still has room for the others. So
+  // the order in which it confirms them doesn't matter.
+  claim if succeeds and to is :confirmed {
+    db.placements.row(seen.value.id) is some(made)
+      and (old db).offers.row((made.night, made.receiver_id)) is some(before)
+      and db.offers.row((made.night, made.receiver_id)) is some(after)
+      and every others: Need {
+        if has_room_for_both(before, made.need, others) { has_room(after, others) }
+      }
+  }
+
   id = seen.value.id
   var placement = access.placement_to_move(db, access.desk_of(db, user), id, to)
   db.check_is_tonight(placement.night, tx.now)
@@ -141,9 +152,14 @@ table where_it_stands(current: Status) -> Str {
 //
 // These don't use the tables of steps or the indexes, which the mutations share with the rules.
 
-spec fn has_room(offer: Offer, need: Need) -> Bool {
+pub spec fn has_room(offer: Offer, need: Need) -> Bool {
   offer.taken.rooms + need.rooms <= offer.posting.rooms
     and offer.taken.step_free + need.step_free <= offer.posting.step_free
+}
+
+spec fn has_room_for_both(offer: Offer, first: Need, second: Need) -> Bool {
+  offer.taken.rooms + first.rooms + second.rooms <= offer.posting.rooms
+    and offer.taken.step_free + first.step_free + second.step_free <= offer.posting.step_free
 }
 
 spec fn may_request(db: State, accounts: Members, user_id: Str, now: Moment, quote: Quote) -> Bool {

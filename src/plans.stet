@@ -4,13 +4,16 @@ import codec
 import sha256
 import time { Date }
 import server/backend { Tx, User }
-import ../share/party { ListedParty }
+import server/members { Members }
+import server/private_rows { Private }
+import ../share/party { ListedParty, PartyDetails }
 import ../share/rooms { Space }
 import ./access { Desk }
 import ./attendance
 import ./overflow
+import ./overflow_spec { has_declined, rooms_asked, sent_by, step_free_asked }
 import ./placements { Quote }
-import ./rows { Placement }
+import ./rows { Guests, Placement }
 import ./state { State }
 
 // Makes each of the requests that a clerk at `sender_id` was shown, or else none of them.
@@ -21,31 +24,75 @@ export mutation request(
   sender_id: Text,
   quotes: List<Quote>,
 ) {
+  claim succeeds
+    == ((old db).desks.row(user.id) == sender_id
+      and still_holds(old db, old tx.members, old tx.now, sender_id, quotes))
+  claim if succeeds { adds_just(quotes, sender_id, old db, db) } else { identical(db, old db) }
+
   desk = access.desk_at(db, user, sender_id)
-  night = db.night_at(tx.now)
+  check_plan(db, tx.members, desk, tx.now, quotes)
+
+  plan_id = tx.new_id()
+  for done, quote in quotes {
+    invariant adds_just(quotes[..done], sender_id, old db, db)
+    invariant every later in quotes[done..] { is_free(db, later.party.id) }
+    invariant every id: Text {
+      if (old db).placements.row(id) is none and db.placements.row(id) is some(made) {
+        stands_alone(db, id, made.party_id)
+      }
+    }
+
+    party = access.own_party(db, desk, quote.party.id)
+    made = placements.new_request(quote, party, user.id, tx.now)
+    db.placements.insert(request_id(plan_id, quote.party.id), made)
+  }
+
+  // The rule that a party is never split goes by this count.
+  prove every id: Text {
+    if (old db).placements.row(id) is none and db.placements.row(id) is some(made) {
+      db.placements.count_by(it => it.standing, made.party_id) <= 1
+    }
+  } by {
+    if (old db).placements.row(id) is none and db.placements.row(id) is some(made) {
+      is_counted_once(db, id, made.party_id)
+    }
+  }
+}
+
+fn check_plan(db: State, accounts: Members, desk: Desk, now: Moment, quotes: [Quote]) {
+  claim succeeds == still_holds(db, accounts, now, desk.hotel_id, quotes)
+  claim if succeeds {
+    every quote in quotes { fits_alone(db, db.night_at(now), quote) }
+  }
+
+  night = db.night_at(now)
   sent = access.own_placements(db, desk, :sender, night).map(row => row.1)
-  attended = attendance.attended_hotels(db, tx.members)
+  attended = attendance.attended_hotels(db, accounts)
   for turn, quote in quotes {
+    invariant quotes[..turn].all_distinct(it => it.party.id)
+    invariant every it in quotes[..turn] {
+      is_party_as_seen(db, desk.hotel_id, night, it.party)
+        and attendance.is_attended(db, accounts, it.hotel_id)
+        and is_hotel_as_seen(db, desk.hotel_id, night, sent, it)
+    }
+
     check_party(db, desk, night, quote.party)
     if quotes[..turn].any(it => it.party.id == quote.party.id) {
       fail refusal("{quote.party.details.reference} is in the plan twice")
     }
 
-    if quote.hotel_id == desk.hotel_id {
-      fail refusal("{db.hotel(desk.hotel_id).name} is your own hotel")
-    }
-
-    check_hotel(db, night, attended, sent, quote)
+    check_hotel(db, desk, night, attended, sent, quote)
   }
 
   // This comes last, since a party that's already been requested would be counted twice.
-  for quote in quotes { check_share(db, night, sent, quotes, quote.hotel_id) }
+  for turn, quote in quotes {
+    invariant every it in quotes[..turn] {
+      holds_share(db, night, sent, quotes, it.hotel_id) and fits_alone(db, night, it)
+    }
 
-  plan_id = tx.new_id()
-  for quote in quotes {
-    party = access.own_party(db, desk, quote.party.id)
-    made = placements.new_request(quote, party, user.id, tx.now)
-    db.placements.insert(request_id(plan_id, quote.party.id), made)
+    check_share(db, night, sent, quotes, quote.hotel_id)
+    prove quote.party.details.need.rooms <= rooms_in(quotes, quote.hotel_id)
+    prove quote.party.details.need.step_free <= step_free_in(quotes, quote.hotel_id)
   }
 }
 
@@ -57,6 +104,8 @@ fn request_id(plan_id: Str, party_id: Str) -> Text {
 }
 
 fn check_party(db: State, desk: Desk, night: Date, seen: ListedParty) {
+  claim succeeds == is_party_as_seen(db, desk.hotel_id, night, seen)
+
   reference = seen.details.reference
   saved =
     access.find_party(db, desk, seen.id) else fail refusal("{reference} is no longer on your list")
@@ -65,13 +114,27 @@ fn check_party(db: State, desk: Desk, night: Date, seen: ListedParty) {
     fail refusal("A hotel has already been asked to take {reference}")
   }
 
-  if access.read_party(desk, saved) != seen.details { fail refusal("{reference} has been edited") }
+  details = access.read_party(desk, saved)
+  prove saved.guests
+    == Private(desk.hotel_id, Guests { reference: details.reference, note: details.note })
+  if details != seen.details { fail refusal("{reference} has been edited") }
 }
 
-fn check_hotel(db: State, night: Date, attended: Set<Text>, sent: [Placement], quote: Quote) {
+fn check_hotel(
+  db: State,
+  desk: Desk,
+  night: Date,
+  attended: Set<Text>,
+  sent: [Placement],
+  quote: Quote,
+) {
+  claim succeeds
+    == (attended.has(quote.hotel_id) and is_hotel_as_seen(db, desk.hotel_id, night, sent, quote))
+
   offer = db.offers.get((night, quote.hotel_id))
     else fail refusal("One of the hotels hasn't posted any rooms for tonight")
   name = db.hotel(quote.hotel_id).name
+  if quote.hotel_id == desk.hotel_id { fail refusal("{name} is your own hotel") }
   if quote.currency != db.city.currency { fail refusal("The currency has changed") }
   if quote.price != offer.posting.price { fail refusal("{name} has changed its price") }
   if not attended.has(quote.hotel_id) { fail refusal("{name} has nobody at the desk") }
@@ -82,6 +145,8 @@ fn check_hotel(db: State, night: Date, attended: Set<Text>, sent: [Placement], q
 
 // Parties that each fit may not fit together.
 fn check_share(db: State, night: Date, sent: [Placement], quotes: [Quote], hotel_id: Str) {
+  claim succeeds == holds_share(db, night, sent, quotes, hotel_id)
+
   offer = db.offers.get((night, hotel_id)) else panic("check_hotel has found it")
   share = Space {
     rooms: quotes.sum(it => if it.hotel_id == hotel_id { it.party.details.need.rooms } else { 0 }),
@@ -93,10 +158,137 @@ fn check_share(db: State, night: Date, sent: [Placement], quotes: [Quote], hotel
   }
 
   left = overflow.left_to_ask(hotel_id, offer.left(), sent)
-  if not left.holds(share) {
+  if not (offer.left().holds(share) and left.holds(share)) {
     kind = if share.rooms > left.rooms { "rooms" } else { "step-free rooms" }
     fail refusal("{db.hotel(hotel_id).name} no longer has the {kind} for its share of the plan")
   }
 }
 
 fn refusal(cause: Str) -> calls.CallError { calls.invalid("{cause}, so no request was made.") }
+
+// ## What the claims mean
+
+// No party comes twice, and nothing that a request rests on has changed.
+spec fn still_holds(
+  db: State,
+  accounts: Members,
+  now: Moment,
+  sender_id: Str,
+  quotes: [Quote],
+) -> Bool {
+  night = db.night_at(now)
+  sent = sent_by(db, sender_id, night)
+  quotes.all_distinct(it => it.party.id) and every quote in quotes {
+    is_party_as_seen(db, sender_id, night, quote.party)
+      and attendance.is_attended(db, accounts, quote.hotel_id)
+      and is_hotel_as_seen(db, sender_id, night, sent, quote)
+      and holds_share(db, night, sent, quotes, quote.hotel_id)
+  }
+}
+
+// It's one of the desk's parties for the night, with no request or confirmation that stands.
+spec fn is_party_as_seen(db: State, our_id: Str, night: Date, seen: ListedParty) -> Bool {
+  party = db.parties.row(seen.id) else return false
+  PartyDetails { reference, need, note } = seen.details
+  party.hotel_id == our_id
+    and party.night == night
+    and party.need == need
+    and party.guests == Private(our_id, Guests { reference, note })
+    and is_free(db, seen.id)
+}
+
+spec fn is_free(db: State, party_id: Str) -> Bool {
+  every id: Text {
+    if db.placements.row(id) is some(other) and other.party_id == party_id {
+      other.status is :declined | :withdrawn | :canceled
+    }
+  }
+}
+
+// It's another hotel, which asks that price and hasn't declined the party.
+spec fn is_hotel_as_seen(
+  db: State,
+  our_id: Str,
+  night: Date,
+  sent: [Placement],
+  quote: Quote,
+) -> Bool {
+  quote.hotel_id != our_id
+    and db.offers.row((night, quote.hotel_id))?.posting.price == quote.price
+    and quote.currency == db.city.currency
+    and not has_declined(quote.hotel_id, quote.party.id, sent)
+}
+
+// That's after its confirmations, and those of the desk's open requests that it could still
+// confirm.
+spec fn holds_share(
+  db: State,
+  night: Date,
+  sent: [Placement],
+  quotes: [Quote],
+  hotel_id: Str,
+) -> Bool {
+  offer = db.offers.row((night, hotel_id)) else return false
+  rooms = offer.posting.rooms - offer.taken.rooms
+  step_free = offer.posting.step_free - offer.taken.step_free
+  rooms_in(quotes, hotel_id) <= rooms - rooms_asked(sent, hotel_id, rooms, step_free)
+    and step_free_in(quotes, hotel_id) <= step_free
+    and step_free_in(quotes, hotel_id)
+      <= max(0, step_free - step_free_asked(sent, hotel_id, rooms, step_free))
+}
+
+spec fn fits_alone(db: State, night: Date, quote: Quote) -> Bool {
+  db.offers.row((night, quote.hotel_id)) is some(offer)
+    and placements.has_room(offer, quote.party.details.need)
+}
+
+spec fn rooms_in(quotes: [Quote], hotel_id: Str) -> Int {
+  quotes.sum(it => if it.hotel_id == hotel_id { it.party.details.need.rooms } else { 0 })
+}
+
+spec fn step_free_in(quotes: [Quote], hotel_id: Str) -> Int {
+  claim 0 <= result <= rooms_in(quotes, hotel_id)
+
+  quotes.sum(it => if it.hotel_id == hotel_id { it.party.details.need.step_free } else { 0 })
+}
+
+// There's a new request for each quote, and no other placement is added or changed.
+spec fn adds_just(quotes: [Quote], sender_id: Str, before: State, after: State) -> Bool {
+  (every quote in quotes {
+    any id: Text {
+      before.placements.row(id) is none
+        and is_request_for(after.placements.row(id), sender_id, quote)
+    }
+  })
+    and every id: Text {
+      identical(after.placements.row(id), before.placements.row(id))
+        or (before.placements.row(id) is none
+          and any quote in quotes { is_request_for(after.placements.row(id), sender_id, quote) })
+    }
+}
+
+spec fn is_request_for(row: Placement?, sender_id: Str, quote: Quote) -> Bool {
+  row is some(made)
+    and made.status is :requested
+    and made.party_id == quote.party.id
+    and made.sender_id == sender_id
+    and made.receiver_id == quote.hotel_id
+    and made.need == quote.party.details.need
+    and made.price == quote.price
+}
+
+// No placement but this one stands for the party.
+spec fn stands_alone(db: State, id: Str, party_id: Str) -> Bool {
+  every other_id: Text {
+    if db.placements.row(other_id) is some(other)
+        and other.party_id == party_id
+        and other.status.stands() {
+      other_id == id
+    }
+  }
+}
+
+proof fn is_counted_once(db: State, id: Str, party_id: Str) {
+  require stands_alone(db, id, party_id)
+  claim db.placements.count_by(it => it.standing, party_id) <= 1
+}

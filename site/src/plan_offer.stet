@@ -66,7 +66,9 @@ pub view PlanDialog(chosen: ChosenPlan, on.close) {
       </ul>
       <p class="total">
         <b>"Total {money_text(total_of(chosen.plan), chosen.currency)}"</b>
-        <small>"Each request is answered on its own, and holds no rooms until it's confirmed."</small>
+        <small>
+          "Each request is answered on its own, and holds no rooms until it's confirmed."
+        </small>
       </p>
       <footer>
         <button type="button" on.click={on.close()}>"Go back"</button>
