@@ -13,7 +13,6 @@ import ./parties { list_party, needing }
 import ./people { clerk_at, invited, seat }
 import ./placements { Quote, Town, ask, asking, confirming, moving, town }
 import ./plans
-import ./overflow
 
 // This fails if a user can see or change what's another's, or use what's only for staff. It finds
 // each export by itself. What the app is meant to share is listed here.
@@ -104,13 +103,9 @@ fn set_up_users(name: Str) -> Customer {
     clerk.send(moving(id, from, last_step))
   }
 
-  // This plan is withdrawn, so that its party and its rooms are free again.
-  planned = list_party(sender, needing("{name}-5", 1))
-  quote = Quote { party: planned, hotel_id: receiver_hotel, price: spare(4).price, currency: "USD" }
+  party = list_party(sender, needing("{name}-5", 1))
+  quote = Quote { party, hotel_id: receiver_hotel, price: spare(4).price, currency: "USD" }
   sender.send(Server.plans.request(sender_hotel, [quote]))
-  for open in sender.send(Server.overflow.tonight()).sent.filter(it => it.status is :requested) {
-    sender.send(moving(open.id, :requested, :withdrawn))
-  }
 
   _ = ask(sender, needing("{name}-2", 2), receiver_hotel)
   (kept, dropped) =

@@ -1,4 +1,5 @@
 import calls { Edit, ExportCall, Seen }
+import random
 import tasks
 import test_tabs { css }
 import server/scenarios { TestClient, becomes_true, wait }
@@ -206,6 +207,41 @@ test "a made-up plan can't send a party twice, or to its own hotel, or to one th
     }
 
     expect standing(ann).is_empty()
+  })
+}
+
+test "whatever plan is shown can be requested, and then confirmed in any order" (seed: u64) {
+  set_time_limit(5m)
+  play(() => {
+    var rng = random.new(seed)
+    at = town_with(spare(5 + rng.below(3), step_free: 3), spare(3 + rng.below(4), rate: 150), [])
+
+    // The first of these is left open, and the second takes rooms for another hotel.
+    _ = ask(at.ann, needing("open", 1, step_free: rng.below(2)), at.birch)
+    at.bo.send(confirming(ask(at.cy, needing("rival", 1, step_free: rng.below(2)), at.birch)))
+    for i in 0..4 {
+      rooms = 1 + rng.below(3)
+      _ = list_party(at.ann, needing("AS-{i}", rooms, step_free: if rooms == 1 { 1 } else { 0 }))
+    }
+
+    at.ann.send(accepting(at.ann))
+    for clerk in [at.bo, at.cy] {
+      var open = clerk.send(Server.offers.ours()).received.filter(it => it.status is :requested)
+      rng.shuffle(edit open)
+      for placement in open { clerk.send(confirming(placement.id)) }
+    }
+
+    expect at.ann.send(Server.overflow.tonight()).sent.all(it => it.status is :confirmed)
+  })
+}
+
+test "open requests that need too many step-free rooms don't stop a plan that needs none" {
+  play(() => {
+    Town { ann, birch, .. } = town()
+    for reference in ["AS-1", "AS-2"] { _ = ask(ann, needing(reference, 1, step_free: 1), birch) }
+    for reference in ["AS-3", "AS-4"] { _ = list_party(ann, needing(reference, 1)) }
+    ann.send(accepting(ann))
+    expect standing(ann).size == 4
   })
 }
 
