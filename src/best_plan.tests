@@ -30,6 +30,17 @@ test "access is counted by the party, and not by the room" {
     == ["a to stairs", "b to nowhere", "c to lift", "d to lift"]
 }
 
+test "of two parties that would cost the same, the one that takes fewer moves is placed" {
+  parties = [
+    Waiting { ..group("a", 2), declined_by: ["z"] },
+    group("b", 2),
+    Waiting { ..group("two moves", 2), declined_by: ["y", "z"] },
+    Waiting { ..group("one move", 2), declined_by: ["x", "z"] },
+  ]
+  expect best(parties, [hotel("x", 2), hotel("y", 2), hotel("z", 2)])
+    == ["a to x", "b to z", "two moves to nowhere", "one move to y"]
+}
+
 test "a party that has a suggestion is never dropped for a wheelchair user" {
   expect best([group("three", 3), group("wheels", 1, step_free: 1)], [hotel("lift", 3, 1)])
     == ["three to lift", "wheels to nowhere"]
