@@ -35,9 +35,10 @@ Rooms and parties:
 - Step-free access is counted by the room. A hotel says how many of its spare rooms are step-free, and a party says how many of its rooms have to be.
 - Access needs don't put a party before a larger one. So a large party can be suggested for the only hotel that has step-free rooms, and leave a wheelchair user with none. A fuller plan is then offered beside the suggestions, if one is found.
 - The best fuller plan places the most parties that need step-free rooms. Ties go to the most rooms placed, then the lowest total cost, then the fewest parties moved from their suggested hotel. The same facts always give the same plan.
+- With more than 12 parties to place, each that's left out gets one chance, those that need step-free rooms first and then the largest. It takes rooms that an earlier move has freed, or else the cheapest single move that makes room for it.
 - A fuller plan's total, and the suggestions' total that it's compared with, leave out the requests and confirmations that stand.
 - The offer has "Request this plan", and the suggestions have "Request all" if two or more parties have one. Each first shows the parties, hotels and total, which don't change while they're read.
-- Accepting makes an ordinary request for each party that has a hotel in the plan, all or none. Each is then answered or withdrawn on its own.
+- Accepting makes an ordinary request for each party that has a hotel in the plan, all or none. Each is then answered or withdrawn on its own. They count as made at the same moment, so both desks list them in no particular order.
 - A plan is refused, naming the party, if one in it has been edited or removed, or has a request or a confirmation that stands. It's refused, naming the hotel, if one in it has changed its price, is unattended, has declined its party, or can't hold all of its share after our open requests that still fit. It's also refused if the night has ended, the currency has changed or the clerk has left that desk.
 - Nothing else stops a plan. A party that it leaves out isn't in it, and a party or a price that's been changed and changed back counts as unchanged.
 - A request holds no rooms. Only a confirmation does. A desk's suggestions leave out the rooms of its own open requests, but not those of other desks. Each request is judged alone against what the hotel has left, so all that fit count, even if they don't fit together.
