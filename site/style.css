@@ -89,7 +89,8 @@ form.card > p { margin: 0 }
 .total { flex: 1 1 auto }
 .total b { font-size: 1.15rem }
 .total small { display: block; color: var(--muted-foreground) }
-.to-place > header h2 { margin: 0 }
+.to-place > header, .to-place > header h2 { margin: 0 }
+.no-plan { max-width: none }
 .chosen-plan { width: 42rem; overflow-wrap: anywhere }
 @media screen {
   .chosen-plan .plan { max-height: 50dvh; overflow-y: auto }
