@@ -41,6 +41,13 @@ export mutation request(user: User, edit db: State, edit tx: Tx, seen: Seen<Quot
     note: listed.details.note,
   })
 
+  prove (listed == seen.value.party)
+    == (seen.value.party.details.need == saved.need
+      and saved.guests == Private(saved.hotel_id, Guests {
+        reference: seen.value.party.details.reference,
+        note: seen.value.party.details.note,
+      }))
+
   seen.check_unchanged(
     Quote { party: listed, hotel_id, price: offer.posting.price, currency: db.city.currency },
     message: "The price or the party has changed since you saw it. Have another look.",
