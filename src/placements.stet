@@ -105,7 +105,7 @@ export mutation move_to(
   }
 
   id = seen.value.id
-  var placement = access.placement_to_move(db, access.desk_of(db, user), id, to)
+  placement = access.placement_to_move(db, access.desk_of(db, user), id, to)
   db.check_is_tonight(placement.night, tx.now)
   seen.check_unchanged(
     Stage { id, status: placement.status },
@@ -113,19 +113,26 @@ export mutation move_to(
   )
   if not placement.status.can_become(to) { fail calls.invalid(where_it_stands(placement.status)) }
 
-  offer_key = (placement.night, copy placement.receiver_id)
-  var offer = db.offers.get(offer_key) else panic("no offer is ever removed")
   if to is :confirmed {
-    check_has_room(db, placement.receiver_id, offer, placement.need)
+    check_has_room(db, placement.receiver_id, db.offer_for(placement), placement.need)
+  }
+
+  take_step(edit db, id, placement, Step { status: to, user_id: user.id, at: tx.now, message })
+}
+
+// Saves a step that the caller has found to be allowed, and takes or frees its rooms.
+pub fn take_step(edit db: State, id: Str, take placement: Placement, step: Step) {
+  var offer = db.offer_for(placement)
+  if step.status is :confirmed {
     placement.extra_step_free = max(0, placement.need.space().ordinary() - offer.left().ordinary())
   }
 
   held_before = placement.held()
-  placement.status = to
+  placement.status = step.status
   offer.taken = offer.taken.minus(held_before).plus(placement.held())
-  placement.history.push(Step { status: to, user_id: user.id, at: tx.now, message })
+  placement.history.push(step)
+  db.offers.put((placement.night, placement.receiver_id), offer)
   db.placements.put(id, placement)
-  db.offers.put(offer_key, offer)
 }
 
 fn check_is_attended(db: State, accounts: Members, hotel_id: Str) {

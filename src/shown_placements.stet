@@ -31,7 +31,7 @@ pub fn show_all(db: State, desk: Desk, rows: [(Text, Placement)]) -> List<ShownP
 }
 
 pub fn show(db: State, desk: Desk, id: Str, saved: Placement) -> ShownPlacement {
-  offer = db.offers.get((saved.night, saved.receiver_id)) else panic("no offer is ever removed")
+  offer = db.offer_for(saved)
   ShownPlacement {
     id,
     night: saved.night,

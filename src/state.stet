@@ -72,6 +72,11 @@ pub fn State.hotel(self, id: Str) -> Hotel {
   @hotels.get(id) else panic("no hotel is ever removed")
 }
 
+// The receiving hotel's offer for that night.
+pub fn State.offer_for(self, placement: Placement) -> Offer {
+  @offers.get((placement.night, placement.receiver_id)) else panic("no offer is ever removed")
+}
+
 // Whether a request or a confirmation stands for this party.
 pub fn State.has_placement(self, party_id: Str) -> Bool {
   // The rule against splitting a party counts by this index too, so only this claim would notice a
