@@ -6,6 +6,7 @@ import server/scenarios { anonymous }
 import server/two_worlds
 import ../share/status { Status }
 import ./account { joined, signed_in }
+import ./confirmations
 import ./ledger
 import ./main { play }
 import ./offers { post_rooms, spare }
@@ -91,7 +92,7 @@ fn set_up_users(name: Str) -> Customer {
   (leaver, leaver_id) = invited("left-{name}", :coordinator)
   seat("left-{name}", sender_hotel)
 
-  post_rooms(receiver, spare(4))
+  post_rooms(receiver, spare(5))
   receiver.send(
     confirming(ask(sender, needing("{name}-1", 1, note: "{name} has a dog"), receiver_hotel))
   )
@@ -103,8 +104,11 @@ fn set_up_users(name: Str) -> Customer {
     clerk.send(moving(id, from, last_step))
   }
 
+  waiting_id = ask(sender, needing("{name}-6", 1), receiver_hotel)
+  _ = receiver.send(Server.confirmations.confirm_all(receiver_hotel, [waiting_id], ""))
+
   party = list_party(sender, needing("{name}-5", 1))
-  quote = Quote { party, hotel_id: receiver_hotel, price: spare(4).price, currency: "USD" }
+  quote = Quote { party, hotel_id: receiver_hotel, price: spare(5).price, currency: "USD" }
   sender.send(Server.plans.request(sender_hotel, [quote]))
 
   _ = ask(sender, needing("{name}-2", 2), receiver_hotel)

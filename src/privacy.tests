@@ -7,6 +7,7 @@ import server/two_worlds
 import ../share/party { ListedParty }
 import ./account { joined, signed_in }
 import ./board
+import ./confirmations
 import ./main { play }
 import ./offers { post_rooms, spare }
 import ./parties { list_party, needing }
@@ -72,7 +73,7 @@ test "a hotel that has declined a party can't tell what we did with it next" {
 test "a coordinator, a rival desk and a former clerk can't tell that a request was made" {
   set_time_limit(5m)
   two_worlds.run(play, worlds => {
-    Town { ann, cy, astor, birch, .. } = town()
+    Town { ann, cy, astor, birch, crown, .. } = town()
     abe = joined("abe")
     seat("abe", astor)
     listed = list_party(abe, needing("AS-1", 4, step_free: 1, note: "Guide dog"))
@@ -88,6 +89,7 @@ test "a coordinator, a rival desk and a former clerk can't tell that a request w
       .text_at("")
     for outsider in outsiders {
       _ = outsider.post_call(confirming(id))
+      _ = outsider.post_call(Server.confirmations.confirm_all(crown, [copy id], ""))
       pry(outsider, listed, birch)
     }
   })

@@ -6,6 +6,7 @@ import ./account_mail
 import ./attention
 import ./board
 import ./city_settings
+import ./confirmations
 import ./hotels
 import ./ledger
 import ./offers
@@ -31,6 +32,7 @@ pub fn add(edit router: backend.Router) {
   attention.add_routes(edit router)
   board.add_routes(edit router)
   city_settings.add_routes(edit router)
+  confirmations.add_routes(edit router)
   hotels.add_routes(edit router)
   ledger.add_routes(edit router)
   offers.add_routes(edit router)

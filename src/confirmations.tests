@@ -1,0 +1,255 @@
+import calls { ExportCall }
+import random
+import tasks
+import server/scenarios { TestClient, anonymous, wait }
+import ./account { joined, signed_in }
+import ./ledger
+import ./main { play }
+import ./offers { post_rooms, spare }
+import ./parties { needing }
+import ./people { seat }
+import ./placements { Town, ask, confirming, moving, town }
+import ./slips
+import ./overflow
+
+with scenarios
+
+// The Birch has ten rooms, one of them step-free, and is asked for six. Also returns the ids.
+fn three_waiting() -> (Town, List<Text>) {
+  at = town()
+  post_rooms(at.bo, spare(10, step_free: 1))
+  ids: List<Text> = [
+    ask(at.ann, needing("AS-1", 3), at.birch),
+    ask(at.ann, needing("AS-2", 1, step_free: 1, note: "Guide dog"), at.birch),
+    ask(at.cy, needing("CR-1", 2), at.birch),
+  ]
+
+  (at, ids)
+}
+
+// The call that confirms the requests that are waiting now.
+fn confirming_all(clerk: TestClient, message: Str = "") -> ExportCall<List<Outcome>> {
+  ours = clerk.send(Server.offers.ours())
+  ids = ours.received.filter(it => it.status is :requested).map(it => it.id)
+  Server.confirmations.confirm_all(ours.hotel_id, ids, message)
+}
+
+fn statuses(clerk: TestClient) -> List<Text> {
+  clerk.send(Server.offers.ours()).received.map(it => "{it.party.reference} {it.status.name}")
+}
+
+// Each request's steps after the first.
+fn answers(clerk: TestClient) -> List<Text> {
+  clerk.send(Server.offers.ours()).received.map(placement => {
+    placement.history[1..].map(it => "{it.status.name} by {it.name}: {it.message}").join(", ")
+  })
+}
+
+fn rooms_left(clerk: TestClient) -> (Int, Int) {
+  left = clerk.send(Server.offers.ours()).left
+  (left.rooms, left.step_free)
+}
+
+fn debts(clerk: TestClient) -> List<Text> {
+  clerk.send(Server.ledger.statement(none)).balances.map(it => "{it.hotel} owes {it.they_owe}")
+}
+
+const all_waiting: List<Text> = ["AS-1 requested", "AS-2 requested", "CR-1 requested"]
+
+test "each request becomes an ordinary confirmation, with its own slip and ledger line" {
+  play(() => {
+    (Town { ann, bo, cy, .. }, ids) = three_waiting()
+    wait(1h)
+    began = Clock.now()
+    expect bo.send(confirming_all(bo, "Side door")) == [:confirmed, :confirmed, :confirmed]
+    expect rooms_left(bo) == (4, 0)
+    expect answers(bo) == List.filled(3, "confirmed by bo: Side door")
+    expect bo.send(Server.offers.ours()).received
+      .all(it => began <= it.history[1].at <= Clock.now())
+    expect debts(bo) == ["Astor owes 400.00", "Crown owes 200.00"]
+    expect bo.send(Server.ledger.statement(none)).entries.size == 3
+    for i, sender in [copy ann, copy ann, cy] {
+      expect sender.send(Server.slips.for_placement(ids[i])).status is :confirmed
+    }
+
+    ann.send(moving(ids[0], :confirmed, :canceled))
+    bo.send(moving(ids[1], :confirmed, :arrived))
+    expect rooms_left(bo) == (7, 0)
+  })
+}
+
+test "a party that's withdrawn and requested again, at a new price, stays waiting" {
+  play(() => {
+    (Town { ann, bo, birch, .. }, ids) = three_waiting()
+    call = confirming_all(bo)
+    ann.send(moving(ids[0], :requested, :withdrawn))
+    post_rooms(bo, spare(10, step_free: 1, rate: 50))
+    party = ann.send(Server.overflow.tonight()).to_place[0].party
+    _ = ann.send(placements.asking(party, birch, spare(1, rate: 50).price))
+    expect bo.send(call) == [:already(:withdrawn), :confirmed, :confirmed]
+    expect statuses(bo) == ["AS-1 withdrawn", "AS-2 confirmed", "CR-1 confirmed", "AS-1 requested"]
+  })
+}
+
+test "a request that doesn't fit at its turn stays waiting, and doesn't stop the others" {
+  play(() => {
+    Town { ann, bo, birch, .. } = town()
+    for i, (rooms, step_free) in [(2, 1), (4, 0), (1, 1), (3, 0), (1, 0)] {
+      _ = ask(ann, needing("AS-{i}", rooms, step_free: step_free), birch)
+    }
+
+    expect bo.send(confirming_all(bo))
+      == [:confirmed, :too_few_rooms, :too_few_step_free, :confirmed, :too_few_rooms]
+    expect answers(bo) == ["confirmed by bo: ", "", "", "confirmed by bo: ", ""]
+    expect rooms_left(bo) == (0, 0)
+  })
+}
+
+test "it does just what confirming them one at a time would" (seed: u64) {
+  set_time_limit(5m)
+  play(() => {
+    // The Birch and the Crown get the same requests, and then both lower their postings.
+    var rng = random.new(seed)
+    Town { ann, bo, cy, birch, crown, .. } = town()
+    for clerk in [copy bo, copy cy] { post_rooms(clerk, spare(9, step_free: 9)) }
+    var pairs = List<(Text, Text)>()
+    for i in 0..5 {
+      (rooms, step_free) = (1 + rng.below(3), rng.below(2))
+      pairs.push(
+        (
+          ask(ann, needing("B-{i}", rooms, step_free: step_free), birch),
+          ask(ann, needing("C-{i}", rooms, step_free: step_free), crown),
+        )
+      )
+    }
+
+    lowered = spare(3 + rng.below(8), step_free: rng.below(4))
+    for clerk in [copy bo, copy cy] { post_rooms(clerk, lowered) }
+    call = confirming_all(bo)
+    (first, second) = pairs[rng.below(5)]
+    for id in [first, second] { ann.send(moving(id, :requested, :withdrawn)) }
+
+    for i, outcome in bo.send(call) {
+      reply = cy.post_call(confirming(pairs[i].1))
+      expect match outcome {
+        :confirmed => reply.status() == 200
+        :already(status) => status is :withdrawn and reply.contains("has been withdrawn")
+        :too_few_rooms => reply.contains("whole party") and not reply.contains("step-free")
+        :too_few_step_free => reply.contains("whole party") and reply.contains("step-free")
+      }
+    }
+
+    (together, singly) = (bo.send(Server.offers.ours()), cy.send(Server.offers.ours()))
+    expect together.left == singly.left
+    expect together.received.map(it => (it.status, it.extra_step_free, it.history.size))
+      == singly.received.map(it => (it.status, it.extra_step_free, it.history.size))
+  })
+}
+
+test "only the receiving desk can confirm all, and a made-up list confirms nothing" {
+  play(() => {
+    (Town { ann, bo, cy, astor, birch, crown }, ids) = three_waiting()
+    call = confirming_all(bo)
+    for caller in [copy ann, joined("mal"), signed_in("admin")] {
+      expect caller.send(call) fails e and e.kind is :forbidden
+    }
+
+    expect anonymous().send(call) fails e and e.kind is :signed_out
+    expect ann.send(Server.confirmations.confirm_all(astor, ids, "")) fails e
+      and e.message == "Only the receiving hotel can do that."
+    expect cy.send(Server.confirmations.confirm_all(crown, ids, "")) fails e
+      and e.kind is :not_found
+
+    post_rooms(cy, spare(9))
+    for (last, refusal) in [
+      (copy ids[0], "A request is in the list twice."),
+      (ask(bo, needing("BI-1", 1), crown), "Only the receiving hotel can do that."),
+      (ask(ann, needing("AS-3", 1), crown), "There's no such placement."),
+      ("made-up", "There's no such placement."),
+    ] {
+      expect bo.send(Server.confirmations.confirm_all(birch, ids + [last], "")) fails e
+        and e.message == refusal
+    }
+
+    expect statuses(bo) == all_waiting
+  })
+}
+
+test "nothing is confirmed once the night has ended, or the clerk has left the desk" {
+  play(() => {
+    (Town { ann, bo, birch, crown, .. }, _) = three_waiting()
+    call = confirming_all(bo)
+    for desk in [some(crown), none] {
+      seat("bo", desk)
+      expect bo.send(call) fails e and e.kind is :forbidden
+    }
+
+    seat("bo", birch)
+    expect statuses(bo) == all_waiting
+    wait(21h)
+    expect bo.send(call) fails e and e.message.starts_with("That night is over")
+    expect debts(bo).is_empty() and debts(ann).is_empty()
+  })
+}
+
+// ## Races and faults
+
+test "when two clerks accept one list together, each request is confirmed once" {
+  play(() => {
+    (Town { bo, birch, .. }, _) = three_waiting()
+    clerks = [copy bo, joined("bea")]
+    seat("bea", birch)
+    call = confirming_all(bo)
+    simulate(only: [], () => {
+      told = tasks.map_index(2, i => clerks[i].send(call).count(it => it is :confirmed))
+      expect told[0] + told[1] == 3
+      expect answers(bo).count(it => it == "confirmed by bo: ") == told[0]
+      expect answers(bo).count(it => it == "confirmed by bea: ") == told[1]
+      expect rooms_left(bo) == (4, 0)
+    })
+  })
+}
+
+test "when a withdrawal and a colleague's confirmation race with it, the outcomes are true" {
+  play(() => {
+    (Town { ann, bo, cy, birch, .. }, ids) = three_waiting()
+    bea = joined("bea")
+    seat("bea", birch)
+    call = confirming_all(bo)
+    unlisted = ask(cy, needing("CR-2", 8), birch)
+    simulate(only: [], () => {
+      told = tasks.map_index(3, i => {
+        if i == 0 { return bo.send(call) }
+        _ = if i == 1 {
+          ann.post_call(moving(ids[0], :requested, :withdrawn))
+        } else {
+          bea.post_call(confirming(unlisted))
+        }
+
+        List<Outcome>()
+      })[0]
+
+      ended = bo.send(Server.offers.ours()).received.map(it => it.status)
+      expect match told {
+        [:confirmed, :confirmed, :confirmed] =>
+          ended == [:confirmed, :confirmed, :confirmed, :requested] and rooms_left(bo) == (4, 0)
+        [:already(:withdrawn), :confirmed, :confirmed] =>
+          ended == [:withdrawn, :confirmed, :confirmed, :requested] and rooms_left(bo) == (7, 0)
+        [:already(:withdrawn) | :too_few_rooms, :confirmed, :too_few_rooms] =>
+          ended == [:withdrawn, :confirmed, :requested, :confirmed] and rooms_left(bo) == (1, 0)
+        else => false
+      }
+    })
+  })
+}
+
+test "it's saved whole or not at all, and a repeat is told the same, even after a crash" {
+  play(() => {
+    bo = three_waiting().0.bo
+    (call, same_press) = (confirming_all(bo), bo.with_header("idempotency-key", "one-press"))
+    _ = simulate(() => same_press.post_call(call))
+    expect rooms_left(bo) is (10, 1) | (4, 0)
+    expect same_press.send(call) == [:confirmed, :confirmed, :confirmed]
+    expect answers(bo) == List.filled(3, "confirmed by bo: ")
+  })
+}
