@@ -89,12 +89,16 @@ form.card > p { margin: 0 }
 .total { flex: 1 1 auto }
 .total b { font-size: 1.15rem }
 .total small { display: block; color: var(--muted-foreground) }
-.to-place > header, .to-place > header h2 { margin: 0 }
+:is(.to-place, .requests) > header, :is(.to-place, .requests) > header h2 { margin: 0 }
 .no-plan { max-width: none }
-.chosen-plan { width: 42rem; overflow-wrap: anywhere }
+.chosen-plan, .waiting-list { width: 42rem; overflow-wrap: anywhere }
 @media screen {
   .chosen-plan .plan { max-height: 50dvh; overflow-y: auto }
 }
+
+/* What "Confirm all" did has a line for each request that it didn't confirm. */
+.toast { align-items: safe center; max-height: 50dvh; overflow-y: auto; overflow-wrap: anywhere; white-space: pre-line }
+.toast > button { position: sticky; top: 0 }
 
 /* The guests' slip */
 .slip { max-width: 34rem; padding: 2rem; border-top: .5rem solid var(--brass); overflow-wrap: anywhere }

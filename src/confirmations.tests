@@ -1,7 +1,8 @@
 import calls { ExportCall }
 import random
 import tasks
-import server/scenarios { TestClient, anonymous, wait }
+import test_tabs { BrowserTab, css }
+import server/scenarios { TestClient, anonymous, becomes_true, wait }
 import ./account { joined, signed_in }
 import ./ledger
 import ./main { play }
@@ -9,6 +10,8 @@ import ./offers { post_rooms, spare }
 import ./parties { needing }
 import ./people { seat }
 import ./placements { Town, ask, confirming, moving, town }
+import ./plans { accepting }
+import ./rearranger { busy_night }
 import ./slips
 import ./overflow
 
@@ -192,7 +195,237 @@ test "nothing is confirmed once the night has ended, or the clerk has left the d
   })
 }
 
+// ## On the screen
+
+fn opened(clerk: TestClient) -> BrowserTab {
+  tab = clerk.open_tab("/rooms")
+  tab.click("Confirm all")
+  tab
+}
+
+fn list_on(tab: BrowserTab) -> Text {
+  parts = ["h3", ".badge", ".muted", ".hotel-name", ".cost", ".total b", ".alert"]
+  tab.texts(css(parts.map(it => ".waiting-list {it}").join(", "))).join(" | ")
+}
+
+fn told_on(tab: BrowserTab) -> List<Text> {
+  tab.texts(css(".toast")).map(it => it.replace(" ×", ""))
+}
+
+const the_three = "AS-1 | 3 rooms | Astor | $300.00"
+  + " | AS-2 | 1 room | 1 step-free | Guide dog | Astor | $100.00"
+  + " | CR-1 | 2 rooms | Crown | $200.00 | Total 6 rooms, $600.00"
+
+test "a clerk reads the list, accepts it, and is told so until they dismiss that" with test_tabs {
+  play(() => {
+    bo = three_waiting().0.bo
+    tab = opened(bo)
+    expect tab.is_visible("Confirm 3 requests?") and list_on(tab) == the_three
+    tab.type("Message for every sending desk", "Side door after midnight")
+    tab.click("Confirm requests")
+    expect told_on(tab) == ["You confirmed 3 requests."]
+    expect list_on(tab) == "" and not tab.is_visible("Confirm all")
+    expect tab.texts(css(".stats dd")) == ["4", "0", "0", "6"]
+    expect tab.texts(css(".coming .history li:last-child"))
+      == List.filled(3, "Confirmed by bo at 9:00 AM: “Side door after midnight”")
+    expect debts(bo) == ["Astor owes 400.00", "Crown owes 200.00"]
+
+    wait(1h)
+    tab.click("Board")
+    expect told_on(tab) == ["You confirmed 3 requests."]
+    tab.click("Dismiss")
+    expect told_on(tab).is_empty()
+  })
+}
+
+test "it's offered once a second request arrives, and going back changes nothing" with test_tabs {
+  play(() => {
+    Town { ann, bo, cy, birch, .. } = town()
+    post_rooms(bo, spare(10, step_free: 1))
+    bo.send(moving(ask(ann, needing("AS-0", 1), birch), :requested, :declined))
+    _ = ask(ann, needing("AS-1", 3), birch)
+    tab = bo.open_tab("/rooms")
+    expect not tab.is_visible("Confirm all")
+    _ = ask(cy, needing("CR-1", 2), birch)
+    expect becomes_true(5s, () => tab.is_visible("Confirm all"))
+
+    tab.click("Confirm all")
+    expect tab.texts(css(".waiting-list h3")) == ["AS-1", "CR-1"]
+    tab.click("Go back")
+    expect list_on(tab) == "" and told_on(tab).is_empty()
+    expect statuses(bo) == ["AS-0 declined", "AS-1 requested", "CR-1 requested"]
+  })
+}
+
+test "a request that arrives as the list is read isn't in it, and stays waiting" with test_tabs {
+  play(() => {
+    (Town { ann, bo, birch, .. }, _) = three_waiting()
+    tab = opened(bo)
+    _ = ask(ann, needing("AS-3", 1), birch)
+    expect becomes_true(5s, () => tab.count(css(".requests .party")) == 4)
+    expect list_on(tab) == the_three
+    tab.click("Confirm requests")
+    expect told_on(tab) == ["You confirmed 3 requests."]
+    expect statuses(bo) == ["AS-1 confirmed", "AS-2 confirmed", "CR-1 confirmed", "AS-3 requested"]
+  })
+}
+
+test "requests that end as the list is read stay in it, and the clerk is told of each"
+    with test_tabs {
+  play(() => {
+    (Town { ann, bo, birch, .. }, ids) = three_waiting()
+    bea = joined("bea")
+    seat("bea", birch)
+    tab = opened(bo)
+    ann.send(moving(ids[0], :requested, :withdrawn))
+    bea.send(moving(ids[2], :requested, :declined))
+    expect becomes_true(5s, () => tab.count(css(".requests .party")) == 1)
+    expect list_on(tab) == the_three
+
+    tab.click("Confirm requests")
+    expect told_on(tab) == [
+      "You confirmed 1 request. AS-1 from Astor had been withdrawn. CR-1 from Crown had been declined.",
+    ]
+    expect statuses(bo) == ["AS-1 withdrawn", "AS-2 confirmed", "CR-1 declined"]
+    expect tab.texts(css(".stats dd")) == ["9", "0", "0", "1"]
+  })
+}
+
+test "a colleague's confirmations aren't counted as the clerk's" with test_tabs {
+  play(() => {
+    (Town { bo, cy, birch, .. }, ids) = three_waiting()
+    bea = joined("bea")
+    seat("bea", birch)
+    tab = opened(bo)
+    _ = bea.send(confirming_all(bea))
+    bea.send(moving(ids[1], :confirmed, :arrived))
+    cy.send(moving(ids[2], :confirmed, :canceled))
+    tab.click("Confirm requests")
+    expect told_on(tab) == [
+      "You confirmed 0 requests. AS-1 from Astor had already been confirmed."
+        + " AS-2 from Astor had already been confirmed and checked in."
+        + " CR-1 from Crown had been confirmed and then canceled.",
+    ]
+    expect statuses(bo) == ["AS-1 confirmed", "AS-2 arrived", "CR-1 canceled"]
+  })
+}
+
+test "each request is listed and charged at the rate at which it was made" with test_tabs {
+  play(() => {
+    Town { ann, bo, cy, birch, .. } = town()
+    post_rooms(bo, spare(10))
+    _ = ask(ann, needing("AS-1", 3), birch)
+    post_rooms(bo, spare(10, rate: 120))
+    _ = ask(cy, needing("CR-1", 2), birch, spare(10, rate: 120).price)
+    tab = opened(bo)
+    expect list_on(tab).ends_with("Total 5 rooms, $540.00")
+    tab.click("Confirm requests")
+    expect debts(bo) == ["Astor owes 300.00", "Crown owes 240.00"]
+  })
+}
+
+test "a clerk is warned if they don't all fit, and then told which were left" with test_tabs {
+  play(() => {
+    Town { ann, bo, cy, birch, .. } = town()
+    _ = ask(ann, needing("AS-1", 2, step_free: 1), birch)
+    _ = ask(cy, needing("CR-1", 1, step_free: 1), birch)
+    tab = opened(bo)
+    expect list_on(tab).contains("These don't all fit, since we have 5 rooms left, 1 step-free.")
+    tab.click("Confirm requests")
+    first = "You confirmed 1 request."
+      + " CR-1 from Crown was left waiting, since too few step-free rooms were left."
+    expect told_on(tab) == [first]
+
+    // CR-1 is flagged now, and is still listed. The new report goes above the first.
+    _ = ask(ann, needing("AS-2", 3), birch)
+    expect becomes_true(5s, () => tab.is_visible("Confirm all"))
+    tab.click("Confirm all")
+    post_rooms(bo, spare(4, step_free: 2))
+    tab.click("Confirm requests")
+    expect told_on(tab) == [
+      "You confirmed 1 request. AS-2 from Astor was left waiting, since too few rooms were left.",
+      first,
+    ]
+    expect statuses(bo) == ["AS-1 confirmed", "CR-1 confirmed", "AS-2 requested"]
+  })
+}
+
+test "a list that's opened at 5:59 confirms nothing at 6:01" with test_tabs {
+  play(() => {
+    bo = three_waiting().0.bo
+    wait(20h + 59m)
+    tab = opened(bo)
+    wait(2m)
+    expect list_on(tab) == the_three
+    tab.click("Confirm requests")
+    expect tab.has_text(css(".waiting-list"), "That night is over")
+    expect told_on(tab).is_empty() and debts(bo).is_empty()
+  })
+}
+
+test "a list confirms nothing once its clerk has been moved to another desk" with test_tabs {
+  play(() => {
+    (Town { bo, birch, crown, .. }, _) = three_waiting()
+    tab = opened(bo)
+    seat("bo", crown)
+    expect becomes_true(5s, () => tab.count(css(".requests .party")) == 0)
+    tab.click("Confirm requests")
+    expect tab.has_text(css(".waiting-list"), "You're at another hotel's desk now")
+    seat("bo", birch)
+    expect told_on(tab).is_empty() and statuses(bo) == all_waiting
+  })
+}
+
+test "a plan's 21 requests are listed in the screen's order, and all confirmed" with test_tabs {
+  set_time_limit(2m)
+  play(() => {
+    Town { ann, cy, .. } = busy_night(50)
+    ann.send(accepting(ann))
+    tab = opened(cy)
+    expect tab.texts(css(".waiting-list h3")) == tab.texts(css(".requests h3"))
+    expect list_on(tab).ends_with("Total 43 rooms, $6,450.00")
+    tab.click("Confirm requests")
+    expect told_on(tab) == ["You confirmed 21 requests."] and rooms_left(cy) == (7, 0)
+  })
+}
+
 // ## Races and faults
+
+test "the clerk is told what their press did, whatever the network does" with test_tabs {
+  play(() => {
+    bo = three_waiting().0.bo
+    tab = opened(bo)
+    tab.set_network(each(:lost_request(1), :lost_reply(1), :repeat(5s)))
+    tab.click("Confirm requests")
+    wait(45s)
+    expect told_on(tab) == ["You confirmed 3 requests."]
+    expect answers(bo) == List.filled(3, "confirmed by bo: ")
+  })
+}
+
+test "the clerk is still told if the reply is lost, and they leave during a long outage"
+    with test_tabs {
+  play(() => {
+    bo = three_waiting().0.bo
+    tab = bo.open_tab("/")
+    tab.click(css("nav a[href='/rooms']"))
+    tab.click("Confirm all")
+    tab.set_network(:lost_reply(1))
+    tab.click("Confirm requests")
+    tab.set_network(:offline)
+    wait(2m)
+    expect rooms_left(bo) == (4, 0) and told_on(tab).is_empty()
+    match each("stay", "close the list", "leave the screen") {
+      "close the list" => tab.click("Go back")
+      "leave the screen" => tab.back()
+      else => {}
+    }
+
+    tab.set_network(:ok)
+    wait(2m)
+    expect told_on(tab) == ["You confirmed 3 requests."] and list_on(tab) == ""
+  })
+}
 
 test "when two clerks accept one list together, each request is confirmed once" {
   play(() => {

@@ -1,5 +1,6 @@
 // The receiving desk's screen.
 import ../../src/offers { OurRooms }
+import ./confirm_all { ConfirmAllDialog, WaitingList }
 import ./layout { Shell }
 import ./parts { NightHeading, Stat }
 import ./placement_card { PlacementList }
@@ -10,6 +11,18 @@ view RoomsScreen() at "/rooms" in Shell {
   live requests = @ours.received.filter(it => it.status is :requested)
   live coming = @ours.received.filter(it => it.status.holds_rooms())
   live ended = @ours.received.filter(it => not it.status.stands())
+
+  // This is here so that its dialog stays, even if the button that opened it goes.
+  var opened: WaitingList? = none
+
+  fn open_list() {
+    @opened = WaitingList {
+      hotel_id: @ours.hotel_id,
+      currency: @ours.city.currency,
+      left: @ours.left,
+      requests: @requests,
+    }
+  }
 
   <header>
     <NightHeading title="Our spare rooms" night={@ours.night}/>
@@ -24,7 +37,10 @@ view RoomsScreen() at "/rooms" in Shell {
   <div class="with-aside">
     <div class="stack lists">
       <section class="stack requests">
-        <h2>"Waiting for our answer"</h2>
+        <header class="row">
+          <h2>"Waiting for our answer"</h2>
+          if @requests.size >= 2 { <button class="end" on.click={open_list()}>"Confirm all"</button> }
+        </header>
         if @ours.posting is none {
           <p class="empty">"Post tonight's spare rooms, and other desks can ask for them."</p>
         } else if @requests.is_empty() {
@@ -47,4 +63,5 @@ view RoomsScreen() at "/rooms" in Shell {
     </div>
     <PostingForm ours={@ours}/>
   </div>
+  if @opened is some(list) { <ConfirmAllDialog list={list} on.close={@opened = none}/> }
 }
