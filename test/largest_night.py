@@ -1,6 +1,7 @@
 #!/usr/bin/env python3
 # Runs the built server with 100 hotels, and first 12 and then 1,000 parties. It fails if the
-# overflow screen's query takes over a second, or if the plan that it offers can't be requested.
+# overflow screen's query takes over a second, if the plan that it offers can't be requested, or if
+# "Confirm all" then misreports what it did with the fullest hotel's requests.
 import http.client, json, os, subprocess, sys, time, uuid
 
 PORT = int(os.environ["PORT"])
@@ -9,10 +10,11 @@ LONGEST_NOTE = "\U0001F6CF" * 200
 cookie = ""
 
 
-def call(route, **arguments):
+def call(route, key=None, **arguments):
     global cookie
     connection = http.client.HTTPConnection("127.0.0.1", PORT, timeout=60)
-    headers = {"content-type": "application/json", "idempotency-key": uuid.uuid4().hex, "cookie": cookie}
+    key = key or uuid.uuid4().hex
+    headers = {"content-type": "application/json", "idempotency-key": key, "cookie": cookie}
     body = json.dumps(arguments, ensure_ascii=False).encode()
     connection.request("POST", "/_calls/" + route, body, headers)
     reply = connection.getresponse()
@@ -92,6 +94,20 @@ def check_plan(count):
     assert len(after["sent"]) == count and after["to_place"] == []
 
 
+def check_confirm_all(hotel_id):
+    seat(ADMIN["email"], hotel_id)
+    ids = [it["id"] for it in call("offers/ours")["received"]]
+    press = {"key": uuid.uuid4().hex, "hotel_id": hotel_id, "ids": ids, "message": LONGEST_NOTE}
+    outcomes = timed(f"confirming {len(ids)}", "confirmations/confirm_all", **press)[1]
+    after = timed("our rooms afterward", "offers/ours")[1]
+    status_after = {"confirmed": "confirmed", "too_few_rooms": "requested"}
+    assert [status_after[it] for it in outcomes] == [it["status"] for it in after["received"]]
+    assert after["left"]["rooms"] == 0 and "too_few_rooms" in outcomes
+
+    # A page whose reply was lost asks again, and has to be told the same, however long that is.
+    assert call("confirmations/confirm_all", **press) == outcomes
+
+
 settings = {
     "ADMIN_EMAIL": ADMIN["email"],
     "ADMIN_PASSWORD": ADMIN["password"],
@@ -115,6 +131,7 @@ try:
     post(cheapest, 999, 999, 100)
     list_parties(second_sender, [(2, 0)] * 499 + [(1, 1)] * 501)
     check_plan(1000)
+    check_confirm_all(cheapest)
 finally:
     server.terminate()
     server.wait()
