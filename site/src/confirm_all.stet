@@ -14,6 +14,7 @@ pub view ConfirmAllDialog(list: WaitingList, on.close) {
     rooms: list.requests.sum(it => it.party.need.rooms),
     step_free: list.requests.sum(it => it.party.need.step_free),
   }
+
   live charges = money_text(list.requests.sum(room_charge), list.currency)
 
   fn accept(message: Note) {

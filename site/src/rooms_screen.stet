@@ -39,7 +39,9 @@ view RoomsScreen() at "/rooms" in Shell {
       <section class="stack requests">
         <header class="row">
           <h2>"Waiting for our answer"</h2>
-          if @requests.size >= 2 { <button class="end" on.click={open_list()}>"Confirm all"</button> }
+          if @requests.size >= 2 {
+            <button class="end" on.click={open_list()}>"Confirm all"</button>
+          }
         </header>
         if @ours.posting is none {
           <p class="empty">"Post tonight's spare rooms, and other desks can ask for them."</p>
@@ -63,5 +65,7 @@ view RoomsScreen() at "/rooms" in Shell {
     </div>
     <PostingForm ours={@ours}/>
   </div>
-  if @opened is some(list) { <ConfirmAllDialog list={list} on.close={@opened = none}/> }
+  if @opened is some(list) {
+    <ConfirmAllDialog list={list} on.close={@opened = none}/>
+  }
 }
