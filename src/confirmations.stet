@@ -5,7 +5,7 @@ import ../share/rooms { Note }
 import ../share/status { Status }
 import ./access { Desk }
 import ./placements
-import ./rows { Step }
+import ./rows { Offer, Placement, Step }
 import ./state { State }
 
 // What became of one request. Unless it's `confirmed`, it was left as it was.
@@ -21,16 +21,52 @@ export mutation confirm_all(
   ids: List<Text>,
   message: Note = "",
 ) -> List<Outcome> {
+  claim succeeds
+    == ((old db).desks.row(user.id) == hotel_id
+      and is_tonights_list(old db, hotel_id, old tx.now, ids))
+  claim if fails { identical(db, old db) }
+
+  // It never confirms a request that the clerk wasn't shown.
+  claim every id: Text {
+    ids.has(id) or identical(db.placements.row(id), (old db).placements.row(id))
+  }
+
+  // What the clerk is told is what happened.
+  spec signed = Step { status: :confirmed, user_id: user.id, at: old tx.now, message }
+  claim if succeeds { are_true(result, ids, signed, old db, db) }
+
+  // Nobody is left waiting at a hotel that had room for them all, whatever their order.
+  spec tonight = ((old db).night_at(old tx.now), hotel_id)
+  spec had_room = has_room_for_all((old db).offers.row(tonight), old db, ids)
+  claim if succeeds and had_room {
+    every it in result { it is :confirmed | :already(_) }
+  }
+
   desk = access.desk_at(db, user, hotel_id)
   check_list(db, desk, tx.now, ids)
 
   step = Step { status: :confirmed, user_id: user.id, at: tx.now, message }
   var outcomes = List<Outcome>()
-  for id in ids { outcomes.push(try_to_confirm(edit db, desk, id, step)) }
+  for done, id in ids {
+    invariant are_true(outcomes, ids[..done], step, old db, db)
+    invariant every other: Text {
+      ids[..done].has(other) or identical(db.placements.row(other), (old db).placements.row(other))
+    }
+
+    invariant if had_room {
+      has_room_for_all(db.offers.row(tonight), old db, ids[done..])
+        and every it in outcomes { it is :confirmed | :already(_) }
+    }
+
+    outcomes.push(try_to_confirm(edit db, desk, id, step))
+  }
+
   outcomes
 }
 
 fn check_list(db: State, desk: Desk, now: Moment, ids: [Text]) {
+  claim succeeds == is_tonights_list(db, desk.hotel_id, now, ids)
+
   if Set.of(ids).size != ids.size { fail calls.invalid("A request is in the list twice.") }
   for id in ids {
     db.check_is_tonight(access.placement_to_move(db, desk, id, :confirmed).night, now)
@@ -48,4 +84,81 @@ fn try_to_confirm(edit db: State, desk: Desk, id: Str, step: Step) -> Outcome {
 
   placements.take_step(edit db, id, placement, step)
   :confirmed
+}
+
+// ## What the claims mean
+
+// Each was sent to this hotel for tonight, and none comes twice.
+spec fn is_tonights_list(db: State, hotel_id: Str, now: Moment, ids: [Text]) -> Bool {
+  ids.all_distinct(it => it) and every id in ids {
+    db.placements.row(id) is some(it)
+      and it.receiver_id == hotel_id
+      and it.night == db.night_at(now)
+  }
+}
+
+spec fn are_true(
+  outcomes: [Outcome],
+  ids: [Text],
+  step: Step,
+  before: State,
+  after: State,
+) -> Bool {
+  outcomes.size == ids.size and every i, id in ids { is_true(outcomes[i], id, step, before, after) }
+}
+
+// A request is only said not to fit if it doesn't fit in what's left at the end.
+spec fn is_true(outcome: Outcome, id: Str, step: Step, before: State, after: State) -> Bool {
+  was = before.placements.row(id) else return false
+  now = after.placements.row(id) else return false
+  offer = after.offers.row((was.night, was.receiver_id))
+  match outcome {
+    :confirmed => was.status is :requested
+      and is_confirmation_of(was, now, step)
+      and (now.extra_step_free == 0 or (offer is some(it) and has_no_ordinary_room(it)))
+    :already(status) => was.status == status and status is not :requested and identical(now, was)
+    :too_few_rooms => was.status is :requested
+      and identical(now, was)
+      and offer is some(it)
+      and it.taken.rooms + was.need.rooms > it.posting.rooms
+    :too_few_step_free => was.status is :requested
+      and identical(now, was)
+      and offer is some(it)
+      and it.taken.step_free + was.need.step_free > it.posting.step_free
+  }
+}
+
+spec fn is_confirmation_of(request: Placement, made: Placement, step: Step) -> Bool {
+  made.status is :confirmed
+    and made.price == request.price
+    and made.history == request.history + [step]
+}
+
+spec fn has_no_ordinary_room(offer: Offer) -> Bool {
+  offer.taken.rooms - offer.taken.step_free >= offer.posting.rooms - offer.posting.step_free
+}
+
+// This counts those of `ids` that are still waiting.
+spec fn has_room_for_all(row: Offer?, db: State, ids: [Text]) -> Bool {
+  offer = row else return false
+  offer.taken.rooms + rooms_waiting(db, ids) <= offer.posting.rooms
+    and offer.taken.step_free + step_free_waiting(db, ids) <= offer.posting.step_free
+}
+
+spec fn rooms_waiting(db: State, ids: [Text]) -> Int {
+  ids.sum(id => if db.placements.row(id) is some(it) and it.status is :requested {
+    it.need.rooms
+  } else {
+    0
+  })
+}
+
+spec fn step_free_waiting(db: State, ids: [Text]) -> Int {
+  claim 0 <= result <= rooms_waiting(db, ids)
+
+  ids.sum(id => if db.placements.row(id) is some(it) and it.status is :requested {
+    it.need.step_free
+  } else {
+    0
+  })
 }
