@@ -7,6 +7,8 @@ If the suggestions leave a party out, the desk is also offered a fuller plan, wh
 - **With more than 12,** it may not be the best. One is offered whenever moving one suggested party to another hotel makes room for one that's left out. A plan that takes more moves than that can be missed, so the screen then says only that none was found.
 - A plan is sent in one call, and the server takes up to 2 MB. That's over 1,000 parties with the longest notes, or several thousand with short ones.
 
+The receiving desk can answer each request on its own, or press "Confirm all". That lists the waiting requests, confirms them in that order, and says which it didn't and why. If they don't all fit, the list warns of it, and each one that doesn't fit at its turn stays waiting. It's one call too, and 2 MB is over 50,000 requests.
+
 The board can't know whether guests stayed, so canceling is free until they're checked in or the night ends. If the receiving desk forgets to check them in, the sender can cancel at 5:55 and owe nothing. Both ledgers then list the stay under "Confirmed, then canceled", for the two hotels to settle between them.
 
 ## Starting it
@@ -51,6 +53,13 @@ A new release tests the rows that it starts with for the limits on rooms and on 
 
 Each of its parties then has a new request, to that hotel at that price, and no other placement is added or changed. If it's refused, nothing changes. A hotel that has room for a party and others together still has room for the others once it has confirmed that one, so the order doesn't matter.
 
+**"Confirm all" goes through** exactly when the clerk is at its desk, and each request in the call was sent to that hotel for tonight and comes once. If it's refused, nothing changes, and it never changes a placement that isn't in the call. What it answers for each request is true:
+- One that it says it confirmed was waiting, and is now confirmed at the same price, with one more step that has the clerk, the time and the message. It only has step-free rooms beyond its needs if no ordinary ones are left at the end.
+- Any other is unchanged. Either it had the status that's given, and wasn't waiting, or it's waiting and the rooms or step-free rooms that are left at the end are too few for it.
+- If the hotel had room for all of the waiting ones together, none is left waiting.
+
+That the call has just the requests that the clerk was shown, and the words for its answer, are the page's job and only tested.
+
 **The ledger** lists each of the desk's own placements that was ever confirmed exactly once, in the month of its night, and no others. It's charged unless it was canceled. A canceled one says who took its last step and when, and the latest is first. What's owed to or by a hotel is the rooms times the rate of all the charged ones between the two. So two hotels' statements for a month agree.
 
 **No query that a clerk can call** gives a different answer or refusal, to anyone, because of another hotel's party. That includes a party that was edited after their hotel declined it. Nor does one depend on a placement between two other hotels, apart from the rooms that it takes off the board. That second proof leaves out the ledger. Both cover just the queries that are listed in src/privacy.stet, and say nothing of timing or panics.
@@ -64,6 +73,7 @@ Each of its parties then has a new request, to that hotel at that price, and no 
 - How the planner breaks ties, the references and notes in an answer, and the counts in the menu.
 - That a fuller plan is the best for up to 12 parties, that there's none when the screen says so, and that one move is always found among more. The searches are compared with models that try every plan, and every move, on small nights.
 - That the page shows and sends one unchanging copy of a plan, and the whole way from a plan that's shown to its confirmations in any order.
+- That "Confirm all" shows and sends one unchanging list, and that its report stays until it's dismissed. So is which requests it confirms when they don't all fit, which is compared with confirming them one at a time.
 - That a hotel learns nothing of the rest of a plan, even from its requests' ids.
 - That the overflow screen's query takes under a second with 100 hotels, and 12 or 1,000 parties. test/largest_night.py times the built server, at about 0.15 s.
 - That no mutation, and none of the coordinators' queries, gives a party away. The outsiders that are tried are the receiving hotel, a third hotel, a coordinator and an admin with no desk, a former clerk and a newcomer. NOTES.md has the one exception. The compiler also checks that only two functions in src/access.stet can open a reference or a note.
@@ -75,9 +85,9 @@ Each of its parties then has a new request, to that hotel at that price, and no 
 That only a coordinator sets someone else's name isn't proved, but is checked on every change.
 
 ## Reading the code
-Start at src/state.stet and src/rules.stet for the data and its rules, src/access.stet for who may do what, src/attendance.stet for which hotels can answer, src/planner.stet for the suggestions, src/rearranger.stet and src/best_plan.stet for a fuller plan, and src/plans.stet for requesting one. Most other files in src/ export what the screens in site/src/ call, and share/ has what both sides use. The .tests files are the tests. src/overflow_spec.stet, src/ledger_spec.stet and src/privacy.stet never run, and say exactly what's proved of the answers.
+Start at src/state.stet and src/rules.stet for the data and its rules, src/access.stet for who may do what, src/attendance.stet for which hotels can answer, src/planner.stet for the suggestions, src/rearranger.stet and src/best_plan.stet for a fuller plan, src/plans.stet for requesting one, and src/confirmations.stet for "Confirm all". Most other files in src/ export what the screens in site/src/ call, and share/ has what both sides use. The .tests files are the tests. src/overflow_spec.stet, src/ledger_spec.stet and src/privacy.stet never run, and say exactly what's proved of the answers.
 
-The page uses Stet's look, data table, dialogs, menus, combobox, toasts and tooltips. Parties, people and the comparison of hotels are lists and not data tables, since their order is fixed and each row has controls that need to wrap. So is a plan, which is read whole, largest first, and mustn't be paged or filtered while it's being accepted.
+The page uses Stet's look, data table, dialogs, menus, combobox, toasts and tooltips. Parties, people and the comparison of hotels are lists and not data tables, since their order is fixed and each row has controls that need to wrap. So is a plan, which is read whole, largest first, and mustn't be paged or filtered while it's being accepted. The same goes for the list in "Confirm all".
 
 ## Putting it online
 Stet's pages are experimental, and `stet doc KNOWN.pages` lists their known bugs.
