@@ -25,50 +25,62 @@ It's written in Stet. Its tests and `stet run --watch` need Node 22.15 or later,
 Admins give out roles, and can demote or disable each other.
 
 ## What's proved
-The proofs trust Stet's store and its sign-in. They're about what the server saves and answers, and not about the page. They take "tonight" from one function, which is only tested. What they say of the board and the overflow screen is proved of the very answer that's sent, for the caller, the time, and the rows and accounts that the store gave.
+The proofs are about what the server saves and answers. These limits apply to all of them:
+- They say nothing of the page. That it draws an answer truly, and sends just what the clerk saw, is only tested.
+- They trust Stet's store and its sign-in, and the one function that says which night it is.
+- They don't rule out a call that's slow, or that stops with an internal error and saves nothing.
 
-**Every mutation keeps these,** whoever calls it and however many call at once. They're also checked on every change as it's saved.
-- A hotel never has more rooms confirmed than it has posted, or more step-free ones, or more ordinary ones. So a step-free room that goes to guests who don't need it counts as taken, and stays so until they cancel.
+**Every change keeps these rules,** whoever makes it and however many act at once. They're also checked as each change is saved.
+- A hotel never has more rooms confirmed than it has posted, or more step-free ones, or more ordinary ones. A step-free room that goes to guests who don't need it counts as taken until they cancel.
 - Only someone at the receiving hotel's desk confirms, declines or checks in, and only someone at the sending one's requests, withdraws or cancels.
-- A party is requested whole, from one hotel at a time, and can't change while that request or its confirmation stands.
-- A request has its party's night, reference and note. It's at the hotel's posted price, and fits the rooms and the step-free rooms that are left. Those terms never change, and it's never erased.
-- A request is only made to an attended hotel: one that has someone at its desk who isn't disabled.
+- A listed party is requested whole, from one hotel at a time, and can't change while that request or its confirmation stands. It isn't proved that a booking is listed only once, and one that's listed twice can go to two hotels (see REVIEWS.md).
+- A request has its party's night, reference and note, and the hotel's posted price. Those never change, and it's never erased.
+- When a request is made, it fits the rooms and the step-free rooms that are left, and its hotel is attended: someone who isn't disabled is assigned to its desk.
 - Each step is added to the placement's history, with who took it and when. No earlier step is changed.
-- No hotel or posting is ever removed, and each one that a saved row names exists.
+- No hotel or posting is ever removed, and nothing refers to one that doesn't exist.
 - Only a hotel's own desk changes its posting and its parties, and only a coordinator changes the hotels, the desks or the city's settings.
 - Only tonight's postings, parties and placements change.
 
-A new release tests the rows that it starts with for the limits on rooms and on step-free rooms, and for missing hotels and postings. The other rules are about changes, so they say nothing of rows that an earlier release saved.
+What an earlier release saved is only checked for too many rooms or step-free rooms confirmed, and for missing hotels and postings.
 
-**Requests and answers go through** exactly when they should: the right desk takes the next step, tonight, on the party, price and currency that its screen showed. A request also needs a party that's free and another hotel that's attended and that it fits, and a confirmation needs the rooms. A party only gets step-free rooms beyond its needs if no ordinary ones are left.
+**A request or an answer goes through** exactly when the right desk takes the next step, tonight, and:
+- for a request, the party, price and currency are as the desk sent them, the party has no request or confirmation that stands, and the hotel is another one, is attended and has room;
+- for a confirmation, the hotel still has room.
 
-**The suggestions that a desk is sent** are right for the saved rows. Each of its parties that has no hotel is listed once, largest first. Each gets the cheapest other hotel that's attended, hasn't declined it and has its rooms and its step-free rooms, after that hotel's confirmations, those of the desk's own open requests that still fit there, and the suggestions above it. A party gets none only if there's no such hotel.
+A party only gets step-free rooms beyond its needs if no ordinary ones are left. If a hotel has room for several parties together, it can confirm them in any order.
 
-**A fuller plan that a desk is sent** has the same parties as its suggestions, and places each one that they do and at least one more. Each of its hotels is attended, hasn't declined its party, and has the rooms and the step-free rooms for all of its share, counted as for the suggestions. That's checked on every call: the searches aren't proved, and the query panics sooner than send a plan that fails the check. The answer has no plan and no word of one just if everyone has a suggestion, and it never says that none is possible for more than 12 parties.
+**The suggestions** list each of the desk's parties that has no hotel once, largest first. Each gets the cheapest hotel that can take it, counting rooms and taxi, and gets none only if no hotel can.
 
-**A plan is requested** exactly when the clerk is at its desk, and it's tonight's, in the board's currency, with no party twice, and:
-- each party is the desk's own, is as the call describes it, and has no request or confirmation that stands;
-- each hotel is another, is attended, asks the price in the call, and hasn't declined its party;
-- each hotel has the rooms and the step-free rooms for all of its share, after its confirmations and those of the desk's open requests that still fit.
+A hotel can take a party if it's another hotel, is attended, hasn't declined the party, and has enough rooms and step-free rooms. That's after its confirmations, the desk's own open requests that still fit there, and the parties higher on the list.
 
-Each of its parties then has a new request, to that hotel at that price, and no other placement is added or changed. If it's refused, nothing changes. A hotel that has room for a party and others together still has room for the others once it has confirmed that one, so the order doesn't matter.
+**A fuller plan** places every party that the suggestions do and at least one more, each at a hotel that can take it. That's checked on every call, and a plan that fails the check is never sent. Whenever a party is left out, the desk gets a plan or is told that there's none, and with over 12 parties it's only told that none was found. That a plan is the best, or is found when there is one, is only tested.
 
-**"Confirm all" goes through** exactly when the clerk is at its desk, and each request in the call was sent to that hotel for tonight and comes once. If it's refused, nothing changes, and it never changes a placement that isn't in the call. What it answers for each request is true:
-- One that it says it confirmed was waiting, and is now confirmed at the same price, with one more step that has the clerk, the time and the message. It only has step-free rooms beyond its needs if no ordinary ones are left at the end.
-- Any other is unchanged. Either it had the status that's given, and wasn't waiting, or it's waiting and the rooms or step-free rooms that are left at the end are too few for it.
+**A plan is requested** exactly when the clerk is at the sending desk, and:
+- it's for tonight, in the board's currency, with no party twice;
+- each party is the desk's own, is as the plan describes it, and has no request or confirmation that stands;
+- each hotel asks the plan's price, and can take all of the parties that the plan gives it.
+
+Each party then has a new request, to that hotel at that price, and no other placement is added or changed. If the plan is refused, nothing changes.
+
+**"Confirm all" goes through** exactly when the clerk is at the receiving desk, and the list has only requests that were sent to that hotel for tonight, each once. It never changes a placement that isn't in the list, and if it's refused, nothing changes. The server's answer for each request is true:
+- If it says "confirmed", the request was waiting. It's now confirmed at the same price, with the clerk, the time and the message in its history.
+- Any other request is unchanged, and the reason is right. Either it was no longer waiting, or too few rooms or step-free rooms are left for it.
 - If the hotel had room for all of the waiting ones together, none is left waiting.
 
-That the call has just the requests that the clerk was shown, and the words for its answer, are the page's job and only tested.
+**The ledger** lists each of the desk's placements that was ever confirmed exactly once, in the month of its night, and no others. It's charged unless it was canceled. A canceled one says who canceled it and when, and the latest is first. What one hotel owes another is the rooms times the rate of all that are charged, so their two statements for a month agree.
 
-**The ledger** lists each of the desk's own placements that was ever confirmed exactly once, in the month of its night, and no others. It's charged unless it was canceled. A canceled one says who took its last step and when, and the latest is first. What's owed to or by a hotel is the rooms times the rate of all the charged ones between the two. So two hotels' statements for a month agree.
+**What a desk can read gives away nothing private** of other hotels' guests:
+- Nothing that it reads depends on another hotel's list of parties. A hotel that's asked sees only the party as it was in that request.
+- Nothing that it reads depends on a placement between two other hotels, apart from the rooms that it takes off the board. For the ledger, it's only proved that such a placement has no line and is in no balance.
 
-**No query that a clerk can call** gives a different answer or refusal, to anyone, because of another hotel's party. That includes a party that was edited after their hotel declined it. Nor does one depend on a placement between two other hotels, apart from the rooms that it takes off the board. That second proof leaves out the ledger. Both cover just the queries that are listed in src/privacy.stet, and say nothing of timing or panics.
+That covers the queries listed in src/privacy.stet, which today are all that a clerk can call. It doesn't cover how long they take, the replies to changes, or the coordinators' screens.
 
-**The form for the city's settings** never accepts a time zone that would end or reopen a night that has postings or parties.
+**A new time zone is refused** if, at that moment, it would end or reopen a night that has postings or parties. One that's accepted can still bring tonight's end closer.
 
 ## What's only tested
 - Which night it is, including when the clocks change.
-- That a desk's valid postings and parties are accepted and saved as they were typed, for the hotel that they were typed at, and that its queries answer at all. The proofs above say what's in an answer.
+- That valid postings, parties and settings are accepted and saved as they were typed, for the hotel that they were typed at, and that a desk's queries answer at all.
+- That the board, "Our rooms", a guest slip and the sender's list of placements match what's saved, including the flag on a request that no longer fits.
 - That a third hotel's ledger gives no hint of a placement between two others, canceled or not, beyond having no line for it.
 - How the planner breaks ties, the references and notes in an answer, and the counts in the menu.
 - That a fuller plan is the best for up to 12 parties, that there's none when the screen says so, and that one move is always found among more. The searches are compared with models that try every plan, and every move, on small nights.
@@ -79,7 +91,7 @@ That the call has just the requests that the clerk was shown, and the words for 
 - That no mutation, and none of the coordinators' queries, gives a party away. The outsiders that are tried are the receiving hotel, a third hotel, a coordinator and an admin with no desk, a former clerk and a newcomer. NOTES.md has the one exception. The compiler also checks that only two functions in src/access.stet can open a reference or a note.
 - That no route lets one pair of hotels use another's ids. test/access_coverage.sh fails if that test can't try a route.
 - That someone with no desk doesn't see the board, and who may change accounts and roles.
-- That a desk can't list one booking twice, and that two hotels can't share a name.
+- That a desk can't list one reference twice, and that two hotels can't share a name.
 - The wording of refusals, and everything on the page, including its totals, a plan's marks, the ledger's search, the marks on unattended hotels, the list of hotels to call, stale screens, lost replies and restarts.
 
 That only a coordinator sets someone else's name isn't proved, but is checked on every change.
