@@ -1,5 +1,36 @@
 # Reviews
 
+## 2027-01-08, second review, at f6cfc9d
+This looked where the review below didn't. There are two more bugs, both in how the page draws text. I found no wrong charge, leak or lost change. The code hasn't changed, so the three bugs below still stand.
+
+### Bugs, worst first
+**1. The board shows a phone number backward if the hotel's address is in Arabic or Hebrew.**
+- Input: a hotel has the address `רחוב הירקון 99` and the phone `03 520 2525`. Another has `12 شارع التحرير` and `02-2578-0444`. Both post rooms. Open the board in Chromium.
+- Right answer: each number as it was typed, as the Hotels screen shows it. A clerk reads it off the board to call that desk.
+- It did: showed "2525 520 03" and "0444-2578-02", so a clerk who dials what they read gets a wrong number. `+20 2 2578 0444` reads "0444 2578 2 20+", and the house number 12 is parted from its street and drawn beside the phone. The link's digits are in the right order, and so are a slip's.
+
+**2. The coordinators' screens can't show a hotel's name of ordinary length.**
+- Input: add "Holiday Inn Express London City" and "Holiday Inn Express London Southwark", and put a clerk at each. Open Hotels and People, 1,280 pixels wide.
+- Right answer: names that can be read and told apart. The form takes 60 characters, and the board shows longer ones whole.
+- It did: on Hotels, both rows read "Holiday Inn Express Lon…", and the second is still cut at 2,560. On People, the name runs out of the desk's box, over its arrow and over the "…" button that has Disable. That button still works, but can hardly be seen.
+
+### For the owner to decide
+I saw each of these. They break no written rule, but could hurt someone.
+- **A hotel's note is missing where a clerk chooses that hotel.** The Birch posts a step-free room with the note "Lift broken: step-free room is up one flight". The board and a suggestion's card show it. "Compare", the list in "Request all" and the request's own card don't, so a wheelchair user can be sent there by a clerk who never saw it.
+- **A canceled party goes back on the list with no trace.** The Birch phones to say that it's flooded, and Ann cancels with that message. The party is at once suggested for the Birch again, and its card shows neither the cancellation nor the message, as it would a decline. A colleague can't tell that the guests may already hold a slip.
+- **"Withdraw request?" closes with no message if the hotel confirms meanwhile.** That looks much like a withdrawal that worked. The card moves down to "Placed", and the rooms are charged unless someone notices and cancels.
+- **A tab in the background doesn't show a decline.** Its title changes for a request that the desk gets, but stays "Our overflow" when one of its own is declined, while the guests wait.
+- **A currency that doesn't exist is accepted.** EUT, a slip for EUR, is saved and shown on every price. By the rule in NOTES.md, it can't be corrected after the first request.
+- **A phone link keeps everything but the spaces.** `+44 (0)20 7946 0100 ext. 2` links to a number that still has "(0)" and "ext.2". I had no phone to try that on.
+
+### What I tried
+- Accounts: a changed password ends other sessions, and disabling someone ends their sessions and their reset link. A coordinator can't take over or withdraw an admin's invitation. People stayed quick with 600 accounts and 100 hotels.
+- A shared computer: Back after signing out, and another hotel's clerk signing in over an ended session that had typed text and a "Confirm all" report. Neither showed anything of the first clerk's.
+- Data saved by the release at 9f08451, opened by this one with a page still open. Its charges were kept, and its requests could be confirmed and its stays canceled. A second server on the same folder waited.
+- Dialogs left open across an edit, a request, a check-in and 6:00. Two clerks editing one posting, typing on a slow network, a held Enter, odd room counts, and signing in before the script has loaded.
+- A tab in the background through a restart and a freeze, nine tabs at once, a slip printed in dark mode and beside a notice, seven browser languages, and the ledger's sorts and searches.
+- Not tried: a backup and its restore, since this toolchain lacks the tool that `stet deploy docker` needs. Nor could I leave a tab in the background for a day, which was too long for a scene.
+
 ## 2027-01-08, at 04ddbf9
 There are three bugs, none of them in "Confirm all". I found no overfilled hotel, wrong suggestion, wrong charge, leak or lost change.
 
