@@ -350,6 +350,64 @@ test "a clerk is warned if they don't all fit, and then told which were left" wi
   })
 }
 
+test "a wheelchair user who asked last is listed first, and gets the step-free room"
+    with test_tabs {
+  play(() => {
+    Town { ann, bo, cy, birch, .. } = town()
+    _ = ask(ann, needing("AS-1", 3), birch)
+    _ = ask(ann, needing("AS-2", 2), birch)
+    _ = ask(cy, needing("CR-1", 1, step_free: 1), birch)
+    tab = opened(bo)
+    expect tab.texts(css(".requests h3")) == ["AS-1", "AS-2", "CR-1"]
+    expect tab.texts(css(".waiting-list h3")) == ["CR-1", "AS-1", "AS-2"]
+    expect list_on(tab).contains("These don't all fit")
+    tab.click("Confirm requests")
+    expect told_on(tab) == [
+      "You confirmed 2 requests. AS-2 from Astor was left waiting, since too few rooms were left.",
+    ]
+    expect statuses(bo) == ["AS-1 confirmed", "AS-2 requested", "CR-1 confirmed"]
+    expect rooms_left(bo) == (1, 0)
+  })
+}
+
+test "a wheelchair user keeps their room if the posting is lowered as the list is read"
+    with test_tabs {
+  play(() => {
+    Town { ann, bo, cy, birch, .. } = town()
+    bea = joined("bea")
+    seat("bea", birch)
+    _ = ask(ann, needing("AS-1", 3), birch)
+    _ = ask(cy, needing("CR-1", 1, step_free: 1), birch)
+    tab = opened(bo)
+    post_rooms(bea, spare(3, step_free: 1))
+    tab.click("Confirm requests")
+    expect statuses(bo) == ["AS-1 requested", "CR-1 confirmed"] and rooms_left(bo) == (2, 0)
+  })
+}
+
+test "those that need step-free rooms keep the screen's order, and so do the rest" with test_tabs {
+  play(() => {
+    Town { ann, bo, cy, birch, .. } = town()
+    post_rooms(bo, spare(6, step_free: 2))
+    _ = ask(ann, needing("AS-1", 2), birch)
+    _ = ask(ann, needing("AS-2", 2, step_free: 1), birch)
+    _ = ask(cy, needing("CR-1", 2, step_free: 2), birch)
+    _ = ask(cy, needing("CR-2", 1, step_free: 1), birch)
+    _ = ask(ann, needing("AS-3", 2), birch)
+    tab = opened(bo)
+    expect tab.texts(css(".waiting-list h3")) == ["AS-2", "CR-1", "CR-2", "AS-1", "AS-3"]
+    tab.click("Confirm requests")
+    expect told_on(tab) == [
+      "You confirmed 3 requests."
+        + " CR-1 from Crown was left waiting, since too few step-free rooms were left."
+        + " AS-3 from Astor was left waiting, since too few rooms were left.",
+    ]
+    expect statuses(bo)
+      == ["AS-1 confirmed", "AS-2 confirmed", "CR-1 requested", "CR-2 confirmed", "AS-3 requested"]
+    expect rooms_left(bo) == (1, 0)
+  })
+}
+
 test "a list that's opened at 5:59 confirms nothing at 6:01" with test_tabs {
   play(() => {
     bo = three_waiting().0.bo
