@@ -1,7 +1,7 @@
 // Confirming all of the waiting requests at once.
 import calls
 import server/backend { Tx, User }
-import ../share/rooms { Note }
+import ../share/rooms { Note, Space }
 import ../share/status { Status }
 import ./access { Desk }
 import ./placements
@@ -40,6 +40,15 @@ export mutation confirm_all(
   spec had_room = has_room_for_all((old db).offers.row(tonight), old db, ids)
   claim if succeeds and had_room {
     every it in result { it is :confirmed | :already(_) }
+  }
+
+  // A party that needs step-free rooms is never left waiting because of one that needs none.
+  claim if succeeds {
+    every id in ids {
+      if needs_step_free(old db, id) and is_waiting(db, id) {
+        not fits_beside_step_free(id, (old db).offers.row(tonight), ids, old db, db)
+      }
+    }
   }
 
   desk = access.desk_at(db, user, hotel_id)
@@ -161,4 +170,33 @@ spec fn step_free_waiting(db: State, ids: [Text]) -> Int {
   } else {
     0
   })
+}
+
+spec fn is_waiting(db: State, id: Str) -> Bool { db.placements.row(id)?.status == :requested }
+
+spec fn needs_step_free(db: State, id: Str) -> Bool {
+  db.placements.row(id) is some(it) and it.need.step_free > 0
+}
+
+// Whether the hotel had room for this party, along with those of `ids` that need step-free rooms
+// and have been confirmed since.
+spec fn fits_beside_step_free(
+  id: Str,
+  row: Offer?,
+  ids: [Text],
+  before: State,
+  after: State,
+) -> Bool {
+  offer = row else return false
+  need = before.placements.row(id)?.need else return false
+  rooms = ids.sum(it => step_free_need_met(before, after, it).rooms)
+  step_free = ids.sum(it => step_free_need_met(before, after, it).step_free)
+  offer.taken.rooms + rooms + need.rooms <= offer.posting.rooms
+    and offer.taken.step_free + step_free + need.step_free <= offer.posting.step_free
+}
+
+spec fn step_free_need_met(before: State, after: State, id: Str) -> Space {
+  was = before.placements.row(id) else return Space {}
+  is_met = was.status is :requested and after.placements.row(id)?.status == :confirmed
+  if is_met and was.need.step_free > 0 { was.need.space() } else { Space {} }
 }
