@@ -1,7 +1,7 @@
 # Notes
 
 ## Open question
-- Which requests should "Confirm all" confirm when they don't all fit? The ticket says that accepting confirms them, but a hotel can never confirm more than it has posted. For now it goes down the list, and leaves waiting each one that doesn't fit at its turn. So an earlier party can take the last step-free room from a later one that needs it. The list warns the clerk if they don't all fit, so that they can go back and choose.
+- Should "Confirm all" hold a room for a step-free party that asks while the list is being read? That party isn't in the list, which doesn't change, so for now the list is confirmed as it was shown, and may use up the room.
 
 ## Rules that always hold
 Who may see and do what:
@@ -25,6 +25,7 @@ Rooms and parties:
 - A step-free room that a party has been given isn't offered to another, whether or not that party needed it, and even before it arrives. A desk that has moved those guests can post one more of its rooms as step-free.
 - Only the receiving hotel confirms, declines or checks in. Only the sending hotel requests, withdraws or cancels.
 - "Confirm all" never confirms a request that the clerk wasn't shown, and what the clerk is told afterward is what happened.
+- "Confirm all" never leaves a party in its list that needs step-free rooms waiting because it confirmed one that needs none.
 - A hotel can't take back a confirmation, since the guests may be in the taxi. It phones the sending desk, which can cancel.
 - Only a hotel's own desk changes its posting and its parties.
 - A placement's price is the one that was posted when it was requested, and never changes. No placement is ever erased.
@@ -46,7 +47,7 @@ Rooms and parties:
 - A plan is refused, naming the party, if one in it has been edited or removed, or has a request or a confirmation that stands. It's refused, naming the hotel, if one in it has changed its price, is unattended, has declined its party, or can't hold all of its share after our open requests that still fit. It's also refused if the night has ended, the currency has changed or the clerk has left that desk.
 - Nothing else stops a plan. A party that it leaves out isn't in it, and a party or a price that's been changed and changed back counts as unchanged.
 - A request holds no rooms. Only a confirmation does. A desk's suggestions leave out the rooms of its own open requests, but not those of other desks. Each request is judged alone against what the hotel has left, so all that fit count, even if they don't fit together.
-- "Our rooms" offers "Confirm all" when two or more requests are waiting, counting any that no longer fit. It first lists them in the screen's order, with their total rooms and room charges, without taxis. That list doesn't change while it's read.
+- "Our rooms" offers "Confirm all" when two or more requests are waiting, counting any that no longer fit. It first lists them, with their total rooms and room charges, without taxis. Those that need any step-free room come first, and then the rest, each group in the screen's order. That list doesn't change while it's read, and the screen's cards keep their order.
 - Accepting makes an ordinary confirmation of each one in turn, with the same message, which every one of those senders sees. One that's been withdrawn or answered meanwhile, or that doesn't fit at its turn, is left as it is and doesn't stop the others. Nothing is confirmed if the night has ended or the clerk has left that desk.
 - The clerk is then told how many they confirmed, which leaves out a colleague's, and each other request's reference, hotel and reason. That stays until they dismiss it or reload the page, even if they go to another screen.
 - As a party is confirmed, it's given ordinary rooms first, and step-free ones beyond its needs only once those have gone. It keeps them unless it cancels, and the receiving desk's card says so.

@@ -7,7 +7,7 @@ If the suggestions leave a party out, the desk is also offered a fuller plan, wh
 - **With more than 12,** it may not be the best. One is offered whenever moving one suggested party to another hotel makes room for one that's left out. A plan that takes more moves than that can be missed, so the screen then says only that none was found.
 - A plan is sent in one call, and the server takes up to 2 MB. That's over 1,000 parties with the longest notes, or several thousand with short ones.
 
-The receiving desk can answer each request on its own, or press "Confirm all". That lists the waiting requests, confirms them in that order, and says which it didn't and why. If they don't all fit, the list warns of it, and each one that doesn't fit at its turn stays waiting. It's one call too, and 2 MB is over 50,000 requests.
+The receiving desk can answer each request on its own, or press "Confirm all". That lists the waiting requests, with those that need step-free rooms first, confirms them in that order, and says which it didn't and why. If they don't all fit, the list warns of it, and each one that doesn't fit at its turn stays waiting. It's one call too, and 2 MB is over 50,000 requests.
 
 The board can't know whether guests stayed, so canceling is free until they're checked in or the night ends. If the receiving desk forgets to check them in, the sender can cancel at 5:55 and owe nothing. Both ledgers then list the stay under "Confirmed, then canceled", for the two hotels to settle between them.
 
@@ -66,6 +66,7 @@ Each party then has a new request, to that hotel at that price, and no other pla
 - If it says "confirmed", the request was waiting. It's now confirmed at the same price, with the clerk, the time and the message in its history.
 - Any other request is unchanged, and the reason is right. Either it was no longer waiting, or too few rooms or step-free rooms are left for it.
 - If the hotel had room for all of the waiting ones together, none is left waiting.
+- A party in the list that needs step-free rooms is never left waiting because of one that needs none. It only waits if the hotel had no room for it beside the other step-free parties that were confirmed. That holds in whatever order the list is sent.
 
 **The ledger** lists each of the desk's placements that was ever confirmed exactly once, in the month of its night, and no others. It's charged unless it was canceled. A canceled one says who canceled it and when, and the latest is first. What one hotel owes another is the rooms times the rate of all that are charged, so their two statements for a month agree.
 
@@ -85,7 +86,7 @@ That covers the queries listed in src/privacy.stet, which today are all that a c
 - How the planner breaks ties, the references and notes in an answer, and the counts in the menu.
 - That a fuller plan is the best for up to 12 parties, that there's none when the screen says so, and that one move is always found among more. The searches are compared with models that try every plan, and every move, on small nights.
 - That the page shows and sends one unchanging copy of a plan, and the whole way from a plan that's shown to its confirmations in any order.
-- That "Confirm all" shows and sends one unchanging list, and that its report stays until it's dismissed. So is which requests it confirms when they don't all fit, which is compared with confirming them one at a time.
+- That "Confirm all" shows and sends one unchanging list, and that its report stays until it's dismissed. So is the list's order, and that each of its two groups is confirmed in that order, which is compared with confirming them one at a time.
 - That a hotel learns nothing of the rest of a plan, even from its requests' ids.
 - That the overflow screen's query takes under a second with 100 hotels, and 12 or 1,000 parties. test/largest_night.py times the built server, at about 0.15 s.
 - That no mutation, and none of the coordinators' queries, gives a party away. The outsiders that are tried are the receiving hotel, a third hotel, a coordinator and an admin with no desk, a former clerk and a newcomer. NOTES.md has the one exception. The compiler also checks that only two functions in src/access.stet can open a reference or a note.

@@ -12,7 +12,8 @@ import ./state { State }
 pub type Outcome = confirmed | already(Status) | too_few_rooms | too_few_step_free
 
 // `ids` are the requests that a clerk at `hotel_id` was shown. A request's terms never change, so
-// its id says all that they saw. This takes them in turn, and returns an outcome for each.
+// its id says all that they saw. This takes those that need step-free rooms first, and then the
+// rest, each in the order given. It returns an outcome for each of `ids`.
 export mutation confirm_all(
   user: User,
   edit db: State,
@@ -44,33 +45,54 @@ export mutation confirm_all(
 
   // A party that needs step-free rooms is never left waiting because of one that needs none.
   claim if succeeds {
-    every id in ids {
-      if needs_step_free(old db, id) and is_waiting(db, id) {
-        not fits_beside_step_free(id, (old db).offers.row(tonight), ids, old db, db)
-      }
-    }
+    every id in ids { not is_passed_over(id, ids, old db, db) }
   }
 
   desk = access.desk_at(db, user, hotel_id)
   check_list(db, desk, tx.now, ids)
 
   step = Step { status: :confirmed, user_id: user.id, at: tx.now, message }
-  var outcomes = List<Outcome>()
-  for done, id in ids {
-    invariant are_true(outcomes, ids[..done], step, old db, db)
+  turns = step_free_first(db, desk, ids)
+  var outcomes = Map<Text, Outcome>()
+  for done, id in turns {
+    invariant every it in turns[..done] {
+      outcomes.get(it) is some(outcome) and is_true(outcome, it, step, old db, db)
+    }
+
     invariant every other: Text {
-      ids[..done].has(other) or identical(db.placements.row(other), (old db).placements.row(other))
+      turns[..done].has(other)
+        or identical(db.placements.row(other), (old db).placements.row(other))
     }
 
     invariant if had_room {
-      has_room_for_all(db.offers.row(tonight), old db, ids[done..])
-        and every it in outcomes { it is :confirmed | :already(_) }
+      has_room_for_all(db.offers.row(tonight), old db, turns[done..])
+        and every _, it in outcomes { it is :confirmed | :already(_) }
     }
 
-    outcomes.push(try_to_confirm(edit db, desk, id, step))
+    invariant every it in turns[..done] { not is_passed_over(it, ids, old db, db) }
+
+    invariant if turns.get(done) is some(next) and needs_step_free(old db, next) {
+      only_step_free_are_met(next, ids, old db, db)
+    }
+
+    outcomes[id] = try_to_confirm(edit db, desk, id, step)
   }
 
-  outcomes
+  ids.map(id => outcomes[id])
+}
+
+// The page lists them in this order too, but one that was opened before an upgrade may not.
+fn step_free_first(db: State, desk: Desk, ids: [Text]) -> List<Text> {
+  claim if succeeds { is_permutation(result, ids) }
+  claim if succeeds {
+    every i in 0..result.size {
+      every j in 0..i {
+        if needs_step_free(db, result[i]) { needs_step_free(db, result[j]) }
+      }
+    }
+  }
+
+  ids.sorted_by(id => access.own_placement(db, desk, id).need.turn())
 }
 
 fn check_list(db: State, desk: Desk, now: Moment, ids: [Text]) {
@@ -172,30 +194,45 @@ spec fn step_free_waiting(db: State, ids: [Text]) -> Int {
   })
 }
 
-spec fn is_waiting(db: State, id: Str) -> Bool { db.placements.row(id)?.status == :requested }
-
 spec fn needs_step_free(db: State, id: Str) -> Bool {
   db.placements.row(id) is some(it) and it.need.step_free > 0
 }
 
-// Whether the hotel had room for this party, along with those of `ids` that need step-free rooms
-// and have been confirmed since.
-spec fn fits_beside_step_free(
-  id: Str,
-  row: Offer?,
-  ids: [Text],
-  before: State,
-  after: State,
-) -> Bool {
-  offer = row else return false
-  need = before.placements.row(id)?.need else return false
-  rooms = ids.sum(it => step_free_need_met(before, after, it).rooms)
-  step_free = ids.sum(it => step_free_need_met(before, after, it).step_free)
-  offer.taken.rooms + rooms + need.rooms <= offer.posting.rooms
-    and offer.taken.step_free + step_free + need.step_free <= offer.posting.step_free
+// The party needs step-free rooms and is still waiting. Yet the hotel had room for it, along with
+// all of `ids` that need them too and have been confirmed since.
+spec fn is_passed_over(id: Str, ids: [Text], before: State, after: State) -> Bool {
+  request = after.placements.row(id) else return false
+  offer = before.offers.row((request.night, request.receiver_id)) else return false
+  rooms = rooms_met(ids, before, after) + request.need.rooms
+  step_free = step_free_met(ids, before, after) + request.need.step_free
+  request.need.step_free > 0
+    and request.status is :requested
+    and offer.taken.rooms + rooms <= offer.posting.rooms
+    and offer.taken.step_free + step_free <= offer.posting.step_free
 }
 
-spec fn step_free_need_met(before: State, after: State, id: Str) -> Space {
+// All the rooms that this party's hotel has given out since `before` went to step-free parties.
+// They may have had more step-free rooms than they needed, once the ordinary ones had gone.
+spec fn only_step_free_are_met(id: Str, ids: [Text], before: State, after: State) -> Bool {
+  request = before.placements.row(id) else return false
+  was = before.offers.row((request.night, request.receiver_id)) else return true
+  now = after.offers.row((request.night, request.receiver_id)) else return false
+  now.posting == was.posting
+    and now.taken.rooms == was.taken.rooms + rooms_met(ids, before, after)
+    and (now.taken.step_free == was.taken.step_free + step_free_met(ids, before, after)
+      or has_no_ordinary_room(now))
+}
+
+spec fn rooms_met(ids: [Text], before: State, after: State) -> Int {
+  ids.sum(id => need_met(id, before, after).rooms)
+}
+
+spec fn step_free_met(ids: [Text], before: State, after: State) -> Int {
+  ids.sum(id => need_met(id, before, after).step_free)
+}
+
+// This is nothing, unless the party needs step-free rooms and has been confirmed since `before`.
+spec fn need_met(id: Str, before: State, after: State) -> Space {
   was = before.placements.row(id) else return Space {}
   is_met = was.status is :requested and after.placements.row(id)?.status == :confirmed
   if is_met and was.need.step_free > 0 { was.need.space() } else { Space {} }

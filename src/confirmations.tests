@@ -108,16 +108,28 @@ test "a request that doesn't fit at its turn stays waiting, and doesn't stop the
   })
 }
 
-test "it does just what confirming them one at a time would" (seed: u64) {
+test "step-free parties go first even if they're sent last, and each gets its own outcome" {
+  play(() => {
+    Town { ann, bo, birch, .. } = town()
+    for i, (rooms, step_free) in [(3, 0), (2, 0), (1, 1)] {
+      _ = ask(ann, needing("AS-{i}", rooms, step_free: step_free), birch)
+    }
+
+    expect bo.send(confirming_all(bo)) == [:confirmed, :too_few_rooms, :confirmed]
+  })
+}
+
+test "it does just what confirming them one at a time would, step-free first" (seed: u64) {
   set_time_limit(5m)
   play(() => {
     // The Birch and the Crown get the same requests, and then both lower their postings.
     var rng = random.new(seed)
     Town { ann, bo, cy, birch, crown, .. } = town()
     for clerk in [copy bo, copy cy] { post_rooms(clerk, spare(9, step_free: 9)) }
-    var pairs = List<(Text, Text)>()
+    var pairs = List<(Text, Text)>(), first_group = List<Int>(), second_group = List<Int>()
     for i in 0..5 {
       (rooms, step_free) = (1 + rng.below(3), rng.below(2))
+      if step_free > 0 { first_group.push(i) } else { second_group.push(i) }
       pairs.push(
         (
           ask(ann, needing("B-{i}", rooms, step_free: step_free), birch),
@@ -132,9 +144,10 @@ test "it does just what confirming them one at a time would" (seed: u64) {
     (first, second) = pairs[rng.below(5)]
     for id in [first, second] { ann.send(moving(id, :requested, :withdrawn)) }
 
-    for i, outcome in bo.send(call) {
+    outcomes = bo.send(call)
+    for i in first_group + second_group {
       reply = cy.post_call(confirming(pairs[i].1))
-      expect match outcome {
+      expect match outcomes[i] {
         :confirmed => reply.status() == 200
         :already(status) => status is :withdrawn and reply.contains("has been withdrawn")
         :too_few_rooms => reply.contains("whole party") and not reply.contains("step-free")
@@ -212,8 +225,8 @@ fn told_on(tab: BrowserTab) -> List<Text> {
   tab.texts(css(".toast")).map(it => it.replace(" ×", ""))
 }
 
-const the_three = "AS-1 | 3 rooms | Astor | $300.00"
-  + " | AS-2 | 1 room | 1 step-free | Guide dog | Astor | $100.00"
+const the_three = "AS-2 | 1 room | 1 step-free | Guide dog | Astor | $100.00"
+  + " | AS-1 | 3 rooms | Astor | $300.00"
   + " | CR-1 | 2 rooms | Crown | $200.00 | Total 6 rooms, $600.00"
 
 test "a clerk reads the list, accepts it, and is told so until they dismiss that" with test_tabs {
@@ -302,8 +315,8 @@ test "a colleague's confirmations aren't counted as the clerk's" with test_tabs 
     cy.send(moving(ids[2], :confirmed, :canceled))
     tab.click("Confirm requests")
     expect told_on(tab) == [
-      "You confirmed 0 requests. AS-1 from Astor had already been confirmed."
-        + " AS-2 from Astor had already been confirmed and checked in."
+      "You confirmed 0 requests. AS-2 from Astor had already been confirmed and checked in."
+        + " AS-1 from Astor had already been confirmed."
         + " CR-1 from Crown had been confirmed and then canceled.",
     ]
     expect statuses(bo) == ["AS-1 confirmed", "AS-2 arrived", "CR-1 canceled"]
