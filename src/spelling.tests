@@ -1,10 +1,12 @@
 import calls { Edit }
+import test_tabs { css }
 import server/scenarios
 import ./account { signed_in }
 import ./hotels { hotel_named }
 import ./main { play }
 import ./parties { list_party, needing }
 import ./people { clerk_at }
+import ./placements { Town, town }
 
 // Ways to write a character that a clerk would read as the same one.
 type Disguise =
@@ -72,5 +74,40 @@ test "names that read the same can't be used twice, and others can" (
     correcting = Edit.of(listed.details, needing("ab 1", 1))
     expect ann.send(Server.parties.update(listed.id, correcting)) fails e
       and e.message == "That reference is already on tonight's list."
+  })
+}
+
+const listed_already = "That reference is already on tonight's list."
+
+test "a reference can't be listed again with another hyphen" with scenarios, test_tabs {
+  play(() => {
+    Town { ann, cy, .. } = town()
+    _ = list_party(ann, needing("AS-1", 1))
+    other = list_party(ann, needing("AS1", 1))
+    for hyphen in "\u{2010}\u{2011}\u{2012}\u{2013}\u{2014}\u{2015}\u{2212}".chars {
+      again = needing("AS{hyphen}1", 1)
+      expect list_party(ann, again) fails e and e.message == listed_already
+      expect ann.send(Server.parties.update(other.id, Edit.of(other.details, again))) fails e
+        and e.message == listed_already
+    }
+
+    _ = list_party(ann, needing("AS\u{2013}2", 1))
+    expect list_party(ann, needing("AS-2", 1)) fails e and e.message == listed_already
+    expect ann.open_tab("/overflow").texts(css(".to-place h3")) == ["AS-1", "AS1", "AS\u{2013}2"]
+    _ = list_party(cy, needing("AS-1", 1))
+  })
+}
+
+test "a hotel's name can't be used again with another dash or apostrophe" with scenarios {
+  play(() => {
+    admin = signed_in("admin")
+    for (name, again) in [
+      ("Ritz-Carlton", "Ritz\u{2013}Carlton"),
+      ("King's Head", "King\u{2019}s Head"),
+    ] {
+      _ = admin.send(Server.hotels.add(hotel_named(name)))
+      expect admin.send(Server.hotels.add(hotel_named(again))) fails e
+        and e.message == "Another hotel already has that name."
+    }
   })
 }
