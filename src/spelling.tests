@@ -52,6 +52,32 @@ test "a name has one key, however it's written" (disguises: [Disguise; 3], gap: 
   expect key(name_ending('2', disguises, gap)) != key("ab 1")
 }
 
+// Every character that has one of Unicode's properties or categories.
+fn all_with(property: Str) -> Text {
+  var found = ""
+  for range in (unicode.property_ranges(property) else panic("Unicode has it")).chunks(2) {
+    for code in range[0]..=range[1] { found.push_char(Char(code)) }
+  }
+
+  found
+}
+
+test "of all the marks and symbols, just the dashes are a hyphen, and just the curly quotes straight" {
+  // Unicode calls the last four a hyphen or a minus sign, but doesn't count them as dashes.
+  dashes = all_with("Dash") + "\u{2043}\u{2d7}\u{2052}\u{2796}"
+  apostrophes = "'\u{ff07}\u{2018}\u{2019}\u{201a}\u{201b}\u{2bc}"
+  quotation_marks = "\"\u{ff02}\u{201c}\u{201d}\u{201e}\u{201f}\u{2e42}"
+  for mark in (all_with("P") + all_with("S") + all_with("Lm")).chars {
+    spelled = key("a{mark}1")
+    expect (spelled == key("a-1")) == dashes.contains("{mark}")
+    expect (spelled == key("a'1")) == apostrophes.contains("{mark}")
+    expect (spelled == key("a\"1")) == quotation_marks.contains("{mark}")
+  }
+}
+
+// A hyphen isn't a space or nothing, and a Cyrillic or Greek capital isn't a Latin one.
+expect ["AS1", "AS 1", "AS--1", "\u{410}S-1", "\u{391}S-1"].all(it => key(it) != key("AS-1"))
+
 test "names that read the same can't be used twice, and others can" (
   disguises: [Disguise; 3],
   gap: Gap,
