@@ -14,6 +14,7 @@ Who may see and do what:
 - A coordinator with no desk may learn that the board is in use. A refused currency tells them that some placement has been requested, and a refused time zone that some hotel has a posting or a party that night. Neither says whose, or how many.
 
 Rooms and parties:
+- A desk can't list the same reference twice in a night, whichever hyphen it's written with.
 - A party is never split. It's requested whole, from one hotel at a time, and can't be edited or removed while that request or its confirmation stands.
 - A party is never suggested for, or requested from, a hotel that lacks the rooms or the step-free rooms that it needs.
 - Suggestions take the largest party first, and give each the cheapest attended hotel that can still hold it and hasn't declined it. A request that no longer fits never changes that choice.
@@ -53,7 +54,8 @@ Rooms and parties:
 - As a party is confirmed, it's given ordinary rooms first, and step-free ones beyond its needs only once those have gone. It keeps them unless it cancels, and the receiving desk's card says so.
 - Of two parties with as many rooms, the one that needs more step-free rooms goes first, and then the one that was listed first. Of two hotels that cost the same, the one with the lower taxi fare is suggested.
 - A desk can still choose to ask a hotel that has declined the party, though not as part of a plan.
-- A desk can't list the same reference twice in a night, and two hotels can't share a name. Case, extra spaces, invisible marks and full-width letters don't count in either.
+- Two hotels can't share a name. Names are compared as references are, which README.md describes.
+- Two names or references that are already saved, and count as the same, both stay. The rest of either hotel or party can still be edited.
 - The currency can't change once any placement has been requested, even if it's still the default, USD. Until then, postings keep their figures in a new one, so $100 becomes £100.
 - The time zone can't change at an hour when that would end, reopen or step over a night that has postings or parties.
 - An amount has at most two decimals in any currency, and is never rounded when it's shown.

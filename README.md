@@ -9,6 +9,8 @@ If the suggestions leave a party out, the desk is also offered a fuller plan, wh
 
 The receiving desk can answer each request on its own, or press "Confirm all". That lists the waiting requests, with those that need step-free rooms first, confirms them in that order, and says which it didn't and why. If they don't all fit, the list warns of it, and each one that doesn't fit at its turn stays waiting. It's one call too, and 2 MB is over 50,000 requests.
 
+A desk can't list a reference twice in a night, and two hotels can't share a name. Case, extra spaces, full-width letters and invisible marks, such as a soft hyphen, don't count. Every hyphen, dash and minus sign counts as a plain hyphen, and curly apostrophes and quotation marks count as straight ones. The text is still saved and shown as it was typed. The board guesses no further: AS1 and AS-1 are different, and so are look-alike letters from different alphabets, such as a Latin and a Cyrillic A. A booking that's listed in two such ways can go to two hotels.
+
 The board can't know whether guests stayed, so canceling is free until they're checked in or the night ends. If the receiving desk forgets to check them in, the sender can cancel at 5:55 and owe nothing. Both ledgers then list the stay under "Confirmed, then canceled", for the two hotels to settle between them.
 
 ## Starting it
@@ -33,7 +35,7 @@ The proofs are about what the server saves and answers. These limits apply to al
 **Every change keeps these rules,** whoever makes it and however many act at once. They're also checked as each change is saved.
 - A hotel never has more rooms confirmed than it has posted, or more step-free ones, or more ordinary ones. A step-free room that goes to guests who don't need it counts as taken until they cancel.
 - Only someone at the receiving hotel's desk confirms, declines or checks in, and only someone at the sending one's requests, withdraws or cancels.
-- A listed party is requested whole, from one hotel at a time, and can't change while that request or its confirmation stands. It isn't proved that a booking is listed only once, and one that's listed twice can go to two hotels (see REVIEWS.md).
+- A listed party is requested whole, from one hotel at a time, and can't change while that request or its confirmation stands. That a reference is listed only once is only tested.
 - A request has its party's night, reference and note, and the hotel's posted price. Those never change, and it's never erased.
 - When a request is made, it fits the rooms and the step-free rooms that are left, and its hotel is attended: someone who isn't disabled is assigned to its desk.
 - Each step is added to the placement's history, with who took it and when. No earlier step is changed.
@@ -92,7 +94,7 @@ That covers the queries listed in src/privacy.stet, which today are all that a c
 - That no mutation, and none of the coordinators' queries, gives a party away. The outsiders that are tried are the receiving hotel, a third hotel, a coordinator and an admin with no desk, a former clerk and a newcomer. NOTES.md has the one exception. The compiler also checks that only two functions in src/access.stet can open a reference or a note.
 - That no route lets one pair of hotels use another's ids. test/access_coverage.sh fails if that test can't try a route.
 - That someone with no desk doesn't see the board, and who may change accounts and roles.
-- That a desk can't list one reference twice, and that two hotels can't share a name.
+- That a desk can't list one reference twice, and that two hotels can't share a name. Every mark and symbol in Unicode is tried as a hyphen and as a quote.
 - The wording of refusals, and everything on the page, including its totals, a plan's marks, the ledger's search, the marks on unattended hotels, the list of hotels to call, stale screens, lost replies and restarts.
 
 That only a coordinator sets someone else's name isn't proved, but is checked on every change.

@@ -43,6 +43,9 @@ export mutation update(_: Staff, edit db: State, id: Text, change: Edit<Hotel>) 
 
 // Desks and taxi drivers tell hotels apart by their names.
 fn check_name_is_free(db: State, id: Str, name: Str) {
+  // An earlier release may have saved two that now count as the same, and each can keep its own.
+  if db.hotels.get(id)?.name == name { return }
+
   for row in db.hotels.all() {
     if row.key() != id and spelling.key(row.value().name) == spelling.key(name) {
       fail calls.invalid("Another hotel already has that name.", field: "name")

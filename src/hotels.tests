@@ -35,3 +35,15 @@ test "a clerk can't add a hotel" with scenarios {
     expect joined("ann").send(adding) fails e and e.kind is :forbidden
   })
 }
+
+test "two hotels that were saved with names that now count as one can each keep theirs" {
+  var db = State {}
+  db.hotels.insert("straight", hotel_named("King's Head"))
+  db.hotels.insert("curly", hotel_named("King\u{2019}s Head"))
+  check_name_is_free(db, "straight", "King's Head")
+  check_name_is_free(db, "curly", "King\u{2019}s Head")
+  for id in ["curly", "new"] {
+    expect check_name_is_free(db, id, "King's Head") fails e
+      and e.message == "Another hotel already has that name."
+  }
+}

@@ -21,7 +21,7 @@ export mutation add(
   desk = access.desk_at(db, user, hotel_id)
   db.check_is_tonight(night, tx.now)
   id = tx.new_id()
-  check_reference_is_free(db, desk, night, id, details.reference)
+  check_reference_is_free(access.own_parties(db, desk, night), id, details.reference)
   db.parties.insert(id, row_for(desk, night, details))
   id
 }
@@ -36,7 +36,7 @@ export mutation update(
   desk = access.desk_of(db, user)
   saved = unplaced(db, desk, id, now)
   details = change.over(access.read_party(desk, saved))
-  check_reference_is_free(db, desk, saved.night, id, details.reference)
+  check_reference_is_free(access.own_parties(db, desk, saved.night), id, details.reference)
   db.parties.put(id, row_for(desk, saved.night, details))
   details
 }
@@ -73,9 +73,13 @@ fn row_for(desk: Desk, night: Date, details: PartyDetails) -> Party {
 }
 
 // If two clerks could both list a booking, it might be sent to two hotels.
-fn check_reference_is_free(db: State, desk: Desk, night: Date, id: Str, reference: Str) {
-  for other in access.own_parties(db, desk, night) {
-    if other.id != id and spelling.key(other.details.reference) == spelling.key(reference) {
+fn check_reference_is_free(listed: [ListedParty], id: Str, reference: Str) {
+  // An earlier release may have saved two that now count as the same, and each can keep its own.
+  if listed.any(it => it.id == id and it.details.reference == reference) { return }
+
+  wanted = spelling.key(reference)
+  for other in listed {
+    if other.id != id and spelling.key(other.details.reference) == wanted {
       fail calls.invalid("That reference is already on tonight's list.", field: "reference")
     }
   }

@@ -102,3 +102,16 @@ test "a pasted reference that looks like one on the list is the same booking" wi
       and e.message.contains("already on tonight's list")
   })
 }
+
+test "two parties that were saved with references that now count as one can each keep theirs" {
+  listed = [
+    ListedParty { id: "hyphen", details: needing("AS-1", 1) },
+    ListedParty { id: "dash", details: needing("AS\u{2013}1", 1) },
+  ]
+  check_reference_is_free(listed, "hyphen", "AS-1")
+  check_reference_is_free(listed, "dash", "AS\u{2013}1")
+  for id in ["dash", "new"] {
+    expect check_reference_is_free(listed, id, "AS-1") fails e
+      and e.message == "That reference is already on tonight's list."
+  }
+}
