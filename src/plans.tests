@@ -1,7 +1,7 @@
 import calls { Edit, ExportCall, Seen }
 import random
 import tasks
-import test_tabs { css }
+import test_tabs { BrowserTab, css }
 import server/scenarios { TestClient, becomes_true, wait }
 import ../share/rooms { Posting }
 import ./account { joined }
@@ -318,6 +318,37 @@ test "Request all leaves out a party that has no suggestion, and each is then an
     expect becomes_true(5s, () => tab.texts(offered) == ["Birch", "$210.00"])
     expect suggested(ann) == ["AS-1: nowhere", "AS-3: Birch"]
     expect standing(ann) == ["AS-2: Crown for 250.00"]
+  })
+}
+
+// Each hotel in `place`, with the note that's beside it.
+fn hotels_in(tab: BrowserTab, place: Str) -> List<Text> {
+  tab.texts(css("{place} .hotel-name, {place} .hotel .note"))
+}
+
+test "a hotel's note is beside it as it's chosen, and a new one doesn't stop the plan"
+    with test_tabs {
+  play(() => {
+    Town { ann, bo, .. } = wheelchair_left_out()
+    post_rooms(bo, Posting { ..spare(3, step_free: 1), note: "Lift broken" })
+    tab = ann.open_tab("/overflow")
+    tab.click("Compare hotels for AS-2")
+    expect hotels_in(tab, ".chooser") == ["Birch", "Lift broken", "Crown"]
+    tab.click("Close")
+    expect hotels_in(tab, ".fuller") == ["Crown", "Birch", "Lift broken"]
+    tab.click("Request this plan")
+    expect hotels_in(tab, ".chosen-plan") == ["Crown", "Birch", "Lift broken"]
+
+    post_rooms(bo, Posting { ..spare(3, step_free: 1), note: "Lift mended" })
+    expect becomes_true(5s, () => hotels_in(tab, ".fuller") == ["Crown", "Birch", "Lift mended"])
+    expect hotels_in(tab, ".chosen-plan") == ["Crown", "Birch", "Lift broken"]
+    tab.click("Send requests")
+    expect standing(ann) == ["AS-1: Crown for 460.00", "AS-2: Birch for 110.00"]
+
+    expect confirm_all(bo) == ["AS-2"]
+    expect becomes_true(5s, () => tab.is_visible("Guest slip for AS-2"))
+    tab.click("Guest slip for AS-2")
+    expect tab.texts(css(".slip h2")) == ["Birch"] and not tab.has_text(css("main"), "Lift")
   })
 }
 
