@@ -6,11 +6,13 @@ import site
 import ./layout { Layout }
 import ./account_screen
 import ./board_screen
+import ./confirm_all
 import ./hotels_screen
 import ./ledger_screen
 import ./overflow_screen
 import ./parts
 import ./people_screen
+import ./placement_card
 import ./reset_screens
 import ./rooms_screen
 import ./sign_in { Welcome }
@@ -18,6 +20,9 @@ import ./slip_screen
 
 // Amounts that were rounded one by one wouldn't add up.
 claim never uses locale.money except [parts.money_text]
+
+// A hotel that can be chosen is never drawn without its note. The other two draw a request's hotel.
+claim never uses parts.HotelName except [parts.OfferedHotel, placement_card.PlacementList, confirm_all.ConfirmAllDialog]
 
 // The page's settings, which an ordinary app leaves as they are.
 const config = site.Config {}

@@ -5,6 +5,7 @@ import time { Date }
 import ../../share/hotel { Hotel }
 import ../../share/party { PartyDetails }
 import ../../share/rooms { Money, Need, Price }
+import ../../src/board { Listing }
 
 // An input and its label. If what's typed is refused, Stet puts the reason after the label, inside
 // the div.
@@ -48,6 +49,14 @@ pub fn rooms_text(count: Int) -> Text { count.with_noun("room", "rooms") }
 // `children` are the small lines under the name.
 pub view HotelName(hotel: Hotel, children: view()) {
   <div class="hotel"><span class="hotel-name">{hotel.name}</span> children()</div>
+}
+
+// A hotel that the clerk could choose. Its note may say why they shouldn't.
+pub view OfferedHotel(listing: Listing, children: view()) {
+  <HotelName hotel={listing.hotel}>
+    children()
+    if not listing.posting.note.is_blank() { <small class="note">{listing.posting.note}</small> }
+  </HotelName>
 }
 
 pub view Cost(price: Price, need: Need, currency: Str) {

@@ -7,7 +7,7 @@ import ../../src/board { Listing }
 import ../../src/overflow { Overflow, ToPlace }
 import ../../src/parties
 import ./hotel_chooser { HotelChooser, RequestButton }
-import ./parts { Cost, HotelName, PartySummary, quoted }
+import ./parts { Cost, OfferedHotel, PartySummary, quoted }
 import ./party_forms { PartyEditor }
 
 pub view PartyCard(item: ToPlace, tonight: Overflow) {
@@ -24,10 +24,7 @@ pub view PartyCard(item: ToPlace, tonight: Overflow) {
     }
     <div class="destination">
       if item.suggested is some(listing) {
-        <HotelName hotel={listing.hotel}>
-          <small>"Cheapest that fits"</small>
-          <small>{listing.posting.note}</small>
-        </HotelName>
+        <OfferedHotel listing={listing}><small>"Cheapest that fits"</small></OfferedHotel>
         <Cost price={listing.posting.price} need={@details.need} currency={tonight.city.currency}/>
       } else {
         <p>{why_not_placed(item, tonight.other_hotels)}</p>
