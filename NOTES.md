@@ -44,9 +44,10 @@ Rooms and parties:
 - With more than 12 parties to place, each that's left out gets one chance, those that need step-free rooms first and then the largest. It takes rooms that an earlier move has freed, or else the cheapest single move that makes room for it.
 - A fuller plan's total, and the suggestions' total that it's compared with, leave out the requests and confirmations that stand.
 - The offer has "Request this plan", and the suggestions have "Request all" if two or more parties have one. Each first shows the parties, hotels and total, which don't change while they're read.
+- A hotel's note is beside it on the board, on a suggestion, in "Compare", in a fuller plan, and in those two lists, which keep the note that they opened with.
 - Accepting makes an ordinary request for each party that has a hotel in the plan, all or none. Each is then answered or withdrawn on its own. They count as made at the same moment, so both desks list them in no particular order.
 - A plan is refused, naming the party, if one in it has been edited or removed, or has a request or a confirmation that stands. It's refused, naming the hotel, if one in it has changed its price, is unattended, has declined its party, or can't hold all of its share after our open requests that still fit. It's also refused if the night has ended, the currency has changed or the clerk has left that desk.
-- Nothing else stops a plan. A party that it leaves out isn't in it, and a party or a price that's been changed and changed back counts as unchanged.
+- Nothing else stops a plan, not even a hotel's changed note. A party that it leaves out isn't in it, and a party or a price that's been changed and changed back counts as unchanged.
 - A request holds no rooms. Only a confirmation does. A desk's suggestions leave out the rooms of its own open requests, but not those of other desks. Each request is judged alone against what the hotel has left, so all that fit count, even if they don't fit together.
 - "Our rooms" offers "Confirm all" when two or more requests are waiting, counting any that no longer fit. It first lists them, with their total rooms and room charges, without taxis. Those that need any step-free room come first, and then the rest, each group in the screen's order. That list doesn't change while it's read, and the screen's cards keep their order.
 - Accepting makes an ordinary confirmation of each one in turn, with the same message, which every one of those senders sees. One that's been withdrawn or answered meanwhile, or that doesn't fit at its turn, is left as it is and doesn't stop the others. Nothing is confirmed if the night has ended or the clerk has left that desk.

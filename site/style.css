@@ -73,6 +73,7 @@ form.card > p { margin: 0 }
 .ended { --tone: gray }
 .stuck { --tone: var(--destructive) }
 .hotel small, .cost small { display: block; color: var(--muted-foreground) }
+.hotel .note { color: var(--foreground) }
 .hotel-name { font: 600 1.15rem var(--font-heading) }
 .cost { text-align: end; font-variant-numeric: tabular-nums }
 .cost b { font-size: 1.05rem }

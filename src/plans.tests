@@ -352,6 +352,19 @@ test "a hotel's note is beside it as it's chosen, and a new one doesn't stop the
   })
 }
 
+test "each hotel has its own note in Request all, and on its suggestion" with test_tabs {
+  play(() => {
+    Town { ann, bo, cy, .. } = couple_left_out()
+    post_rooms(bo, Posting { ..spare(4), note: "Lift broken" })
+    post_rooms(cy, Posting { ..spare(3, rate: 120), note: "No parking" })
+    tab = ann.open_tab("/overflow")
+    tab.click("Request all")
+    for place in [".to-place", ".chosen-plan"] {
+      expect hotels_in(tab, place) == ["Birch", "Lift broken", "Crown", "No parking"]
+    }
+  })
+}
+
 // ## Races and faults
 
 test "when two clerks accept plans together, one is requested whole and the other is refused" {

@@ -6,7 +6,7 @@ import ../../share/party { ListedParty }
 import ../../src/board { Listing }
 import ../../src/overflow { Overflow, ToPlace }
 import ../../src/placements { Quote }
-import ./parts { Cost, HotelName, UnattendedMark, rooms_text }
+import ./parts { Cost, OfferedHotel, UnattendedMark, rooms_text }
 
 pub view HotelChooser(item: ToPlace, tonight: Overflow, on.close) {
   live need = item.party.details.need
@@ -19,11 +19,11 @@ pub view HotelChooser(item: ToPlace, tonight: Overflow, on.close) {
     <ul class="list">
       for listing in @best_first {
         <li>
-          <HotelName hotel={listing.hotel}>
+          <OfferedHotel listing={listing}>
             <small>
               "{rooms_text(listing.left.rooms)} left, {listing.left.step_free} step-free"
             </small>
-          </HotelName>
+          </OfferedHotel>
           if not listing.is_attended { <UnattendedMark/> }
           if item.declines.any(it => it.hotel_id == listing.hotel_id) {
             <span class="badge warning">"Declined"</span>

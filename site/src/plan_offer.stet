@@ -4,7 +4,7 @@ import ../../share/rooms { Money }
 import ../../src/overflow { Overflow, ToPlace }
 import ../../src/placements { Quote }
 import ../../src/plans
-import ./parts { Cost, HotelName, PartySummary, money_text }
+import ./parts { Cost, OfferedHotel, PartySummary, money_text }
 
 pub view PlanOffer(tonight: Overflow, on.choose: List<ToPlace>) {
   match tonight.fuller {
@@ -83,9 +83,9 @@ view PlanLine(item: ToPlace, currency: Str, mark: Text? = none) {
   if item.suggested is some(listing) {
     <li>
       <PartySummary details={item.party.details}/>
-      <HotelName hotel={listing.hotel}>
+      <OfferedHotel listing={listing}>
         if mark is some(words) { <small class="mark">{words}</small> }
-      </HotelName>
+      </OfferedHotel>
       <Cost price={listing.posting.price} need={item.party.details.need} currency={currency}/>
     </li>
   }
