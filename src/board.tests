@@ -1,6 +1,7 @@
-import test_tabs { css }
+import test_tabs { BrowserTab, css }
 import server/scenarios { becomes_true, kill, start, wait }
 import ./account { joined }
+import ./city_settings { set_city }
 import ./main { play }
 import ./offers { post_rooms, spare }
 import ./parties { needing }
@@ -54,5 +55,30 @@ test "someone with no desk gets none of the board" with scenarios {
   play(() => {
     _ = town()
     expect joined("mal").send(Server.board.tonight()) is none
+  })
+}
+
+// Whether what's in each cell of a table stays inside it, and the page inside its window.
+pub fn is_whole_at_any_width(tab: BrowserTab) -> Bool {
+  for width in [390, 820, 1280, 1920] {
+    tab.resize(width, 1600)
+    if tab.overflows_horizontally(css("html, td, td *")) { return false }
+  }
+
+  true
+}
+
+test "the board shows every digit of the largest amounts" with scenarios, test_tabs {
+  play(() => {
+    set_city("UTC", "IDR")
+    Town { ann, bo, cy, .. } = town()
+    post_rooms(bo, spare(5, rate: 1_250_000, fare: 150_000))
+    post_rooms(cy, spare(5, rate: 100_000_000, fare: 100_000_000))
+    tab = ann.open_tab("/")
+
+    // Browsers differ on whether a rupiah has decimals.
+    expect tab.texts(css("td .figure", showing: "IDR")).map(it => it.replace(".00", ""))
+      == ["IDR 1,250,000", "IDR 150,000", "IDR 100,000,000", "IDR 100,000,000"]
+    expect is_whole_at_any_width(tab)
   })
 }

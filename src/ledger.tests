@@ -2,11 +2,12 @@ import test_tabs { BrowserTab, css }
 import server/scenarios { TestClient, becomes_true, kill, start, wait }
 import ../share/status { Status }
 import ./account { joined, signed_in }
+import ./board { is_whole_at_any_width }
 import ./city_settings { set_city }
 import ./main { play }
 import ./offers { post_rooms, spare }
 import ./parties { list_party, needing }
-import ./people { disable, seat }
+import ./people { clerk_at, disable, seat }
 import ./placements { Town, ask, asking, confirming, moving, town }
 
 test "the ledger adds up a month's confirmed rooms, hotel by hotel" with scenarios, test_tabs {
@@ -250,5 +251,37 @@ test "the latest cancellation is first, and a party that's placed again has a li
 
     tab.click(css(".cancellations th button", text: "Rooms"))
     expect canceled_lines(tab).map(line => line.split_text(" | ").list()[3]) == ["1", "2", "3"]
+  })
+}
+
+test "every reference, hotel and balance is whole, however wide the window"
+    with scenarios, test_tabs {
+  set_time_limit(2m)
+  play(() => {
+    (city, southwark, prefix) = each(
+      (
+        "Holiday Inn Express London City",
+        "Holiday Inn Express London Southwark",
+        "RES-20270108-00",
+      ),
+      ("W".repeat(60), "M".repeat(60), "W".repeat(28)),
+    )
+    (bo, birch) = clerk_at("Birch", "bo")
+    (ann, cy) = (clerk_at(city, "ann").0, clerk_at(southwark, "cy").0)
+    at_birch = spare(30, rate: 185)
+    post_rooms(bo, at_birch)
+    for (sender, number, rooms) in [(copy ann, 43, 1), (copy cy, 44, 1), (cy, 45, 7)] {
+      id = ask(sender, needing("{prefix}{number}", rooms), birch, at_birch.price)
+      bo.send(confirming(id))
+      if rooms == 1 { sender.send(moving(id, :confirmed, :canceled)) }
+    }
+
+    tab = bo.open_tab("/ledger")
+    expect tab.texts(css(".balances .cell"))
+      == [southwark, "$0.00", "$1,295.00", "They pay $1,295.00"]
+    expect tab.texts(css(".entries .cell"))[1..3] == ["{prefix}45", "From {southwark}"]
+    expect tab.texts(css(".cancellations .cell")).chunks(7).map(row => "{row[1]} {row[2]}")
+      == ["{prefix}44 From {southwark}", "{prefix}43 From {city}"]
+    expect is_whole_at_any_width(tab)
   })
 }
