@@ -96,13 +96,22 @@ def check_plan(count):
 
 def check_confirm_all(hotel_id):
     seat(ADMIN["email"], hotel_id)
-    ids = [it["id"] for it in call("offers/ours")["received"]]
+    before = call("offers/ours")
+    ids = [it["id"] for it in before["received"]]
     press = {"key": uuid.uuid4().hex, "hotel_id": hotel_id, "ids": ids, "message": LONGEST_NOTE}
     outcomes = timed(f"confirming {len(ids)}", "confirmations/confirm_all", **press)[1]
     after = timed("our rooms afterward", "offers/ours")[1]
     status_after = {"confirmed": "confirmed", "too_few_rooms": "requested"}
     assert [status_after[it] for it in outcomes] == [it["status"] for it in after["received"]]
-    assert after["left"]["rooms"] == 0 and "too_few_rooms" in outcomes
+    assert "too_few_rooms" in outcomes
+
+    # All of this hotel's rooms are step-free, so only their number can stop a party.
+    left, needs = before["left"]["rooms"], [it["party"]["need"] for it in before["received"]]
+    for need, outcome in sorted(zip(needs, outcomes), key=lambda it: it[0]["step_free"] == 0):
+        assert (outcome == "confirmed") == (need["rooms"] <= left)
+        if outcome == "confirmed":
+            left -= need["rooms"]
+    assert after["left"]["rooms"] == left
 
     # A page whose reply was lost asks again, and has to be told the same, however long that is.
     assert call("confirmations/confirm_all", **press) == outcomes
