@@ -2,41 +2,10 @@
 # Runs the built server with 100 hotels, and first 12 and then 1,000 parties. It fails if the
 # overflow screen's query takes over a second, if the plan that it offers can't be requested, or if
 # "Confirm all" then misreports what it did with the fullest hotel's requests.
-import http.client, json, os, subprocess, sys, time, uuid
+import time, uuid
+from served import ADMIN, call, running_server, seat
 
-PORT = int(os.environ["PORT"])
-ADMIN = {"email": "admin@example.com", "password": "a-password"}
 LONGEST_NOTE = "\U0001F6CF" * 200
-cookie = ""
-
-
-def call(route, key=None, **arguments):
-    global cookie
-    connection = http.client.HTTPConnection("127.0.0.1", PORT, timeout=60)
-    key = key or uuid.uuid4().hex
-    headers = {"content-type": "application/json", "idempotency-key": key, "cookie": cookie}
-    body = json.dumps(arguments, ensure_ascii=False).encode()
-    connection.request("POST", "/_calls/" + route, body, headers)
-    reply = connection.getresponse()
-    text = reply.read()
-    assert reply.status == 200, (route, reply.status, text[:500])
-    cookie = reply.getheader("set-cookie", cookie).split(";")[0]
-    return json.loads(text)
-
-
-def sign_in():
-    for _ in range(300):
-        try:
-            return call("account/sign_in", **ADMIN)
-        except ConnectionError:
-            time.sleep(0.1)
-    sys.exit("the server didn't start")
-
-
-def seat(email, hotel_id):
-    person = next(it for it in call("people/list") if it["email"] == email)
-    seen = {"person_id": person["id"], "hotel_id": person.get("hotel_id")}
-    call("people/set_desk", seen=seen, hotel_id=hotel_id)
 
 
 def add_hotel(number):
@@ -117,16 +86,7 @@ def check_confirm_all(hotel_id):
     assert call("confirmations/confirm_all", **press) == outcomes
 
 
-settings = {
-    "ADMIN_EMAIL": ADMIN["email"],
-    "ADMIN_PASSWORD": ADMIN["password"],
-    "SMTP": "log",
-}
-server = subprocess.Popen(
-    os.environ["PROGRAM"], env=os.environ | settings, stdout=subprocess.DEVNULL, stderr=subprocess.DEVNULL
-)
-try:
-    sign_in()
+with running_server():
     first_sender, second_sender, cheapest, *others = [add_hotel(number) for number in range(102)]
 
     # Nearly any hotel can take any group, which is the most work. The suggestions fill the only
@@ -141,6 +101,3 @@ try:
     list_parties(second_sender, [(2, 0)] * 499 + [(1, 1)] * 501)
     check_plan(1000)
     check_confirm_all(cheapest)
-finally:
-    server.terminate()
-    server.wait()

@@ -1,0 +1,54 @@
+# What the scripts share: running the built server, and calling it as its page would.
+import contextlib, http.client, json, os, subprocess, sys, time, uuid
+
+PORT = int(os.environ["PORT"])
+ADMIN = {"email": "admin@example.com", "password": "a-password"}
+cookie = ""
+
+
+def call(route, key=None, **arguments):
+    global cookie
+    connection = http.client.HTTPConnection("127.0.0.1", PORT, timeout=60)
+    key = key or uuid.uuid4().hex
+    headers = {"content-type": "application/json", "idempotency-key": key, "cookie": cookie}
+    body = json.dumps(arguments, ensure_ascii=False).encode()
+    connection.request("POST", "/_calls/" + route, body, headers)
+    reply = connection.getresponse()
+    text = reply.read()
+    assert reply.status == 200, (route, reply.status, text[:500])
+    cookie = reply.getheader("set-cookie", cookie).split(";")[0]
+    return json.loads(text)
+
+
+def sign_in():
+    for _ in range(300):
+        try:
+            return call("account/sign_in", **ADMIN)
+        except ConnectionError:
+            time.sleep(0.1)
+    sys.exit("the server didn't start")
+
+
+def seat(email, hotel_id):
+    person = next(it for it in call("people/list") if it["email"] == email)
+    seen = {"person_id": person["id"], "hotel_id": person.get("hotel_id")}
+    call("people/set_desk", seen=seen, hotel_id=hotel_id)
+
+
+# Runs the server for the length of a `with` block, with the admin signed in.
+@contextlib.contextmanager
+def running_server():
+    settings = {
+        "ADMIN_EMAIL": ADMIN["email"],
+        "ADMIN_PASSWORD": ADMIN["password"],
+        "SMTP": "log",
+    }
+    server = subprocess.Popen(
+        os.environ["PROGRAM"], env=os.environ | settings, stdout=subprocess.DEVNULL, stderr=subprocess.DEVNULL
+    )
+    try:
+        sign_in()
+        yield
+    finally:
+        server.terminate()
+        server.wait()
