@@ -1,8 +1,9 @@
 # What the scripts share: running the built server, and calling it as its page would.
-import contextlib, http.client, json, os, subprocess, sys, time, uuid
+import contextlib, http.client, json, os, pathlib, re, subprocess, sys, tempfile, time, uuid
 
 PORT = int(os.environ["PORT"])
 ADMIN = {"email": "admin@example.com", "password": "a-password"}
+LOG = pathlib.Path("server.log")
 cookie = ""
 
 
@@ -35,17 +36,34 @@ def seat(email, hotel_id):
     call("people/set_desk", seen=seen, hotel_id=hotel_id)
 
 
-# Runs the server for the length of a `with` block, with the admin signed in.
+def invite_and_sign_in(name, email, role):
+    call("people/invite", name=name, email=email, role=role)
+    for _ in range(300):
+        if codes := re.findall(r"/reset#(\w+)", LOG.read_text()):
+            call("reset/set_password", code=codes[-1], password="a-password")
+            return call("account/sign_in", email=email, password="a-password")
+        time.sleep(0.1)
+    sys.exit("no invitation was mailed")
+
+
+def session_cookie():
+    name, value = cookie.split("=", 1)
+    return {"name": name, "value": value}
+
+
+# Runs the server for the length of a `with` block, with no data and the admin signed in.
 @contextlib.contextmanager
 def running_server():
+    global cookie
+    cookie = ""
     settings = {
         "ADMIN_EMAIL": ADMIN["email"],
         "ADMIN_PASSWORD": ADMIN["password"],
         "SMTP": "log",
+        "DATA": tempfile.mkdtemp(dir="."),
     }
-    server = subprocess.Popen(
-        os.environ["PROGRAM"], env=os.environ | settings, stdout=subprocess.DEVNULL, stderr=subprocess.DEVNULL
-    )
+    with LOG.open("w") as log:
+        server = subprocess.Popen(os.environ["PROGRAM"], env=os.environ | settings, stdout=log, stderr=log)
     try:
         sign_in()
         yield

@@ -1,0 +1,81 @@
+// Runs in the page, for readable.py. It goes by where each character is drawn, so it needs to know
+// nothing of the markup.
+
+// Returns what can't be read inside the elements that `selector` matches.
+function unreadable(selector) {
+  const problems = new Set()
+  if (document.documentElement.scrollWidth > innerWidth) problems.add("the page scrolls sideways")
+  for (const root of document.querySelectorAll(selector)) {
+    const letters = lettersIn(root)
+    const text = letters.map(it => it.letter).join("")
+    const report = (node, what) => problems.add(`"${node.data.slice(0, 40)}" ${what}`)
+
+    const lines = [...new Set(letters.map(it => it.node))].flatMap(linesOf)
+    for (const line of lines) {
+      const left = boxThatItLeaves(line)
+      if (left) report(line.node, `is cut off by, or runs out of, ${describe(left)}`)
+      if (lines.some(it => it.node != line.node && overlap(it.box, line.box))) {
+        report(line.node, "runs over other text")
+      }
+    }
+
+    for (const amount of text.matchAll(/(?<=IDR\s)\d{1,3}(,\d{3})*(\.\d\d)?/g)) {
+      const digits = letters.slice(amount.index, amount.index + amount[0].length)
+      if (!digits.every(it => onOneLine(it.box, digits[0].box))) {
+        report(digits[0].node, "has an amount's digits on two lines")
+      }
+    }
+  }
+
+  return [...problems]
+}
+
+function lettersIn(root) {
+  const letters = [], walker = document.createTreeWalker(root, NodeFilter.SHOW_TEXT)
+  for (let node; (node = walker.nextNode()); ) {
+    if (!isShown(node.parentElement)) continue
+    for (let at = 0; at < node.length; at++) {
+      const range = new Range()
+      range.setStart(node, at)
+      range.setEnd(node, at + 1)
+      letters.push({ node, letter: node.data[at], box: range.getBoundingClientRect() })
+    }
+  }
+
+  return letters
+}
+
+// What's only for screen readers is in a box of one pixel.
+function isShown(element) {
+  for (let it = element; it; it = it.parentElement) {
+    if (getComputedStyle(it).position == "absolute" && it.offsetWidth <= 1) return false
+  }
+
+  return element.checkVisibility({ visibilityProperty: true })
+}
+
+function linesOf(node) {
+  const range = new Range()
+  range.selectNodeContents(node)
+  return node.data.trim() ? [...range.getClientRects()].map(box => ({ node, box })) : []
+}
+
+// Anything may scroll down to show the rest, but only a table may scroll sideways.
+function boxThatItLeaves({ node, box }) {
+  let scrollsDown = false, scrollsSideways = false
+  for (let it = node.parentElement; it != document.body; it = it.parentElement) {
+    const style = getComputedStyle(it), outer = it.getBoundingClientRect()
+    if (style.display == "inline" || style.display == "contents") continue
+
+    scrollsDown ||= /auto|scroll/.test(style.overflowY)
+    scrollsSideways ||= /auto|scroll/.test(style.overflowX) && it.contains(node.parentElement.closest("table"))
+    if (!scrollsSideways && (box.left < outer.left - 1 || box.right > outer.right + 1)) return it
+    if (!scrollsDown && (middle(box) < outer.top || middle(box) > outer.bottom)) return it
+    if (style.position == "fixed") return box.left < 0 || box.right > innerWidth ? document.body : null
+  }
+}
+
+const describe = element => [element.localName, ...element.classList].join(".")
+const middle = box => (box.top + box.bottom) / 2
+const onOneLine = (a, b) => a.top < middle(b) && middle(b) < a.bottom
+const overlap = (a, b) => onOneLine(a, b) && Math.min(a.right, b.right) - Math.max(a.left, b.left) > 1

@@ -1,0 +1,129 @@
+#!/usr/bin/env python3
+# Fills the built app with the longest text and the largest amounts that its forms take, and opens
+# each screen and dialog in Chromium at several widths. It fails if anything is cut off or runs over
+# its neighbor, or if an amount's digits are on two lines.
+import collections, json, os, pathlib, sys
+import chromium, served
+from served import call, seat
+
+# These include the narrowest window for each of the layouts.
+WIDTHS = [390, 600, 769, 820, 960, 1120, 1280, 1920]
+PRICE = {"rate": 99_999_999.99, "taxi_fare": 99_999_999.99}
+NOTE = "W" * 200
+CHECKS = pathlib.Path(__file__).with_suffix(".js").read_text()
+
+# One kind of text to fill the forms with. Hotels and references get a digit, to tell them apart.
+Town = collections.namedtuple("Town", "hotel address phone person reference")
+TOWNS = {
+    "longest": Town("W" * 59, "W" * 120, "0" * 30, "W" * 100, "W" * 29),
+    "ordinary": Town(
+        "Holiday Inn Express London Southwark ",
+        "103-109 Southwark Street, London",
+        "+44 (0)20 7946 0100 ext. 20145",
+        "Maria Fernanda de Oliveira Santos",
+        "RES-20270108-004",
+    ),
+}
+
+
+def work_at(hotel_id):
+    seat("clerk@example.com", hotel_id)
+
+
+def post(hotel_id, rooms, step_free, price):
+    work_at(hotel_id)
+    posting = {"rooms": rooms, "step_free": step_free, "price": price, "note": NOTE}
+    change = {"was": None, "now": posting}
+    call("offers/post", hotel_id=hotel_id, night=call("offers/ours")["night"], change=change)
+
+
+def list_party(hotel_id, reference, rooms, step_free=0):
+    work_at(hotel_id)
+    details = {"reference": reference, "need": {"rooms": rooms, "step_free": step_free}, "note": NOTE}
+    party_id = call("parties/add", hotel_id=hotel_id, night=call("offers/ours")["night"], details=details)
+    return {"id": party_id, "details": details}
+
+
+# Requests a placement, and takes it through each of `steps`.
+def place(sender, receiver, party, *steps):
+    quote = {"party": party, "hotel_id": receiver, "price": PRICE, "currency": "IDR"}
+    stage = {"id": call("placements/request", seen=quote), "status": "requested"}
+    for step in steps:
+        work_at(sender if step == "canceled" else receiver)
+        call("placements/move_to", seen=stage, to=step, message=NOTE)
+        stage["status"] = step
+
+
+# Leaves a coordinator signed in, at a desk that has something in every list.
+def fill(town):
+    city = call("city_settings/current")
+    call("city_settings/update", change={"was": city, "now": city | {"currency": "IDR"}})
+    served.invite_and_sign_in(town.person, "clerk@example.com", "coordinator")
+    hotels = []
+    for number in range(6):
+        hotel = {"name": f"{town.hotel}{number}", "address": town.address, "phone": town.phone}
+        hotels.append(call("hotels/add", hotel=hotel))
+        email = f"{'w' * 60}{number}@example.com"
+        call("people/invite", name=town.person, email=email, role="clerk")
+        seat(email, hotels[-1])
+
+    ours, full, lift, stairs, unattended, _silent = hotels
+    for hotel_id, rooms, step_free in [(ours, 999, 0), (full, 999, 0), (lift, 500, 1), (unattended, 60, 9)]:
+        post(hotel_id, rooms, step_free, PRICE)
+    post(stairs, 900, 0, PRICE | {"rate": 100_000_000})
+    seat(f"{'w' * 60}4@example.com", None)
+
+    for sender, receiver in [(lift, ours), (ours, full)]:
+        lives = [(1, []), (1, []), (999, ["confirmed", "canceled"]), (1, ["declined"]), (998, ["confirmed"])]
+        for number, (rooms, steps) in enumerate(lives):
+            place(sender, receiver, list_party(sender, f"{town.reference}{number}", rooms), *steps)
+
+    # The suggestions leave out the wheelchair user, and a fuller plan only the last party.
+    for number, need in enumerate([(500, 0), (1, 1), (999, 0)], 5):
+        list_party(ours, f"{town.reference}{number}", *need)
+
+
+# Each has an address, what to click there in turn, and what that shows.
+SCENES = [
+    ("/", [], "td"),
+    ("/overflow", [], ".fuller"),
+    ("/overflow", ["[aria-label^=Compare]"], "dialog[open]"),
+    ("/overflow", [".fuller button"], "dialog[open]"),
+    ("/overflow", ["[aria-label^=Remove]"], "dialog[open]"),
+    ("/overflow", ["[aria-label^=Withdraw]"], "dialog[open]"),
+    ("/overflow", ["[aria-label^='Guest slip']"], ".slip"),
+    ("/ledger", [], "td"),
+    ("/hotels", [], "td"),
+    ("/people", [], ".desk-picker"),
+    ("/people", [".desk-picker"], "[role=listbox]"),
+    ("/rooms", [], ".party"),
+    ("/rooms", [".requests > header button"], "dialog[open]"),
+    ("/rooms", [".requests > header button", "dialog .primary"], ".toast"),
+]
+
+
+def problems_in(tab, address, clicks, shown):
+    tab.resize(1280, 2400)
+    tab.visit(os.environ["URL"] + address)
+    for selector in clicks:
+        tab.click(selector)
+    tab.wait_for(shown)
+
+    # What floats is meant to cover the screen, so it's checked alone.
+    roots = shown if clicks else "main, .shell > header"
+    for width in WIDTHS:
+        tab.resize(width, 2400)
+        for problem in tab.evaluate(f"{{ {CHECKS}; unreadable({json.dumps(roots)}) }}"):
+            yield f"{' > '.join([address, *clicks])}, at {width}: {problem}"
+
+
+problems = []
+with chromium.open_tab() as tab:
+    for name, town in TOWNS.items():
+        with served.running_server():
+            fill(town)
+            tab.send("Network.setCookie", url=os.environ["URL"], **served.session_cookie())
+            for scene in SCENES:
+                problems += [f"{name}: {it}" for it in problems_in(tab, *scene)]
+
+sys.exit("\n".join(problems) or None)
