@@ -35,6 +35,9 @@ Rooms and parties:
 - No hotel is ever removed, and nor is a night's posting, though it can be lowered to no rooms.
 - Once a night is over, its postings, parties and placements stay as they were.
 
+What a clerk can read:
+- On every screen, a name, reference, amount or phone number can be read whole, up to the longest that the forms take, in any window from 390 pixels wide. Text may wrap, and a table may scroll sideways, but nothing runs over its neighbor, and an amount's digits stay on one line.
+
 ## Other rules
 - A night ends at 6:00 in the morning, city time, so a guest who turns up at 2:00 belongs to the evening before. At 6:00 both desks' lists empty with no warning. An open request is never answered, and a party that's still in the taxi can't be checked in or canceled, though it's charged.
 - A placement costs its rooms times the rate, plus one taxi fare, however large the party is.

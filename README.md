@@ -14,7 +14,7 @@ A desk can't list a reference twice in a night, and two hotels can't share a nam
 The board can't know whether guests stayed, so canceling is free until they're checked in or the night ends. If the receiving desk forgets to check them in, the sender can cancel at 5:55 and owe nothing. Both ledgers then list the stay under "Confirmed, then canceled", for the two hotels to settle between them.
 
 ## Starting it
-It's written in Stet. Its tests and `stet run --watch` need Node 22.15 or later, the tests of its tables need Chromium, and test/largest_night.py needs Python 3.9 or later.
+It's written in Stet. Its tests and `stet run --watch` need Node 22.15 or later, the tests of its tables and test/readable.py need Chromium, and the Python scripts in test/ need Python 3.9 or later.
 
     ADMIN_EMAIL=you@example.com ADMIN_PASSWORD=… stet run    # then open http://127.0.0.1:8080
     stet prove
@@ -95,6 +95,7 @@ That covers the queries listed in src/privacy.stet, which today are all that a c
 - That no route lets one pair of hotels use another's ids. test/access_coverage.sh fails if that test can't try a route.
 - That someone with no desk doesn't see the board, and who may change accounts and roles.
 - That a desk can't list one reference twice, and that two hotels can't share a name. Every mark and symbol in Unicode is tried as a hyphen and as a quote.
+- That no text is cut off or runs over its neighbor, and that an amount's digits are on one line. test/readable.py looks at each screen in Chromium, with the longest text and the largest amounts, at eight widths from 390 to 1,920 pixels and on paper.
 - The wording of refusals, and everything on the page, including its totals, a plan's marks, the ledger's search, the marks on unattended hotels, the list of hotels to call, stale screens, lost replies and restarts.
 
 That only a coordinator sets someone else's name isn't proved, but is checked on every change.

@@ -19,20 +19,38 @@
 .brand svg { color: var(--brass) }
 .whoami { flex-wrap: nowrap; justify-content: space-between }
 .whoami a { display: flex; align-items: center; gap: .6rem; min-width: 0; color: inherit; text-decoration: none }
+.whoami .wide-only { overflow-wrap: anywhere; white-space: normal }
 .whoami small { display: block; color: var(--brass) }
 
 /* What several screens use */
-.stats { padding-block-end: 1.25rem }
-@media (min-width: 60rem) {
-  .stats { grid-template-columns: repeat(4, minmax(0, 1fr)) }
-}
+.amount { white-space: nowrap }
+.phone { display: inline-block; overflow-wrap: anywhere }
+dialog { overflow-wrap: anywhere }
+.list small { white-space: normal }
 form.card > p { margin: 0 }
 .list > li { flex-wrap: wrap; justify-content: end; column-gap: .9rem }
 .list > li > div:first-of-type { flex: 1 1 12rem }
 .short-form { max-width: 28rem }
 .pair { display: grid; grid-template-columns: 5fr 6fr; gap: .75rem }
 .pair input { min-width: 0; width: 100% }
-.desk-picker { width: 12rem; justify-content: space-between }
+.desk-picker { width: 12rem; height: auto; padding-block: .3rem; justify-content: space-between; text-align: start; white-space: normal }
+.desk-options [role=option] { height: auto; overflow-wrap: anywhere; white-space: normal }
+
+/* A long figure takes more of its row, and only gets smaller if it wouldn't fit across a phone. */
+.stats { display: flex; flex-wrap: wrap; padding-block-end: 1.25rem }
+.stats > div { flex: 1 1 40% }
+@media (min-width: 60rem) {
+  .stats > div { flex-basis: 20% }
+}
+.stats dd { font-size: min(1.875rem, 140vw / var(--letters)); white-space: nowrap }
+
+/* A column is as wide as its cells need. Names wrap, and after that the table scrolls sideways. */
+.data-table table { table-layout: auto; min-width: 0 }
+.data-table td { max-width: none; overflow: visible }
+.data-table td.wrap { min-width: 10rem; overflow-wrap: anywhere }
+@media print {
+  .data-table td.wrap { min-width: 4rem }
+}
 
 /* A screen's lists, with a form beside them if there's room */
 .with-aside { display: grid; grid-template-columns: minmax(0, 1fr); gap: 2rem; align-items: start }
@@ -42,17 +60,16 @@ form.card > p { margin: 0 }
 }
 
 /* The board */
-.phone { white-space: nowrap }
 .hotel-cell { display: grid; gap: .1rem; padding-block: .35rem }
 .hotel-cell strong { margin-inline-end: .5rem; font: 600 1.15rem var(--font-heading) }
 .rooms-left { display: inline-flex; align-items: center; gap: .5rem }
 .rooms-left > :last-child { min-width: 3.5rem }
 .posted-at { display: block }
-.keys { display: flex; flex-wrap: wrap; justify-content: end; gap: 2px; max-width: 7.5rem }
+.keys { display: flex; flex-wrap: wrap; justify-content: end; gap: 2px; width: max-content; max-width: 7.5rem }
 .keys i { width: 6px; height: 16px; border-radius: 2px; background: var(--border) }
 .keys .free { background: var(--primary-text) }
 .not-posted, .entries, .cancellations { margin-block-start: 2.5rem }
-.not-posted .card { display: flex; gap: .75rem; padding: .5rem .9rem }
+.not-posted .card { display: flex; flex-wrap: wrap; gap: 0 .75rem; padding: .5rem .9rem; overflow-wrap: anywhere }
 
 /* Each party has a card, with who they are on top and where they're going below. */
 .lists { gap: 2rem }
@@ -92,7 +109,7 @@ form.card > p { margin: 0 }
 .total small { display: block; color: var(--muted-foreground) }
 :is(.to-place, .requests) > header, :is(.to-place, .requests) > header h2 { margin: 0 }
 .no-plan { max-width: none }
-.chosen-plan, .waiting-list { width: 42rem; overflow-wrap: anywhere }
+.chosen-plan, .waiting-list { width: 42rem }
 @media screen {
   .chosen-plan .plan { max-height: 50dvh; overflow-y: auto }
 }

@@ -14,7 +14,7 @@ function unreadable(selector) {
     for (const line of lines) {
       const left = boxThatItLeaves(line)
       if (left) report(line.node, `is cut off by, or runs out of, ${describe(left)}`)
-      if (lines.some(it => it.node != line.node && overlap(it.box, line.box))) {
+      if (lines.some(it => it.node != line.node && it.pane == line.pane && overlap(it.box, line.box))) {
         report(line.node, "runs over other text")
       }
     }
@@ -54,10 +54,17 @@ function isShown(element) {
   return element.checkVisibility({ visibilityProperty: true })
 }
 
+// What's scrolled out of sight in a pane doesn't cover the text beyond it.
+function paneOf(element) {
+  if (!element || /auto|scroll/.test(getComputedStyle(element).overflowY)) return element
+  return paneOf(element.parentElement)
+}
+
 function linesOf(node) {
   const range = new Range()
   range.selectNodeContents(node)
-  return node.data.trim() ? [...range.getClientRects()].map(box => ({ node, box })) : []
+  const pane = paneOf(node.parentElement)
+  return node.data.trim() ? [...range.getClientRects()].map(box => ({ node, pane, box })) : []
 }
 
 // Anything may scroll down to show the rest, but only a table may scroll sideways.

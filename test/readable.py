@@ -7,7 +7,8 @@ import chromium, served
 from served import call, seat
 
 # These include the narrowest window for each of the layouts.
-WIDTHS = [390, 600, 769, 820, 960, 1120, 1280, 1920]
+WINDOWS = [("screen", width) for width in [390, 600, 769, 820, 960, 1120, 1280, 1920]]
+PAPER = ("print", 720)
 PRICE = {"rate": 99_999_999.99, "taxi_fare": 99_999_999.99}
 NOTE = "W" * 200
 CHECKS = pathlib.Path(__file__).with_suffix(".js").read_text()
@@ -15,7 +16,7 @@ CHECKS = pathlib.Path(__file__).with_suffix(".js").read_text()
 # One kind of text to fill the forms with. Hotels and references get a digit, to tell them apart.
 Town = collections.namedtuple("Town", "hotel address phone person reference")
 TOWNS = {
-    "longest": Town("W" * 59, "W" * 120, "0" * 30, "W" * 100, "W" * 29),
+    "longest": Town("W" * 59, "W" * 120, "W" * 30, "W" * 100, "W" * 29),
     "ordinary": Town(
         "Holiday Inn Express London Southwark ",
         "103-109 Southwark Street, London",
@@ -87,7 +88,7 @@ def fill(town):
 SCENES = [
     ("/", [], "td"),
     ("/overflow", [], ".fuller"),
-    ("/overflow", ["[aria-label^=Compare]"], "dialog[open]"),
+    ("/overflow", ["[aria-label^=Compare][aria-label$='5']"], "dialog[open]"),
     ("/overflow", [".fuller button"], "dialog[open]"),
     ("/overflow", ["[aria-label^=Remove]"], "dialog[open]"),
     ("/overflow", ["[aria-label^=Withdraw]"], "dialog[open]"),
@@ -103,6 +104,7 @@ SCENES = [
 
 
 def problems_in(tab, address, clicks, shown):
+    tab.send("Emulation.setEmulatedMedia", media="screen")
     tab.resize(1280, 2400)
     tab.visit(os.environ["URL"] + address)
     for selector in clicks:
@@ -111,10 +113,11 @@ def problems_in(tab, address, clicks, shown):
 
     # What floats is meant to cover the screen, so it's checked alone.
     roots = shown if clicks else "main, .shell > header"
-    for width in WIDTHS:
+    for media, width in WINDOWS + ([] if clicks else [PAPER]):
+        tab.send("Emulation.setEmulatedMedia", media=media)
         tab.resize(width, 2400)
         for problem in tab.evaluate(f"{{ {CHECKS}; unreadable({json.dumps(roots)}) }}"):
-            yield f"{' > '.join([address, *clicks])}, at {width}: {problem}"
+            yield f"{' > '.join([address, *clicks])}, {media} at {width}: {problem}"
 
 
 problems = []

@@ -22,7 +22,11 @@ import ./slip_screen
 claim never uses locale.money except [parts.money_text]
 
 // A hotel that can be chosen is never drawn without its note. The other two draw a request's hotel.
-claim never uses parts.HotelName except [parts.OfferedHotel, placement_card.PlacementList, confirm_all.ConfirmAllDialog]
+claim never uses parts.HotelName except [
+  parts.OfferedHotel,
+  placement_card.PlacementList,
+  confirm_all.ConfirmAllDialog,
+]
 
 // The page's settings, which an ordinary app leaves as they are.
 const config = site.Config {}

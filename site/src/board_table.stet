@@ -4,7 +4,7 @@ import extra/data_table
 import widgets/relative_time { RelativeTime }
 import ../../share/rooms { Money }
 import ../../src/board { Board, Listing }
-import ./parts { PhoneLink, UnattendedMark, money_text }
+import ./parts { Amount, PhoneLink, UnattendedMark }
 
 // What the columns sort by.
 data BoardRow { id: Text, name: Text, rooms: Int, step_free: Int, rate: Money, taxi_fare: Money }
@@ -56,8 +56,12 @@ pub view BoardTable(tonight: Board) {
         "step_free" => <span class="figure" class.muted={row.step_free == 0}>
           if row.step_free == 0 { "None" } else { "{row.step_free}" }
         </span>
-        "rate" => <span class="figure">{money_text(row.rate, tonight.city.currency)}</span>
-        else => <span class="figure">{money_text(row.taxi_fare, tonight.city.currency)}</span>
+        "rate" => <span class="figure">
+          <Amount of={row.rate} currency={tonight.city.currency}/>
+        </span>
+        else => <span class="figure">
+          <Amount of={row.taxi_fare} currency={tonight.city.currency}/>
+        </span>
       }
     }
   </data_table.Table>

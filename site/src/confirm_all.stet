@@ -4,7 +4,7 @@ import widgets/toasts
 import ../../share/rooms { Money, Note, Price, Space }
 import ../../src/confirmations { Outcome }
 import ../../src/shown_placements { ShownPlacement }
-import ./parts { Field, HotelName, PartySummary, money_text, rooms_text }
+import ./parts { Amount, Field, HotelName, PartySummary, rooms_text }
 
 // A copy of all that the dialog shows and sends, so that none of it changes while it's read.
 pub data WaitingList { hotel_id: Text, currency: Text, left: Space, requests: List<ShownPlacement> }
@@ -15,7 +15,7 @@ pub view ConfirmAllDialog(list: WaitingList, on.close) {
     step_free: list.requests.sum(it => it.party.need.step_free),
   }
 
-  live charges = money_text(list.requests.sum(room_charge), list.currency)
+  live charges = list.requests.sum(room_charge)
 
   fn accept(message: Note) {
     requests = copy list.requests
@@ -38,12 +38,14 @@ pub view ConfirmAllDialog(list: WaitingList, on.close) {
           <li>
             <PartySummary details={request.party}/>
             <HotelName hotel={request.sender}></HotelName>
-            <span class="cost"><b>{money_text(room_charge(request), list.currency)}</b></span>
+            <span class="cost">
+              <b><Amount of={room_charge(request)} currency={list.currency}/></b>
+            </span>
           </li>
         }
       </ul>
       <p class="total">
-        <b>"Total {rooms_text(@asked.rooms)}, {@charges}"</b>
+        <b>"Total {rooms_text(@asked.rooms)}, " <Amount of={@charges} currency={list.currency}/></b>
         <small>"Room charges, without taxis. After this, only a sending desk can cancel."</small>
       </p>
       if not list.left.holds(@asked) {

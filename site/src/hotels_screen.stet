@@ -47,9 +47,9 @@ view HotelsScreen() at "/hotels" in Shell {
 
 view HotelTable(listed: [ListedHotel], on.choose: Text) {
   live columns = [
-    data_table.column("name", "Hotel"),
+    data_table.column("name", "Hotel", cell_class: "wrap"),
     data_table.column("address", "Street address", cell_class: "wrap"),
-    data_table.column("phone", "Phone", sortable: false),
+    data_table.column("phone", "Phone", sortable: false, cell_class: "wrap"),
     data_table.actions_column("Edit"),
   ]
   live table = data_table.table(listed.map(row_for), row => row.id, @columns, is_paged: false)

@@ -7,7 +7,7 @@ import extra/data_table { Column, Query }
 import ../../share/rooms { Money }
 import ../../src/ledger { Entry, Statement }
 import ./layout { Shell }
-import ./parts { Stat, money_text }
+import ./parts { Amount, Stat, money_text }
 
 view LedgerScreen(month: YearMonth? = none) at "/ledger" in Shell {
   live statement = await Server.ledger.statement(month)
@@ -53,7 +53,7 @@ view Totals(statement: Statement) {
 
 view Balances(statement: Statement) {
   live columns = [
-    data_table.column("hotel", "Hotel"),
+    data_table.column("hotel", "Hotel", cell_class: "wrap"),
     data_table.column("we_owe", "Owed by us"),
     data_table.column("they_owe", "Owed to us"),
     data_table.column("net", "To settle"),
@@ -75,9 +75,9 @@ view Balances(statement: Statement) {
         <span class="cell">
           match field {
             "hotel" => "{row.hotel}"
-            "we_owe" => "{money_text(row.we_owe, statement.currency)}"
-            "they_owe" => "{money_text(row.they_owe, statement.currency)}"
-            else => <b>{settlement(row.net, statement.currency)}</b>
+            "we_owe" => <Amount of={row.we_owe} currency={statement.currency}/>
+            "they_owe" => <Amount of={row.they_owe} currency={statement.currency}/>
+            else => <b><Settlement net={row.net} currency={statement.currency}/></b>
           }
         </span>
       }
@@ -85,9 +85,12 @@ view Balances(statement: Statement) {
   </div>
 }
 
-fn settlement(net: Money, currency: Str) -> Text {
-  if net == 0 { return "Even" }
-  "{if net > 0 { "They" } else { "We" }} pay {money_text(net.abs(), currency)}"
+view Settlement(net: Money, currency: Str) {
+  if net == 0 {
+    "Even"
+  } else {
+    "{if net > 0 { "They" } else { "We" }} pay " <Amount of={net.abs()} currency={currency}/>
+  }
 }
 
 // The table searches a row's fields, and not what's drawn for them. So `cells` has that text too.
@@ -122,8 +125,8 @@ view Lists(statement: Statement) {
         entries={statement.canceled}
         last_columns={[
           data_table.column("entry.charge", "Not charged"),
-          data_table.column("entry.cancellation.name", "Canceled by", width: 175),
-          data_table.column("entry.cancellation.at", "Canceled at", width: 190),
+          data_table.column("entry.cancellation.name", "Canceled by", cell_class: "wrap"),
+          data_table.column("entry.cancellation.at", "Canceled at"),
         ]}
         default_sort="-entry.cancellation.at"
         statement={statement}
@@ -146,8 +149,8 @@ view Lines(
   var sort = ""
   live columns = [
     data_table.column("entry.night", "Night"),
-    data_table.column("entry.reference", "Reference", also_shows: ["cells"]),
-    data_table.column("entry.hotel", "Hotel"),
+    data_table.column("entry.reference", "Reference", cell_class: "wrap", also_shows: ["cells"]),
+    data_table.column("entry.hotel", "Hotel", cell_class: "wrap"),
     data_table.column("entry.rooms", "Rooms"),
   ] + last_columns
   live lines = entries.map(entry => Line {
@@ -171,7 +174,9 @@ view Lines(
   </div>
   <data_table.Table table={@table} label={title}>
     view cell(row, field) {
-      <span class="cell">{entry_text(row.entry, field, statement)}</span>
+      <span class="cell" class.amount={field is "entry.charge" | "entry.taxi_fare"}>
+        {entry_text(row.entry, field, statement)}
+      </span>
     }
   </data_table.Table>
 }

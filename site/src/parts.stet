@@ -32,7 +32,9 @@ pub view PartySummary(details: PartyDetails) {
 pub view UnattendedMark() { <span class="badge danger">"Nobody at the desk"</span> }
 
 // One figure in a `<dl class="stats">`.
-pub view Stat(label: Str, figure: Str) { <div><dt>{label}</dt><dd>{figure}</dd></div> }
+pub view Stat(label: Str, figure: Str) {
+  <div><dt>{label}</dt><dd style.--letters="{figure.char_count()}">{figure}</dd></div>
+}
 
 pub view PhoneLink(hotel: Hotel) {
   <a class="phone" href="tel:{hotel.phone.replace(" ", "")}">{hotel.phone}</a>
@@ -43,6 +45,8 @@ pub fn money_text(amount: Money, currency: Str) -> Text {
   if amount.units % 100 == 0 { return locale.money(amount, currency) }
   locale.money(amount, currency, decimals: 2)
 }
+
+pub view Amount(of: Money, currency: Str) { <span class="amount">{money_text(of, currency)}</span> }
 
 pub fn rooms_text(count: Int) -> Text { count.with_noun("room", "rooms") }
 
@@ -61,10 +65,10 @@ pub view OfferedHotel(listing: Listing, children: view()) {
 
 pub view Cost(price: Price, need: Need, currency: Str) {
   <span class="cost">
-    <b>{money_text(price.total_for(need), currency)}</b>
+    <b><Amount of={price.total_for(need)} currency={currency}/></b>
     <small>
-      "{need.rooms} × {money_text(price.rate, currency)}"
-      " + {money_text(price.taxi_fare, currency)} taxi"
+      "{need.rooms} × " <Amount of={price.rate} currency={currency}/>
+      " + " <Amount of={price.taxi_fare} currency={currency}/> " taxi"
     </small>
   </span>
 }

@@ -46,7 +46,7 @@ view PersonRow(person: Person, all_hotels: [ListedHotel], is_admin: Bool) {
 view DeskPicker(person: Person, all_hotels: [ListedHotel]) {
   live decision = calls.deciding_on(Seat { person_id: person.id, hotel_id: person.hotel_id })
 
-  <menus.Select aria-label="Desk of {person.email}" class="desk-picker">
+  <menus.Select aria-label="Desk of {person.email}" class="desk-picker" popup_class="desk-options">
     view label() {
       {all_hotels.first_where(it => it.id == person.hotel_id)?.hotel.name else "No desk"}
     }

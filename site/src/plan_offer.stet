@@ -4,7 +4,7 @@ import ../../share/rooms { Money }
 import ../../src/overflow { Overflow, ToPlace }
 import ../../src/placements { Quote }
 import ../../src/plans
-import ./parts { Cost, OfferedHotel, PartySummary, money_text }
+import ./parts { Amount, Cost, OfferedHotel, PartySummary }
 
 pub view PlanOffer(tonight: Overflow, on.choose: List<ToPlace>) {
   match tonight.fuller {
@@ -32,8 +32,10 @@ view FullerPlan(plan: List<ToPlace>, tonight: Overflow, on.choose) {
     }
     <footer class="row">
       <p class="total">
-        <b>"Total {money_text(total_of(plan), @currency)}"</b>
-        <small>{difference(total_of(plan) - total_of(tonight.to_place), @currency)}</small>
+        <b>"Total " <Amount of={total_of(plan)} currency={@currency}/></b>
+        <small>
+          <Difference extra={total_of(plan) - total_of(tonight.to_place)} currency={@currency}/>
+        </small>
       </p>
       <button class="primary" on.click={on.choose()}>"Request this plan"</button>
     </footer>
@@ -65,7 +67,7 @@ pub view PlanDialog(chosen: ChosenPlan, on.close) {
         }
       </ul>
       <p class="total">
-        <b>"Total {money_text(total_of(chosen.plan), chosen.currency)}"</b>
+        <b>"Total " <Amount of={total_of(chosen.plan)} currency={chosen.currency}/></b>
         <small>
           "Each request is answered on its own, and holds no rooms until it's confirmed."
         </small>
@@ -102,12 +104,11 @@ pub fn total_of(plan: [ToPlace]) -> Money {
 }
 
 // Rearranging can save money, since largest first isn't always the cheapest.
-fn difference(extra: Money, currency: Str) -> Text {
-  if extra > 0 {
-    "{money_text(extra, currency)} more than the suggestions"
-  } else if extra < 0 {
-    "{money_text(-extra, currency)} less than the suggestions"
-  } else {
+view Difference(extra: Money, currency: Str) {
+  if extra == 0 {
     "The same as the suggestions"
+  } else {
+    <Amount of={extra.abs()} currency={currency}/>
+    " {if extra > 0 { "more" } else { "less" }} than the suggestions"
   }
 }
