@@ -1,7 +1,10 @@
+import calls { Edit }
 import test_tabs { BrowserTab, css }
 import server/scenarios { becomes_true, kill, start, wait }
-import ./account { joined }
+import ../share/hotel { Hotel }
+import ./account { joined, signed_in }
 import ./city_settings { set_city }
+import ./hotels { hotel_named }
 import ./main { play }
 import ./offers { post_rooms, spare }
 import ./parties { needing }
@@ -80,5 +83,20 @@ test "the board shows every digit of the largest amounts" with scenarios, test_t
     expect tab.texts(css("td .figure", showing: "IDR")).map(it => it.replace(".00", ""))
       == ["IDR 1,250,000", "IDR 150,000", "IDR 100,000,000", "IDR 100,000,000"]
     expect is_whole_at_any_width(tab)
+  })
+}
+
+test "a phone number comes after the whole of a Hebrew or an Arabic address"
+    with scenarios, test_tabs {
+  play(() => {
+    Town { ann, birch, .. } = town()
+    (address, phone) =
+      each(("רחוב הירקון 99", "03 520 2525"), ("12 شارع التحرير", "+20 2 2578 0444"))
+    moved = Edit.of(hotel_named("Birch"), Hotel { name: "Birch", address, phone })
+    _ = signed_in("admin").send(Server.hotels.update(birch, moved))
+    tab = ann.open_tab("/")
+    expect tab.texts(css(".hotel-cell .muted")) == ["{address} · {phone}"]
+    (street, number) = (tab.bounding_box(css("td .address")), tab.bounding_box(css("td .phone")))
+    expect street.x + street.width < number.x
   })
 }

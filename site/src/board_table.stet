@@ -73,7 +73,7 @@ view HotelCell(listing: Listing, is_ours: Bool) {
       <strong>{listing.hotel.name}</strong> if is_ours { <span class="badge primary">"Us"</span> }
       if not listing.is_attended { <UnattendedMark/> }
     </span>
-    <small class="muted">"{listing.hotel.address} · " <PhoneLink hotel={listing.hotel}/></small>
+    <small class="muted"><span class="address">{listing.hotel.address}</span> " · " <PhoneLink hotel={listing.hotel}/></small>
     if not listing.posting.note.is_blank() { <small>{listing.posting.note}</small> }
   </div>
 }
