@@ -1,8 +1,9 @@
 // Runs in the page, for readable.py. It goes by where each character is drawn, so it needs to know
 // nothing of the markup.
 
-// Returns what can't be read inside the elements that `selector` matches.
-function unreadable(selector) {
+// Returns what can't be read inside the elements that `selector` matches. `phones` and `names` are
+// what was typed, and the names include references and addresses.
+function unreadable(selector, phones, names) {
   const problems = new Set()
   if (document.documentElement.scrollWidth > innerWidth) problems.add("the page scrolls sideways")
   for (const root of document.querySelectorAll(selector)) {
@@ -25,9 +26,48 @@ function unreadable(selector) {
         report(digits[0].node, "has an amount's digits on two lines")
       }
     }
+
+    for (const typed of [...phones, ...names]) {
+      const places = phones.includes(typed) ? placesWhenDialed(typed) : placesWhenAlone(typed)
+      for (let at = -1; (at = text.indexOf(typed, at + 1)) >= 0; ) {
+        const drawn = letters.slice(at, at + typed.length)
+        if (!isInOrder(drawn, places)) report(drawn[0].node, `has "${typed}" out of order`)
+        if (isParted(drawn, letters)) report(drawn[0].node, `has other text inside "${typed}"`)
+      }
+    }
   }
 
   return [...problems]
+}
+
+// A number's digits and signs go from left to right. This gives no place to any word in it.
+function placesWhenDialed(phone) {
+  return phone.split("").map((letter, at) => (/\p{L}/u.test(letter) ? NaN : at))
+}
+
+// How far across each character is when there's nothing beside it, in its own script's direction.
+function placesWhenAlone(text) {
+  const alone = Object.assign(document.createElement("p"), { dir: "auto", textContent: text })
+  alone.style.cssText = "position: fixed; white-space: pre"
+  document.body.append(alone)
+  const places = lettersIn(alone).map(it => center(it.box))
+  alone.remove()
+  return places
+}
+
+function isInOrder(drawn, places) {
+  const placed = drawn.map((it, at) => ({ ...it, place: places[at] })).filter(isInked)
+  const areSwapped = (a, b) => a.place < b.place - 0.5 && center(a.box) > center(b.box) + 0.5
+  return !placed.some(a => placed.some(b => onOneLine(a.box, b.box) && areSwapped(a, b)))
+}
+
+function isParted(drawn, letters) {
+  const inked = drawn.filter(isInked)
+  return letters.some(other => {
+    if (drawn.includes(other) || !isInked(other)) return false
+    const beside = inked.filter(it => onOneLine(it.box, other.box)).map(it => center(it.box))
+    return Math.min(...beside) < center(other.box) && center(other.box) < Math.max(...beside)
+  })
 }
 
 function lettersIn(root) {
@@ -83,6 +123,8 @@ function boxThatItLeaves({ node, box }) {
 }
 
 const describe = element => [element.localName, ...element.classList].join(".")
+const isInked = it => it.letter.trim() && it.box.width > 0
+const center = box => (box.left + box.right) / 2
 const middle = box => (box.top + box.bottom) / 2
 const onOneLine = (a, b) => a.top < middle(b) && middle(b) < a.bottom
 const overlap = (a, b) => onOneLine(a, b) && Math.min(a.right, b.right) - Math.max(a.left, b.left) > 1

@@ -1,28 +1,38 @@
 #!/usr/bin/env python3
 # Fills the built app with the longest text and the largest amounts that its forms take, and opens
 # each screen and dialog in Chromium at several widths. It fails if anything is cut off or runs over
-# its neighbor, or if an amount's digits are on two lines.
+# its neighbor, if an amount's digits are on two lines, or if what was typed is drawn out of order.
 import collections, json, os, pathlib, sys
 import chromium, served
 from served import call, seat
 
 # These include the narrowest window for each of the layouts.
-WINDOWS = [("screen", width) for width in [390, 600, 769, 820, 960, 1120, 1280, 1920]]
+WIDTHS = [390, 600, 769, 820, 960, 1120, 1280, 1920]
 PAPER = ("print", 720)
 PRICE = {"rate": 99_999_999.99, "taxi_fare": 99_999_999.99}
 NOTE = "W" * 200
 CHECKS = pathlib.Path(__file__).with_suffix(".js").read_text()
 
-# One kind of text to fill the forms with. Hotels and references get a digit, to tell them apart.
-Town = collections.namedtuple("Town", "hotel address phone person reference")
+# One kind of text to fill the forms with. Hotels and references get a digit, to tell them apart,
+# and the hotels take turns at the addresses and the phones.
+Town = collections.namedtuple("Town", "hotel addresses phones person reference widths")
 TOWNS = {
-    "longest": Town("W" * 59, "W" * 120, "W" * 30, "W" * 100, "W" * 29),
+    "longest": Town("W" * 59, ["W" * 120], ["W" * 30], "W" * 100, "W" * 29, WIDTHS),
     "ordinary": Town(
         "Holiday Inn Express London Southwark ",
-        "103-109 Southwark Street, London",
-        "+44 (0)20 7946 0100 ext. 20145",
+        ["103-109 Southwark Street, London"],
+        ["+44 (0)20 7946 0100 ext. 20145"],
         "Maria Fernanda de Oliveira Santos",
         "RES-20270108-004",
+        [390, 820, 1280],
+    ),
+    "right to left": Town(
+        "7 ימים Spa ",
+        ["רחוב הירקון 99", "12 شارع التحرير"],
+        ["+٢٠ ٢ ٢٥٧٨-٠٤٤٤", "טל 03 520 2526 שלוחה 12", "03 520 2525", "+20 2 2578 0444"],
+        "דנה כהן Jr.",
+        "27 حجز A-",
+        [390, 1280],
     ),
 }
 
@@ -62,7 +72,8 @@ def fill(town):
     served.invite_and_sign_in(town.person, "clerk@example.com", "coordinator")
     hotels = []
     for number in range(6):
-        hotel = {"name": f"{town.hotel}{number}", "address": town.address, "phone": town.phone}
+        address, phone = (it[number % len(it)] for it in (town.addresses, town.phones))
+        hotel = {"name": f"{town.hotel}{number}", "address": address, "phone": phone}
         hotels.append(call("hotels/add", hotel=hotel))
         email = f"{'w' * 60}{number}@example.com"
         call("people/invite", name=town.person, email=email, role="clerk")
@@ -103,7 +114,7 @@ SCENES = [
 ]
 
 
-def problems_in(tab, address, clicks, shown):
+def problems_in(tab, town, address, clicks, shown):
     tab.send("Emulation.setEmulatedMedia", media="screen")
     tab.resize(1280, 2400)
     tab.visit(os.environ["URL"] + address)
@@ -113,10 +124,15 @@ def problems_in(tab, address, clicks, shown):
 
     # What floats is meant to cover the screen, so it's checked alone.
     roots = shown if clicks else "main, .shell > header"
-    for media, width in WINDOWS + ([] if clicks else [PAPER]):
+    numbered = [f"{it}{number}" for it in (town.hotel, town.reference) for number in range(10)]
+    names = [town.person, *town.addresses, *numbered]
+
+    # Checking the order is slow, and only text that runs right to left can upset it.
+    arguments = json.dumps([roots, [], []] if town.hotel.isascii() else [roots, town.phones, names])
+    for media, width in [("screen", it) for it in town.widths] + ([] if clicks else [PAPER]):
         tab.send("Emulation.setEmulatedMedia", media=media)
         tab.resize(width, 2400)
-        for problem in tab.evaluate(f"{{ {CHECKS}; unreadable({json.dumps(roots)}) }}"):
+        for problem in tab.evaluate(f"{{ {CHECKS}; unreadable(...{arguments}) }}"):
             yield f"{' > '.join([address, *clicks])}, {media} at {width}: {problem}"
 
 
@@ -127,6 +143,6 @@ with chromium.open_tab() as tab:
             fill(town)
             tab.send("Network.setCookie", url=os.environ["URL"], **served.session_cookie())
             for scene in SCENES:
-                problems += [f"{name}: {it}" for it in problems_in(tab, *scene)]
+                problems += [f"{name}: {it}" for it in problems_in(tab, town, *scene)]
 
 sys.exit("\n".join(problems) or None)
