@@ -37,6 +37,7 @@ Rooms and parties:
 
 What a clerk can read:
 - On every screen, a name, reference, amount or phone number can be read whole, up to the longest that the forms take, in any window from 390 pixels wide. Text may wrap, and a table may scroll sideways, but nothing runs over its neighbor, and an amount's digits stay on one line.
+- A phone number reads left to right as it was typed, even in Arabic digits. A name, a reference or an address stays in one piece whatever is beside it, and runs the way that its first letter does.
 
 ## Other rules
 - A night ends at 6:00 in the morning, city time, so a guest who turns up at 2:00 belongs to the evening before. At 6:00 both desks' lists empty with no warning. An open request is never answered, and a party that's still in the taxi can't be checked in or canceled, though it's charged.

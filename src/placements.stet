@@ -3,6 +3,7 @@ import calls { Seen }
 import server/backend { Tx, User }
 import server/members { Members }
 import server/private_rows { Private }
+import ../share/direction { isolated }
 import ../share/party { ListedParty }
 import ../share/rooms { Need, Note, Price }
 import ../share/status { Status }
@@ -148,7 +149,7 @@ fn check_has_room(db: State, hotel_id: Str, offer: Offer, need: Need) {
 
   if offer.left().shortage(need) is some(shortage) {
     fail calls.invalid(
-      "{db.hotel(hotel_id).name} has {shortage}, so it can't take the whole party."
+      "{isolated(db.hotel(hotel_id).name)} has {shortage}, so it can't take the whole party."
     )
   }
 }

@@ -6,6 +6,7 @@ import time { Date }
 import server/backend { Tx, User }
 import server/members { Members }
 import server/private_rows { Private }
+import ../share/direction { isolated }
 import ../share/party { ListedParty, PartyDetails }
 import ../share/rooms { Space }
 import ./access { Desk }
@@ -78,7 +79,7 @@ fn check_plan(db: State, accounts: Members, desk: Desk, now: Moment, quotes: [Qu
 
     check_party(db, desk, night, quote.party)
     if quotes[..turn].any(it => it.party.id == quote.party.id) {
-      fail refusal("{quote.party.details.reference} is in the plan twice")
+      fail refusal("{isolated(quote.party.details.reference)} is in the plan twice")
     }
 
     check_hotel(db, desk, night, attended, sent, quote)
@@ -106,7 +107,7 @@ fn request_id(plan_id: Str, party_id: Str) -> Text {
 fn check_party(db: State, desk: Desk, night: Date, seen: ListedParty) {
   claim succeeds == is_party_as_seen(db, desk.hotel_id, night, seen)
 
-  reference = seen.details.reference
+  reference = isolated(seen.details.reference)
   saved =
     access.find_party(db, desk, seen.id) else fail refusal("{reference} is no longer on your list")
   if saved.night != night { fail refusal("That night is over") }
@@ -133,13 +134,13 @@ fn check_hotel(
 
   offer = db.offers.get((night, quote.hotel_id))
     else fail refusal("One of the hotels hasn't posted any rooms for tonight")
-  name = db.hotel(quote.hotel_id).name
+  name = isolated(db.hotel(quote.hotel_id).name)
   if quote.hotel_id == desk.hotel_id { fail refusal("{name} is your own hotel") }
   if quote.currency != db.city.currency { fail refusal("The currency has changed") }
   if quote.price != offer.posting.price { fail refusal("{name} has changed its price") }
   if not attended.has(quote.hotel_id) { fail refusal("{name} has nobody at the desk") }
   if overflow.waiting_party(quote.party, sent).declined_by.has(quote.hotel_id) {
-    fail refusal("{name} has declined {quote.party.details.reference}")
+    fail refusal("{name} has declined {isolated(quote.party.details.reference)}")
   }
 }
 
@@ -160,7 +161,9 @@ fn check_share(db: State, night: Date, sent: [Placement], quotes: [Quote], hotel
   left = overflow.left_to_ask(hotel_id, offer.left(), sent)
   if not (offer.left().holds(share) and left.holds(share)) {
     kind = if share.rooms > left.rooms { "rooms" } else { "step-free rooms" }
-    fail refusal("{db.hotel(hotel_id).name} no longer has the {kind} for its share of the plan")
+    fail refusal(
+      "{isolated(db.hotel(hotel_id).name)} no longer has the {kind} for its share of the plan"
+    )
   }
 }
 

@@ -129,6 +129,20 @@ test "if a party has just been requested from its hotel in the plan, it's the pa
   })
 }
 
+test "a refusal keeps a Hebrew name in its own order" {
+  play(() => {
+    ann = clerk_at("Astor", "ann").0
+    (di, hotel_id) = clerk_at("7 ימים", "di")
+    post_rooms(di, spare(2))
+    listed = list_party(ann, needing("AS-1", 2))
+    call = accepting(ann)
+    post_rooms(di, spare(1))
+    for refused in [ann.post_call(call), ann.post_call(asking(listed, hotel_id))] {
+      expect refused.contains("\u{2068}7 ימים\u{2069}")
+    }
+  })
+}
+
 test "step-free rooms have to hold a hotel's whole share too" {
   play(() => {
     parties = [needing("AS-1", 1, step_free: 1), needing("AS-2", 1, step_free: 1)]

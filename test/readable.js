@@ -62,11 +62,12 @@ function isInOrder(drawn, places) {
 }
 
 function isParted(drawn, letters) {
-  const inked = drawn.filter(isInked)
+  const inked = drawn.filter(isInked), pane = paneOf(drawn[0].node.parentElement)
   return letters.some(other => {
     if (drawn.includes(other) || !isInked(other)) return false
     const beside = inked.filter(it => onOneLine(it.box, other.box)).map(it => center(it.box))
-    return Math.min(...beside) < center(other.box) && center(other.box) < Math.max(...beside)
+    const isInside = Math.min(...beside) < center(other.box) && center(other.box) < Math.max(...beside)
+    return isInside && paneOf(other.node.parentElement) == pane
   })
 }
 

@@ -50,7 +50,9 @@ view NotPosted(silent: [ListedHotel]) {
     </hgroup>
     <div class="row">
       for listed in silent {
-        <p class="card"><strong>{listed.hotel.name}</strong><PhoneLink hotel={listed.hotel}/></p>
+        <p class="card">
+          <strong><bdi>{listed.hotel.name}</bdi></strong><PhoneLink hotel={listed.hotel}/>
+        </p>
       }
     </div>
   </div>

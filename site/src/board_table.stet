@@ -70,10 +70,14 @@ pub view BoardTable(tonight: Board) {
 view HotelCell(listing: Listing, is_ours: Bool) {
   <div class="hotel-cell">
     <span>
-      <strong>{listing.hotel.name}</strong> if is_ours { <span class="badge primary">"Us"</span> }
+      <strong><bdi>{listing.hotel.name}</bdi></strong> if is_ours {
+        <span class="badge primary">"Us"</span>
+      }
       if not listing.is_attended { <UnattendedMark/> }
     </span>
-    <small class="muted"><span class="address">{listing.hotel.address}</span> " · " <PhoneLink hotel={listing.hotel}/></small>
+    <small class="muted">
+      <bdi class="address">{listing.hotel.address}</bdi> " · " <PhoneLink hotel={listing.hotel}/>
+    </small>
     if not listing.posting.note.is_blank() { <small>{listing.posting.note}</small> }
   </div>
 }

@@ -1,6 +1,7 @@
 // The dialog that confirms all of the waiting requests, and what the clerk is told afterward.
 import widgets/dialog
 import widgets/toasts
+import ../../share/direction { isolated }
 import ../../share/rooms { Money, Note, Price, Space }
 import ../../src/confirmations { Outcome }
 import ../../src/shown_placements { ShownPlacement }
@@ -77,7 +78,7 @@ fn report(requests: [ShownPlacement], outcomes: [Outcome]) -> Text {
   var text = "You confirmed {confirmed.with_noun("request", "requests")}."
   for i, request in requests {
     reason = why_not(outcomes[i]) else continue
-    line = "{request.party.reference} from {request.sender.name} {reason}."
+    line = "{isolated(request.party.reference)} from {isolated(request.sender.name)} {reason}."
     text.add("\n" + line.replace("\n", " "))  // so that a sender can't add a line of its own
   }
 

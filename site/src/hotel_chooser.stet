@@ -15,7 +15,7 @@ pub view HotelChooser(item: ToPlace, tonight: Overflow, on.close) {
   })
 
   <dialog.Dialog class="chooser" aria-label="Compare hotels" on.close={on.close()}>
-    <h2>"Hotels for {item.party.details.reference}"</h2>
+    <h2>"Hotels for " <bdi>{item.party.details.reference}</bdi></h2>
     <ul class="list">
       for listing in @best_first {
         <li>

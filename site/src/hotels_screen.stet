@@ -9,7 +9,7 @@ import ../../src/city_settings
 import ../../src/hotels { ListedHotel }
 import ./city_form { CityForm }
 import ./layout { Shell }
-import ./parts { Field }
+import ./parts { Field, PhoneNumber }
 
 data HotelRow { id: Text, name: Text, address: Text, phone: Text }
 HotelRow is fields.Fields
@@ -57,15 +57,16 @@ view HotelTable(listed: [ListedHotel], on.choose: Text) {
   <data_table.Table table={@table} label="Hotels that take part" empty="There are no hotels yet.">
     view cell(row, field) {
       match field {
-        "name" => <strong>{row.name}</strong>
-        "actions" => <button
+        "name" => <strong><bdi>{row.name}</bdi></strong>
+        "address" => <bdi>{row.address}</bdi>
+        "phone" => <PhoneNumber number={row.phone}/>
+        else => <button
           class="ghost icon"
           aria-label="Edit {row.name}"
           on.click={on.choose(row.id)}
         >
           <Icon name={icons.pencil}/>
         </button>
-        else => "{@table.cell_text(row, field)}"
       }
     }
   </data_table.Table>

@@ -62,7 +62,9 @@ view WhoAmI(me: Me) {
   <div class="row whoami">
     <a href="/account" aria-label="Your account">
       <Avatar name={me.name}/>
-      <span class="wide-only">{me.name} <small>{me.hotel_name else "No desk"}</small></span>
+      <span class="wide-only">
+        <bdi>{me.name}</bdi> <small><bdi>{me.hotel_name else "No desk"}</bdi></small>
+      </span>
     </a>
     <button
       class="ghost icon"

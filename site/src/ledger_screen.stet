@@ -4,6 +4,7 @@ import icons { Icon }
 import locale
 import time { YearMonth }
 import extra/data_table { Column, Query }
+import ../../share/direction { isolated }
 import ../../share/rooms { Money }
 import ../../src/ledger { Entry, Statement }
 import ./layout { Shell }
@@ -74,7 +75,7 @@ view Balances(statement: Statement) {
       view cell(row, field) {
         <span class="cell">
           match field {
-            "hotel" => "{row.hotel}"
+            "hotel" => <bdi>{row.hotel}</bdi>
             "we_owe" => <Amount of={row.we_owe} currency={statement.currency}/>
             "they_owe" => <Amount of={row.they_owe} currency={statement.currency}/>
             else => <b><Settlement net={row.net} currency={statement.currency}/></b>
@@ -174,9 +175,9 @@ view Lines(
   </div>
   <data_table.Table table={@table} label={title}>
     view cell(row, field) {
-      <span class="cell" class.amount={field is "entry.charge" | "entry.taxi_fare"}>
+      <bdi class="cell" class.amount={field is "entry.charge" | "entry.taxi_fare"}>
         {entry_text(row.entry, field, statement)}
-      </span>
+      </bdi>
     }
   </data_table.Table>
 }
@@ -185,7 +186,11 @@ fn entry_text(entry: Entry, field: Str, statement: Statement) -> Text {
   match field {
     "entry.night" => locale.date(entry.night, :month_and_day)
     "entry.reference" => entry.reference
-    "entry.hotel" => if entry.side is :sender { "To {entry.hotel}" } else { "From {entry.hotel}" }
+    "entry.hotel" => if entry.side is :sender {
+      "To {isolated(entry.hotel)}"
+    } else {
+      "From {isolated(entry.hotel)}"
+    }
     "entry.rooms" => "{entry.rooms}"
     "entry.charge" => money_text(entry.charge, statement.currency)
     "entry.taxi_fare" => money_text(entry.taxi_fare, statement.currency)

@@ -2,6 +2,7 @@
 import icons { Icon }
 import locale
 import time { Date }
+import unicode
 import ../../share/hotel { Hotel }
 import ../../share/party { PartyDetails }
 import ../../share/rooms { Money, Need, Price }
@@ -18,7 +19,7 @@ pub view NightHeading(title: Str, night: Date) {
 
 pub view PartySummary(details: PartyDetails) {
   <div class="party-summary">
-    <h3>{details.reference}</h3>
+    <h3><bdi>{details.reference}</bdi></h3>
     <span class="badge">{rooms_text(details.need.rooms)}</span>
     if details.need.step_free > 0 {
       <span class="badge primary">
@@ -37,8 +38,34 @@ pub view Stat(label: Str, figure: Str) {
 }
 
 pub view PhoneLink(hotel: Hotel) {
-  <a class="phone" href="tel:{hotel.phone.replace(" ", "")}">{hotel.phone}</a>
+  <a class="phone" href="tel:{hotel.phone.replace(" ", "")}"><PhoneNumber number={hotel.phone}/></a>
 }
+
+// Groups of Arabic digits run right to left even on their own, and so do any that follow a Hebrew
+// word. So this forces the order, of all but the letters within a word.
+pub view PhoneNumber(number: Str) {
+  <bdo dir="ltr">
+    for i, (is_word, piece) in words_and_digits(number) key i {
+      if is_word { <bdi>{piece}</bdi> } else { {piece} }
+    }
+  </bdo>
+}
+
+// This leaves out invisible marks, since a pasted number may have one that would turn it around.
+fn words_and_digits(phone: Str) -> List<(Bool, Text)> {
+  var pieces = List<(Bool, Text)>()
+  for letter in phone.chars {
+    if unicode.is_default_ignorable(letter) { continue }
+    is_word = unicode.is_letter(letter) or unicode.mark_category(letter) is not none
+    if pieces.last()?.0 != is_word { pieces.push((is_word, "")) }
+    pieces[pieces.size - 1].1.push_char(letter)
+  }
+
+  pieces
+}
+
+expect words_and_digits("\u{202b}03 520 ext.2\u{202c}")
+  == [(false, "03 520 "), (true, "ext"), (false, ".2")]
 
 // Some currencies are usually written with no decimals, but a desk may still have typed some.
 pub fn money_text(amount: Money, currency: Str) -> Text {
@@ -46,13 +73,13 @@ pub fn money_text(amount: Money, currency: Str) -> Text {
   locale.money(amount, currency, decimals: 2)
 }
 
-pub view Amount(of: Money, currency: Str) { <span class="amount">{money_text(of, currency)}</span> }
+pub view Amount(of: Money, currency: Str) { <bdi class="amount">{money_text(of, currency)}</bdi> }
 
 pub fn rooms_text(count: Int) -> Text { count.with_noun("room", "rooms") }
 
 // `children` are the small lines under the name.
 pub view HotelName(hotel: Hotel, children: view()) {
-  <div class="hotel"><span class="hotel-name">{hotel.name}</span> children()</div>
+  <div class="hotel"><bdi class="hotel-name">{hotel.name}</bdi> children()</div>
 }
 
 // A hotel that the clerk could choose. Its note may say why they shouldn't.

@@ -2,6 +2,7 @@
 import calls
 import icons { Icon }
 import widgets/dialog
+import ../../share/direction { isolated }
 import ../../share/party { ListedParty }
 import ../../src/board { Listing }
 import ../../src/overflow { Overflow, ToPlace }
@@ -20,7 +21,9 @@ pub view PartyCard(item: ToPlace, tonight: Overflow) {
       <PartyButtons party={item.party}/>
     </header>
     for i, decline in item.declines key i {
-      <p class="remark danger">"{decline.hotel_name} declined{quoted(decline.message)}"</p>
+      <p class="remark danger">
+        <bdi>{decline.hotel_name}</bdi> " declined{quoted(decline.message)}"
+      </p>
     }
     <div class="destination">
       if item.suggested is some(listing) {
@@ -97,7 +100,7 @@ view PartyButtons(party: ListedParty) {
     data-tip="Remove"
     on.click={
       if await dialog.confirm(
-        "Take {@reference} off the list?",
+        "Take {isolated(@reference)} off the list?",
         accept: "Remove party",
         is_destructive: true,
       ) {

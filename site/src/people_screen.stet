@@ -35,7 +35,7 @@ view PeopleScreen() at "/people" in Shell {
 view PersonRow(person: Person, all_hotels: [ListedHotel], is_admin: Bool) {
   <li tabindex="-1">
     <Avatar name={person.name}/>
-    <div>{person.name} <small>"{person.email} · {person.role.name}"</small></div>
+    <div><bdi>{person.name}</bdi> <small>"{person.email} · {person.role.name}"</small></div>
     if person.is_invited { <span class="badge">"Invited"</span> }
     if person.is_disabled { <span class="badge danger">"Disabled"</span> }
     <DeskPicker person={person} all_hotels={all_hotels}/>
@@ -48,14 +48,14 @@ view DeskPicker(person: Person, all_hotels: [ListedHotel]) {
 
   <menus.Select aria-label="Desk of {person.email}" class="desk-picker" popup_class="desk-options">
     view label() {
-      {all_hotels.first_where(it => it.id == person.hotel_id)?.hotel.name else "No desk"}
+      <bdi>{all_hotels.first_where(it => it.id == person.hotel_id)?.hotel.name else "No desk"}</bdi>
     }
     for listed in all_hotels {
       <menus.Option
         selected={listed.id == person.hotel_id}
         on.click={await Server.people.set_desk(@decision.seen, listed.id)}
       >
-        {listed.hotel.name}
+        <bdi>{listed.hotel.name}</bdi>
       </menus.Option>
     }
     <menus.Option

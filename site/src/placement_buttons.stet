@@ -63,7 +63,13 @@ view MoveDialog(placement: ShownPlacement, move: Move, on.close, on.send: Note) 
     <form on.submit={await send(form)}>
       <h2>"{move.title}?"</h2>
       <PartySummary details={placement.party}/>
-      <p>"From {placement.sender.name} to {placement.receiver.name}. {move.effect}"</p>
+      <p>
+        "From "
+        <bdi>{placement.sender.name}</bdi>
+        " to "
+        <bdi>{placement.receiver.name}</bdi>
+        ". {move.effect}"
+      </p>
       <Field
         label="Message for the other desk"
         name="message"

@@ -34,7 +34,7 @@ view PlacementCard(placement: ShownPlacement, side: Side, city: City, is_unatten
       <span class="status {tone(placement.status)}">{label(placement.status)}</span>
     </header>
     if placement.shortage is some(shortage) {
-      <p class="remark danger">"{placement.receiver.name} now has {shortage}."</p>
+      <p class="remark danger"><bdi>{placement.receiver.name}</bdi> " now has {shortage}."</p>
     }
     if side is :receiver and placement.status.holds_rooms() and placement.extra_step_free > 0 {
       extra = placement.extra_step_free.with_noun("step-free room", "step-free rooms")
@@ -60,7 +60,9 @@ view History(steps: [ShownStep], time_zone: Str) {
   <ol class="history">
     for i, step in steps key i {
       at = locale.moment_time(step.at, zone: time_zone)
-      <li>"{label(step.status)} by {step.name} at {at}" <b>{quoted(step.message)}</b></li>
+      <li>
+        "{label(step.status)} by " <bdi>{step.name}</bdi> " at {at}" <b>{quoted(step.message)}</b>
+      </li>
     }
   </ol>
 }

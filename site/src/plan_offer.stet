@@ -1,5 +1,6 @@
 // A plan that places more parties than the suggestions do, and the dialog that requests a plan.
 import widgets/dialog
+import ../../share/direction { isolated }
 import ../../share/rooms { Money }
 import ../../src/overflow { Overflow, ToPlace }
 import ../../src/placements { Quote }
@@ -17,7 +18,8 @@ pub view PlanOffer(tonight: Overflow, on.choose: List<ToPlace>) {
 
 view FullerPlan(plan: List<ToPlace>, tonight: Overflow, on.choose) {
   live currency = tonight.city.currency
-  live left_out = plan.filter(it => it.suggested is none).map(it => it.party.details.reference)
+  live left_out =
+    plan.filter(it => it.suggested is none).map(it => isolated(it.party.details.reference))
   live gained = tonight.to_place.count(it => it.suggested is none) - @left_out.size
 
   <section class="card stack fuller">
@@ -96,7 +98,7 @@ view PlanLine(item: ToPlace, currency: Str, mark: Text? = none) {
 fn mark(planned: ToPlace, suggestion: ToPlace) -> Text? {
   before = suggestion.suggested else return "Newly placed"
   if planned.suggested?.hotel_id == before.hotel_id { return none }
-  "Moved from {before.hotel.name}"
+  "Moved from {isolated(before.hotel.name)}"
 }
 
 pub fn total_of(plan: [ToPlace]) -> Money {

@@ -3,7 +3,7 @@ import icons { Icon }
 import locale
 import ../../src/slips
 import ./layout { Shell }
-import ./parts { rooms_text }
+import ./parts { PhoneNumber, rooms_text }
 
 view SlipScreen(id: Text) at "/slips/{id}" in Shell {
   live placement = await Server.slips.for_placement(id)
@@ -18,10 +18,13 @@ view SlipScreen(id: Text) at "/slips/{id}" in Shell {
   <article class="card stack slip">
     <Icon name={icons.moon_star}/>
     <p>"Tonight you're staying at"</p>
-    <h2>{@placement.receiver.name}</h2>
-    <address><p>{@placement.receiver.address}</p><p>{@placement.receiver.phone}</p></address>
+    <h2><bdi>{@placement.receiver.name}</bdi></h2>
+    <address>
+      <p><bdi>{@placement.receiver.address}</bdi></p>
+      <p><PhoneNumber number={@placement.receiver.phone}/></p>
+    </address>
     <dl>
-      <div><dt>"Reference"</dt><dd>{@placement.party.reference}</dd></div>
+      <div><dt>"Reference"</dt><dd><bdi>{@placement.party.reference}</bdi></dd></div>
       <div><dt>"Night of"</dt><dd>{locale.date(@placement.night)}</dd></div>
       <div>
         <dt>"Held for you"</dt>
@@ -29,11 +32,11 @@ view SlipScreen(id: Text) at "/slips/{id}" in Shell {
           {rooms_text(@need.rooms)} if @need.step_free > 0 { ", {@need.step_free} step-free" }
         </dd>
       </div>
-      <div><dt>"Arranged by"</dt><dd>{@placement.sender.name}</dd></div>
+      <div><dt>"Arranged by"</dt><dd><bdi>{@placement.sender.name}</bdi></dd></div>
     </dl>
     <p>
       "We're sorry to have moved you. Please show this at the front desk when you arrive. "
-      "If anything is amiss, call us on {@placement.sender.phone}."
+      "If anything is amiss, call us on " <PhoneNumber number={@placement.sender.phone}/> "."
     </p>
   </article>
 }
