@@ -79,19 +79,19 @@ def open_tab():
         for number, end in enumerate(ends, 3):
             os.dup2(end, number)
 
-    with tempfile.TemporaryDirectory() as profile:
-        flags = ["--headless", "--remote-debugging-pipe", f"--user-data-dir={profile}"]
-        flags += ["--disable-background-networking", "--force-prefers-reduced-motion", "--accept-lang=en-US"]
-        if os.geteuid() == 0:
-            flags.append("--no-sandbox")  # It has none for root, and only loads our own page.
-        browser = subprocess.Popen(
-            [program, *flags], preexec_fn=connect, close_fds=False, stderr=subprocess.DEVNULL
-        )
-        os.close(their_input)
-        os.close(their_output)
-        with open(commands, "wb") as writer, open(replies, "rb", buffering=0) as reader:
-            try:
-                yield Tab(writer, reader)
-            finally:
-                writer.close()  # which has it quit
-                browser.wait()
+    profile = os.path.abspath(tempfile.mkdtemp(dir="."))
+    flags = ["--headless", "--remote-debugging-pipe", f"--user-data-dir={profile}"]
+    flags += ["--disable-background-networking", "--force-prefers-reduced-motion", "--accept-lang=en-US"]
+    if os.geteuid() == 0:
+        flags.append("--no-sandbox")  # It has none for root, and only loads our own page.
+    browser = subprocess.Popen(
+        [program, *flags], preexec_fn=connect, close_fds=False, stderr=subprocess.DEVNULL
+    )
+    os.close(their_input)
+    os.close(their_output)
+    with open(commands, "wb") as writer, open(replies, "rb", buffering=0) as reader:
+        try:
+            yield Tab(writer, reader)
+        finally:
+            writer.close()  # which has it quit
+            browser.wait()
