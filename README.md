@@ -95,7 +95,8 @@ That covers the queries listed in src/privacy.stet, which today are all that a c
 - That no route lets one pair of hotels use another's ids. test/access_coverage.sh fails if that test can't try a route.
 - That someone with no desk doesn't see the board, and who may change accounts and roles.
 - That a desk can't list one reference twice, and that two hotels can't share a name. Every mark and symbol in Unicode is tried as a hyphen and as a quote.
-- That no text is cut off or runs over its neighbor, and that an amount's digits are on one line. test/readable.py looks at each screen in Chromium, with the longest text and the largest amounts, at eight widths from 390 to 1,920 pixels and on paper. It also checks the order of phone numbers, names, references and addresses, with Hebrew and Arabic ones.
+- That no text is cut off or runs over its neighbor, and that an amount's digits are on one line. test/readable.py looks at each screen that shows a name or an amount, in Chromium, with the longest text and the largest amounts, at eight widths from 390 to 1,920 pixels and on paper. It also checks the order of phone numbers, names, references and addresses, with Hebrew and Arabic ones. It doesn't look inside a form's fields, where long text scrolls.
+- That a hotel's note is beside it wherever it can be chosen. The compiler also checks that a suggestion, "Compare" and a plan only draw a hotel's line through the view that adds its note.
 - The wording of refusals, and everything on the page, including its totals, a plan's marks, the ledger's search, the marks on unattended hotels, the list of hotels to call, stale screens, lost replies and restarts.
 
 That only a coordinator sets someone else's name isn't proved, but is checked on every change.
