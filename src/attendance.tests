@@ -52,6 +52,27 @@ test "a second clerk keeps a hotel attended" {
   })
 }
 
+test "someone who hasn't accepted their invitation keeps a hotel attended, until it's withdrawn" {
+  play(() => {
+    Town { ann, cy, birch, .. } = town()
+    post_rooms(cy, spare(5, rate: 150))
+    _ = list_party(ann, needing("AS-1", 2))
+    admin = signed_in("admin")
+    admin.send(Server.people.invite("di", "di@example.com", :clerk))
+    seat("di", birch)
+    disable("bo")
+    (tab, office) = (ann.open_tab("/overflow"), admin.open_tab("/people"))
+    offered = css(".destination .hotel-name, .destination .cost b")
+    expect tab.texts(offered) == ["Birch", "$210.00"]
+
+    office.click("More for di@example.com")
+    office.click("Withdraw the invitation")
+    expect not office.has_text(css("main"), "di@example.com")
+    expect becomes_true(5s, () => tab.texts(offered) == ["Crown", "$310.00"])
+    expect ann.open_tab("/").texts(css("td strong, td .badge")) == ["Birch", mark, "Crown"]
+  })
+}
+
 test "an unattended hotel's confirmations stand, and its open requests can be withdrawn" {
   play(() => {
     Town { ann, bo, birch, .. } = town()

@@ -42,6 +42,18 @@ test "the board shows what's left after confirmations, and not after requests"
   })
 }
 
+test "a hotel has a key mark for each of up to 60 rooms, and none for more"
+    with scenarios, test_tabs {
+  play(() => {
+    Town { ann, bo, cy, .. } = town()
+    post_rooms(bo, spare(60, step_free: 1))
+    post_rooms(cy, spare(61))
+    tab = ann.open_tab("/")
+    expect tab.texts(css("td strong, .rooms-left")) == ["Birch", "60 of 60", "Crown", "61 of 61"]
+    expect tab.count(css(".keys")) == 1 and tab.count(css(".keys i")) == 60
+  })
+}
+
 test "a board that's left open empties at six in the morning" with scenarios, test_tabs {
   play(() => {
     Town { ann, .. } = town()

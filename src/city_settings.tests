@@ -1,11 +1,11 @@
-import test_tabs
+import test_tabs { css }
 import server/scenarios { wait }
 import ./account { signed_in }
 import ./main { play }
 import ./offers
 import ./parties { list_party, needing }
 import ./people { clerk_at }
-import ./placements { Town, ask, town }
+import ./placements { Town, ask, confirming, town }
 
 test "a coordinator sets the time zone and the currency" with scenarios, test_tabs {
   play(() => {
@@ -65,6 +65,35 @@ test "a new time zone can't end a night that has a party and no postings" with s
   play(() => {
     _ = list_party(clerk_at("Astor", "ann").0, needing("AS-1", 1))
     expect set_city("America/New_York", "USD") fails e and e.message.contains("another night there")
+  })
+}
+
+test "a new time zone can bring the end of tonight closer" with scenarios, test_tabs {
+  play(() => {
+    Town { ann, bo, birch, .. } = town()
+    id = ask(ann, needing("AS-1", 2), birch)
+
+    // It's then 22:58 in UTC, and 5:58 in Bangkok.
+    wait(13h + 58m)
+    set_city("Asia/Bangkok", "USD")
+    expect bo.open_tab("/rooms").texts(css(".requests h3")) == ["AS-1"]
+
+    wait(3m)
+    tab = bo.open_tab("/rooms")
+    expect tab.is_visible("The night of Tuesday, March 2, 2027") and tab.count(css(".party")) == 0
+    expect bo.send(confirming(id)) fails e
+      and e.message == "That night is over, so it can't be changed."
+  })
+}
+
+test "a posting keeps its figures in a new currency, even one that doesn't exist"
+    with scenarios, test_tabs {
+  play(() => {
+    ann = town().ann
+    set_city("UTC", "GBP")
+    expect ann.open_tab("/").texts(css("td .amount")) == ["£100.00", "£10.00"]
+    set_city("UTC", "EUT")
+    expect ann.open_tab("/").texts(css("td .amount")) == ["EUT 100.00", "EUT 10.00"]
   })
 }
 

@@ -283,6 +283,25 @@ test "a request that arrives as the list is read isn't in it, and stays waiting"
   })
 }
 
+test "no room is held for a wheelchair user who asks as the list is read" with test_tabs {
+  play(() => {
+    Town { ann, bo, cy, birch, .. } = town()
+    _ = ask(ann, needing("AS-1", 3), birch)
+    _ = ask(ann, needing("AS-2", 2), birch)
+    tab = opened(bo)
+    _ = ask(cy, needing("CR-1", 1, step_free: 1), birch)
+    expect becomes_true(5s, () => tab.count(css(".requests .party")) == 3)
+    expect list_on(tab)
+      == "AS-1 | 3 rooms | Astor | $300.00 | AS-2 | 2 rooms | Astor | $200.00 | Total 5 rooms, $500.00"
+
+    tab.click("Confirm requests")
+    expect told_on(tab) == ["You confirmed 2 requests."]
+    expect tab.texts(css(".requests h3, .requests .remark"))
+      == ["CR-1", "Birch now has no rooms left."]
+    expect tab.is_disabled("Confirm CR-1")
+  })
+}
+
 test "requests that end as the list is read stay in it, and the clerk is told of each"
     with test_tabs {
   play(() => {

@@ -148,6 +148,25 @@ test "a search finds a line by what it shows, and by its plain date and figures"
   })
 }
 
+test "hotels that owe each other the same are even, and a search goes word by word"
+    with scenarios, test_tabs {
+  play(() => {
+    Town { ann, bo, astor, birch, .. } = town()
+    at_astor = spare(5, rate: 150, fare: 30)
+    post_rooms(ann, at_astor)
+    bo.send(confirming(ask(ann, needing("AS-1", 3), birch)))
+    ann.send(confirming(ask(bo, needing("BI-1", 2), astor, at_astor.price)))
+
+    (astors, birchs) = (ann.open_tab("/ledger"), bo.open_tab("/ledger"))
+    expect astors.texts(css(".balances .cell")) == ["Birch", "$300.00", "$300.00", "Even"]
+    expect birchs.texts(css(".balances .cell")) == ["Astor", "$300.00", "$300.00", "Even"]
+    expect found_by(birchs, "From Astor") == ["AS-1"]
+
+    // "Astor" has "to" in it.
+    expect found_by(birchs, "To Astor") == ["AS-1", "BI-1"]
+  })
+}
+
 test "the text of any cell finds its line, in any currency" with scenarios, test_tabs {
   set_time_limit(5m)
   play(() => {

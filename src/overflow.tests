@@ -206,6 +206,24 @@ test "a desk sees its answers arrive, and can withdraw or cancel" with scenarios
   })
 }
 
+test "a canceled party is suggested for the same hotel, and only that hotel sees the message"
+    with scenarios, test_tabs {
+  play(() => {
+    Town { ann, bo, cy, birch, .. } = town()
+    post_rooms(cy, spare(5, rate: 150))
+    bo.send(confirming(ask(ann, needing("AS-1", 2), birch)))
+    tab = ann.open_tab("/overflow")
+    tab.click("Cancel AS-1")
+    tab.type("Message for the other desk", "Birch is flooded")
+    tab.click("Cancel placement")
+    expect tab.texts(css(".to-place h3, .to-place .hotel-name, .to-place .cost b"))
+      == ["AS-1", "Birch", "$210.00"]
+    expect not tab.has_text(css("body"), "flooded")
+    expect bo.open_tab("/rooms").texts(css(".ended h2, .ended h3, .ended .history li:last-child"))
+      == ["Not coming", "AS-1", "Canceled by ann at 9:00 AM: “Birch is flooded”"]
+  })
+}
+
 test "a party with no suggestion is told why" with scenarios, test_tabs {
   play(() => {
     Town { ann, bo, birch, .. } = town()

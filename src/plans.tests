@@ -315,6 +315,25 @@ test "a plan doesn't change as it's read, and is requested as it's shown or not 
   })
 }
 
+test "a price and a party that are changed and changed back don't stop a plan" with test_tabs {
+  play(() => {
+    Town { ann, bo, .. } = town()
+    first = list_party(ann, needing("AS-1", 3))
+    _ = list_party(ann, needing("AS-2", 2))
+    tab = ann.open_tab("/overflow")
+    tab.click("Request all")
+
+    post_rooms(bo, spare(5, step_free: 1, rate: 120))
+    post_rooms(bo, spare(5, step_free: 1))
+    larger = needing("AS-1", 4)
+    _ = ann.send(Server.parties.update(first.id, Edit.of(first.details, larger)))
+    wait(5s)
+    _ = ann.send(Server.parties.update(first.id, Edit.of(larger, first.details)))
+    tab.click("Send requests")
+    expect standing(ann) == ["AS-1: Birch for 310.00", "AS-2: Birch for 210.00"]
+  })
+}
+
 test "Request all leaves out a party that has no suggestion, and each is then answered alone"
     with test_tabs {
   play(() => {
