@@ -5,15 +5,18 @@ import server/request_search
 import server/scenarios { anonymous }
 import server/two_worlds
 import ../share/status { Status }
-import ./account { joined, signed_in }
 import ./confirmations
 import ./ledger
 import ./main { play }
-import ./offers { post_rooms, spare }
-import ./parties { list_party, needing }
-import ./people { clerk_at, invited, seat }
-import ./placements { Quote, Town, ask, asking, confirming, moving, town }
+import ./parties
+import ./people
+import ./placements { Quote }
 import ./plans
+import ./testing/accounts { invited, joined, seat, signed_in }
+import ./testing/desks {
+  ask, asking, clerk_at, confirming, list_party, moving, needing, post_rooms, spare,
+}
+import ./testing/towns { Town, town }
 
 // This fails if a user can see or change what's another's, or use what's only for staff. It finds
 // each export by itself. What the app is meant to share is listed here.

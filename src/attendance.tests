@@ -1,13 +1,14 @@
 import tasks
 import test_tabs { css }
 import server/scenarios { becomes_true, kill, start, wait }
-import ./account { joined, signed_in }
 import ./main { play }
-import ./offers { post_rooms, spare }
-import ./parties { list_party, needing }
-import ./people { clerk_at, disable, disabling, enable, seat }
-import ./placements { Town, ask, asking, confirming, moving, town }
 import ./overflow
+import ./people
+import ./testing/accounts { disable, disabling, enable, joined, seat, signed_in }
+import ./testing/desks {
+  ask, asking, clerk_at, confirming, list_party, moving, needing, post_rooms, spare,
+}
+import ./testing/towns { Town, town }
 
 with scenarios, test_tabs
 

@@ -1,9 +1,8 @@
 import test_tabs { css }
 import server/scenarios { becomes_true, wait }
 import ./main { play }
-import ./offers { post_rooms, spare }
-import ./parties { list_party, needing }
-import ./placements { Town, ask, confirming, moving, town }
+import ./testing/desks { ask, confirming, list_party, moving, needing, post_rooms, spare }
+import ./testing/towns { Town, town }
 
 test "the menu counts the parties to place and the requests to answer" with scenarios, test_tabs {
   play(() => {

@@ -1,6 +1,7 @@
 import random
-import ../share/rooms { Amount }
-import ./planner { Waiting, group, hotel, in_words }
+import ./planner { Waiting }
+import ./testing/plan_model { best_rank_by_hand, rank }
+import ./testing/planning { crowded_night, group, hotel, in_words }
 
 fn best(parties: [Waiting], vacancies: [Vacancy]) -> List<Text> {
   in_words(find(planner.suggest(parties, vacancies), vacancies), vacancies)
@@ -63,72 +64,6 @@ expect best([], [hotel("a", 1)]).is_empty()
 expect best([group("a", 1)], []) == ["a to nowhere"]
 
 // ## Against trying every plan
-
-// Rooms are scarce and prices are few, so parties are often left out and costs often tie. A hotel
-// may have less than nothing left, as when the desk's requests don't fit together.
-pub fn crowded_night(
-  edit rng: random.Rng,
-  party_count: Int,
-  hotel_count: Int,
-) -> (List<Suggestion>, List<Vacancy>) {
-  var hotels = List<Vacancy>(), parties = List<Waiting>()
-  for i in 0..hotel_count {
-    (rate, fare) = (Amount.units(rng.below(3)), Amount.units(rng.below(3)))
-    hotels.push(hotel("h{i}", rng.below(9) - 1, step_free: rng.below(3), rate: rate, fare: fare))
-  }
-
-  for i in 0..party_count {
-    rooms = 1 + rng.below(4)
-    step_free = (rng.below(5) - 2).clamp(0, rooms)
-    declined_by = hotels.filter(_ => rng.below(6) == 0).map(it => it.hotel_id)
-    parties.push(Waiting { ..group("p{i}", rooms, step_free), declined_by })
-  }
-
-  (planner.suggest(parties, hotels), hotels)
-}
-
-// The ticket's order of plans, in which the least is the best. It's none if the plan isn't allowed.
-pub fn rank(
-  plan: [Suggestion],
-  suggested: [Suggestion],
-  vacancies: [Vacancy],
-) -> (Int, Int, Int, Int)? {
-  var with_access = 0, rooms = 0, cents = 0, moves = 0
-  for turn, item in plan {
-    (need, before) = (item.party.need, suggested[turn].choice)
-    if item.party != suggested[turn].party { return none }
-    at = item.choice else {
-      if before is none { continue } else { return none }
-    }
-
-    Vacancy { hotel_id, left, price } = vacancies[at]
-    share = plan.filter(it => it.choice == at).map(it => it.party.need)
-    is_over =
-      share.sum(it => it.rooms) > left.rooms or share.sum(it => it.step_free) > left.step_free
-    if is_over or item.party.declined_by.has(hotel_id) { return none }
-
-    if need.step_free > 0 { with_access += 1 }
-    if before is not none and before != at { moves += 1 }
-    rooms += need.rooms
-    cents += need.rooms * price.rate.units + price.taxi_fare.units
-  }
-
-  (-with_access, -rooms, cents, moves)
-}
-
-pub fn best_rank_by_hand(suggested: [Suggestion], vacancies: [Vacancy]) -> (Int, Int, Int, Int)? {
-  choices = vacancies.size + 1
-  var plan: List<Suggestion> = copy suggested, ranks = List<(Int, Int, Int, Int)>()
-  for number in 0..choices.pow(plan.size) {
-    for turn, edit item in plan {
-      item.choice = Size.of(number / choices.pow(turn) % choices - 1)
-    }
-
-    if rank(plan, suggested, vacancies) is some(found) { ranks.push(found) }
-  }
-
-  ranks.min()
-}
 
 test "no plan is better than the one that's found" (seed: u64) {
   set_time_limit(2m)

@@ -1,15 +1,14 @@
 import calls { Edit }
-import test_tabs { BrowserTab, css }
+import test_tabs { css }
 import server/scenarios { becomes_true, kill, start, wait }
 import ../share/hotel { Hotel }
-import ./account { joined, signed_in }
-import ./city_settings { set_city }
-import ./hotels { hotel_named }
 import ./main { play }
-import ./offers { post_rooms, spare }
-import ./parties { needing }
-import ./people { clerk_at, seat }
-import ./placements { Town, ask, confirming, town }
+import ./testing/accounts { joined, seat, signed_in }
+import ./testing/desks {
+  ask, clerk_at, confirming, hotel_named, needing, post_rooms, set_city, spare,
+}
+import ./testing/screens { is_whole_at_any_width }
+import ./testing/towns { Town, town }
 
 test "the board shows what's left after confirmations, and not after requests"
     with scenarios, test_tabs {
@@ -71,16 +70,6 @@ test "someone with no desk gets none of the board" with scenarios {
     _ = town()
     expect joined("mal").send(Server.board.tonight()) is none
   })
-}
-
-// Whether what's in each cell of a table stays inside it, and the page inside its window.
-pub fn is_whole_at_any_width(tab: BrowserTab) -> Bool {
-  for width in [390, 820, 1280, 1920] {
-    tab.resize(width, 1600)
-    if tab.overflows_horizontally(css("html, td, td *")) { return false }
-  }
-
-  true
 }
 
 test "the board shows every digit of the largest amounts" with scenarios, test_tabs {

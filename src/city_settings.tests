@@ -1,11 +1,10 @@
 import test_tabs { css }
 import server/scenarios { wait }
-import ./account { signed_in }
 import ./main { play }
 import ./offers
-import ./parties { list_party, needing }
-import ./people { clerk_at }
-import ./placements { Town, ask, confirming, town }
+import ./testing/accounts { signed_in }
+import ./testing/desks { ask, clerk_at, confirming, list_party, needing, set_city }
+import ./testing/towns { Town, town }
 
 test "a coordinator sets the time zone and the currency" with scenarios, test_tabs {
   play(() => {
@@ -25,12 +24,6 @@ test "a coordinator sets the time zone and the currency" with scenarios, test_ta
     expect admin.send(Server.city_settings.current())
       == City { time_zone: "Europe/Lisbon", currency: "EUR" }
   })
-}
-
-pub fn set_city(time_zone: Str, currency: Str) {
-  admin = signed_in("admin")
-  shown = admin.send(Server.city_settings.current())
-  _ = admin.send(Server.city_settings.update(Edit.of(shown, City { time_zone, currency })))
 }
 
 test "a new time zone can't end a night that's in use, or reopen one" with scenarios {

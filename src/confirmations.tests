@@ -3,17 +3,14 @@ import random
 import tasks
 import test_tabs { BrowserTab, css }
 import server/scenarios { TestClient, anonymous, becomes_true, wait }
-import ./account { joined, signed_in }
 import ./ledger
 import ./main { play }
-import ./offers { post_rooms, spare }
-import ./parties { needing }
-import ./people { seat }
-import ./placements { Town, ask, confirming, moving, town }
-import ./plans { accepting }
-import ./rearranger { busy_night }
-import ./slips
+import ./offers
 import ./overflow
+import ./slips
+import ./testing/accounts { joined, seat, signed_in }
+import ./testing/desks { accepting, ask, asking, confirming, moving, needing, post_rooms, spare }
+import ./testing/towns { Town, busy_night, town }
 
 with scenarios
 
@@ -88,7 +85,7 @@ test "a party that's withdrawn and requested again, at a new price, stays waitin
     ann.send(moving(ids[0], :requested, :withdrawn))
     post_rooms(bo, spare(10, step_free: 1, rate: 50))
     party = ann.send(Server.overflow.tonight()).to_place[0].party
-    _ = ann.send(placements.asking(party, birch, spare(1, rate: 50).price))
+    _ = ann.send(asking(party, birch, spare(1, rate: 50).price))
     expect bo.send(call) == [:already(:withdrawn), :confirmed, :confirmed]
     expect statuses(bo) == ["AS-1 withdrawn", "AS-2 confirmed", "CR-1 confirmed", "AS-1 requested"]
   })

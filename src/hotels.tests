@@ -1,11 +1,8 @@
 import test_tabs { css }
 import server/scenarios
-import ./account { joined, signed_in }
 import ./main { play }
-
-pub fn hotel_named(name: Str) -> Hotel {
-  Hotel { name, address: "1 {name} Street", phone: "555 0100" }
-}
+import ./testing/accounts { joined, signed_in }
+import ./testing/desks { hotel_named }
 
 test "a coordinator adds hotels and corrects one" with scenarios, test_tabs {
   play(() => {

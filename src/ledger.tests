@@ -1,14 +1,13 @@
 import test_tabs { BrowserTab, css }
 import server/scenarios { TestClient, becomes_true, kill, start, wait }
 import ../share/status { Status }
-import ./account { joined, signed_in }
-import ./board { is_whole_at_any_width }
-import ./city_settings { set_city }
 import ./main { play }
-import ./offers { post_rooms, spare }
-import ./parties { list_party, needing }
-import ./people { clerk_at, disable, seat }
-import ./placements { Town, ask, asking, confirming, moving, town }
+import ./testing/accounts { disable, joined, seat, signed_in }
+import ./testing/desks {
+  ask, asking, clerk_at, confirming, list_party, moving, needing, post_rooms, set_city, spare,
+}
+import ./testing/screens { is_whole_at_any_width }
+import ./testing/towns { Town, town }
 
 test "the ledger adds up a month's confirmed rooms, hotel by hotel" with scenarios, test_tabs {
   play(() => {

@@ -1,22 +1,9 @@
 import test_tabs { css }
-import server/scenarios { TestClient, becomes_true, wait }
-import ../share/rooms { Amount, Price }
-import ./account { joined, signed_in }
+import server/scenarios { becomes_true, wait }
 import ./main { play }
-import ./parties { needing }
-import ./people { clerk_at }
-import ./placements { Town, ask, confirming, moving, town }
-
-pub fn spare(rooms: Int, step_free: Int = 0, rate: Amount = 100, fare: Amount = 10) -> Posting {
-  Posting { rooms, step_free, price: Price { rate, taxi_fare: fare } }
-}
-
-pub fn post_rooms(clerk: TestClient, posting: Posting) {
-  shown = clerk.send(Server.offers.ours())
-  _ = clerk.send(
-    Server.offers.post(shown.hotel_id, shown.night, Edit.of(shown.posting, some(posting)))
-  )
-}
+import ./testing/accounts { joined, signed_in }
+import ./testing/desks { ask, clerk_at, confirming, moving, needing, post_rooms, spare }
+import ./testing/towns { Town, town }
 
 test "a desk posts its rooms, after being told of a mistake" with scenarios, test_tabs {
   play(() => {

@@ -1,19 +1,15 @@
 import calls { Edit, Seen }
 import test_tabs { css }
-import server/scenarios { TestClient, becomes_true, wait }
+import server/scenarios { becomes_true, wait }
 import ../share/party { PartyDetails }
 import ../share/rooms { Amount, Money }
-import ./city_settings { set_city }
 import ./main { play }
-import ./offers { post_rooms, spare }
-import ./parties { list_party, needing }
-import ./people { clerk_at }
-import ./placements { Town, ask, asking, confirming, moving, town }
-
-pub fn suggested(clerk: TestClient) -> List<Text> {
-  to_place = clerk.send(Server.overflow.tonight()).to_place
-  to_place.map(it => "{it.party.details.reference}: {it.suggested?.hotel.name else "nowhere"}")
+import ./parties
+import ./testing/desks {
+  ask, asking, clerk_at, confirming, list_party, moving, needing, post_rooms, set_city, spare,
+  suggested,
 }
+import ./testing/towns { Town, town }
 
 test "each party is shown its hotel and its price, largest first" with scenarios, test_tabs {
   play(() => {

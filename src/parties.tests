@@ -1,20 +1,10 @@
 import tasks
 import test_tabs { css }
-import server/scenarios { TestClient, wait }
-import ../share/rooms { Need }
-import ./account { joined }
+import server/scenarios { wait }
 import ./main { play }
 import ./overflow
-import ./people { clerk_at, seat }
-
-pub fn needing(reference: Str, rooms: Int, step_free: Int = 0, note: Str = "") -> PartyDetails {
-  PartyDetails { reference, need: Need { rooms, step_free }, note }
-}
-
-pub fn list_party(clerk: TestClient, details: PartyDetails) -> ListedParty {
-  shown = clerk.send(Server.overflow.tonight())
-  ListedParty { id: clerk.send(Server.parties.add(shown.hotel_id, shown.night, details)), details }
-}
+import ./testing/accounts { joined, seat }
+import ./testing/desks { clerk_at, list_party, needing }
 
 test "a desk lists a party once, corrects it and removes it" with scenarios, test_tabs {
   play(() => {

@@ -1,54 +1,14 @@
-import calls { ExportCall }
 import test_tabs { BrowserTab, css, open_tab }
 import server/scenarios { TestClient, anonymous, becomes_true, checkpoint, wait }
-import ./account { joined, mailed_code, signed_in }
-import ./hotels { hotel_named }
+import ./hotels
 import ./main { play }
-import ./offers { OurRooms, post_rooms, spare }
+import ./offers { OurRooms }
 import ./overflow { Overflow }
-import ./parties { list_party, needing }
 import ./people
-import ./placements { Town, ask, town }
 import ./reset
-import ./roles { Role }
-
-// Returns someone whom the admin has invited, and their account's id.
-pub fn invited(name: Str, role: Role = :clerk) -> (TestClient, Text) {
-  (admin, since) = (signed_in("admin"), checkpoint())
-  admin.send(Server.people.invite(name, "{name}@example.com", role))
-  anonymous().send(Server.reset.set_password(mailed_code(name, since), "a-password"))
-  (signed_in(name), id_of(admin, name))
-}
-
-// Moves someone to a hotel's desk, or with none, off the board.
-pub fn seat(name: Str, hotel_id: Text?) {
-  admin = signed_in("admin")
-  person = listed(admin, name)
-  seen = Seen.of(Seat { person_id: person.id, hotel_id: person.hotel_id })
-  admin.send(Server.people.set_desk(seen, hotel_id))
-}
-
-pub fn disable(name: Str) { signed_in("admin").send(disabling(name, true)) }
-pub fn enable(name: Str) { signed_in("admin").send(disabling(name, false)) }
-
-pub fn disabling(name: Str, is_disabled: Bool) -> ExportCall<()> {
-  Server.people.set_disabled(id_of(signed_in("admin"), name), is_disabled)
-}
-
-// Adds a hotel with one clerk, and returns the clerk and the hotel's id.
-pub fn clerk_at(hotel_name: Str, name: Str) -> (TestClient, Text) {
-  hotel_id = signed_in("admin").send(Server.hotels.add(hotel_named(hotel_name)))
-  clerk = joined(name)
-  seat(name, hotel_id)
-  (clerk, hotel_id)
-}
-
-fn id_of(staff: TestClient, name: Str) -> Text { listed(staff, name).id }
-
-fn listed(staff: TestClient, name: Str) -> Person {
-  everyone = staff.send(Server.people.list())
-  everyone.first_where(it => it.email == "{name}@example.com") else panic("not listed")
-}
+import ./testing/accounts { id_of, invited, joined, mailed_code, seat, signed_in }
+import ./testing/desks { ask, clerk_at, hotel_named, list_party, needing, post_rooms, spare }
+import ./testing/towns { Town, town }
 
 test "an admin invites a coordinator, demotes them, and disables them" with scenarios, test_tabs {
   play(() => {

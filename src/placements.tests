@@ -1,62 +1,17 @@
-import calls { Edit, ExportCall }
+import calls { Edit }
 import tasks
 import test_tabs { css }
-import server/scenarios { TestClient, anonymous, wait }
-import ../share/party { PartyDetails }
-import ./account { joined, signed_in }
-import ./city_settings { set_city }
+import server/scenarios { anonymous, wait }
 import ./main { play }
-import ./offers { post_rooms, spare }
-import ./parties { list_party, needing }
-import ./people { clerk_at, seat }
+import ./offers
 import ./overflow
+import ./testing/accounts { joined, seat, signed_in }
+import ./testing/desks {
+  ask, asking, confirming, list_party, moving, needing, post_rooms, set_city, spare,
+}
+import ./testing/towns { Town, town }
 
 with scenarios
-
-pub fn asking(
-  listed: ListedParty,
-  hotel_id: Str,
-  price: Price = spare(1).price,
-  currency: Str = "USD",
-) -> ExportCall<Text> {
-  Server.placements.request(Seen.of(Quote { party: listed, hotel_id, price, currency }))
-}
-
-// Lists a party, requests a placement for it, and returns the placement's id.
-pub fn ask(
-  clerk: TestClient,
-  details: PartyDetails,
-  hotel_id: Str,
-  price: Price = spare(1).price,
-) -> Text {
-  currency = clerk.send(Server.overflow.tonight()).city.currency
-  clerk.send(asking(list_party(clerk, details), hotel_id, price, currency))
-}
-
-pub fn moving(id: Str, from: Status, to: Status, message: Str = "") -> ExportCall<()> {
-  Server.placements.move_to(Seen.of(Stage { id, status: from }), to, message)
-}
-
-pub fn confirming(id: Str) -> ExportCall<()> { moving(id, :requested, :confirmed) }
-
-// Ann works at the Astor, Bo at the Birch and Cy at the Crown.
-pub data Town {
-  ann: TestClient,
-  bo: TestClient,
-  cy: TestClient,
-  astor: Text,
-  birch: Text,
-  crown: Text,
-}
-
-// The Birch has posted five rooms, of which one is step-free.
-pub fn town() -> Town {
-  (ann, astor) = clerk_at("Astor", "ann")
-  (bo, birch) = clerk_at("Birch", "bo")
-  (cy, crown) = clerk_at("Crown", "cy")
-  post_rooms(bo, spare(5, step_free: 1))
-  Town { ann, bo, cy, astor, birch, crown }
-}
 
 test "only the receiving hotel confirms, and only the sending one cancels" {
   play(() => {

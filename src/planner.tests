@@ -1,24 +1,5 @@
 import ../share/rooms { Amount }
-
-pub fn hotel(
-  hotel_id: Str,
-  rooms: Int,
-  step_free: Int = 0,
-  rate: Amount = 100,
-  fare: Amount = 0,
-) -> Vacancy {
-  Vacancy { hotel_id, left: Space { rooms, step_free }, price: Price { rate, taxi_fare: fare } }
-}
-
-pub fn group(party_id: Str, rooms: Int, step_free: Int = 0) -> Waiting {
-  Waiting { party_id, need: Need { rooms, step_free } }
-}
-
-pub fn in_words(plan: [Suggestion], vacancies: [Vacancy]) -> List<Text> {
-  plan.map(it => {
-    "{it.party.party_id} to {it.choice.map(at => vacancies[at].hotel_id) else "nowhere"}"
-  })
-}
+import ./testing/planning { group, hotel, in_words }
 
 fn planned(parties: [Waiting], vacancies: [Vacancy]) -> List<Text> {
   in_words(suggest(parties, vacancies), vacancies)

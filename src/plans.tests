@@ -1,41 +1,24 @@
-import calls { Edit, ExportCall, Seen }
+import calls { Edit, Seen }
 import random
 import tasks
 import test_tabs { BrowserTab, css }
 import server/scenarios { TestClient, becomes_true, wait }
 import ../share/rooms { Posting }
-import ./account { joined }
-import ./city_settings { set_city }
 import ./main { play }
-import ./offers { post_rooms, spare }
-import ./overflow { Overflow, ToPlace, suggested }
-import ./parties { list_party, needing }
-import ./people { clerk_at, disable, seat }
-import ./placements { Town, ask, asking, confirming, moving, town }
-import ./rearranger {
-  busy_night, couple_left_out, crown_declines, plan_in, town_with, wheelchair_left_out,
+import ./offers
+import ./overflow
+import ./parties
+import ./testing/accounts { disable, joined, seat }
+import ./testing/desks {
+  accepting, ask, asking, clerk_at, confirming, list_party, moving, needing, post_rooms, quotes_in,
+  set_city, spare, suggested,
+}
+import ./testing/screens { plan_in }
+import ./testing/towns {
+  Town, busy_night, couple_left_out, crown_declines, town, town_with, wheelchair_left_out,
 }
 
 with scenarios
-
-fn quotes_in(plan: [ToPlace], currency: Str) -> List<Quote> {
-  plan.filter_map(item => {
-    listing = try item.suggested
-    some(Quote {
-      party: item.party,
-      hotel_id: listing.hotel_id,
-      price: listing.posting.price,
-      currency,
-    })
-  })
-}
-
-// The call that accepts the fuller plan as it is now, or the suggestions if there's none.
-pub fn accepting(clerk: TestClient) -> ExportCall<()> {
-  shown = clerk.send(Server.overflow.tonight())
-  plan = if shown.fuller is :found(fuller) { fuller } else { shown.to_place }
-  Server.plans.request(shown.hotel_id, quotes_in(plan, shown.city.currency))
-}
 
 // The desk's requests and confirmations.
 fn standing(clerk: TestClient) -> List<Text> {

@@ -5,15 +5,15 @@ import time
 import server/scenarios { TestClient }
 import server/two_worlds
 import ../share/party { ListedParty }
-import ./account { joined, signed_in }
 import ./board
 import ./confirmations
 import ./main { play }
-import ./offers { post_rooms, spare }
-import ./parties { list_party, needing }
-import ./people { invited, seat }
-import ./placements { Quote, Town, ask, asking, confirming, moving, town }
+import ./parties
+import ./placements { Quote }
 import ./plans
+import ./testing/accounts { invited, joined, seat, signed_in }
+import ./testing/desks { ask, asking, confirming, list_party, moving, needing, post_rooms, spare }
+import ./testing/towns { Town, town }
 
 with scenarios
 

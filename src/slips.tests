@@ -1,8 +1,8 @@
 import test_tabs { css }
 import server/scenarios { becomes_true }
 import ./main { play }
-import ./parties { needing }
-import ./placements { Town, ask, confirming, moving, town }
+import ./testing/desks { ask, confirming, moving, needing }
+import ./testing/towns { Town, town }
 
 test "a slip says where to go, for as long as the placement is confirmed"
     with scenarios, test_tabs {

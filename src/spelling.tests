@@ -1,12 +1,12 @@
 import calls { Edit }
 import test_tabs { css }
 import server/scenarios
-import ./account { signed_in }
-import ./hotels { hotel_named }
+import ./hotels
 import ./main { play }
-import ./parties { list_party, needing }
-import ./people { clerk_at }
-import ./placements { Town, town }
+import ./parties
+import ./testing/accounts { signed_in }
+import ./testing/desks { clerk_at, hotel_named, list_party, needing }
+import ./testing/towns { Town, town }
 
 // Ways to write a character that a clerk would read as the same one.
 type Disguise =

@@ -3,9 +3,8 @@
 import server/private_rows { Private }
 import ../share/rooms { Need, Space }
 import ../share/status { Status }
-import ./hotels { hotel_named }
-import ./offers { spare }
 import ./rows { Guests, Step }
+import ./testing/desks { hotel_named, spare }
 
 const tonight = Date { year: 2027, month: 3, day: 1 }
 const last_night = Date { year: 2027, month: 2, day: 28 }
