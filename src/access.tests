@@ -10,11 +10,10 @@ import ./ledger
 import ./main { play }
 import ./parties
 import ./people
-import ./placements { Quote }
 import ./plans
 import ./testing/accounts { invited, joined, seat, signed_in }
 import ./testing/desks {
-  ask, asking, clerk_at, confirming, list_party, moving, needing, post_rooms, spare,
+  ask, asking, clerk_at, confirming, list_party, moving, needing, post_rooms, quote_for, spare,
 }
 import ./testing/towns { Town, town }
 
@@ -111,8 +110,7 @@ fn set_up_users(name: Str) -> Customer {
   _ = receiver.send(Server.confirmations.confirm_all(receiver_hotel, [waiting_id], ""))
 
   party = list_party(sender, needing("{name}-5", 1))
-  quote = Quote { party, hotel_id: receiver_hotel, price: spare(5).price, currency: "USD" }
-  sender.send(Server.plans.request(sender_hotel, [quote]))
+  sender.send(Server.plans.request(sender_hotel, [quote_for(party, receiver_hotel)]))
 
   _ = ask(sender, needing("{name}-2", 2), receiver_hotel)
   (kept, dropped) =

@@ -4,9 +4,9 @@ import server/scenarios { becomes_true, kill, start, wait }
 import ./main { play }
 import ./overflow
 import ./people
-import ./testing/accounts { disable, disabling, enable, joined, seat, signed_in }
+import ./testing/accounts { disable, disabling, enable, seat, signed_in }
 import ./testing/desks {
-  ask, asking, clerk_at, confirming, list_party, moving, needing, post_rooms, spare,
+  ask, asking, clerk_at, colleague_at, confirming, list_party, moving, needing, post_rooms, spare,
 }
 import ./testing/towns { Town, town }
 
@@ -42,8 +42,7 @@ test "a hotel isn't suggested and can't be asked while nobody is at its desk" {
 test "a second clerk keeps a hotel attended" {
   play(() => {
     Town { ann, birch, .. } = town()
-    _ = joined("bea")
-    seat("bea", birch)
+    _ = colleague_at(birch, "bea")
     disable("bo")
     _ = list_party(ann, needing("AS-1", 2))
     expect not ann.open_tab("/").is_visible(mark)
@@ -147,10 +146,9 @@ test "a request that's made as the last clerk is disabled is either refused or l
 test "a hotel is attended just while some clerk is both at its desk and not disabled" {
   play(() => {
     Town { ann, birch, crown, .. } = town()
-    _ = joined("bea")
     (bo_desk, bea_desk) = (each(birch, crown), each(birch, crown))
     seat("bo", bo_desk)
-    seat("bea", bea_desk)
+    _ = colleague_at(bea_desk, "bea")
     disable("bea")
     kill()
     start([])

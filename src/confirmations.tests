@@ -9,7 +9,9 @@ import ./offers
 import ./overflow
 import ./slips
 import ./testing/accounts { joined, seat, signed_in }
-import ./testing/desks { accepting, ask, asking, confirming, moving, needing, post_rooms, spare }
+import ./testing/desks {
+  accepting, ask, asking, colleague_at, confirming, moving, needing, post_rooms, spare,
+}
 import ./testing/towns { Town, busy_night, town }
 
 with scenarios
@@ -303,8 +305,7 @@ test "requests that end as the list is read stay in it, and the clerk is told of
     with test_tabs {
   play(() => {
     (Town { ann, bo, birch, .. }, ids) = three_waiting()
-    bea = joined("bea")
-    seat("bea", birch)
+    bea = colleague_at(birch, "bea")
     tab = opened(bo)
     ann.send(moving(ids[0], :requested, :withdrawn))
     bea.send(moving(ids[2], :requested, :declined))
@@ -323,8 +324,7 @@ test "requests that end as the list is read stay in it, and the clerk is told of
 test "a colleague's confirmations aren't counted as the clerk's" with test_tabs {
   play(() => {
     (Town { bo, cy, birch, .. }, ids) = three_waiting()
-    bea = joined("bea")
-    seat("bea", birch)
+    bea = colleague_at(birch, "bea")
     tab = opened(bo)
     _ = bea.send(confirming_all(bea))
     bea.send(moving(ids[1], :confirmed, :arrived))
@@ -403,8 +403,7 @@ test "a wheelchair user keeps their room if the posting is lowered as the list i
     with test_tabs {
   play(() => {
     Town { ann, bo, cy, birch, .. } = town()
-    bea = joined("bea")
-    seat("bea", birch)
+    bea = colleague_at(birch, "bea")
     _ = ask(ann, needing("AS-1", 3), birch)
     _ = ask(cy, needing("CR-1", 1, step_free: 1), birch)
     tab = opened(bo)
@@ -517,8 +516,7 @@ test "the clerk is still told if the reply is lost, and they leave during a long
 test "when two clerks accept one list together, each request is confirmed once" {
   play(() => {
     (Town { bo, birch, .. }, _) = three_waiting()
-    clerks = [copy bo, joined("bea")]
-    seat("bea", birch)
+    clerks = [copy bo, colleague_at(birch, "bea")]
     call = confirming_all(bo)
     simulate(only: [], () => {
       told = tasks.map_index(2, i => clerks[i].send(call).count(it => it is :confirmed))
@@ -533,8 +531,7 @@ test "when two clerks accept one list together, each request is confirmed once" 
 test "when a withdrawal and a colleague's confirmation race with it, the outcomes are true" {
   play(() => {
     (Town { ann, bo, cy, birch, .. }, ids) = three_waiting()
-    bea = joined("bea")
-    seat("bea", birch)
+    bea = colleague_at(birch, "bea")
     call = confirming_all(bo)
     unlisted = ask(cy, needing("CR-2", 8), birch)
     simulate(only: [], () => {

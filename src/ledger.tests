@@ -2,9 +2,10 @@ import test_tabs { BrowserTab, css }
 import server/scenarios { TestClient, becomes_true, kill, start, wait }
 import ../share/status { Status }
 import ./main { play }
-import ./testing/accounts { disable, joined, seat, signed_in }
+import ./testing/accounts { disable, signed_in }
 import ./testing/desks {
-  ask, asking, clerk_at, confirming, list_party, moving, needing, post_rooms, set_city, spare,
+  ask, asking, clerk_at, colleague_at, confirming, list_party, moving, needing, post_rooms,
+  set_city, spare,
 }
 import ./testing/screens { is_whole_at_any_width }
 import ./testing/towns { Town, town }
@@ -235,8 +236,7 @@ test "the latest cancellation is first, and a party that's placed again has a li
     with scenarios, test_tabs {
   play(() => {
     Town { ann, bo, astor, birch, .. } = town()
-    abe = joined("abe")
-    seat("abe", astor)
+    abe = colleague_at(astor, "abe")
     post_rooms(ann, spare(1, rate: 90))
     listed = list_party(ann, needing("AS-1", 2))
     (first, second) = (ann.send(asking(listed, birch)), ask(ann, needing("AS-2", 3), birch))

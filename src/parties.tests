@@ -3,8 +3,7 @@ import test_tabs { css }
 import server/scenarios { wait }
 import ./main { play }
 import ./overflow
-import ./testing/accounts { joined, seat }
-import ./testing/desks { clerk_at, list_party, needing }
+import ./testing/desks { clerk_at, colleague_at, list_party, needing }
 
 test "a desk lists a party once, corrects it and removes it" with scenarios, test_tabs {
   play(() => {
@@ -33,8 +32,7 @@ test "a desk lists a party once, corrects it and removes it" with scenarios, tes
 test "a booking can't be listed twice, by two clerks together or by an edit" with scenarios {
   play(() => {
     (ann, astor) = clerk_at("Astor", "ann")
-    clerks = [copy ann, joined("abe")]
-    seat("abe", astor)
+    clerks = [copy ann, colleague_at(astor, "abe")]
     other = list_party(ann, needing("AS-2", 1))
     night = ann.send(Server.overflow.tonight()).night
     simulate(only: [], () => {

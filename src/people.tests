@@ -7,7 +7,9 @@ import ./overflow { Overflow }
 import ./people
 import ./reset
 import ./testing/accounts { id_of, invited, joined, mailed_code, seat, signed_in }
-import ./testing/desks { ask, clerk_at, hotel_named, list_party, needing, post_rooms, spare }
+import ./testing/desks {
+  ask, clerk_at, colleague_at, hotel_named, list_party, needing, post_rooms, spare,
+}
 import ./testing/towns { Town, town }
 
 test "an admin invites a coordinator, demotes them, and disables them" with scenarios, test_tabs {
@@ -119,8 +121,7 @@ test "nothing that's pressed at one desk is saved once the clerk is at another"
     with scenarios, test_tabs {
   play(() => {
     Town { ann, bo, cy, astor, birch, crown } = town()
-    abe = joined("abe")
-    seat("abe", astor)
+    abe = colleague_at(astor, "abe")
 
     // The postings are the same, so an edit of one can't be told from an edit of the other.
     for clerk in [copy ann, copy cy] { post_rooms(clerk, spare(3, rate: 200)) }

@@ -7,7 +7,7 @@ import ./offers
 import ./overflow
 import ./testing/accounts { joined, seat, signed_in }
 import ./testing/desks {
-  ask, asking, confirming, list_party, moving, needing, post_rooms, set_city, spare,
+  ask, asking, colleague_at, confirming, list_party, moving, needing, post_rooms, set_city, spare,
 }
 import ./testing/towns { Town, town }
 
@@ -110,8 +110,7 @@ test "a request can be answered until six the next morning" {
 test "when desks ask together and two clerks confirm together, only those that fit are confirmed" {
   play(() => {
     Town { ann, bo, cy, birch, .. } = town()
-    (senders, receivers) = ([ann, cy], [bo, joined("bea")])
-    seat("bea", birch)
+    (senders, receivers) = ([ann, cy], [bo, colleague_at(birch, "bea")])
     calls_to_make =
       List.filled_by(4, i => asking(list_party(senders[i % 2], needing("P-{i}", 2)), birch))
     simulate(only: [], () => {
@@ -128,8 +127,7 @@ test "when two clerks request one party from two hotels together, only one reque
     Town { ann, cy, astor, birch, crown, .. } = town()
     post_rooms(cy, spare(9))
     (listed, clerks, hotels) =
-      (list_party(ann, needing("AS-1", 2)), [ann, joined("abe")], [birch, crown])
-    seat("abe", astor)
+      (list_party(ann, needing("AS-1", 2)), [ann, colleague_at(astor, "abe")], [birch, crown])
     simulate(only: [], () => {
       replies = tasks.map_index(2, i => clerks[i].post_call(asking(listed, hotels[i])))
       expect replies.count(reply => reply.status() == 200) == 1
@@ -140,8 +138,7 @@ test "when two clerks request one party from two hotels together, only one reque
 test "a posting that's lowered as a request is confirmed never ends up below it" {
   play(() => {
     Town { ann, bo, birch, .. } = town()
-    bea = joined("bea")
-    seat("bea", birch)
+    bea = colleague_at(birch, "bea")
     id = ask(ann, needing("AS-1", 3), birch)
     shown = bea.send(Server.offers.ours())
     lowering = Server.offers.post(birch, shown.night, Edit.of(shown.posting, some(spare(2))))
@@ -168,8 +165,7 @@ test "a posting that's lowered as a request is confirmed never ends up below it"
 test "a party that grows as it's requested is never sent with too few rooms" {
   play(() => {
     Town { ann, bo, astor, birch, .. } = town()
-    abe = joined("abe")
-    seat("abe", astor)
+    abe = colleague_at(astor, "abe")
     listed = list_party(ann, needing("AS-1", 2))
     growing = Server.parties.update(listed.id, Edit.of(listed.details, needing("AS-1", 3)))
     simulate(only: [], () => {

@@ -8,10 +8,10 @@ import ./main { play }
 import ./offers
 import ./overflow
 import ./parties
-import ./testing/accounts { disable, joined, seat }
+import ./testing/accounts { disable, seat }
 import ./testing/desks {
-  accepting, ask, asking, clerk_at, confirming, list_party, moving, needing, post_rooms, quotes_in,
-  set_city, spare, suggested,
+  accepting, ask, asking, clerk_at, colleague_at, confirming, list_party, moving, needing,
+  post_rooms, quote_for, quotes_in, set_city, spare, suggested,
 }
 import ./testing/screens { plan_in }
 import ./testing/towns {
@@ -27,8 +27,8 @@ fn standing(clerk: TestClient) -> List<Text> {
     .sorted()
 }
 
-// Returns the references that it confirmed.
-fn confirm_all(clerk: TestClient) -> List<Text> {
+// Confirms each request that the desk has had, and returns their references.
+fn confirm_one_by_one(clerk: TestClient) -> List<Text> {
   received = clerk.send(Server.offers.ours()).received
   for placement in received { clerk.send(confirming(placement.id)) }
   received.map(it => it.party.reference)
@@ -40,7 +40,7 @@ test "each hotel gets only its own part of a plan, and can confirm it" {
     ann.send(accepting(ann))
     expect standing(ann) == ["AS-1: Crown for 460.00", "AS-2: Birch for 110.00"]
     expect ann.send(Server.overflow.tonight()).other_hotels.map(it => it.left.rooms) == [3, 3]
-    expect confirm_all(bo) == ["AS-2"] and confirm_all(cy) == ["AS-1"]
+    expect confirm_one_by_one(bo) == ["AS-2"] and confirm_one_by_one(cy) == ["AS-1"]
   })
 }
 
@@ -49,7 +49,7 @@ test "a plan for 22 parties makes 22 requests, which can all be confirmed" {
   play(() => {
     Town { ann, bo, cy, .. } = busy_night(43)
     ann.send(accepting(ann))
-    expect confirm_all(bo).size == 1 and confirm_all(cy).size == 21
+    expect confirm_one_by_one(bo).size == 1 and confirm_one_by_one(cy).size == 21
   })
 }
 
@@ -191,13 +191,12 @@ test "a made-up plan can't send a party twice, or to its own hotel, or to one th
   play(() => {
     Town { ann, astor, birch, crown, .. } = town()
     post_rooms(ann, spare(5))
-    party = list_party(ann, needing("AS-1", 1))
-    first = Quote { party, hotel_id: birch, price: spare(1).price, currency: "USD" }
-    other = Quote { ..first, party: list_party(ann, needing("AS-2", 1)) }
+    first = quote_for(list_party(ann, needing("AS-1", 1)), birch)
+    other = list_party(ann, needing("AS-2", 1))
     for (second, cause) in [
       (copy first, "AS-1 is in the plan twice"),
-      (Quote { ..other, hotel_id: astor }, "Astor is your own hotel"),
-      (Quote { ..other, hotel_id: crown }, "One of the hotels hasn't posted"),
+      (quote_for(other, astor), "Astor is your own hotel"),
+      (quote_for(other, crown), "One of the hotels hasn't posted"),
     ] {
       expect ann.send(Server.plans.request(astor, [first, second])) fails e
         and e.message.starts_with(cause)
@@ -361,7 +360,7 @@ test "a hotel's note is beside it as it's chosen, and a new one doesn't stop the
     tab.click("Send requests")
     expect standing(ann) == ["AS-1: Crown for 460.00", "AS-2: Birch for 110.00"]
 
-    expect confirm_all(bo) == ["AS-2"]
+    expect confirm_one_by_one(bo) == ["AS-2"]
     expect becomes_true(5s, () => tab.is_visible("Guest slip for AS-2"))
     tab.click("Guest slip for AS-2")
     expect tab.texts(css(".slip h2")) == ["Birch"] and not tab.has_text(css("main"), "Lift")
@@ -386,8 +385,7 @@ test "each hotel has its own note in Request all, and on its suggestion" with te
 test "when two clerks accept plans together, one is requested whole and the other is refused" {
   play(() => {
     Town { ann, astor, .. } = couple_left_out()
-    clerks = [copy ann, joined("abe")]
-    seat("abe", astor)
+    clerks = [copy ann, colleague_at(astor, "abe")]
     all = Server.plans.request(
       astor,
       quotes_in(ann.send(Server.overflow.tonight()).to_place, "USD"),

@@ -9,10 +9,11 @@ import ./board
 import ./confirmations
 import ./main { play }
 import ./parties
-import ./placements { Quote }
 import ./plans
-import ./testing/accounts { invited, joined, seat, signed_in }
-import ./testing/desks { ask, asking, confirming, list_party, moving, needing, post_rooms, spare }
+import ./testing/accounts { invited, seat, signed_in }
+import ./testing/desks {
+  ask, asking, colleague_at, confirming, list_party, moving, needing, post_rooms, quote_for, spare,
+}
 import ./testing/towns { Town, town }
 
 with scenarios
@@ -28,10 +29,6 @@ fn pry(outsider: TestClient, guess: ListedParty, hotel_id: Str) {
   their_hotel = outsider.send(Server.board.tonight())?.our_hotel_id else ""
   _ = outsider.post_call(Server.plans.request(their_hotel, [quote_for(guess, hotel_id)]))
   _ = outsider.post_call(Server.parties.add(their_hotel, time.date(Clock.now()), guess.details))
-}
-
-fn quote_for(party: ListedParty, hotel_id: Str) -> Quote {
-  Quote { party, hotel_id, price: spare(1).price, currency: "USD" }
 }
 
 test "a hotel that we've asked can't tell that we have another party, and nor can a coordinator" {
@@ -74,8 +71,7 @@ test "a coordinator, a rival desk and a former clerk can't tell that a request w
   set_time_limit(5m)
   two_worlds.run(play, worlds => {
     Town { ann, cy, astor, birch, crown, .. } = town()
-    abe = joined("abe")
-    seat("abe", astor)
+    abe = colleague_at(astor, "abe")
     listed = list_party(abe, needing("AS-1", 4, step_free: 1, note: "Guide dog"))
     seat("abe", none)
 

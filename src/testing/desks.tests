@@ -29,9 +29,14 @@ pub fn hotel_named(name: Str) -> Hotel {
 // Adds a hotel with one clerk, and returns the clerk and the hotel's id.
 pub fn clerk_at(hotel_name: Str, name: Str) -> (TestClient, Text) {
   hotel_id = signed_in("admin").send(Server.hotels.add(hotel_named(hotel_name)))
+  (colleague_at(hotel_id, name), hotel_id)
+}
+
+// Adds a clerk to a hotel that's already there.
+pub fn colleague_at(hotel_id: Str, name: Str) -> TestClient {
   clerk = joined(name)
-  seat(name, hotel_id)
-  (clerk, hotel_id)
+  seat(name, Text(hotel_id))
+  clerk
 }
 
 // ## Rooms and parties
@@ -64,13 +69,23 @@ pub fn suggested(clerk: TestClient) -> List<Text> {
 
 // ## Requests and answers
 
+// The default price is the one that `spare` posts by default.
+pub fn quote_for(
+  party: ListedParty,
+  hotel_id: Str,
+  price: Price = spare(1).price,
+  currency: Str = "USD",
+) -> Quote {
+  Quote { party, hotel_id, price, currency }
+}
+
 pub fn asking(
   listed: ListedParty,
   hotel_id: Str,
   price: Price = spare(1).price,
   currency: Str = "USD",
 ) -> ExportCall<Text> {
-  Server.placements.request(Seen.of(Quote { party: listed, hotel_id, price, currency }))
+  Server.placements.request(Seen.of(quote_for(listed, hotel_id, price, currency)))
 }
 
 // Lists a party, requests a placement for it, and returns the placement's id.
@@ -93,12 +108,7 @@ pub fn confirming(id: Str) -> ExportCall<()> { moving(id, :requested, :confirmed
 pub fn quotes_in(plan: [ToPlace], currency: Str) -> List<Quote> {
   plan.filter_map(item => {
     listing = try item.suggested
-    some(Quote {
-      party: item.party,
-      hotel_id: listing.hotel_id,
-      price: listing.posting.price,
-      currency,
-    })
+    some(quote_for(item.party, listing.hotel_id, listing.posting.price, currency))
   })
 }
 
