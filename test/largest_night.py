@@ -3,34 +3,22 @@
 # overflow screen's query takes over a second, if the plan that it offers can't be requested, or if
 # "Confirm all" then misreports what it did with the fullest hotel's requests.
 import time, uuid
-from served import ADMIN, call, running_server, seat
+from served import add_hotel, call, list_parties, post_rooms, running_server, work_at
 
 LONGEST_NOTE = "\U0001F6CF" * 200
 
 
-def add_hotel(number):
+def add_numbered_hotel(number):
     hotel = {"name": f"Hotel {number:03}", "address": "1 Main Street", "phone": "555 0100"}
-    hotel_id = call("hotels/add", hotel=hotel)
-    call("people/invite", name=f"Clerk {number}", email=f"clerk{number}@example.com", role="clerk")
-    seat(f"clerk{number}@example.com", hotel_id)
-    return hotel_id
+    return add_hotel(hotel, f"Clerk {number}", f"clerk{number}@example.com")
 
 
-def post(hotel_id, rooms, step_free, rate):
-    seat(ADMIN["email"], hotel_id)
-    shown = call("offers/ours")
-    posting = {"rooms": rooms, "step_free": step_free, "price": {"rate": rate, "taxi_fare": 10}}
-    change = {"was": shown.get("posting"), "now": posting}
-    call("offers/post", hotel_id=hotel_id, night=shown["night"], change=change)
+def priced_at(rate):
+    return {"rate": rate, "taxi_fare": 10}
 
 
-def list_parties(hotel_id, needs):
-    seat(ADMIN["email"], hotel_id)
-    night = call("offers/ours")["night"]
-    for rooms, step_free in needs:
-        need = {"rooms": rooms, "step_free": step_free}
-        details = {"reference": uuid.uuid4().hex[:30], "need": need, "note": LONGEST_NOTE}
-        call("parties/add", hotel_id=hotel_id, night=night, details=details)
+def with_longest_references(needs):
+    return [(uuid.uuid4().hex[:30], rooms, step_free) for rooms, step_free in needs]
 
 
 def timed(what, route, **arguments):
@@ -64,7 +52,7 @@ def check_plan(count):
 
 
 def check_confirm_all(hotel_id):
-    seat(ADMIN["email"], hotel_id)
+    work_at(hotel_id)
     before = call("offers/ours")
     ids = [it["id"] for it in before["received"]]
     press = {"key": uuid.uuid4().hex, "hotel_id": hotel_id, "ids": ids, "message": LONGEST_NOTE}
@@ -87,17 +75,17 @@ def check_confirm_all(hotel_id):
 
 
 with running_server():
-    first_sender, second_sender, cheapest, *others = [add_hotel(number) for number in range(102)]
+    first_sender, second_sender, cheapest, *others = [add_numbered_hotel(number) for number in range(102)]
 
     # Nearly any hotel can take any group, which is the most work. The suggestions fill the only
     # hotel that has step-free rooms, just before the parties that need them.
     for number, hotel_id in enumerate(others):
-        post(hotel_id, 999, 0, 300 - number)
-    post(cheapest, 22, 22, 100)
-    list_parties(first_sender, [(2, 0)] * 11 + [(1, 1)])
+        post_rooms(hotel_id, 999, 0, priced_at(300 - number))
+    post_rooms(cheapest, 22, 22, priced_at(100))
+    list_parties(first_sender, with_longest_references([(2, 0)] * 11 + [(1, 1)]), LONGEST_NOTE)
     check_plan(12)
 
-    post(cheapest, 999, 999, 100)
-    list_parties(second_sender, [(2, 0)] * 499 + [(1, 1)] * 501)
+    post_rooms(cheapest, 999, 999, priced_at(100))
+    list_parties(second_sender, with_longest_references([(2, 0)] * 499 + [(1, 1)] * 501), LONGEST_NOTE)
     check_plan(1000)
     check_confirm_all(cheapest)

@@ -4,7 +4,7 @@
 # its neighbor, if an amount's digits are on two lines, or if what was typed is drawn out of order.
 import collections, json, os, pathlib, sys
 import chromium, served
-from served import call, seat
+from served import add_hotel, call, list_parties, post_rooms, seat, work_at
 
 # These include the narrowest window for each of the layouts.
 WIDTHS = [390, 600, 769, 820, 960, 1120, 1280, 1920]
@@ -37,24 +37,6 @@ TOWNS = {
 }
 
 
-def work_at(hotel_id):
-    seat("clerk@example.com", hotel_id)
-
-
-def post(hotel_id, rooms, step_free, price):
-    work_at(hotel_id)
-    posting = {"rooms": rooms, "step_free": step_free, "price": price, "note": NOTE}
-    change = {"was": None, "now": posting}
-    call("offers/post", hotel_id=hotel_id, night=call("offers/ours")["night"], change=change)
-
-
-def list_party(hotel_id, reference, rooms, step_free=0):
-    work_at(hotel_id)
-    details = {"reference": reference, "need": {"rooms": rooms, "step_free": step_free}, "note": NOTE}
-    party_id = call("parties/add", hotel_id=hotel_id, night=call("offers/ours")["night"], details=details)
-    return {"id": party_id, "details": details}
-
-
 # Requests a placement, and takes it through each of `steps`.
 def place(sender, receiver, party, *steps):
     quote = {"party": party, "hotel_id": receiver, "price": PRICE, "currency": "IDR"}
@@ -74,25 +56,23 @@ def fill(town):
     for number in range(6):
         address, phone = (it[number % len(it)] for it in (town.addresses, town.phones))
         hotel = {"name": f"{town.hotel}{number}", "address": address, "phone": phone}
-        hotels.append(call("hotels/add", hotel=hotel))
-        email = f"{'w' * 60}{number}@example.com"
-        call("people/invite", name=town.person, email=email, role="clerk")
-        seat(email, hotels[-1])
+        hotels.append(add_hotel(hotel, town.person, f"{'w' * 60}{number}@example.com"))
 
     ours, full, lift, stairs, unattended, _silent = hotels
     for hotel_id, rooms, step_free in [(ours, 999, 0), (full, 999, 0), (lift, 500, 1), (unattended, 60, 9)]:
-        post(hotel_id, rooms, step_free, PRICE)
-    post(stairs, 900, 0, PRICE | {"rate": 100_000_000})
+        post_rooms(hotel_id, rooms, step_free, PRICE, NOTE)
+    post_rooms(stairs, 900, 0, PRICE | {"rate": 100_000_000}, NOTE)
     seat(f"{'w' * 60}4@example.com", None)
 
     for sender, receiver in [(lift, ours), (ours, full)]:
         lives = [(1, []), (1, []), (999, ["confirmed", "canceled"]), (1, ["declined"]), (998, ["confirmed"])]
         for number, (rooms, steps) in enumerate(lives):
-            place(sender, receiver, list_party(sender, f"{town.reference}{number}", rooms), *steps)
+            [party] = list_parties(sender, [(f"{town.reference}{number}", rooms, 0)], NOTE)
+            place(sender, receiver, party, *steps)
 
     # The suggestions leave out the wheelchair user, and a fuller plan only the last party.
-    for number, need in enumerate([(500, 0), (1, 1), (999, 0)], 5):
-        list_party(ours, f"{town.reference}{number}", *need)
+    needs = enumerate([(500, 0), (1, 1), (999, 0)], 5)
+    list_parties(ours, [(f"{town.reference}{number}", *need) for number, need in needs], NOTE)
 
 
 # Each has an address, what to click there in turn, and what that shows.
