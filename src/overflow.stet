@@ -5,17 +5,17 @@ import server/backend { Now, Request, User }
 import server/members { Members }
 import ../share/city { City }
 import ../share/party { ListedParty }
-import ../share/rooms { Space }
 import ./access { Desk }
 import ./attendance
 import ./board { Listing }
 import ./overflow_spec {
-  can_take, has_declined, has_rooms_and_access, is_cheapest, is_ours, is_right_offer, is_right_plan,
-  is_safe, is_unplaced, rooms_asked, rooms_suggested, sent_by, step_free_asked, step_free_suggested,
+  can_take, has_rooms_and_access, is_cheapest, is_ours, is_right_offer, is_right_plan, is_safe,
+  rooms_asked, rooms_suggested, sent_by, step_free_asked, step_free_suggested,
 }
-import ./planner { Suggestion, Vacancy, Waiting }
+import ./planner { Suggestion, Vacancy }
 import ./rearranger { Finding }
 import ./rows { Placement }
+import ./sent_requests { is_waiting, left_to_ask, unplaced_parties, waiting_party }
 import ./shown_placements { ShownPlacement }
 import ./state { are_as_saved, database, State }
 
@@ -195,60 +195,11 @@ fn fuller_plan(
   :found(offered)
 }
 
-pub fn unplaced_parties(listed: [ListedParty], sent: [Placement]) -> List<ListedParty> {
-  claim every party in result {
-    any other in listed { identical(other, party) }
-  }
-
-  claim identical(
-    result.map(it => it.id),
-    listed.map(it => it.id).filter(id => is_unplaced(id, sent)),
-  )
-
-  unplaced =
-    listed.filter(party => not sent.any(it => it.party_id == party.id and it.status.stands()))
-  prove identical(unplaced, listed.filter(party => is_unplaced(party.id, sent)))
-  proof ids_of_unplaced(listed, sent)
-  unplaced
-}
-
-pub fn waiting_party(party: ListedParty, sent: [Placement]) -> Waiting {
-  claim is_waiting(result, party, sent)
-
-  declines = sent.filter(it => it.party_id == party.id and it.status is :declined)
-  Waiting {
-    party_id: party.id,
-    need: party.details.need,
-    declined_by: declines.map(it => it.receiver_id),
-  }
-}
-
 fn vacancy(listing: Listing, sent: [Placement]) -> Vacancy {
   claim is_vacancy(result, listing, sent)
 
   left = left_to_ask(listing.hotel_id, listing.left, sent)
   Vacancy { hotel_id: listing.hotel_id, left, price: listing.posting.price }
-}
-
-// A request holds no rooms, but a desk shouldn't be told to ask for the same ones twice. One
-// that no longer fits can't be confirmed, so it isn't asking for any of those that are left.
-pub fn left_to_ask(hotel_id: Str, unconfirmed: Space, sent: [Placement]) -> Space {
-  spec rooms = unconfirmed.rooms
-  spec step_free = unconfirmed.step_free
-  claim result.rooms == rooms - rooms_asked(sent, hotel_id, rooms, step_free)
-  claim result.step_free == max(0, step_free - step_free_asked(sent, hotel_id, rooms, step_free))
-
-  var left = unconfirmed
-  for placement in sent {
-    is_open = placement.receiver_id == hotel_id and placement.status is :requested
-    if is_open and unconfirmed.holds(placement.need.space()) {
-      left = left.minus(placement.need.space())
-    }
-  }
-
-  // Having asked for too many step-free rooms mustn't rule out a party that needs none.
-  left.step_free = max(0, left.step_free)
-  left
 }
 
 fn declines_of(db: State, party_id: Str, sent: [Placement]) -> List<Decline> {
@@ -285,12 +236,6 @@ spec fn are_candidates(
     }
 }
 
-spec fn is_waiting(waiting: Waiting, party: ListedParty, sent: [Placement]) -> Bool {
-  waiting.party_id == party.id and waiting.need == party.details.need and every hotel_id: Text {
-    waiting.declined_by.has(hotel_id) == has_declined(hotel_id, party.id, sent)
-  }
-}
-
 spec fn is_vacancy(it: Vacancy, listing: Listing, sent: [Placement]) -> Bool {
   (rooms, step_free) = (listing.left.rooms, listing.left.step_free)
   it.hotel_id == listing.hotel_id
@@ -307,15 +252,6 @@ spec fn is_shown_as(suggestion: Suggestion, item: ToPlace, listings: [Listing]) 
     } else {
       item.suggested is none
     }
-}
-
-proof fn ids_of_unplaced(listed: [ListedParty], sent: [Placement]) {
-  claim identical(
-    listed.filter(party => is_unplaced(party.id, sent)).map(it => it.id),
-    listed.map(it => it.id).filter(id => is_unplaced(id, sent)),
-  )
-
-  if listed.size > 0 { ids_of_unplaced(listed[..listed.size - 1], sent) }
 }
 
 // The planner knows a hotel by its position, and the desk by its id.

@@ -11,10 +11,10 @@ import ../share/party { ListedParty, PartyDetails }
 import ../share/rooms { Space }
 import ./access { Desk }
 import ./attendance
-import ./overflow
 import ./overflow_spec { has_declined, rooms_asked, sent_by, step_free_asked }
 import ./placements { Quote }
 import ./rows { Guests, Placement }
+import ./sent_requests
 import ./state { State }
 
 // Makes each of the requests that a clerk at `sender_id` was shown, or else none of them.
@@ -139,7 +139,7 @@ fn check_hotel(
   if quote.currency != db.city.currency { fail refusal("The currency has changed") }
   if quote.price != offer.posting.price { fail refusal("{name} has changed its price") }
   if not attended.has(quote.hotel_id) { fail refusal("{name} has nobody at the desk") }
-  if overflow.waiting_party(quote.party, sent).declined_by.has(quote.hotel_id) {
+  if sent_requests.waiting_party(quote.party, sent).declined_by.has(quote.hotel_id) {
     fail refusal("{name} has declined {isolated(quote.party.details.reference)}")
   }
 }
@@ -158,7 +158,7 @@ fn check_share(db: State, night: Date, sent: [Placement], quotes: [Quote], hotel
     }),
   }
 
-  left = overflow.left_to_ask(hotel_id, offer.left(), sent)
+  left = sent_requests.left_to_ask(hotel_id, offer.left(), sent)
   if not (offer.left().holds(share) and left.holds(share)) {
     kind = if share.rooms > left.rooms { "rooms" } else { "step-free rooms" }
     fail refusal(
