@@ -1,55 +1,49 @@
 // What the claims in overflow.stet mean. They compare what a desk is shown with the saved rows, and
 // use none of the code that works out a suggestion.
 import time { Date }
-import server/members { Members }
 import ../share/party { ListedParty }
 import ../share/rooms { Need, Price }
 import ./access
 import ./attendance
-import ./overflow { ToPlace }
+import ./overflow { Overflow }
 import ./rearranger { Finding }
 import ./rows { Placement }
 import ./state { State }
+import ./suggestions { Situation, ToPlace }
+
+pub spec fn is_right_overflow(shown: Overflow, situation: Situation) -> Bool {
+  are_right_suggestions(shown.to_place, situation)
+    and is_right_fuller_plan(shown.fuller, shown.to_place, situation)
+}
 
 // Each of our parties that has no hotel is listed once, largest first, with the cheapest hotel that
 // can still take it.
-pub spec fn is_right_plan(
-  plan: [ToPlace],
-  db: State,
-  accounts: Members,
-  our_id: Str,
-  night: Date,
-) -> Bool {
+pub spec fn are_right_suggestions(suggestions: [ToPlace], situation: Situation) -> Bool {
+  Situation { db, our_id, night, .. } = situation
   wanted = unplaced_ids(db, our_id, night, sent_by(db, our_id, night))
-  is_permutation(plan.map(it => it.party.id), wanted)
-    and (every item in plan { is_ours(item.party, db, our_id, night) })
-    and (every turn in 1..plan.size {
-      plan[turn - 1].party.details.need.rooms >= plan[turn].party.details.need.rooms
+  is_permutation(suggestions.map(it => it.party.id), wanted)
+    and (every item in suggestions { is_ours(item.party, db, our_id, night) })
+    and (every turn in 1..suggestions.size {
+      suggestions[turn - 1].party.details.need.rooms >= suggestions[turn].party.details.need.rooms
     })
-    and every turn in 0..plan.size {
-      is_cheapest(plan[turn], plan[..turn], db, accounts, our_id, night)
-    }
+    and every turn in 0..suggestions.size { is_cheapest(suggestions[turn], suggestions[..turn], situation) }
 }
 
-// Nothing is offered or said just if everyone has a suggestion. A plan is only said to be
-// impossible for up to 12 parties. That it then is, and that a plan is the best, are left to the
-// tests.
-pub spec fn is_right_offer(
+// If a party is left out, there's a fuller plan or the word that there's none, and otherwise
+// there's neither. A plan is only said to be impossible for up to 12 parties. That it then is, and
+// that a plan is the best, are left to the tests.
+pub spec fn is_right_fuller_plan(
   finding: Finding<List<ToPlace>>,
   suggestions: [ToPlace],
-  db: State,
-  accounts: Members,
-  our_id: Str,
-  night: Date,
+  situation: Situation,
 ) -> Bool {
   is_anyone_left_out = any item in suggestions { item.suggested is none }
   match finding {
     :all_placed => not is_anyone_left_out
     :impossible => is_anyone_left_out and suggestions.size <= 12
     :none_found => is_anyone_left_out and suggestions.size > 12
-    :found(plan) => places_more(plan, suggestions) and every turn in 0..plan.size {
-      is_safe(plan[turn], plan[..turn], db, accounts, our_id, night)
-    }
+    :found(plan) => places_more(plan, suggestions)
+      and every turn in 0..plan.size { is_safe(plan[turn], plan[..turn], situation) }
   }
 }
 
@@ -66,17 +60,10 @@ spec fn places_more(plan: [ToPlace], suggestions: [ToPlace]) -> Bool {
 }
 
 // If the party is given a hotel, that's shown truly, and can take it as well as those above it.
-pub spec fn is_safe(
-  item: ToPlace,
-  earlier: [ToPlace],
-  db: State,
-  accounts: Members,
-  our_id: Str,
-  night: Date,
-) -> Bool {
+pub spec fn is_safe(item: ToPlace, earlier: [ToPlace], situation: Situation) -> Bool {
   chosen = item.suggested else return true
-  can_take(chosen.hotel_id, item.party, earlier, db, accounts, our_id, night)
-    and has_rooms_and_access(item, db, night)
+  can_take(chosen.hotel_id, item.party, earlier, situation)
+    and has_rooms_and_access(item, situation.db, situation.night)
 }
 
 pub spec fn sent_by(db: State, our_id: Str, night: Date) -> [Placement] {
@@ -111,22 +98,13 @@ pub spec fn has_rooms_and_access(item: ToPlace, db: State, night: Date) -> Bool 
 }
 
 // The hotel that's shown can take the party and no cheaper one can, or else none can.
-pub spec fn is_cheapest(
-  item: ToPlace,
-  earlier: [ToPlace],
-  db: State,
-  accounts: Members,
-  our_id: Str,
-  night: Date,
-) -> Bool {
+pub spec fn is_cheapest(item: ToPlace, earlier: [ToPlace], situation: Situation) -> Bool {
   need = item.party.details.need
-  (if item.suggested is some(chosen) {
-    can_take(chosen.hotel_id, item.party, earlier, db, accounts, our_id, night)
-  })
+  (if item.suggested is some(chosen) { can_take(chosen.hotel_id, item.party, earlier, situation) })
     and every hotel_id: Text {
-      if can_take(hotel_id, item.party, earlier, db, accounts, our_id, night) {
+      if can_take(hotel_id, item.party, earlier, situation) {
         item.suggested is some(chosen)
-          and db.offers.row((night, hotel_id)) is some(offer)
+          and situation.db.offers.row((situation.night, hotel_id)) is some(offer)
           and cost(chosen.posting.price, need) <= cost(offer.posting.price, need)
       }
     }
@@ -138,11 +116,9 @@ pub spec fn can_take(
   hotel_id: Str,
   party: ListedParty,
   earlier: [ToPlace],
-  db: State,
-  accounts: Members,
-  our_id: Str,
-  night: Date,
+  situation: Situation,
 ) -> Bool {
+  Situation { db, accounts, our_id, night } = situation
   offer = db.offers.row((night, hotel_id)) else return false
   sent = sent_by(db, our_id, night)
   rooms = offer.posting.rooms - offer.taken.rooms

@@ -4,8 +4,9 @@ import calls
 import widgets/dialog
 import ../../share/party { ListedParty }
 import ../../src/board { Listing }
-import ../../src/overflow { Overflow, ToPlace }
+import ../../src/overflow { Overflow }
 import ../../src/placements { Quote }
+import ../../src/suggestions { ToPlace }
 import ./parts { Cost, OfferedHotel, UnattendedMark, rooms_text }
 
 pub view HotelChooser(item: ToPlace, tonight: Overflow, on.close) {

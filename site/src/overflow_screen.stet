@@ -1,6 +1,7 @@
 // The sending desk's screen.
 import ../../share/rooms { Money }
-import ../../src/overflow { Overflow, ToPlace }
+import ../../src/overflow { Overflow }
+import ../../src/suggestions { ToPlace }
 import ./layout { Shell }
 import ./parts { NightHeading, Stat, money_text }
 import ./party_card { PartyCard }

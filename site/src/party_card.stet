@@ -5,8 +5,9 @@ import widgets/dialog
 import ../../share/direction { isolated }
 import ../../share/party { ListedParty }
 import ../../src/board { Listing }
-import ../../src/overflow { Overflow, ToPlace }
+import ../../src/overflow { Overflow }
 import ../../src/parties
+import ../../src/suggestions { ToPlace }
 import ./hotel_chooser { HotelChooser, RequestButton }
 import ./parts { Cost, OfferedHotel, PartySummary, quoted }
 import ./party_forms { PartyEditor }

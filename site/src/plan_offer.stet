@@ -2,9 +2,10 @@
 import widgets/dialog
 import ../../share/direction { isolated }
 import ../../share/rooms { Money }
-import ../../src/overflow { Overflow, ToPlace }
+import ../../src/overflow { Overflow }
 import ../../src/placements { Quote }
 import ../../src/plans
+import ../../src/suggestions { ToPlace }
 import ./parts { Amount, Cost, OfferedHotel, PartySummary }
 
 pub view PlanOffer(tonight: Overflow, on.choose: List<ToPlace>) {

@@ -10,10 +10,11 @@ import ../../share/status { Status }
 import ../city_settings
 import ../hotels
 import ../offers
-import ../overflow { ToPlace }
+import ../overflow
 import ../parties
 import ../placements { Quote, Stage }
 import ../plans
+import ../suggestions { ToPlace }
 import ./accounts { joined, seat, signed_in }
 
 pub fn set_city(time_zone: Str, currency: Str) {
