@@ -5,6 +5,7 @@ import ../share/rooms { Note, Space }
 import ../share/status { Status }
 import ./access { Desk }
 import ./placements
+import ./placements_spec { has_no_ordinary_room, has_room_for }
 import ./rows { Offer, Placement, Step }
 import ./state { State }
 
@@ -165,15 +166,10 @@ spec fn is_confirmation_of(request: Placement, made: Placement, step: Step) -> B
     and made.history == request.history + [step]
 }
 
-spec fn has_no_ordinary_room(offer: Offer) -> Bool {
-  offer.taken.rooms - offer.taken.step_free >= offer.posting.rooms - offer.posting.step_free
-}
-
 // This counts those of `ids` that are still waiting.
 spec fn has_room_for_all(row: Offer?, db: State, ids: [Text]) -> Bool {
   offer = row else return false
-  offer.taken.rooms + rooms_waiting(db, ids) <= offer.posting.rooms
-    and offer.taken.step_free + step_free_waiting(db, ids) <= offer.posting.step_free
+  has_room_for(offer, rooms_waiting(db, ids), step_free_waiting(db, ids))
 }
 
 spec fn rooms_waiting(db: State, ids: [Text]) -> Int {
@@ -207,8 +203,7 @@ spec fn is_passed_over(id: Str, ids: [Text], before: State, after: State) -> Boo
   step_free = step_free_met(ids, before, after) + request.need.step_free
   request.need.step_free > 0
     and request.status is :requested
-    and offer.taken.rooms + rooms <= offer.posting.rooms
-    and offer.taken.step_free + step_free <= offer.posting.step_free
+    and has_room_for(offer, rooms, step_free)
 }
 
 // All the rooms that this party's hotel has given out since `before` went to step-free parties.

@@ -7,7 +7,7 @@ import ./access
 import ./attendance
 import ./overflow { Overflow }
 import ./rearranger { Finding }
-import ./rows { Placement }
+import ./rows { Offer, Placement }
 import ./state { State }
 import ./suggestions { Situation, ToPlace }
 
@@ -26,7 +26,9 @@ pub spec fn are_right_suggestions(suggestions: [ToPlace], situation: Situation) 
     and (every turn in 1..suggestions.size {
       suggestions[turn - 1].party.details.need.rooms >= suggestions[turn].party.details.need.rooms
     })
-    and every turn in 0..suggestions.size { is_cheapest(suggestions[turn], suggestions[..turn], situation) }
+    and every turn in 0..suggestions.size {
+      is_cheapest(suggestions[turn], suggestions[..turn], situation)
+    }
 }
 
 // If a party is left out, there's a fuller plan or the word that there's none, and otherwise
@@ -110,8 +112,8 @@ pub spec fn is_cheapest(item: ToPlace, earlier: [ToPlace], situation: Situation)
     }
 }
 
-// Another hotel is attended, hasn't declined the party, and has room for it after its
-// confirmations, those of our open requests that it could still confirm, and the suggestions above.
+// Another hotel is attended, hasn't declined the party, and can be asked for its rooms along with
+// those of the suggestions above.
 pub spec fn can_take(
   hotel_id: Str,
   party: ListedParty,
@@ -121,17 +123,29 @@ pub spec fn can_take(
   Situation { db, accounts, our_id, night } = situation
   offer = db.offers.row((night, hotel_id)) else return false
   sent = sent_by(db, our_id, night)
-  rooms = offer.posting.rooms - offer.taken.rooms
-  step_free = offer.posting.step_free - offer.taken.step_free
-  rooms_left = rooms - rooms_asked(sent, hotel_id, rooms, step_free)
-  step_free_left = step_free - step_free_asked(sent, hotel_id, rooms, step_free)
+  rooms = rooms_suggested(earlier, hotel_id) + party.details.need.rooms
+  step_free = step_free_suggested(earlier, hotel_id) + party.details.need.step_free
   hotel_id != our_id
     and db.hotels.row(hotel_id) is not none
     and attendance.is_attended(db, accounts, hotel_id)
     and not has_declined(hotel_id, party.id, sent)
-    and rooms_suggested(earlier, hotel_id) + party.details.need.rooms <= rooms_left
-    and step_free_suggested(earlier, hotel_id) + party.details.need.step_free
-      <= max(0, step_free_left)
+    and can_be_asked_for(offer, hotel_id, sent, rooms, step_free)
+}
+
+// The hotel has that many rooms, and step-free ones, after its confirmations and those of our open
+// requests that it could still confirm.
+pub spec fn can_be_asked_for(
+  offer: Offer,
+  hotel_id: Str,
+  sent: [Placement],
+  rooms: Int,
+  step_free: Int,
+) -> Bool {
+  rooms_left = offer.posting.rooms - offer.taken.rooms
+  step_free_left = offer.posting.step_free - offer.taken.step_free
+  rooms <= rooms_left - rooms_asked(sent, hotel_id, rooms_left, step_free_left)
+    and step_free
+      <= max(0, step_free_left - step_free_asked(sent, hotel_id, rooms_left, step_free_left))
 }
 
 pub spec fn has_declined(hotel_id: Str, party_id: Str, sent: [Placement]) -> Bool {

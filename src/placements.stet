@@ -10,6 +10,9 @@ import ../share/status { Status }
 import ./access
 import ./attendance
 import ./parties
+import ./placements_spec {
+  has_no_ordinary_room, has_room, has_room_for_both, may_move, may_request,
+}
 import ./rows { Guests, Offer, Party, Placement, Step }
 import ./state { State }
 
@@ -89,9 +92,7 @@ export mutation move_to(
   claim if succeeds and to is :confirmed {
     db.placements.row(seen.value.id) is some(made)
       and db.offers.row((made.night, made.receiver_id)) is some(offer)
-      and (made.extra_step_free == 0
-        or offer.taken.rooms - offer.taken.step_free
-          >= offer.posting.rooms - offer.posting.step_free)
+      and (made.extra_step_free == 0 or has_no_ordinary_room(offer))
   }
 
   // If a hotel had room for this party and others together, it still has room for the others. So
@@ -161,57 +162,4 @@ table where_it_stands(current: Status) -> Str {
   :declined  => "That request has already been declined."
   :withdrawn => "That request has been withdrawn."
   :canceled  => "That placement has been canceled."
-}
-
-// ## What the claims mean
-//
-// These don't use the tables of steps or the indexes, which the mutations share with the rules.
-
-pub spec fn has_room(offer: Offer, need: Need) -> Bool {
-  offer.taken.rooms + need.rooms <= offer.posting.rooms
-    and offer.taken.step_free + need.step_free <= offer.posting.step_free
-}
-
-spec fn has_room_for_both(offer: Offer, first: Need, second: Need) -> Bool {
-  offer.taken.rooms + first.rooms + second.rooms <= offer.posting.rooms
-    and offer.taken.step_free + first.step_free + second.step_free <= offer.posting.step_free
-}
-
-spec fn may_request(db: State, accounts: Members, user_id: Str, now: Moment, quote: Quote) -> Bool {
-  party = db.parties.row(quote.party.id) else return false
-  offer = db.offers.row((party.night, quote.hotel_id)) else return false
-  is_free = every id: Text {
-    if db.placements.row(id) is some(other) and other.party_id == quote.party.id {
-      other.status is :declined | :withdrawn | :canceled
-    }
-  }
-
-  seen = quote.party.details
-  is_as_seen = quote.price == offer.posting.price
-    and quote.currency == db.city.currency
-    and seen.need == party.need
-    and party.guests
-      == Private(party.hotel_id, Guests { reference: seen.reference, note: seen.note })
-
-  db.desks.row(user_id) == party.hotel_id
-    and quote.hotel_id != party.hotel_id
-    and attendance.is_attended(db, accounts, quote.hotel_id)
-    and party.night == db.night_at(now)
-    and is_free
-    and is_as_seen
-    and has_room(offer, party.need)
-}
-
-spec fn may_move(db: State, user_id: Str, now: Moment, stage: Stage, to: Status) -> Bool {
-  placement = db.placements.row(stage.id) else return false
-  offer = db.offers.row((placement.night, placement.receiver_id)) else return false
-  desk = db.desks.row(user_id)
-  is_our_step = match (placement.status, to) {
-    (:requested, :confirmed) => desk == placement.receiver_id and has_room(offer, placement.need)
-    (:requested, :declined) | (:confirmed, :arrived) => desk == placement.receiver_id
-    (:requested, :withdrawn) | (:confirmed, :canceled) => desk == placement.sender_id
-    else => false
-  }
-
-  is_our_step and placement.night == db.night_at(now) and stage.status == placement.status
 }

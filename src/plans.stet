@@ -7,12 +7,13 @@ import server/backend { Tx, User }
 import server/members { Members }
 import server/private_rows { Private }
 import ../share/direction { isolated }
-import ../share/party { ListedParty, PartyDetails }
+import ../share/party { ListedParty }
 import ../share/rooms { Space }
 import ./access { Desk }
 import ./attendance
-import ./overflow_spec { has_declined, rooms_asked, sent_by, step_free_asked }
+import ./overflow_spec { can_be_asked_for, has_declined, sent_by }
 import ./placements { Quote }
+import ./placements_spec { fits_alone, has_room_for, is_free, is_hotel_as_seen, is_party_as_seen }
 import ./rows { Guests, Placement }
 import ./sent_requests
 import ./state { State }
@@ -74,7 +75,7 @@ fn check_plan(db: State, accounts: Members, desk: Desk, now: Moment, quotes: [Qu
     invariant every it in quotes[..turn] {
       is_party_as_seen(db, desk.hotel_id, night, it.party)
         and attendance.is_attended(db, accounts, it.hotel_id)
-        and is_hotel_as_seen(db, desk.hotel_id, night, sent, it)
+        and is_hotel_willing(db, desk.hotel_id, night, sent, it)
     }
 
     check_party(db, desk, night, quote.party)
@@ -130,7 +131,7 @@ fn check_hotel(
   quote: Quote,
 ) {
   claim succeeds
-    == (attended.has(quote.hotel_id) and is_hotel_as_seen(db, desk.hotel_id, night, sent, quote))
+    == (attended.has(quote.hotel_id) and is_hotel_willing(db, desk.hotel_id, night, sent, quote))
 
   offer = db.offers.get((night, quote.hotel_id))
     else fail refusal("One of the hotels hasn't posted any rooms for tonight")
@@ -184,46 +185,24 @@ spec fn still_holds(
   quotes.all_distinct(it => it.party.id) and every quote in quotes {
     is_party_as_seen(db, sender_id, night, quote.party)
       and attendance.is_attended(db, accounts, quote.hotel_id)
-      and is_hotel_as_seen(db, sender_id, night, sent, quote)
+      and is_hotel_willing(db, sender_id, night, sent, quote)
       and holds_share(db, night, sent, quotes, quote.hotel_id)
   }
 }
 
-// It's one of the desk's parties for the night, with no request or confirmation that stands.
-spec fn is_party_as_seen(db: State, our_id: Str, night: Date, seen: ListedParty) -> Bool {
-  party = db.parties.row(seen.id) else return false
-  PartyDetails { reference, need, note } = seen.details
-  party.hotel_id == our_id
-    and party.night == night
-    and party.need == need
-    and party.guests == Private(our_id, Guests { reference, note })
-    and is_free(db, seen.id)
-}
-
-spec fn is_free(db: State, party_id: Str) -> Bool {
-  every id: Text {
-    if db.placements.row(id) is some(other) and other.party_id == party_id {
-      other.status is :declined | :withdrawn | :canceled
-    }
-  }
-}
-
-// It's another hotel, which asks that price and hasn't declined the party.
-spec fn is_hotel_as_seen(
+// Unlike a single request, a plan can't go to a hotel that has declined the party.
+spec fn is_hotel_willing(
   db: State,
   our_id: Str,
   night: Date,
   sent: [Placement],
   quote: Quote,
 ) -> Bool {
-  quote.hotel_id != our_id
-    and db.offers.row((night, quote.hotel_id))?.posting.price == quote.price
-    and quote.currency == db.city.currency
+  is_hotel_as_seen(db, our_id, night, quote)
     and not has_declined(quote.hotel_id, quote.party.id, sent)
 }
 
-// That's after its confirmations, and those of the desk's open requests that it could still
-// confirm.
+// The hotel has room for all of the parties that the plan gives it.
 spec fn holds_share(
   db: State,
   night: Date,
@@ -232,17 +211,9 @@ spec fn holds_share(
   hotel_id: Str,
 ) -> Bool {
   offer = db.offers.row((night, hotel_id)) else return false
-  rooms = offer.posting.rooms - offer.taken.rooms
-  step_free = offer.posting.step_free - offer.taken.step_free
-  rooms_in(quotes, hotel_id) <= rooms - rooms_asked(sent, hotel_id, rooms, step_free)
-    and step_free_in(quotes, hotel_id) <= step_free
-    and step_free_in(quotes, hotel_id)
-      <= max(0, step_free - step_free_asked(sent, hotel_id, rooms, step_free))
-}
-
-spec fn fits_alone(db: State, night: Date, quote: Quote) -> Bool {
-  db.offers.row((night, quote.hotel_id)) is some(offer)
-    and placements.has_room(offer, quote.party.details.need)
+  (rooms, step_free) = (rooms_in(quotes, hotel_id), step_free_in(quotes, hotel_id))
+  has_room_for(offer, rooms, step_free)
+    and can_be_asked_for(offer, hotel_id, sent, rooms, step_free)
 }
 
 spec fn rooms_in(quotes: [Quote], hotel_id: Str) -> Int {
@@ -279,6 +250,8 @@ spec fn is_request_for(row: Placement?, sender_id: Str, quote: Quote) -> Bool {
     and made.need == quote.party.details.need
     and made.price == quote.price
 }
+
+// ## For the proofs
 
 // No placement but this one stands for the party.
 spec fn stands_alone(db: State, id: Str, party_id: Str) -> Bool {

@@ -8,6 +8,7 @@ import server/store
 import ../share/city { City }
 import ../share/hotel { Hotel }
 import ./nights
+import ./placements_spec { is_free }
 import ./roles { Role }
 import ./rows { Offer, Party, PartyIndexes, Placement, PlacementIndexes }
 import ./rules
@@ -81,11 +82,7 @@ pub fn State.offer_for(self, placement: Placement) -> Offer {
 pub fn State.has_placement(self, party_id: Str) -> Bool {
   // The rule against splitting a party counts by this index too, so only this claim would notice a
   // mistake in it.
-  claim result == any id: Text {
-    @placements.row(id) is some(placement)
-      and placement.party_id == party_id
-      and placement.status is :requested | :confirmed | :arrived
-  }
+  claim result == not is_free(self, party_id)
 
   @placements.count_by(it => it.standing, party_id) > 0
 }
