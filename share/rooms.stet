@@ -26,11 +26,8 @@ pub data Space { rooms: Int = 0, step_free: Int = 0 }
 pub fn Posting.space(self) -> Space { Space { rooms: @rooms, step_free: @step_free } }
 pub fn Need.space(self) -> Space { Space { rooms: @rooms, step_free: @step_free } }
 
-// "Confirm all" sorts by this. Anyone can be given a step-free room, so those who need one go
-// first.
-pub fn Need.turn(self) -> Int {
-  if @step_free > 0 { 0 } else { 1 }
-}
+// "Confirm all" sorts by this, so that the parties that need step-free rooms come first.
+pub fn Need.takes_any_room(self) -> Bool { @step_free == 0 }
 
 pub fn Space.plus(self, other: Space) -> Space {
   Space { rooms: @rooms + other.rooms, step_free: @step_free + other.step_free }

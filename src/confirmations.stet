@@ -1,12 +1,15 @@
 // Confirming all of the waiting requests at once.
 import calls
 import server/backend { Tx, User }
-import ../share/rooms { Note, Space }
+import ../share/rooms { Note }
 import ../share/status { Status }
 import ./access { Desk }
+import ./confirmations_proof { needs_step_free, only_step_free_parties_got_rooms }
+import ./confirmations_spec {
+  are_true, has_room_for_all, is_passed_over, is_tonights_list, is_true,
+}
 import ./placements
-import ./placements_spec { has_no_ordinary_room, has_room_for }
-import ./rows { Offer, Placement, Step }
+import ./rows { Step }
 import ./state { State }
 
 // What became of one request. Unless it's `confirmed`, it was left as it was.
@@ -56,24 +59,29 @@ export mutation confirm_all(
   turns = step_free_first(db, desk, ids)
   var outcomes = Map<Text, Outcome>()
   for done, id in turns {
+    // Each outcome so far is still true, since a later turn never frees a room.
     invariant every it in turns[..done] {
       outcomes.get(it) is some(outcome) and is_true(outcome, it, step, old db, db)
     }
 
+    // Only the requests that have had their turn have changed.
     invariant every other: Text {
       turns[..done].has(other)
         or identical(db.placements.row(other), (old db).placements.row(other))
     }
 
+    // If there was room for all, none has been left waiting, and there's still room for the rest.
     invariant if had_room {
       has_room_for_all(db.offers.row(tonight), old db, turns[done..])
         and every _, it in outcomes { it is :confirmed | :already(_) }
     }
 
+    // No step-free party has been passed over so far.
     invariant every it in turns[..done] { not is_passed_over(it, ids, old db, db) }
 
+    // Nor will the next be, since no other kind of party has had a room before its turn.
     invariant if turns.get(done) is some(next) and needs_step_free(old db, next) {
-      only_step_free_are_met(next, ids, old db, db)
+      only_step_free_parties_got_rooms(next, ids, old db, db)
     }
 
     outcomes[id] = try_to_confirm(edit db, desk, id, step)
@@ -82,7 +90,9 @@ export mutation confirm_all(
   ids.map(id => outcomes[id])
 }
 
-// The page lists them in this order too, but one that was opened before an upgrade may not.
+// This order is what keeps a step-free party from being passed over, and confirm_all claims that
+// for any list that it's sent. The page lists them in this order too, but a caller needn't, and a
+// page that was opened before an upgrade may not.
 fn step_free_first(db: State, desk: Desk, ids: [Text]) -> List<Text> {
   claim if succeeds { is_permutation(result, ids) }
   claim if succeeds {
@@ -93,7 +103,7 @@ fn step_free_first(db: State, desk: Desk, ids: [Text]) -> List<Text> {
     }
   }
 
-  ids.sorted_by(id => access.own_placement(db, desk, id).need.turn())
+  ids.sorted_by(id => access.own_placement(db, desk, id).need.takes_any_room())
 }
 
 fn check_list(db: State, desk: Desk, now: Moment, ids: [Text]) {
@@ -116,119 +126,4 @@ fn try_to_confirm(edit db: State, desk: Desk, id: Str, step: Step) -> Outcome {
 
   placements.take_step(edit db, id, placement, step)
   :confirmed
-}
-
-// ## What the claims mean
-
-// Each was sent to this hotel for tonight, and none comes twice.
-spec fn is_tonights_list(db: State, hotel_id: Str, now: Moment, ids: [Text]) -> Bool {
-  ids.all_distinct(it => it) and every id in ids {
-    db.placements.row(id) is some(it)
-      and it.receiver_id == hotel_id
-      and it.night == db.night_at(now)
-  }
-}
-
-spec fn are_true(
-  outcomes: [Outcome],
-  ids: [Text],
-  step: Step,
-  before: State,
-  after: State,
-) -> Bool {
-  outcomes.size == ids.size and every i, id in ids { is_true(outcomes[i], id, step, before, after) }
-}
-
-// A request is only said not to fit if it doesn't fit in what's left at the end.
-spec fn is_true(outcome: Outcome, id: Str, step: Step, before: State, after: State) -> Bool {
-  was = before.placements.row(id) else return false
-  now = after.placements.row(id) else return false
-  offer = after.offers.row((was.night, was.receiver_id))
-  match outcome {
-    :confirmed => was.status is :requested
-      and is_confirmation_of(was, now, step)
-      and (now.extra_step_free == 0 or (offer is some(it) and has_no_ordinary_room(it)))
-    :already(status) => was.status == status and status is not :requested and identical(now, was)
-    :too_few_rooms => was.status is :requested
-      and identical(now, was)
-      and offer is some(it)
-      and it.taken.rooms + was.need.rooms > it.posting.rooms
-    :too_few_step_free => was.status is :requested
-      and identical(now, was)
-      and offer is some(it)
-      and it.taken.step_free + was.need.step_free > it.posting.step_free
-  }
-}
-
-spec fn is_confirmation_of(request: Placement, made: Placement, step: Step) -> Bool {
-  made.status is :confirmed
-    and made.price == request.price
-    and made.history == request.history + [step]
-}
-
-// This counts those of `ids` that are still waiting.
-spec fn has_room_for_all(row: Offer?, db: State, ids: [Text]) -> Bool {
-  offer = row else return false
-  has_room_for(offer, rooms_waiting(db, ids), step_free_waiting(db, ids))
-}
-
-spec fn rooms_waiting(db: State, ids: [Text]) -> Int {
-  ids.sum(id => if db.placements.row(id) is some(it) and it.status is :requested {
-    it.need.rooms
-  } else {
-    0
-  })
-}
-
-spec fn step_free_waiting(db: State, ids: [Text]) -> Int {
-  claim 0 <= result <= rooms_waiting(db, ids)
-
-  ids.sum(id => if db.placements.row(id) is some(it) and it.status is :requested {
-    it.need.step_free
-  } else {
-    0
-  })
-}
-
-spec fn needs_step_free(db: State, id: Str) -> Bool {
-  db.placements.row(id) is some(it) and it.need.step_free > 0
-}
-
-// The party needs step-free rooms and is still waiting. Yet the hotel had room for it, along with
-// all of `ids` that need them too and have been confirmed since.
-spec fn is_passed_over(id: Str, ids: [Text], before: State, after: State) -> Bool {
-  request = after.placements.row(id) else return false
-  offer = before.offers.row((request.night, request.receiver_id)) else return false
-  rooms = rooms_met(ids, before, after) + request.need.rooms
-  step_free = step_free_met(ids, before, after) + request.need.step_free
-  request.need.step_free > 0
-    and request.status is :requested
-    and has_room_for(offer, rooms, step_free)
-}
-
-// All the rooms that this party's hotel has given out since `before` went to step-free parties.
-// They may have had more step-free rooms than they needed, once the ordinary ones had gone.
-spec fn only_step_free_are_met(id: Str, ids: [Text], before: State, after: State) -> Bool {
-  request = before.placements.row(id) else return false
-  was = before.offers.row((request.night, request.receiver_id)) else return true
-  now = after.offers.row((request.night, request.receiver_id)) else return false
-  now.posting == was.posting
-    and now.taken.rooms == was.taken.rooms + rooms_met(ids, before, after)
-    and (now.taken.step_free == was.taken.step_free + step_free_met(ids, before, after)
-      or has_no_ordinary_room(now))
-}
-
-spec fn rooms_met(ids: [Text], before: State, after: State) -> Int {
-  ids.sum(id => need_met(id, before, after).rooms)
-}
-
-spec fn step_free_met(ids: [Text], before: State, after: State) -> Int {
-  ids.sum(id => need_met(id, before, after).step_free)
-}
-
-// This is nothing, unless the party needs step-free rooms and has been confirmed since `before`.
-spec fn need_met(id: Str, before: State, after: State) -> Space {
-  was = before.placements.row(id) else return Space {}
-  is_met = was.status is :requested and after.placements.row(id)?.status == :confirmed
-  if is_met and was.need.step_free > 0 { was.need.space() } else { Space {} }
 }

@@ -20,7 +20,7 @@ view RoomsScreen() at "/rooms" in Shell {
       hotel_id: @ours.hotel_id,
       currency: @ours.city.currency,
       left: @ours.left,
-      requests: @requests.sorted_by(it => it.party.need.turn()),
+      requests: @requests.sorted_by(it => it.party.need.takes_any_room()),
     }
   }
 
