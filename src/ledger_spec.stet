@@ -66,10 +66,12 @@ pub spec fn is_in(night: Date, month: YearMonth) -> Bool {
   night.year == month.year and night.month == month.month
 }
 
+// What one hotel owes another for a month, in cents, going by the saved placements.
 pub spec fn owed(rows: [(Text, Placement)], from_id: Str, to_id: Str, month: YearMonth) -> Int {
   rows.sum(row => if is_in(row.1.night, month) { due(row.1, from_id, to_id) } else { 0 })
 }
 
+// What one placement adds to that. It's nothing if it was canceled, or is between other hotels.
 pub spec fn due(placement: Placement, from_id: Str, to_id: Str) -> Int {
   is_due = placement.sender_id == from_id
     and placement.receiver_id == to_id
@@ -99,6 +101,8 @@ pub spec fn is_true_entry(entry: Entry, db: State, our_id: Str) -> Bool {
     and entry.taxi_fare == saved.price.taxi_fare
 }
 
+// What a statement's lines add up to, in cents, for one other hotel and our side of them. This is
+// what's shown, and the claims compare it with `owed`.
 pub spec fn charged(entries: [Entry], side: Side, hotel_id: Str) -> Int {
   entries.sum(it => if it.side == side and it.hotel_id == hotel_id { it.charge.units } else { 0 })
 }
