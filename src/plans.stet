@@ -98,11 +98,16 @@ fn check_plan(db: State, accounts: Members, desk: Desk, now: Moment, quotes: [Qu
   }
 }
 
-// A new id begins with a counter, so with one for each request, a hotel could tell from the gaps
-// how many went elsewhere. These all begin as the plan's does, and the rest of that is never shown.
+// An id from `tx.new_id` has 14 hex digits that count up with the time, and then 18 that can't be
+// guessed. A request's id keeps that shape, so that it sorts among the others by when it was made.
+const counter_digits = 14
+const secret_digits = 18
+
+// With a new id for each request, a hotel could tell from the gaps in the counter how many went
+// elsewhere. So these all have the plan's counter, and the rest of the plan's id is never shown.
 fn request_id(plan_id: Str, party_id: Str) -> Text {
   scrambled = codec.hex(sha256.hmac(plan_id, party_id).to_send())
-  plan_id.first_bytes(14) + scrambled.first_bytes(18)
+  plan_id.first_bytes(counter_digits) + scrambled.first_bytes(secret_digits)
 }
 
 fn check_party(db: State, desk: Desk, night: Date, seen: ListedParty) {
@@ -159,6 +164,9 @@ fn check_share(db: State, night: Date, sent: [Placement], quotes: [Quote], hotel
     }),
   }
 
+  // `left` is the tighter count, except that its step-free rooms never go below 0. So the other
+  // only refuses more if a hotel has confirmed more of those than it has. None ever has, but a
+  // proof starts from any rows at all, and needs this to show that each request fits.
   left = sent_requests.left_to_ask(hotel_id, offer.left(), sent)
   if not (offer.left().holds(share) and left.holds(share)) {
     kind = if share.rooms > left.rooms { "rooms" } else { "step-free rooms" }
