@@ -21,7 +21,7 @@ import ./slip_screen
 claim never uses locale.money except [parts.money_text]
 
 // A hotel that can be chosen is never drawn without its note. The other two draw a request's hotel.
-claim never uses parts.HotelName except [
+claim never uses parts.HotelLine except [
   parts.OfferedHotel,
   placement_card.PlacementList,
   confirm_all.ConfirmAllDialog,

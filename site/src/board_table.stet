@@ -4,7 +4,7 @@ import extra/data_table
 import widgets/relative_time { RelativeTime }
 import ../../share/rooms { Money }
 import ../../src/board { Board, Listing }
-import ./parts { Amount, PhoneLink, UnattendedMark }
+import ./parts { MoneyText, PhoneLink, UnattendedMark }
 
 // What the columns sort by.
 data BoardRow { id: Text, name: Text, rooms: Int, step_free: Int, rate: Money, taxi_fare: Money }
@@ -57,10 +57,10 @@ pub view BoardTable(tonight: Board) {
           if row.step_free == 0 { "None" } else { "{row.step_free}" }
         </span>
         "rate" => <span class="figure">
-          <Amount of={row.rate} currency={tonight.city.currency}/>
+          <MoneyText of={row.rate} currency={tonight.city.currency}/>
         </span>
         else => <span class="figure">
-          <Amount of={row.taxi_fare} currency={tonight.city.currency}/>
+          <MoneyText of={row.taxi_fare} currency={tonight.city.currency}/>
         </span>
       }
     }

@@ -5,7 +5,7 @@ import ../../share/direction { isolated }
 import ../../share/rooms { Money, Note, Price, Space }
 import ../../src/confirmations { Outcome }
 import ../../src/shown_placements { ShownPlacement }
-import ./parts { Amount, Field, HotelName, PartySummary, rooms_text }
+import ./parts { Field, HotelLine, MoneyText, PartySummary, rooms_text }
 
 // A copy of all that the dialog shows and sends, so that none of it changes while it's read.
 pub data WaitingList { hotel_id: Text, currency: Text, left: Space, requests: List<ShownPlacement> }
@@ -38,15 +38,17 @@ pub view ConfirmAllDialog(list: WaitingList, on.close) {
         for request in list.requests {
           <li>
             <PartySummary details={request.party}/>
-            <HotelName hotel={request.sender}></HotelName>
+            <HotelLine hotel={request.sender}></HotelLine>
             <span class="cost">
-              <b><Amount of={room_charge(request)} currency={list.currency}/></b>
+              <b><MoneyText of={room_charge(request)} currency={list.currency}/></b>
             </span>
           </li>
         }
       </ul>
       <p class="total">
-        <b>"Total {rooms_text(@asked.rooms)}, " <Amount of={@charges} currency={list.currency}/></b>
+        <b>
+          "Total {rooms_text(@asked.rooms)}, " <MoneyText of={@charges} currency={list.currency}/>
+        </b>
         <small>"Room charges, without taxis. After this, only a sending desk can cancel."</small>
       </p>
       if not list.left.holds(@asked) {

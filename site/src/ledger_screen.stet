@@ -8,7 +8,7 @@ import ../../share/direction { isolated }
 import ../../share/rooms { Money }
 import ../../src/ledger { Entry, Statement }
 import ./layout { Shell }
-import ./parts { Amount, Stat, money_text }
+import ./parts { MoneyText, Stat, money_text }
 
 view LedgerScreen(month: YearMonth? = none) at "/ledger" in Shell {
   live statement = await Server.ledger.statement(month)
@@ -76,8 +76,8 @@ view Balances(statement: Statement) {
         <span class="cell">
           match field {
             "hotel" => <bdi>{row.hotel}</bdi>
-            "we_owe" => <Amount of={row.we_owe} currency={statement.currency}/>
-            "they_owe" => <Amount of={row.they_owe} currency={statement.currency}/>
+            "we_owe" => <MoneyText of={row.we_owe} currency={statement.currency}/>
+            "they_owe" => <MoneyText of={row.they_owe} currency={statement.currency}/>
             else => <b><Settlement net={row.net} currency={statement.currency}/></b>
           }
         </span>
@@ -90,7 +90,7 @@ view Settlement(net: Money, currency: Str) {
   if net == 0 {
     "Even"
   } else {
-    "{if net > 0 { "They" } else { "We" }} pay " <Amount of={net.abs()} currency={currency}/>
+    "{if net > 0 { "They" } else { "We" }} pay " <MoneyText of={net.abs()} currency={currency}/>
   }
 }
 

@@ -2,7 +2,7 @@
 import icons { Icon }
 import locale
 import time { Date }
-import unicode
+import ../../share/direction { words_and_digits }
 import ../../share/hotel { Hotel }
 import ../../share/party { PartyDetails }
 import ../../share/rooms { Money, Need, Price }
@@ -41,8 +41,7 @@ pub view PhoneLink(hotel: Hotel) {
   <a class="phone" href="tel:{hotel.phone.replace(" ", "")}"><PhoneNumber number={hotel.phone}/></a>
 }
 
-// Groups of Arabic digits run right to left even on their own, and so do any that follow a Hebrew
-// word. So this forces the order, of all but the letters within a word.
+// This forces the order of all but the letters within a word. share/direction.stet says why.
 pub view PhoneNumber(number: Str) {
   <bdo dir="ltr">
     for i, (is_word, piece) in words_and_digits(number) key i {
@@ -51,51 +50,37 @@ pub view PhoneNumber(number: Str) {
   </bdo>
 }
 
-// This leaves out invisible marks, since a pasted number may have one that would turn it around.
-fn words_and_digits(phone: Str) -> List<(Bool, Text)> {
-  var pieces = List<(Bool, Text)>()
-  for letter in phone.chars {
-    if unicode.is_default_ignorable(letter) { continue }
-    is_word = unicode.is_letter(letter) or unicode.mark_category(letter) is not none
-    if pieces.last()?.0 != is_word { pieces.push((is_word, "")) }
-    pieces[pieces.size - 1].1.push_char(letter)
-  }
-
-  pieces
-}
-
-expect words_and_digits("\u{202b}03 520 ext.2\u{202c}")
-  == [(false, "03 520 "), (true, "ext"), (false, ".2")]
-
 // Some currencies are usually written with no decimals, but a desk may still have typed some.
 pub fn money_text(amount: Money, currency: Str) -> Text {
   if amount.units % 100 == 0 { return locale.money(amount, currency) }
   locale.money(amount, currency, decimals: 2)
 }
 
-pub view Amount(of: Money, currency: Str) { <bdi class="amount">{money_text(of, currency)}</bdi> }
+pub view MoneyText(of: Money, currency: Str) {
+  <bdi class="amount">{money_text(of, currency)}</bdi>
+}
 
 pub fn rooms_text(count: Int) -> Text { count.with_noun("room", "rooms") }
 
 // `children` are the small lines under the name.
-pub view HotelName(hotel: Hotel, children: view()) {
+pub view HotelLine(hotel: Hotel, children: view()) {
   <div class="hotel"><bdi class="hotel-name">{hotel.name}</bdi> children()</div>
 }
 
 // A hotel that the clerk could choose. Its note may say why they shouldn't.
 pub view OfferedHotel(listing: Listing, children: view()) {
-  <HotelName hotel={listing.hotel}>
+  <HotelLine hotel={listing.hotel}>
     children()
     if not listing.posting.note.is_blank() { <small class="note">{listing.posting.note}</small> }
-  </HotelName>
+  </HotelLine>
 }
 
 pub view Cost(price: Price, need: Need, currency: Str) {
   <span class="cost">
-    <b><Amount of={price.total_for(need)} currency={currency}/></b>
+    <b><MoneyText of={price.total_for(need)} currency={currency}/></b>
     <small>
-      "{need.rooms} × " <Amount of={price.rate} currency={currency}/>
-      " + " <Amount of={price.taxi_fare} currency={currency}/> " taxi"
+      "{need.rooms} × " <MoneyText of={price.rate} currency={currency}/>
+      " + " <MoneyText of={price.taxi_fare} currency={currency}/> " taxi"
     </small>
   </span>
 }

@@ -3,7 +3,7 @@ import locale
 import ../../share/city { City }
 import ../../share/status { Side, Status }
 import ../../src/shown_placements { ShownPlacement, ShownStep }
-import ./parts { Cost, HotelName, PartySummary, PhoneLink, UnattendedMark, quoted }
+import ./parts { Cost, HotelLine, PartySummary, PhoneLink, UnattendedMark, quoted }
 import ./placement_buttons { PlacementButtons }
 
 // A placement is marked if its receiving hotel's id is in `unattended`.
@@ -41,14 +41,14 @@ view PlacementCard(placement: ShownPlacement, side: Side, city: City, is_unatten
       <p class="remark">"Takes {extra} beyond its needs, since our ordinary rooms had gone."</p>
     }
     <div class="destination">
-      <HotelName hotel={@other}>
+      <HotelLine hotel={@other}>
         <small>
           if side is :sender { "Receiving desk: " } else { "Sending desk: " } <PhoneLink
             hotel={@other}
           />
         </small>
         if is_unattended { <UnattendedMark/> }
-      </HotelName>
+      </HotelLine>
       <Cost price={placement.price} need={placement.party.need} currency={city.currency}/>
       <PlacementButtons placement={placement} side={side}/>
     </div>

@@ -6,7 +6,7 @@ import ../../src/overflow { Overflow }
 import ../../src/placements { Quote }
 import ../../src/plans
 import ../../src/suggestions { ToPlace }
-import ./parts { Amount, Cost, OfferedHotel, PartySummary }
+import ./parts { Cost, MoneyText, OfferedHotel, PartySummary }
 
 pub view PlanOffer(tonight: Overflow, on.choose: List<ToPlace>) {
   match tonight.fuller {
@@ -35,7 +35,7 @@ view FullerPlan(plan: List<ToPlace>, tonight: Overflow, on.choose) {
     }
     <footer class="row">
       <p class="total">
-        <b>"Total " <Amount of={total_of(plan)} currency={@currency}/></b>
+        <b>"Total " <MoneyText of={total_of(plan)} currency={@currency}/></b>
         <small>
           <Difference extra={total_of(plan) - total_of(tonight.to_place)} currency={@currency}/>
         </small>
@@ -70,7 +70,7 @@ pub view PlanDialog(chosen: ChosenPlan, on.close) {
         }
       </ul>
       <p class="total">
-        <b>"Total " <Amount of={total_of(chosen.plan)} currency={chosen.currency}/></b>
+        <b>"Total " <MoneyText of={total_of(chosen.plan)} currency={chosen.currency}/></b>
         <small>
           "Each request is answered on its own, and holds no rooms until it's confirmed."
         </small>
@@ -111,7 +111,7 @@ view Difference(extra: Money, currency: Str) {
   if extra == 0 {
     "The same as the suggestions"
   } else {
-    <Amount of={extra.abs()} currency={currency}/>
+    <MoneyText of={extra.abs()} currency={currency}/>
     " {if extra > 0 { "more" } else { "less" }} than the suggestions"
   }
 }
