@@ -1,33 +1,61 @@
 # Rooms for Tonight's Overflow
 
-A board where an overbooked hotel places its extra guests in nearby hotels' spare rooms, and keeps each party together. Desks post tonight's rooms and list the parties that they have to move. The board suggests a hotel for each, the sending desk requests it, and the receiving desk confirms. Guests get a printed slip, and a monthly ledger shows what the hotels owe each other. NOTES.md has the rules.
+This is a web app for the front desks of the hotels in one city. When a hotel is overbooked, it helps the desk to find rooms nearby for the extra guests, and keeps each traveling party under one roof.
 
-If the suggestions leave a party out, the desk is also offered a fuller plan, which moves some parties to place more. That plan, or all of the suggestions, can be requested at once.
-- **With up to 12 parties to place,** the plan is the best one. If there's none, the screen says that no rearranging would place more.
-- **With more than 12,** it may not be the best. One is offered whenever moving one suggested party to another hotel makes room for one that's left out. A plan that takes more moves than that can be missed, so the screen then says only that none was found.
-- A plan is sent in one call, and the server takes up to 2 MB. That's over 1,000 parties with the longest notes, or several thousand with short ones.
-
-The receiving desk can answer each request on its own, or press "Confirm all". That lists the waiting requests, with those that need step-free rooms first, confirms them in that order, and says which it didn't and why. If they don't all fit, the list warns of it, and each one that doesn't fit at its turn stays waiting. It's one call too, and 2 MB is over 50,000 requests.
-
-A desk can't list a reference twice in a night, and two hotels can't share a name. Case, extra spaces, full-width letters and invisible marks, such as a soft hyphen, don't count. Every hyphen, dash and minus sign counts as a plain hyphen, and curly apostrophes and quotation marks count as straight ones. The text is still saved and shown as it was typed. The board guesses no further: AS1 and AS-1 are different, and so are look-alike letters from different alphabets, such as a Latin and a Cyrillic A. A booking that's listed in two such ways can go to two hotels.
-
-The board can't know whether guests stayed, so canceling is free until they're checked in or the night ends. If the receiving desk forgets to check them in, the sender can cancel at 5:55 and owe nothing. Both ledgers then list the stay under "Confirmed, then canceled", for the two hotels to settle between them.
+Desks post tonight's spare rooms on a shared board, and say how many are step-free, for guests who can't use stairs. An overbooked desk lists the parties that it has to move, and the board suggests a hotel for each. That desk requests the placement, and the receiving desk confirms it. The guests get a printed slip, and a monthly ledger shows what the hotels owe each other.
 
 ## Starting it
-It's written in Stet. Its tests and `stet run --watch` need Node 22.15 or later, the tests of its tables and test/readable.py need Chromium, and the Python scripts in test/ need Python 3.9 or later.
+It's written in Stet. This starts it with one admin, and saves its data in the folder data/:
 
-    ADMIN_EMAIL=you@example.com ADMIN_PASSWORD=… stet run    # then open http://127.0.0.1:8080
-    stet prove
-    stet test
+    ADMIN_EMAIL=admin@example.com ADMIN_PASSWORD=a-password stet run
 
-1. Sign in as that admin. Under Hotels, set the time zone and the currency, and add the hotels.
-2. Clerks create their own accounts, or you invite them under People. With no mail settings, the server prints each mail.
-3. Under People, put each clerk at a desk. To try both sides alone, move yourself from one desk to another.
+Then open http://127.0.0.1:8080. It has no mail settings, so it prints each mail in the terminal. That password is only for trying it on your own machine, and "Putting it online", below, has the settings for real use.
 
-Admins give out roles, and can demote or disable each other.
+## A first night
+In this example the Astor is overbooked, and the Birch takes one of its parties. You play both desks, and each needs an account of its own, since a hotel that has nobody at its desk can't be asked. So use an ordinary window for the admin, and a private one for Bo.
+
+1. **Add the hotels.** Sign in as admin@example.com, with the password `a-password`. Under Hotels, press "Add a hotel", and add Astor, at 1 Quay Road, with the phone 555 0101. Then add Birch, at 2 Park Lane, with 555 0102. Leave the city's time zone as UTC and its currency as USD. On a real board, set those first.
+2. **Add a clerk.** In the private window, open the same address and press "Create an account". Enter bo@example.com, the name Bo and the password `a-password`, and press "Join". Copy the code from the mail in the terminal, and press "Join" again. Bo sees "You aren't at a desk yet".
+3. **Give each a desk.** As the admin, under People, change "No desk" to Astor for Admin, and to Birch for Bo.
+4. **Post rooms.** As Bo, under "Our rooms", enter 5 spare rooms, 1 of them step-free, a rate of 100 and a taxi fare of 10. Press "Post rooms".
+5. **List a party.** As the admin, under Overflow, enter the booking reference AS-1, with 3 rooms, 1 of them step-free. Press "Add party". The Birch is suggested for **$310.00**, which is "3 × $100.00 + $10.00 taxi".
+6. **Request it.** Press "Request". AS-1 moves to "Waiting for an answer".
+7. **Confirm it.** The request appears in Bo's window. Press "Confirm", and then "Confirm rooms". AS-1 moves to "Staying with us", and the Birch has **2** rooms left, **0** of them step-free.
+8. **Print the slip.** In the admin's window, AS-1 is now under "Placed". Press "Guest slip". It has the Birch's address and phone, the reference AS-1, and "3 rooms, 1 step-free".
+9. **Read the ledger.** Under Ledger, the Astor has one line: tonight's date, AS-1, "To Birch", 3 rooms, a room charge of **$300.00** and a taxi of **$10.00**. The fare goes to the driver, so its balance reads "We pay $300.00", and Bo's reads "They pay $300.00".
+
+A night ends at 6:00 in the morning, city time. If that comes while you're trying it, start again at step 4.
+
+## On a busier night
+The suggestions take the largest party first. If they leave a party out, the desk is also offered a fuller plan, which moves some parties to place more. That plan, or all of the suggestions, can be requested at once.
+
+The receiving desk can answer each request on its own, or press "Confirm all". That lists the waiting requests, with those that need step-free rooms first, confirms them in that order, and says which it didn't and why. If they don't all fit, the list warns of it, and each one that doesn't fit at its turn stays waiting. The desk checks each party in when it arrives.
+
+A coordinator keeps the lists of hotels and people, and can invite clerks by mail under People. An admin also gives out roles, and admins can demote or disable each other. NOTES.md has the rest of the rules.
+
+## Limits
+Plans and "Confirm all":
+- With up to 12 parties to place, a fuller plan is the best one. If there's none, the screen says that no rearranging would place more.
+- With more than 12, it may not be the best. One is offered whenever moving one suggested party to another hotel makes room for one that's left out. A plan that takes more moves than that can be missed, so the screen then says only that none was found.
+- A plan is sent in one call, and the server takes up to 2 MB. That's over 1,000 parties with the longest notes, or several thousand with short ones. "Confirm all" is one call too, and 2 MB is over 50,000 requests.
+- The warning in "Confirm all" is for the moment that the list opens, and doesn't appear if rooms go while it's being read.
+- "Go back" doesn't stop a press that's already on its way, so after a short outage the requests may be confirmed though the list was closed.
+
+What a desk isn't shown:
+- A request's own card doesn't show the receiving hotel's note.
+- A canceled party goes back on its desk's list with no sign of the cancellation or its message, and can be suggested for the same hotel again.
+- If a hotel confirms while the sender has "Withdraw request?" open, that closes with no message, and the party is placed and charged for unless someone cancels.
+- A tab in the background changes its title for a request that the desk gets, but not for a decline of one of its own.
+
+What the board can't tell:
+- It can't know whether guests stayed, so canceling is free until they're checked in or the night ends. If the receiving desk forgets to check them in, the sender can cancel at 5:55 and owe nothing. Both ledgers then list the stay under "Confirmed, then canceled", for the two hotels to settle between them.
+- A desk can't list a reference twice in a night, and two hotels can't share a name. Case, extra spaces, full-width letters and invisible marks, such as a soft hyphen, don't count. Every hyphen, dash and minus sign counts as a plain hyphen, and curly apostrophes and quotation marks count as straight ones. The text is still saved and shown as it was typed. The board guesses no further: AS1 and AS-1 are different, and so are look-alike letters from different alphabets, such as a Latin and a Cyrillic A. A booking that's listed in two such ways can go to two hotels.
+- Any three capitals are accepted as a currency, so a slip such as EUT for EUR is shown on every price, and can't be corrected after the first request.
+- The time zone can't change at an hour when that would end, reopen or step over a night that has postings or parties. One that's accepted can still bring tonight's end closer by hours.
+- A phone link keeps everything that was typed but the spaces, so a number with "(0)" or an extension in it may not dial.
 
 ## What's proved
-The proofs are about what the server saves and answers. These limits apply to all of them:
+A proof covers every input, where a test covers those that it tries. These proofs are about what the server saves and answers, and three things are true of them all:
 - They say nothing of the page. That it draws an answer truly, and sends just what the clerk saw, is only tested.
 - They trust Stet's store and its sign-in, and the one function that says which night it is.
 - They don't rule out a call that's slow, or that stops with an internal error and saves nothing.
@@ -78,31 +106,49 @@ Each party then has a new request, to that hotel at that price, and no other pla
 
 That covers the queries listed in src/privacy.stet, which today are all that a clerk can call. It doesn't cover how long they take, the replies to changes, or the coordinators' screens.
 
-**A new time zone is refused** if, at that moment, it would end or reopen a night that has postings or parties. One that's accepted can still bring tonight's end closer.
+**A new time zone is refused** if, at that moment, it would end or reopen a night that has postings or parties.
 
 ## What's only tested
-- Which night it is, including when the clocks change.
-- That valid postings, parties and settings are accepted and saved as they were typed, for the hotel that they were typed at, and that a desk's queries answer at all.
-- That the board, "Our rooms", a guest slip and the sender's list of placements match what's saved, including the flag on a request that no longer fits.
-- That a third hotel's ledger gives no hint of a placement between two others, canceled or not, beyond having no line for it.
-- How the planner breaks ties, the references and notes in an answer, and the counts in the menu.
-- That a fuller plan is the best for up to 12 parties, that there's none when the screen says so, and that one move is always found among more. The searches are compared with models that try every plan, and every move, on small nights.
-- That the page shows and sends one unchanging copy of a plan, and the whole way from a plan that's shown to its confirmations in any order.
-- That "Confirm all" shows and sends one unchanging list, and that its report stays until it's dismissed. So is the list's order, and that each of its two groups is confirmed in that order, which is compared with confirming them one at a time.
-- That a hotel learns nothing of the rest of a plan, even from its requests' ids.
-- That the overflow screen's query takes under a second with 100 hotels, and 12 or 1,000 parties. test/largest_night.py times the built server, at about 0.15 s.
-- That no mutation, and none of the coordinators' queries, gives a party away. The outsiders that are tried are the receiving hotel, a third hotel, a coordinator and an admin with no desk, a former clerk and a newcomer. NOTES.md has the one exception. The compiler also checks that only two functions in src/access.stet can open a reference or a note.
-- That no route lets one pair of hotels use another's ids. test/access_coverage.sh fails if that test can't try a route.
-- That someone with no desk doesn't see the board, and who may change accounts and roles.
-- That a desk can't list one reference twice, and that two hotels can't share a name. Every mark and symbol in Unicode is tried as a hyphen and as a quote.
-- That no text is cut off or runs over its neighbor, and that an amount's digits are on one line. test/readable.py looks at each screen that shows a name or an amount, in Chromium, with the longest text and the largest amounts, at eight widths from 390 to 1,920 pixels and on paper. It also checks the order of phone numbers, names, references and addresses, with Hebrew and Arabic ones. It doesn't look inside a form's fields, where long text scrolls.
-- That a hotel's note is beside it wherever it can be chosen. The compiler also checks that a suggestion, "Compare" and a plan only draw a hotel's line through the view that adds its note.
-- The wording of refusals, and everything on the page, including its totals, a plan's marks, the ledger's search, the marks on unattended hotels, the list of hotels to call, stale screens, lost replies and restarts.
+Tests check each of the following, and no proof does.
 
-That only a coordinator sets someone else's name isn't proved, but is checked on every change.
+**What's saved and answered:**
+- The server knows which night it is, even when the clocks change.
+- Valid postings, parties and settings are accepted and saved as they were typed, for the hotel that they were typed at, and a desk's queries answer at all.
+- The board, "Our rooms", a guest slip and the sender's list of placements match what's saved, including the flag on a request that no longer fits. The references and notes in an answer are right, and so are the counts in the menu.
+- A desk can't list one reference twice, and two hotels can't share a name. Every mark and symbol in Unicode is tried as a hyphen and as a quote.
+
+**Plans and "Confirm all":**
+- The suggestions break ties as NOTES.md says.
+- A fuller plan is the best for up to 12 parties, there's none when the screen says so, and one move is always found among more. The searches are compared with models that try every plan, and every move, on small nights.
+- The page shows and sends one unchanging copy of a plan. A plan that's shown can be requested, and then confirmed in any order.
+- "Confirm all" shows and sends one unchanging list, in the right order, and its report stays until it's dismissed. Each of its two groups is confirmed in that order, which is compared with confirming them one at a time.
+- The overflow screen's query takes under a second with 100 hotels, and 12 or 1,000 parties. test/largest_night.py times the built server, at about 0.15 s.
+
+**Privacy and access:**
+- A third hotel's ledger gives no hint of a placement between two others, canceled or not. Only its having no line for it is proved.
+- A hotel learns nothing of the rest of a plan, even from its requests' ids.
+- No mutation, and none of the coordinators' queries, gives a party away. The outsiders that are tried are the receiving hotel, a third hotel, a coordinator and an admin with no desk, a former clerk and a newcomer. NOTES.md has the one exception. The compiler also checks that only two functions in src/access.stet can open a reference or a note.
+- No route lets one pair of hotels use another's ids. test/access_coverage.sh fails if that test can't try a route.
+- Someone with no desk doesn't see the board unless they're a coordinator, and only those who may change accounts and roles can do so. That only a coordinator sets someone else's name is also checked on every change.
+
+**The page:**
+- No text is cut off or runs over its neighbor, and an amount's digits are on one line. test/readable.py looks at each screen that shows a name or an amount, in Chromium, with the longest text and the largest amounts, at eight widths from 390 to 1,920 pixels and on paper. It also checks the order of phone numbers, names, references and addresses, with Hebrew and Arabic ones. It doesn't look inside a form's fields, where long text scrolls.
+- A hotel's note is beside it wherever it can be chosen. The compiler also checks that a suggestion, "Compare" and a plan only draw a hotel's line through the view that adds its note.
+- Everything else on the page is only tested too, including its totals, a plan's marks, the ledger's search, the marks on unattended hotels, the list of hotels to call and the wording of refusals. So is how it copes with stale screens, lost replies and restarts. src/first_night.tests follows the example above.
+
+## Running the checks
+    stet prove
+    stet test --scripts
+
+The tests and `stet run --watch` need Node 22.15 or later. The tests of the tables and test/readable.py need Chromium, and the Python scripts in test/ need Python 3.9 or later.
 
 ## Reading the code
-Start at src/state.stet and src/rules.stet for the data and its rules, src/access.stet for who may do what, src/attendance.stet for which hotels can answer, src/planner.stet for the suggestions, src/rearranger.stet and src/best_plan.stet for a fuller plan, src/plans.stet for requesting one, and src/confirmations.stet for "Confirm all". Most other files in src/ export what the screens in site/src/ call, and share/ has what both sides use. The .tests files are the tests. src/overflow_spec.stet, src/ledger_spec.stet and src/privacy.stet never run, and say exactly what's proved of the answers.
+The server is in src/, the page is in site/src/, and share/ has what both use.
+- Start at src/state.stet and src/rules.stet, for the data and its rules. src/access.stet says who may do what, and src/attendance.stet which hotels can answer.
+- src/overflow.stet is the sending desk's query. It calls src/suggestions.stet, which gets the suggestions from src/planner.stet, and a fuller plan from src/rearranger.stet and src/best_plan.stet. src/sent_requests.stet works out what a desk can still ask for.
+- src/placements.stet makes a request and takes each step after it, src/plans.stet requests a plan, and src/confirmations.stet is "Confirm all". Most other files in src/ export what a screen calls.
+- The files that end in _spec.stet, and src/privacy.stet, never run, and say exactly what's proved of the answers. Those that end in _proof.stet are only the prover's scaffolding.
+- The .tests files are the tests, and src/testing/ has the helpers that they share.
 
 The page uses Stet's look, data table, dialogs, menus, combobox, toasts and tooltips. Parties, people and the comparison of hotels are lists and not data tables, since their order is fixed and each row has controls that need to wrap. So is a plan, which is read whole, largest first, and mustn't be paged or filtered while it's being accepted. The same goes for the list in "Confirm all".
 
