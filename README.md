@@ -122,7 +122,7 @@ Tests check each of the following, and no proof does.
 - A fuller plan is the best for up to 12 parties, there's none when the screen says so, and one move is always found among more. The searches are compared with models that try every plan, and every move, on small nights.
 - The page shows and sends one unchanging copy of a plan. A plan that's shown can be requested, and then confirmed in any order.
 - "Confirm all" shows and sends one unchanging list, in the right order, and its report stays until it's dismissed. Each of its two groups is confirmed in that order, which is compared with confirming them one at a time.
-- The overflow screen's query takes under a second with 100 hotels, and 12 or 1,000 parties. test/largest_night.py times the built server, at about 0.15 s.
+- The overflow screen's query takes under a second with 100 hotels, and 12 or 1,000 parties. test/largest_night.py times the built server, which takes 0.15 s or less.
 
 **Privacy and access:**
 - A third hotel's ledger gives no hint of a placement between two others, canceled or not. Only its having no line for it is proved.
